@@ -1,0 +1,75 @@
+// Runs the typesetting helper, as `HELPER CHAPTER PAGE`, and collects the page that it prints.
+import children
+import cli
+import exec
+import tasks
+import ./book { Page }
+
+pub const max_image_bytes = 256 << 20
+
+pub data Helper { program: cli.Setting, timeout: Duration }
+
+// Whatever the helper printed. It's shared, and not copied, among those who are sent it.
+pub type Image = Frozen<List<u8>>
+
+pub data RenderError { reason: Text }
+
+fn Helper.start(self, page: Page) -> exec.StartResult {
+  options = exec.Start {
+    output: :pipe,
+    error: :inherit,
+    group: :tree(0s),  // Killing a script also kills the typesetter that it started.
+    overrides: exec.any_environment(),  // Typesetters find their fonts through variables.
+  }
+
+  program = @program.setting()
+  exec.start("{program} {exec.any_argument(page.chapter)} {page.number}", options)
+}
+
+pub fn Helper.render(self, page: Page) -> Image {
+  var process = children.Children<Page>.new(max_queued_bytes: 0)
+  _ = process.add(page, @start(page), @timeout)
+  read_image(edit process)
+}
+
+fn read_image(edit process: children.Children<Page>) -> Image {
+  var image = List<u8>()
+  while not tasks.is_canceled() {
+    process.wait()
+    while process.next() is some(event) {
+      match event {
+        :output(_, bytes) => {
+          if image.size + bytes.size > max_image_bytes { fail error_for(:too_large) }
+          image.extend(bytes)
+        }
+        :exited(_, result) => {
+          if result.status is not :exited(0) { fail error_for(result.status) }
+          if not result.complete {
+            fail RenderError { reason: "the helper's output was cut off" }
+          }
+
+          if image.is_empty() { fail RenderError { reason: "the helper printed nothing" } }
+          return Frozen.of(image)
+        }
+        :error(_, _) | :writable(_) => {}  // Neither stream is a pipe.
+      }
+    }
+  }
+
+  fail error_for(:canceled)
+}
+
+fn error_for(status: exec.ExitStatus) -> RenderError {
+  what: Text = match status {
+    :exited(code) => "exited with {code}"
+    :killed(signal) => "was killed by signal {signal}"
+    :not_runnable => "isn't a program"
+    :timed_out => "took too long"
+    :needs_terminal => "needed the terminal"
+    :too_large => "printed too much"
+    :canceled => "was stopped"
+    :failed(cause) => "couldn't be run: {cause}"
+  }
+
+  RenderError { reason: "the helper {what}" }
+}

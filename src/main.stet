@@ -1,0 +1,47 @@
+import cli
+import net
+import server/listener
+import ./helper { Helper }
+import ./talk
+
+// Renders page previews ahead of time.
+data Options {
+  socket: cli.File,  // the daemon's Unix socket
+  command: Command,
+}
+
+type Command =
+  | serve(Serve)  // run the daemon
+
+data Serve {
+  helper: cli.Setting,    // the typesetter, which is given a chapter and a page number
+  timeout: Timeout = 2m,  // the time limit for one page
+}
+
+type Timeout = Duration where it > 0s
+
+Options is cli.Cli { socket as "-s --socket PATH", command as "COMMAND" }
+
+Serve is cli.Cli {
+  helper as "--helper PROGRAM", timeout as "--timeout DURATION"
+}
+
+fn serve(socket: Path, options: Serve) -> u8 {
+  typesetter = Helper { program: options.helper, timeout: options.timeout }
+  has_listened = listener.serve(
+    net.socket_at(socket),
+    0,
+    talk.options,
+    _ => Console.line("listening on {socket.display()}"),
+    connection => talk.handle_connection(edit connection, typesetter),
+    talk.send_goodbye,
+  )
+  if has_listened { 0 } else { 1 }
+}
+
+fn main() -> u8 {
+  options = cli.read<Options>("previews") catch e { return cli.report(e) }
+  match options.command {
+    :serve(serve_options) => serve(options.socket.path(), serve_options)
+  }
+}

@@ -1,0 +1,71 @@
+// These tests run the real main, with simulated sockets, helpers and time.
+import exec { Script }
+import net
+import tasks
+import server/scenarios { becomes_true, main_host, start_command }
+
+with scenarios
+
+// Makes the helper print `image` for a page, after four seconds.
+fn set_page(chapter: Str, number: Int, image: Str) {
+  Exec.register("typeset", Script { steps: [:sleep(4s), :stdout(image)] }, [chapter, "{number}"])
+}
+
+// Starts the daemon, and runs `scene` against it.
+fn with_daemon(flags: Str, scene: fn()) {
+  scenarios.run(main, autostart: false, () => {
+    for number in 1..=30 { set_page("optics", number, "optics {number}") }
+    daemon = start_command("-s book.sock serve --helper typeset {flags}")
+    expect becomes_true(1s, () => daemon.stdout() == "listening on book.sock\n")
+    scene()
+  })
+}
+
+// Sends the lines on a new connection, and returns what has arrived when that's `size` bytes or the
+// daemon has hung up.
+fn exchange(lines: Str, size: Int) -> Text {
+  main_host()
+    .run_function(
+      () => {
+        connection = net.connect_at("book.sock")
+        connection.add(lines)
+        var received = List<u8>()
+        while received.size < size and connection.next() is some(bytes) { received.extend(bytes) }
+        received.utf8_lossy()
+      } catch e {
+        panic("the connection failed: {e}")
+      }
+    )
+}
+
+fn expect_reply(lines: Str, reply: Str) { expect exchange(lines, reply.size) == reply }
+
+test "pages are sent in the order that they were asked for" {
+  with_daemon("", () => {
+    expect_reply("page ann optics 12\npage ann optics 3\n", "ok 9\noptics 12ok 8\noptics 3")
+  })
+}
+
+test "a bad line closes the connection, and starts no helper" {
+  with_daemon("", () => {
+    line = each("", "page ann optics", "page ann -rf 1", "page ann optics 0", "x".repeat(2000))
+    expect exchange("{line}\npage ann optics 1\n", 100) == "error bad request\n"
+    expect not Exec.calls.any(call => call[0] == "typeset")
+  })
+}
+
+test "a helper that fails, hangs or prints nothing gives an error, and never part of a page" {
+  with_daemon("--timeout 10s", () => {
+    (script, reason) = each(
+      (Script { steps: [:stdout("half")], code: 3 }, "exited with 3"),
+      (Script { steps: [:stdout("half"), :sleep(1h)], ignores_signals: true }, "took too long"),
+      (Script {}, "printed nothing"),
+      (Script { runnable: false }, "isn't a program"),
+    )
+    Exec.register("typeset", script, ["optics", "1"])
+    expect_reply(
+      "page ann optics 1\npage ann optics 9\n",
+      "error the helper {reason}\nok 8\noptics 9",
+    )
+  })
+}

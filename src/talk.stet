@@ -1,0 +1,64 @@
+// Handles one connection. A request is a line, and a reply is either `error MESSAGE`, or `ok SIZE`
+// followed by that many bytes.
+import net
+import server/listener
+import ./book { Name, Page }
+import ./helper { Helper }
+
+const max_line_bytes = 1024
+
+pub const options: listener.Options = listener.Options {
+  idle_timeout: forever,  // A viewer stays connected while its reader is at lunch.
+  read_timeout: 60s,
+  shutdown_timeout: 4s,
+}
+
+type Command = page(reader: Name, page: Page)
+
+fn parse_command(line: [u8]) -> Command? {
+  match (try line.utf8()).words().list() {
+    ["page", reader, chapter, number] =>
+      :page(try book.parse_name(reader), try Page.parse(chapter, number))
+    else => none
+  }
+}
+
+pub fn handle_connection(edit connection: listener.Connection, typesetter: Helper) {
+  loop {
+    connection.mark_idle()
+    line = connection.read_line(max_line_bytes)
+
+    // A bad line closes the connection, since the client may be speaking some other protocol.
+    command = parse_command(line) else return send_error(edit connection, "bad request")
+    match command {
+      :page(_, page) => {
+        image = typesetter.render(page) catch e {
+          send_error(edit connection, e.reason)
+          continue
+        }
+
+        send_ok(edit connection, image.value)
+      }
+    }
+
+    connection.flush()
+  }
+}
+
+fn send_ok(edit connection: listener.Connection, body: [u8]) {
+  connection.send("ok {body.size}\n")
+  connection.send(body)
+}
+
+fn send_error(edit connection: listener.Connection, message: Str) {
+  connection.send("error {message}\n")
+}
+
+// The listener calls this when a connection ends, unless handle_connection returned normally.
+pub fn send_goodbye(socket: net.Conn, reason: listener.EndReason) {
+  match reason {
+    :full => _ = Net.write(socket, "error too many connections\n")
+    :too_long => _ = Net.write(socket, "error bad request\n")
+    :draining | :idle | :stopped(_) | :closed | :aborted => {}
+  }
+}
