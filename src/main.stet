@@ -1,7 +1,11 @@
 import cli
 import net
+import unix
 import server/listener
+import ./desk { Desk, Previews }
 import ./helper { Helper }
+import ./pool { HelperCount }
+import ./runner
 import ./talk
 
 // Renders page previews ahead of time.
@@ -15,6 +19,7 @@ type Command =
 
 data Serve {
   helper: cli.Setting,    // the typesetter, which is given a chapter and a page number
+  helpers: HelperCount?,  // how many pages to render at once (default: one for each processor)
   timeout: Timeout = 2m,  // the time limit for one page
 }
 
@@ -28,15 +33,18 @@ Serve is cli.Cli {
 
 fn serve(socket: Path, options: Serve) -> u8 {
   typesetter = Helper { program: options.helper, timeout: options.timeout }
-  has_listened = listener.serve(
-    net.socket_at(socket),
-    0,
-    talk.options,
-    _ => Console.line("listening on {socket.display()}"),
-    connection => talk.handle_connection(edit connection, typesetter),
-    talk.send_goodbye,
-  )
-  if has_listened { 0 } else { 1 }
+  with Previews = Desk.new(options.helpers else Process.cpu_count()) {
+    has_listened = listener.serve(
+      net.socket_at(socket),
+      0,
+      talk.options,
+      _ => Console.line("listening on {socket.display()}"),
+      talk.handle_connection,
+      talk.send_goodbye,
+      background: () => runner.run_jobs(typesetter),
+    )
+    if has_listened { 0 } else { 1 }
+  }
 }
 
 fn main() -> u8 {

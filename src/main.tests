@@ -2,7 +2,7 @@
 import exec { Script }
 import net
 import tasks
-import server/scenarios { becomes_true, main_host, start_command }
+import server/scenarios { becomes_true, main_host, start_command, wait }
 
 with scenarios
 
@@ -67,5 +67,43 @@ test "a helper that fails, hangs or prints nothing gives an error, and never par
       "page ann optics 1\npage ann optics 9\n",
       "error the helper {reason}\nok 8\noptics 9",
     )
+  })
+}
+
+// How long a reader waits for a page of "optics", to the nearest second.
+fn seconds_for(reader: Str, number: Int, image: Str = "") -> Int {
+  began = Clock.monotonic()
+  expected = if image.is_empty() { "optics {number}" } else { "{image}" }
+  expect_reply("page {reader} optics {number}\n", "ok {expected.size}\n{expected}")
+  (Clock.monotonic() - began + 500ms).seconds()
+}
+
+// The pages that a helper has been started for, in order.
+fn pages_started() -> Text {
+  Exec.calls.filter(call => call[0] == "typeset").map(call => call[2]).join(" ")
+}
+
+test "requests take turns at the helpers, in the order that they came" {
+  with_daemon("--helpers 2", () => {
+    waits = tasks.map_index(5, i => {
+      wait(50ms * i)
+      seconds_for("reader-{i}", i + 1)
+    })
+
+    expect waits == [4, 4, 8, 8, 12]
+  })
+}
+
+test "readers who ask for a page together share one rendering" {
+  with_daemon("--helpers 2", () => {
+    _ = simulate(only: [], () => tasks.map_index(3, i => seconds_for("reader-{i}", 7)))
+    expect pages_started() == "7"
+  })
+}
+
+test "a viewer that hangs up gives its helper to the next in line" {
+  with_daemon("--helpers 1", () => {
+    _ = exchange("page ann optics 1\n", 0)
+    expect seconds_for("bo", 2) == 4
   })
 }

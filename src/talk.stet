@@ -3,7 +3,7 @@
 import net
 import server/listener
 import ./book { Name, Page }
-import ./helper { Helper }
+import ./desk { Previews }
 
 const max_line_bytes = 1024
 
@@ -23,7 +23,7 @@ fn parse_command(line: [u8]) -> Command? {
   }
 }
 
-pub fn handle_connection(edit connection: listener.Connection, typesetter: Helper) {
+pub fn handle_connection(edit connection: listener.Connection) {
   loop {
     connection.mark_idle()
     line = connection.read_line(max_line_bytes)
@@ -31,17 +31,28 @@ pub fn handle_connection(edit connection: listener.Connection, typesetter: Helpe
     // A bad line closes the connection, since the client may be speaking some other protocol.
     command = parse_command(line) else return send_error(edit connection, "bad request")
     match command {
-      :page(_, page) => {
-        image = typesetter.render(page) catch e {
-          send_error(edit connection, e.reason)
-          continue
-        }
-
-        send_ok(edit connection, image.value)
-      }
+      :page(_, page) => send_page(edit connection, page)
     }
 
-    connection.flush()
+    connection.flush()  // A reply mustn't be held back while the next request waits.
+  }
+}
+
+// A place in the queue, which is given up however the connection ends.
+unique type Ticket { number: Int } cleanup Previews.withdraw(number)
+
+fn send_page(edit connection: listener.Connection, page: Page) {
+  ticket = Ticket { number: Previews.ask(page) }
+  loop {
+    match Previews.collect(ticket.number) {
+      some(:image(image)) => return send_ok(edit connection, image.value)
+      some(:failed(reason)) => return send_error(edit connection, reason)
+      none => {
+        result =
+          connection.wait_for(desk.changed, forever, () => Previews.is_answered(ticket.number))
+        if result is :peer_closed { fail listener.EndReason.closed }
+      }
+    }
   }
 }
 
