@@ -22,6 +22,11 @@ pub fn Page.parse(chapter: Str, number: Str) -> Page? {
   Page { chapter: try parse_name(chapter), number: try parse_number(number) }
 }
 
+// An edit can move text on to every later page of its chapter, but each chapter begins a new page.
+pub fn Page.is_affected_by(self, edited: Page) -> Bool {
+  @chapter == edited.chapter and @number >= edited.number
+}
+
 expect Page.parse("03-optics", "12") == Page { chapter: "03-optics", number: 12 }
 expect Page.parse(each("", "-rf", "../x", "a b", "é"), "1") is none
 expect Page.parse("optics", each("", "0", "-1", "+1", "1.5", "99999999999999999999")) is none

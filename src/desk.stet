@@ -4,25 +4,67 @@ must only panic explicitly
 
 import tasks
 import ./book { Page }
+import ./cache { Cache, Rendering }
 import ./helper { Image }
 import ./pool { HelperCount, Job, Pool }
 
 // Wakes the tasks that are waiting for an answer, for a job to launch or for one to be dropped.
 pub const changed = tasks.Notify.new()
 
-pub shared port Previews = Desk { ask, is_answered, collect, withdraw, launch, has_job, finish }
+pub shared port Previews = Desk {
+  ask,
+  is_answered,
+  collect,
+  withdraw,
+  announce_edit,
+  launch,
+  has_job,
+  finish,
+}
 
-pub type Answer = image(Image) | failed(reason: Text)
+// How a helper's work on a page ended.
+pub type Outcome = image(Image) | failed(reason: Text)
+
+pub type Answer = page(Rendering) | failed(reason: Text)
 
 data Request { ticket: Int, page: Page, answer: Answer? = none }
 
+// Jobs with an id below `next_job` began before this edit was announced.
+data Edit { page: Page, next_job: Int }
+
 pub type Desk {
   pool: Pool,
+  cache: Cache,
   requests: List<Request> = [],  // The oldest is first.
   next_ticket: Int = 0,
+  edits: ProofOnly<List<Edit>> = proof_only([]),  // Every edit that was ever announced.
+}
+  // Nothing that could reach a reader is out of date.
+  claim every past in @edits { past.next_job <= @pool.next_id }
+  claim every job in @pool.jobs { is_fresh(job.page, job.id, @edits) }
+  claim every kept in @cache.renderings { is_fresh(kept.page, kept.job, @edits) }
+  claim every request in @requests { has_no_wrong_answer(request, @edits) }
+
+// Whether a job began after every edit to its page, and to the earlier pages of that chapter.
+spec fn is_fresh(page: Page, job: Int, edits: [Edit]) -> Bool {
+  every past in edits {
+    if past.page.chapter == page.chapter and past.page.number <= page.number {
+      past.next_job <= job
+    }
+  }
 }
 
-pub fn Desk.new(helpers: HelperCount) -> Desk { Desk { pool: Pool.new(helpers) } }
+spec fn has_no_wrong_answer(request: Request, edits: [Edit]) -> Bool {
+  if request.answer is some(:page(rendering)) {
+    rendering.page == request.page and is_fresh(rendering.page, rendering.job, edits)
+  } else {
+    true
+  }
+}
+
+pub fn Desk.new(helpers: HelperCount, cache_bytes: Size) -> Desk {
+  Desk { pool: Pool.new(helpers), cache: Cache.new(cache_bytes) }
+}
 
 fn plan(edit helpers: Pool, requests: [Request]) {
   helpers.assign(requests.filter(request => request.answer is none).map(request => request.page))
@@ -33,7 +75,8 @@ fn plan(edit helpers: Pool, requests: [Request]) {
 fn Desk.ask(edit self, page: Page) -> Int {
   ticket = @next_ticket
   @next_ticket += 1
-  @requests.push(Request { ticket, page })
+  answer = @cache.use(page).map(rendering => Answer.page(rendering))
+  @requests.push(Request { ticket, page, answer })
   plan(edit @pool, @requests)
   ticket
 }
@@ -44,6 +87,12 @@ fn Desk.is_answered(self, ticket: Int) -> Bool {
 
 // Ends the request if it has been answered.
 fn Desk.collect(edit self, ticket: Int) -> Answer? {
+  claim if result is some(:page(rendering)) {
+    is_fresh(rendering.page, rendering.job, @edits) and any request in old @requests {
+      request.ticket == ticket and request.page == rendering.page
+    }
+  }
+
   at = try @requests.find_where(request => request.ticket == ticket and request.answer is not none)
   @requests.remove(at).answer
 }
@@ -54,13 +103,33 @@ fn Desk.withdraw(edit self, ticket: Int) {
   plan(edit @pool, @requests)
 }
 
+// Requests for the affected pages keep their places in the queue, and get new renderings.
+fn Desk.announce_edit(edit self, edited: Page) {
+  claim @edits == old @edits + [Edit { page: edited, next_job: old @pool.next_id }]
+
+  @edits = proof_only(@edits + [Edit { page: edited, next_job: @pool.next_id }])
+  @pool.drop_affected(edited)
+  @cache.drop_affected(edited)
+  for edit request in @requests {
+    if request.page.is_affected_by(edited) { request.answer = none }
+  }
+
+  plan(edit @pool, @requests)
+}
+
 fn Desk.launch(edit self) -> Job? { @pool.launch() }
 
 fn Desk.has_job(self, id: Int) -> Bool { @pool.has_job(id) }
 
 // Takes a helper's result, which is ignored if its job has been dropped.
-fn Desk.finish(edit self, id: Int, answer: Answer) {
+fn Desk.finish(edit self, id: Int, outcome: Outcome) {
   job = @pool.finish(id) else return
+  answer: Answer = match outcome {
+    :image(image) => :page(Rendering { page: job.page, job: id, image })
+    :failed(reason) => :failed(reason)
+  }
+
+  if answer is :page(rendering) { @cache.put(rendering) }
   for edit request in @requests {
     if request.page == job.page and request.answer is none { request.answer = answer }
   }

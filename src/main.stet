@@ -18,11 +18,13 @@ type Command =
   | serve(Serve)  // run the daemon
 
 data Serve {
-  helper: cli.Setting,    // the typesetter, which is given a chapter and a page number
-  helpers: HelperCount?,  // how many pages to render at once (default: one for each processor)
-  timeout: Timeout = 2m,  // the time limit for one page
+  helper: cli.Setting,         // the typesetter, which is given a chapter and a page number
+  helpers: HelperCount?,       // how many pages to render at once (default: one for each processor)
+  cache_mib: CacheSize = 256,  // how much memory to keep rendered pages in
+  timeout: Timeout = 2m,       // the time limit for one page
 }
 
+type CacheSize = Int where 0 <= it <= 1 << 36
 type Timeout = Duration where it > 0s
 
 Options is cli.Cli { socket as "-s --socket PATH", command as "COMMAND" }
@@ -33,7 +35,7 @@ Serve is cli.Cli {
 
 fn serve(socket: Path, options: Serve) -> u8 {
   typesetter = Helper { program: options.helper, timeout: options.timeout }
-  with Previews = Desk.new(options.helpers else Process.cpu_count()) {
+  with Previews = Desk.new(options.helpers else Process.cpu_count(), options.cache_mib << 20) {
     has_listened = listener.serve(
       net.socket_at(socket),
       0,

@@ -107,3 +107,42 @@ test "a viewer that hangs up gives its helper to the next in line" {
     expect seconds_for("bo", 2) == 4
   })
 }
+
+fn announce(chapter: Str, number: Int) { expect_reply("edit {chapter} {number}\n", "ok 0\n") }
+
+test "an edit drops its page and the rest of its chapter, and no other page" {
+  with_daemon("--helpers 1", () => {
+    set_page("waves", 20, "waves 20")
+    expect_reply("page ann waves 20\n", "ok 8\nwaves 20")
+    for number in [9, 10, 20] { expect seconds_for("ann", number) == 4 }
+
+    set_page("waves", 20, "not sent")
+    for number in [9, 10, 20] { set_page("optics", number, "new {number}") }
+    announce("optics", 10)
+    expect seconds_for("ann", 20, "new 20") == 4
+    expect seconds_for("ann", 10, "new 10") == 4
+    expect seconds_for("ann", 9) == 0
+    expect_reply("page ann waves 20\n", "ok 8\nwaves 20")
+  })
+}
+
+test "an edit restarts a page that a reader is waiting for" {
+  with_daemon("--helpers 1", () => {
+    (waited, _) = tasks.all(
+      () => seconds_for("ann", 5, "new 5"),
+      () => {
+        wait(3s)
+        set_page("optics", 5, "new 5")
+        announce("optics", 2)
+      },
+    )
+    expect waited == 7
+  })
+}
+
+test "a page is sent even if the cache has no room for it" {
+  with_daemon("--cache-mib 0", () => {
+    expect seconds_for("ann", 1) == 4
+    expect seconds_for("ann", 1) == 4
+  })
+}

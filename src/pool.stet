@@ -47,3 +47,7 @@ pub fn Pool.launch(edit self) -> Job? {
 pub fn Pool.finish(edit self, id: Int) -> Job? {
   @jobs.remove(try @jobs.find_where(job => job.id == id))
 }
+
+pub fn Pool.drop_affected(edit self, edited: Page) {
+  @jobs.retain(job => not job.page.is_affected_by(edited))
+}

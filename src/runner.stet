@@ -1,6 +1,6 @@
 // Keeps a helper process running for each of the desk's jobs, and kills it if the job is dropped.
 import tasks
-import ./desk { Answer, Previews }
+import ./desk { Outcome, Previews }
 import ./helper { Helper, Image }
 import ./pool { Job }
 
@@ -13,8 +13,8 @@ pub fn run_jobs(typesetter: Helper) {
   )
 }
 
-// Even after a panic there has to be an answer, or the job would keep its helper for good.
-fn run_job(typesetter: Helper, job: Job) -> Answer {
+// Even after a panic there has to be an outcome, or the job would keep its helper for good.
+fn run_job(typesetter: Helper, job: Job) -> Outcome {
   image = tasks.isolated(() => render_while_needed(typesetter, job)) catch e {
     return match e {
       helper.RenderError(error) => :failed(error.reason)

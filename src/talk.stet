@@ -13,12 +13,13 @@ pub const options: listener.Options = listener.Options {
   shutdown_timeout: 4s,
 }
 
-type Command = page(reader: Name, page: Page)
+type Command = page(reader: Name, page: Page) | edited(Page)
 
 fn parse_command(line: [u8]) -> Command? {
   match (try line.utf8()).words().list() {
     ["page", reader, chapter, number] =>
       :page(try book.parse_name(reader), try Page.parse(chapter, number))
+    ["edit", chapter, number] => :edited(try Page.parse(chapter, number))
     else => none
   }
 }
@@ -32,6 +33,10 @@ pub fn handle_connection(edit connection: listener.Connection) {
     command = parse_command(line) else return send_error(edit connection, "bad request")
     match command {
       :page(_, page) => send_page(edit connection, page)
+      :edited(page) => {
+        Previews.announce_edit(page)
+        send_ok(edit connection, "")
+      }
     }
 
     connection.flush()  // A reply mustn't be held back while the next request waits.
@@ -45,7 +50,8 @@ fn send_page(edit connection: listener.Connection, page: Page) {
   ticket = Ticket { number: Previews.ask(page) }
   loop {
     match Previews.collect(ticket.number) {
-      some(:image(image)) => return send_ok(edit connection, image.value)
+      // Nothing may wait between collecting a page and sending it, or an edit could come between.
+      some(:page(rendering)) => return send_ok(edit connection, rendering.image.value)
       some(:failed(reason)) => return send_error(edit connection, reason)
       none => {
         result =

@@ -1,0 +1,37 @@
+// Rendered pages, of which the least recently used are dropped to stay within a size.
+import ./book { Page }
+import ./helper { Image }
+
+// `job` is the id of the job that made it, which says when the work began.
+pub data Rendering { page: Page, job: Int, image: Image }
+
+pub type Cache {
+  pub readonly max_bytes: Size,
+  pub readonly renderings: List<Rendering> = [],  // The least recently used is first.
+}
+  claim @renderings.sum(kept => kept.image.size) <= @max_bytes
+
+pub fn Cache.new(max_bytes: Size) -> Cache { Cache { max_bytes } }
+
+pub fn Cache.use(edit self, page: Page) -> Rendering? {
+  rendering = @renderings.remove(try @renderings.find_where(kept => kept.page == page))
+  @renderings.push(rendering)
+  rendering
+}
+
+// A page that's larger than the whole cache isn't kept.
+pub fn Cache.put(edit self, rendering: Rendering) {
+  if rendering.image.size > @max_bytes { return }
+  var free = @max_bytes - @renderings.sum(kept => kept.image.size)
+  while free < rendering.image.size {
+    invariant free == @max_bytes - @renderings.sum(kept => kept.image.size)
+
+    free += @renderings.remove(0).image.size
+  }
+
+  @renderings.push(rendering)
+}
+
+pub fn Cache.drop_affected(edit self, edited: Page) {
+  @renderings.retain(kept => not kept.page.is_affected_by(edited))
+}
