@@ -6,12 +6,15 @@ import tasks
 import ./book { Page }
 import ./cache { Cache, Rendering }
 import ./helper { Image }
+import ./outline { Outline }
 import ./pool { HelperCount, Job, Pool }
 
 // Wakes the tasks that are waiting for an answer, for a job to launch or for one to be dropped.
 pub const changed = tasks.Notify.new()
 
 pub shared port Previews = Desk {
+  set_outline,
+  has_chapter,
   ask,
   is_answered,
   collect,
@@ -33,6 +36,7 @@ data Request { ticket: Int, page: Page, answer: Answer? = none }
 data Edit { page: Page, next_job: Int }
 
 pub type Desk {
+  contents: Outline,
   pool: Pool,
   cache: Cache,
   requests: List<Request> = [],  // The oldest is first.
@@ -62,9 +66,13 @@ spec fn has_no_wrong_answer(request: Request, edits: [Edit]) -> Bool {
   }
 }
 
-pub fn Desk.new(helpers: HelperCount, cache_bytes: Size) -> Desk {
-  Desk { pool: Pool.new(helpers), cache: Cache.new(cache_bytes) }
+pub fn Desk.new(contents: Outline, helpers: HelperCount, cache_bytes: Size) -> Desk {
+  Desk { contents, pool: Pool.new(helpers), cache: Cache.new(cache_bytes) }
 }
+
+fn Desk.set_outline(edit self, take contents: Outline) { @contents = contents }
+
+fn Desk.has_chapter(self, name: Str) -> Bool { @contents.has_chapter(name) }
 
 fn plan(edit helpers: Pool, requests: [Request]) {
   helpers.assign(requests.filter(request => request.answer is none).map(request => request.page))

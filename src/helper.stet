@@ -14,6 +14,11 @@ pub type Image = Frozen<List<u8>>
 
 pub data RenderError { reason: Text }
 
+pub fn Helper.check_exists(self) {
+  program = @program.setting()
+  exec.check_exists("{program}", exec.Start { overrides: exec.any_environment() })
+}
+
 fn Helper.start(self, page: Page) -> exec.StartResult {
   options = exec.Start {
     output: :pipe,

@@ -1,9 +1,14 @@
 import cli
+import error
+import io
 import net
+import settings
+import tasks
 import unix
 import server/listener
 import ./desk { Desk, Previews }
 import ./helper { Helper }
+import ./outline { Outline }
 import ./pool { HelperCount }
 import ./runner
 import ./talk
@@ -18,6 +23,7 @@ type Command =
   | serve(Serve)  // run the daemon
 
 data Serve {
+  outline: cli.File,           // the list of chapters, which is read again when it changes
   helper: cli.Setting,         // the typesetter, which is given a chapter and a page number
   helpers: HelperCount?,       // how many pages to render at once (default: one for each processor)
   cache_mib: CacheSize = 256,  // how much memory to keep rendered pages in
@@ -33,9 +39,23 @@ Serve is cli.Cli {
   helper as "--helper PROGRAM", timeout as "--timeout DURATION"
 }
 
+fn read_outline(file: Path) -> Outline {
+  text = io.read_text(file)
+  outline.parse(text) catch e { fail error.other("{file.display()}: {e}") }
+}
+
+fn follow_outline(file: Path) {
+  settings.on_reload([file], 1s, _ => read_outline(file), latest => Previews.set_outline(latest))
+}
+
 fn serve(socket: Path, options: Serve) -> u8 {
+  outline_file = options.outline.path()
+  contents = read_outline(outline_file) catch e { return io.report(2, "previews: {e}") }
   typesetter = Helper { program: options.helper, timeout: options.timeout }
-  with Previews = Desk.new(options.helpers else Process.cpu_count(), options.cache_mib << 20) {
+  typesetter.check_exists() catch e { return io.report(2, "previews: can't run the helper: {e}") }
+
+  helpers = options.helpers else Process.cpu_count()
+  with Previews = Desk.new(contents, helpers, options.cache_mib << 20) {
     has_listened = listener.serve(
       net.socket_at(socket),
       0,
@@ -43,7 +63,9 @@ fn serve(socket: Path, options: Serve) -> u8 {
       _ => Console.line("listening on {socket.display()}"),
       talk.handle_connection,
       talk.send_goodbye,
-      background: () => runner.run_jobs(typesetter),
+      background: () => {
+        _ = tasks.all(() => runner.run_jobs(typesetter), () => follow_outline(outline_file))
+      },
     )
     if has_listened { 0 } else { 1 }
   }

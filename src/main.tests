@@ -2,9 +2,11 @@
 import exec { Script }
 import net
 import tasks
-import server/scenarios { becomes_true, main_host, start_command, wait }
+import server/scenarios { becomes_true, main_host, run_command, start_command, wait, write_file }
 
 with scenarios
+
+const sample_outline = "optics 30 figures 5 12 20 26\nwaves 20\n"
 
 // Makes the helper print `image` for a page, after four seconds.
 fn set_page(chapter: Str, number: Int, image: Str) {
@@ -13,9 +15,9 @@ fn set_page(chapter: Str, number: Int, image: Str) {
 
 // Starts the daemon, and runs `scene` against it.
 fn with_daemon(flags: Str, scene: fn()) {
-  scenarios.run(main, autostart: false, () => {
+  scenarios.run(main, autostart: false, files: [("outline.txt", sample_outline)], () => {
     for number in 1..=30 { set_page("optics", number, "optics {number}") }
-    daemon = start_command("-s book.sock serve --helper typeset {flags}")
+    daemon = start_command("-s book.sock serve --outline outline.txt --helper typeset {flags}")
     expect becomes_true(1s, () => daemon.stdout() == "listening on book.sock\n")
     scene()
   })
@@ -144,5 +146,35 @@ test "a page is sent even if the cache has no room for it" {
   with_daemon("--cache-mib 0", () => {
     expect seconds_for("ann", 1) == 4
     expect seconds_for("ann", 1) == 4
+  })
+}
+
+test "a chapter is refused until the outline lists it, and a broken outline is ignored" {
+  with_daemon("", () => {
+    set_page("heat", 1, "heat 1")
+    expect_reply("page ann heat 1\nedit heat 1\n", "error no such chapter\n".repeat(2))
+
+    for text in ["heat 1\n", "heat one\n"] {
+      write_file("outline.txt", text)
+      wait(5s)
+      expect_reply("page ann heat 1\n", "ok 6\nheat 1")
+    }
+  })
+}
+
+test "a page past the outline's end of its chapter is still rendered" {
+  with_daemon("", () => {
+    set_page("optics", 31, "optics 31")
+    expect seconds_for("ann", 31) == 4
+  })
+}
+
+test "the daemon doesn't start with a broken outline or a missing helper" {
+  scenarios.run(main, autostart: false, files: [("good", "heat 1"), ("bad", "heat")], () => {
+    Exec.only_scripts = true
+    broken = run_command("-s book.sock serve --outline bad --helper typeset")
+    expect broken.exit_code == 2 and broken.stderr.contains(`"bad": line 1: expected NAME PAGES`)
+    missing = run_command("-s book.sock serve --outline good --helper typeset")
+    expect missing.exit_code == 2 and missing.stderr.contains("can't run the helper")
   })
 }

@@ -6,6 +6,7 @@ import ./book { Name, Page }
 import ./desk { Previews }
 
 const max_line_bytes = 1024
+const no_chapter = "no such chapter"
 
 pub const options: listener.Options = listener.Options {
   idle_timeout: forever,  // A viewer stays connected while its reader is at lunch.
@@ -33,10 +34,7 @@ pub fn handle_connection(edit connection: listener.Connection) {
     command = parse_command(line) else return send_error(edit connection, "bad request")
     match command {
       :page(_, page) => send_page(edit connection, page)
-      :edited(page) => {
-        Previews.announce_edit(page)
-        send_ok(edit connection, "")
-      }
+      :edited(page) => announce_edit(edit connection, page)
     }
 
     connection.flush()  // A reply mustn't be held back while the next request waits.
@@ -47,6 +45,7 @@ pub fn handle_connection(edit connection: listener.Connection) {
 unique type Ticket { number: Int } cleanup Previews.withdraw(number)
 
 fn send_page(edit connection: listener.Connection, page: Page) {
+  if not Previews.has_chapter(page.chapter) { return send_error(edit connection, no_chapter) }
   ticket = Ticket { number: Previews.ask(page) }
   loop {
     match Previews.collect(ticket.number) {
@@ -60,6 +59,13 @@ fn send_page(edit connection: listener.Connection, page: Page) {
       }
     }
   }
+}
+
+fn announce_edit(edit connection: listener.Connection, page: Page) {
+  // This comes first, since a chapter that has left the outline may be put back with its old pages.
+  Previews.announce_edit(page)
+  if not Previews.has_chapter(page.chapter) { return send_error(edit connection, no_chapter) }
+  send_ok(edit connection, "")
 }
 
 fn send_ok(edit connection: listener.Connection, body: [u8]) {
