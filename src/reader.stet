@@ -1,0 +1,59 @@
+// What one reader has been doing, and so which pages they'll probably want next.
+import ./book { Name, Page }
+import ./outline { Outline }
+
+const max_lookahead = 3
+
+pub type Pattern = forward | backward | figures_forward | figures_backward
+
+fn Pattern.step(self, contents: Outline, from: Page) -> Page? {
+  match self {
+    :forward => contents.next_page(from)
+    :backward => contents.previous_page(from)
+    :figures_forward => contents.next_figure(from)
+    :figures_backward => contents.previous_figure(from)
+  }
+}
+
+pub type Reader {
+  pub readonly name: Name,
+  pub readonly pattern: Pattern = :forward,
+  page: Page,
+  streak: Size = 0,  // How many turns in a row have fit the pattern.
+}
+
+pub fn Reader.new(name: Name, page: Page) -> Reader { Reader { name, page } }
+
+pub fn Reader.turn_to(edit self, page: Page, contents: Outline) {
+  if page == @page { return }  // A refresh says nothing about where they're going.
+
+  // If the next page also has the next figure, the turn fits two patterns, and the old one wins.
+  if @pattern.step(contents, @page) == page {
+    @streak += 1
+  } else if Pattern.all.first_where(other => other.step(contents, @page) == page) is some(fitting) {
+    @pattern = fitting
+    @streak = 1
+  } else {
+    @pattern = pattern_after_jump(@pattern, contents.has_figure(page))
+    @streak = 0
+  }
+
+  @page = page
+}
+
+table pattern_after_jump(before: Pattern, lands_on_figure: Bool) -> Pattern {
+  :figures_forward  | true => :figures_forward
+  :figures_backward | true => :figures_backward
+  _                 | _    => :forward
+}
+
+// The nearest page is first. It looks further ahead the longer a pattern has held.
+pub fn Reader.likely_pages(self, contents: Outline) -> List<Page> {
+  var pages = List<Page>(), last = @page
+  for _ in 0..@streak.clamp(1, max_lookahead) {
+    last = @pattern.step(contents, last) else break
+    pages.push(last)
+  }
+
+  pages
+}
