@@ -13,6 +13,8 @@ pub type Cache {
 
 pub fn Cache.new(max_bytes: Size) -> Cache { Cache { max_bytes } }
 
+pub fn Cache.has(self, page: Page) -> Bool { @renderings.any(kept => kept.page == page) }
+
 pub fn Cache.use(edit self, page: Page) -> Rendering? {
   rendering = @renderings.remove(try @renderings.find_where(kept => kept.page == page))
   @renderings.push(rendering)

@@ -3,11 +3,12 @@
 must only panic explicitly
 
 import tasks
-import ./book { Page }
+import ./book { Name, Page }
 import ./cache { Cache, Rendering }
 import ./helper { Image }
 import ./outline { Outline }
 import ./pool { HelperCount, Job, Pool }
+import ./readers { Readers }
 
 // Wakes the tasks that are waiting for an answer, for a job to launch or for one to be dropped.
 pub const changed = tasks.Notify.new()
@@ -39,6 +40,7 @@ pub type Desk {
   contents: Outline,
   pool: Pool,
   cache: Cache,
+  readers: Readers = Readers.new(),
   requests: List<Request> = [],  // The oldest is first.
   next_ticket: Int = 0,
   edits: ProofOnly<List<Edit>> = proof_only([]),  // Every edit that was ever announced.
@@ -48,6 +50,25 @@ pub type Desk {
   claim every job in @pool.jobs { is_fresh(job.page, job.id, @edits) }
   claim every kept in @cache.renderings { is_fresh(kept.page, kept.job, @edits) }
   claim every request in @requests { has_no_wrong_answer(request, @edits) }
+
+  claim serves_requests_first(@pool, @requests)
+
+  // Work that nobody is waiting for runs at low priority.
+  claim every job in @pool.jobs { job.is_guess or is_awaited(job.page, @requests) }
+
+// A request only waits in the queue if every helper is working for other requests.
+spec fn serves_requests_first(helpers: Pool, requests: [Request]) -> Bool {
+  every request in requests {
+    request.answer is not none
+      or helpers.jobs.any(job => job.page == request.page)
+      or (helpers.jobs.size == helpers.size
+        and helpers.jobs.all(job => is_awaited(job.page, requests)))
+  }
+}
+
+spec fn is_awaited(page: Page, requests: [Request]) -> Bool {
+  any request in requests { request.page == page and request.answer is none }
+}
 
 // Whether a job began after every edit to its page, and to the earlier pages of that chapter.
 spec fn is_fresh(page: Page, job: Int, edits: [Edit]) -> Bool {
@@ -74,18 +95,24 @@ fn Desk.set_outline(edit self, take contents: Outline) { @contents = contents }
 
 fn Desk.has_chapter(self, name: Str) -> Bool { @contents.has_chapter(name) }
 
-fn plan(edit helpers: Pool, requests: [Request]) {
-  helpers.assign(requests.filter(request => request.answer is none).map(request => request.page))
+fn plan(edit helpers: Pool, requests: [Request], everyone: Readers) {
+  claim helpers.continues(old helpers)
+  claim serves_requests_first(helpers, requests)
+  claim every job in helpers.jobs { job.is_guess or is_awaited(job.page, requests) }
+
+  requested = requests.filter(request => request.answer is none).map(request => request.page)
+  helpers.assign(requested, everyone.pending_guesses())
   changed.wake_all()
 }
 
 // Returns the ticket to collect the answer with.
-fn Desk.ask(edit self, page: Page) -> Int {
+fn Desk.ask(edit self, name: Name, page: Page) -> Int {
   ticket = @next_ticket
   @next_ticket += 1
   answer = @cache.use(page).map(rendering => Answer.page(rendering))
   @requests.push(Request { ticket, page, answer })
-  plan(edit @pool, @requests)
+  @readers.note_request(name, page, @contents, @cache)
+  plan(edit @pool, @requests, @readers)
   ticket
 }
 
@@ -108,7 +135,7 @@ fn Desk.collect(edit self, ticket: Int) -> Answer? {
 fn Desk.withdraw(edit self, ticket: Int) {
   at = @requests.find_where(request => request.ticket == ticket) else return
   @requests.remove(at)
-  plan(edit @pool, @requests)
+  plan(edit @pool, @requests, @readers)
 }
 
 // Requests for the affected pages keep their places in the queue, and get new renderings.
@@ -118,11 +145,12 @@ fn Desk.announce_edit(edit self, edited: Page) {
   @edits = proof_only(@edits + [Edit { page: edited, next_job: @pool.next_id }])
   @pool.drop_affected(edited)
   @cache.drop_affected(edited)
+  @readers.note_edit(edited)
   for edit request in @requests {
     if request.page.is_affected_by(edited) { request.answer = none }
   }
 
-  plan(edit @pool, @requests)
+  plan(edit @pool, @requests, @readers)
 }
 
 fn Desk.launch(edit self) -> Job? { @pool.launch() }
@@ -132,15 +160,22 @@ fn Desk.has_job(self, id: Int) -> Bool { @pool.has_job(id) }
 // Takes a helper's result, which is ignored if its job has been dropped.
 fn Desk.finish(edit self, id: Int, outcome: Outcome) {
   job = @pool.finish(id) else return
-  answer: Answer = match outcome {
-    :image(image) => :page(Rendering { page: job.page, job: id, image })
-    :failed(reason) => :failed(reason)
+  @readers.note_attempt(job.page)
+  match outcome {
+    :image(image) => {
+      rendering = Rendering { page: job.page, job: id, image }
+      @cache.put(rendering)
+      answer_all(edit @requests, job.page, :page(rendering))
+    }
+    // A guess may have failed for its low priority, so a request for its page gets a new job.
+    :failed(reason) => if not job.is_guess { answer_all(edit @requests, job.page, :failed(reason)) }
   }
 
-  if answer is :page(rendering) { @cache.put(rendering) }
-  for edit request in @requests {
-    if request.page == job.page and request.answer is none { request.answer = answer }
-  }
+  plan(edit @pool, @requests, @readers)
+}
 
-  plan(edit @pool, @requests)
+fn answer_all(edit requests: [Request], page: Page, answer: Answer) {
+  for edit request in requests {
+    if request.page == page and request.answer is none { request.answer = answer }
+  }
 }

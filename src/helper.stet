@@ -6,6 +6,7 @@ import tasks
 import ./book { Page }
 
 pub const max_image_bytes = 256 << 20
+const lowest_priority: i8 = 19
 
 pub data Helper { program: cli.Setting, timeout: Duration }
 
@@ -19,10 +20,11 @@ pub fn Helper.check_exists(self) {
   exec.check_exists("{program}", exec.Start { overrides: exec.any_environment() })
 }
 
-fn Helper.start(self, page: Page) -> exec.StartResult {
+fn Helper.start(self, page: Page, is_guess: Bool) -> exec.StartResult {
   options = exec.Start {
     output: :pipe,
     error: :inherit,
+    priority: if is_guess { lowest_priority } else { none },
     group: :tree(0s),  // Killing a script also kills the typesetter that it started.
     overrides: exec.any_environment(),  // Typesetters find their fonts through variables.
   }
@@ -31,9 +33,9 @@ fn Helper.start(self, page: Page) -> exec.StartResult {
   exec.start("{program} {exec.any_argument(page.chapter)} {page.number}", options)
 }
 
-pub fn Helper.render(self, page: Page) -> Image {
+pub fn Helper.render(self, page: Page, is_guess: Bool) -> Image {
   var process = children.Children<Page>.new(max_queued_bytes: 0)
-  _ = process.add(page, @start(page), @timeout)
+  _ = process.add(page, @start(page, is_guess), @timeout)
   read_image(edit process)
 }
 

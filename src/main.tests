@@ -17,6 +17,7 @@ fn set_page(chapter: Str, number: Int, image: Str) {
 fn with_daemon(flags: Str, scene: fn()) {
   scenarios.run(main, autostart: false, files: [("outline.txt", sample_outline)], () => {
     for number in 1..=30 { set_page("optics", number, "optics {number}") }
+    for number in 1..=20 { set_page("waves", number, "waves {number}") }
     daemon = start_command("-s book.sock serve --outline outline.txt --helper typeset {flags}")
     expect becomes_true(1s, () => daemon.stdout() == "listening on book.sock\n")
     scene()
@@ -80,9 +81,15 @@ fn seconds_for(reader: Str, number: Int, image: Str = "") -> Int {
   (Clock.monotonic() - began + 500ms).seconds()
 }
 
-// The pages that a helper has been started for, in order.
+// The pages that a helper has been started for, in order, with a ? after those at low priority.
 fn pages_started() -> Text {
-  Exec.calls.filter(call => call[0] == "typeset").map(call => call[2]).join(" ")
+  var pages = List<Text>()
+  for at, call in Exec.calls {
+    mark = if Exec.start_settings[at].priority == 19 { "?" } else { "" }
+    if call[0] == "typeset" { pages.push("{call[2]}{mark}") }
+  }
+
+  pages.join(" ")
 }
 
 test "requests take turns at the helpers, in the order that they came" {
@@ -99,7 +106,7 @@ test "requests take turns at the helpers, in the order that they came" {
 test "readers who ask for a page together share one rendering" {
   with_daemon("--helpers 2", () => {
     _ = simulate(only: [], () => tasks.map_index(3, i => seconds_for("reader-{i}", 7)))
-    expect pages_started() == "7"
+    expect pages_started().words().list().sorted() == ["7", "8?"]
   })
 }
 
@@ -114,7 +121,6 @@ fn announce(chapter: Str, number: Int) { expect_reply("edit {chapter} {number}\n
 
 test "an edit drops its page and the rest of its chapter, and no other page" {
   with_daemon("--helpers 1", () => {
-    set_page("waves", 20, "waves 20")
     expect_reply("page ann waves 20\n", "ok 8\nwaves 20")
     for number in [9, 10, 20] { expect seconds_for("ann", number) == 4 }
 
@@ -176,5 +182,80 @@ test "the daemon doesn't start with a broken outline or a missing helper" {
     expect broken.exit_code == 2 and broken.stderr.contains(`"bad": line 1: expected NAME PAGES`)
     missing = run_command("-s book.sock serve --outline good --helper typeset")
     expect missing.exit_code == 2 and missing.stderr.contains("can't run the helper")
+  })
+}
+
+// Spends ten seconds on each page, and returns how long each one took to arrive.
+fn read_pages(reader: Str, numbers: [Int]) -> List<Int> {
+  numbers.map(number => {
+    waited = seconds_for(reader, number)
+    wait(10s)
+    waited
+  })
+}
+
+test "once a pattern shows, pages are ready before they're asked for" {
+  with_daemon("--helpers 2", () => {
+    (numbers, waits): (List<Int>, List<Int>) = each(
+      ([1, 2, 3, 4], [4, 0, 0, 0]),
+      ([18, 17, 16, 15], [4, 4, 0, 0]),
+      ([5, 12, 20, 26], [4, 4, 0, 0]),
+      ([26, 20, 12, 5], [4, 4, 0, 0]),
+    )
+    expect read_pages("ann", numbers) == waits
+  })
+}
+
+test "each reader has their own pattern" {
+  with_daemon("--helpers 4", () => {
+    (ann, bo) = tasks.all(() => read_pages("ann", [1, 2, 3]), () => read_pages("bo", [18, 17, 16]))
+    expect ann == [4, 0, 0] and bo == [4, 4, 0]
+  })
+}
+
+test "a request takes a guess's helper at once, and the guess is made later" {
+  with_daemon("--helpers 1", () => {
+    expect seconds_for("ann", 1) == 4
+    wait(1s)
+    expect seconds_for("bo", 9) == 4
+    wait(1m)
+    expect pages_started() == "1 2? 9 10? 2?"
+  })
+}
+
+test "a request for the page that's being guessed keeps that work" {
+  with_daemon("--helpers 1", () => {
+    expect seconds_for("ann", 1) == 4
+    wait(3s)
+    expect seconds_for("ann", 2) == 1
+  })
+}
+
+test "an edit cancels a guess, which isn't made again until the reader asks for a page" {
+  with_daemon("--helpers 1", () => {
+    expect seconds_for("ann", 1) == 4
+    wait(1s)
+    set_page("optics", 2, "new 2")
+    announce("optics", 2)
+    wait(1m)
+    expect pages_started() == "1 2?"
+    expect seconds_for("ann", 2, "new 2") == 4
+  })
+}
+
+test "a guess that fails, or doesn't fit in the cache, isn't repeated" {
+  with_daemon("--helpers 1 --cache-mib 0", () => {
+    Exec.register("typeset", Script { steps: [:stdout("2")], code: each(0, 1) }, ["optics", "2"])
+    expect seconds_for("ann", 1) == 4
+    wait(1m)
+    expect pages_started() == "1 2?"
+  })
+}
+
+test "a reader isn't told that a guess failed, but gets a rendering of their own" {
+  with_daemon("--helpers 1", () => {
+    Exec.register_once("typeset", Script { steps: [:sleep(2s)], code: 1 }, ["optics", "2"])
+    expect seconds_for("ann", 1) == 4
+    expect seconds_for("ann", 2) == 6
   })
 }

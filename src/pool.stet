@@ -4,35 +4,66 @@ import ./book { Page }
 
 pub type HelperCount = Int where it >= 1
 
-// Ids count up, so they also say which of two jobs began first.
-pub data Job { id: Int, page: Page, is_launched: Bool = false }
+// Ids count up, so they also say which of two jobs began first. A job that began as a guess stays
+// one, at low priority, even if a reader then asks for its page.
+pub data Job { id: Int, page: Page, is_guess: Bool, is_launched: Bool = false }
 
 pub type Pool {
-  pub readonly helpers: HelperCount,
+  pub readonly size: HelperCount,
   pub readonly jobs: List<Job> = [],  // The oldest is first.
   pub readonly next_id: Int = 0,
 }
-  claim @jobs.size <= @helpers
+  claim @jobs.size <= @size
 
-pub fn Pool.new(helpers: HelperCount) -> Pool { Pool { helpers } }
+pub fn Pool.new(size: HelperCount) -> Pool { Pool { size } }
+
+// Whether each job either was in the earlier pool, or has an id that wasn't in use then.
+pub spec fn Pool.continues(self, earlier: Pool) -> Bool {
+  @size == earlier.size
+    and @next_id >= earlier.next_id
+    and every job in @jobs { job.id >= earlier.next_id or earlier.jobs.has(job) }
+}
 
 pub fn Pool.has_job(self, id: Int) -> Bool { @jobs.any(job => job.id == id) }
 
 pub fn Pool.is_working_on(self, page: Page) -> Bool { @jobs.any(job => job.page == page) }
 
-// Drops the jobs that nobody needs, and gives free helpers to the requested pages, in order.
-pub fn Pool.assign(edit self, requested: [Page]) {
-  @jobs.retain(job => requested.has(job.page))
+// Gives the helpers to the requested pages, in order, and any that are left to the guessed ones.
+pub fn Pool.assign(edit self, requested: [Page], guessed: [Page]) {
+  claim @continues(old self)
+
+  // A requested page only goes without a helper if they're all working on requested pages.
+  claim every page in requested {
+    @jobs.any(job => job.page == page)
+      or (@jobs.size == @size and @jobs.all(job => requested.has(job.page)))
+  }
+
+  claim every job in @jobs {
+    requested.has(job.page) or (job.is_guess and guessed.has(job.page))
+  }
+
+  @jobs.retain(job => requested.has(job.page) or (job.is_guess and guessed.has(job.page)))
   for page in requested {
-    if @jobs.size == @helpers { break }
-    if not @is_working_on(page) { @start(page) }
+    if @is_working_on(page) { continue }
+    if @jobs.size == @size {
+      // The newest guess has the least work to lose.
+      newest_guess = @jobs.find_last_where(job => not requested.has(job.page)) else return
+      @jobs.remove(newest_guess)
+    }
+
+    @start(page, is_guess: false)
+  }
+
+  for page in guessed {
+    if @jobs.size == @size { return }
+    if not @is_working_on(page) { @start(page, is_guess: true) }
   }
 }
 
-fn Pool.start(edit self, page: Page) {
-  require @jobs.size < @helpers
+fn Pool.start(edit self, page: Page, is_guess: Bool) {
+  require @jobs.size < @size
 
-  @jobs.push(Job { id: @next_id, page })
+  @jobs.push(Job { id: @next_id, page, is_guess })
   @next_id += 1
 }
 

@@ -1,8 +1,9 @@
 // What one reader has been doing, and so which pages they'll probably want next.
 import ./book { Name, Page }
+import ./cache { Cache }
 import ./outline { Outline }
 
-const max_lookahead = 3
+pub const max_lookahead = 3
 
 pub type Pattern = forward | backward | figures_forward | figures_backward
 
@@ -15,11 +16,15 @@ fn Pattern.step(self, contents: Outline, from: Page) -> Page? {
   }
 }
 
+// A likely page that wasn't in the cache. It's pending until a helper has finished or failed at it.
+data Guess { page: Page, is_pending: Bool }
+
 pub type Reader {
   pub readonly name: Name,
   pub readonly pattern: Pattern = :forward,
   page: Page,
-  streak: Size = 0,  // How many turns in a row have fit the pattern.
+  streak: Size = 0,           // How many turns in a row have fit the pattern.
+  guesses: List<Guess> = [],  // The nearest is first.
 }
 
 pub fn Reader.new(name: Name, page: Page) -> Reader { Reader { name, page } }
@@ -48,7 +53,7 @@ table pattern_after_jump(before: Pattern, lands_on_figure: Bool) -> Pattern {
 }
 
 // The nearest page is first. It looks further ahead the longer a pattern has held.
-pub fn Reader.likely_pages(self, contents: Outline) -> List<Page> {
+fn Reader.likely_pages(self, contents: Outline) -> List<Page> {
   var pages = List<Page>(), last = @page
   for _ in 0..@streak.clamp(1, max_lookahead) {
     last = @pattern.step(contents, last) else break
@@ -56,4 +61,27 @@ pub fn Reader.likely_pages(self, contents: Outline) -> List<Page> {
   }
 
   pages
+}
+
+// Only a request makes guesses, so edits and evictions can't keep helpers busy for an absent
+// reader.
+pub fn Reader.guess_again(edit self, contents: Outline, kept: Cache) {
+  @guesses = @likely_pages(contents)
+    .filter(page => not kept.has(page) or @guesses.any(guess => guess.page == page))
+    .map(page => Guess { page, is_pending: not kept.has(page) })
+}
+
+pub fn Reader.pending_guess(self, rank: Int) -> Page? {
+  guess = try @guesses.get(rank)
+  if guess.is_pending { guess.page } else { none }
+}
+
+pub fn Reader.note_attempt(edit self, page: Page) {
+  for edit guess in @guesses {
+    if guess.page == page { guess.is_pending = false }
+  }
+}
+
+pub fn Reader.note_edit(edit self, edited: Page) {
+  @guesses.retain(guess => not guess.page.is_affected_by(edited))
 }

@@ -27,7 +27,7 @@ fn run_job(typesetter: Helper, job: Job) -> Outcome {
 
 fn render_while_needed(typesetter: Helper, job: Job) -> Image {
   tasks.cancel_when(
-    () => typesetter.render(job.page),
+    () => typesetter.render(job.page, job.is_guess),
     () => {
       _ = desk.changed.wait_until(() => not Previews.has_job(job.id))
     },

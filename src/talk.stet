@@ -33,7 +33,7 @@ pub fn handle_connection(edit connection: listener.Connection) {
     // A bad line closes the connection, since the client may be speaking some other protocol.
     command = parse_command(line) else return send_error(edit connection, "bad request")
     match command {
-      :page(_, page) => send_page(edit connection, page)
+      :page(reader, page) => send_page(edit connection, reader, page)
       :edited(page) => announce_edit(edit connection, page)
     }
 
@@ -44,9 +44,9 @@ pub fn handle_connection(edit connection: listener.Connection) {
 // A place in the queue, which is given up however the connection ends.
 unique type Ticket { number: Int } cleanup Previews.withdraw(number)
 
-fn send_page(edit connection: listener.Connection, page: Page) {
+fn send_page(edit connection: listener.Connection, reader: Name, page: Page) {
   if not Previews.has_chapter(page.chapter) { return send_error(edit connection, no_chapter) }
-  ticket = Ticket { number: Previews.ask(page) }
+  ticket = Ticket { number: Previews.ask(reader, page) }
   loop {
     match Previews.collect(ticket.number) {
       // Nothing may wait between collecting a page and sending it, or an edit could come between.

@@ -1,0 +1,44 @@
+// All the readers, whose guesses compete for the spare helpers.
+import ./book { Name, Page }
+import ./cache { Cache }
+import ./outline { Outline }
+import ./reader { Reader, max_lookahead }
+
+const max_readers = 1000  // Beyond this, the one who has been away longest is forgotten.
+
+pub type Readers { pub readonly all: List<Reader> = [] }  // The latest to ask for a page is first.
+
+pub fn Readers.new() -> Readers { Readers {} }
+
+pub fn Readers.note_request(edit self, name: Name, page: Page, contents: Outline, kept: Cache) {
+  var asker = if @all.find_where(known => known.name == name) is some(at) {
+    @all.remove(at)
+  } else {
+    Reader.new(name, page)
+  }
+
+  asker.turn_to(page, contents)
+  asker.guess_again(contents, kept)
+  @all.insert(0, asker)
+  @all.truncate(max_readers)
+}
+
+pub fn Readers.note_edit(edit self, edited: Page) {
+  for edit known in @all { known.note_edit(edited) }
+}
+
+pub fn Readers.note_attempt(edit self, page: Page) {
+  for edit known in @all { known.note_attempt(page) }
+}
+
+// The guesses to render. Everyone's nearest comes before anyone's second.
+pub fn Readers.pending_guesses(self) -> List<Page> {
+  var pages = List<Page>()
+  for rank in 0..max_lookahead {
+    for known in @all {
+      if known.pending_guess(rank) is some(page) { pages.push(page) }
+    }
+  }
+
+  pages
+}
