@@ -53,8 +53,7 @@ pub type Desk {
 
   claim serves_requests_first(@pool, @requests)
 
-  // Work that nobody is waiting for runs at low priority.
-  claim every job in @pool.jobs { job.is_guess or is_awaited(job.page, @requests) }
+  claim only_guesses_with_merit(@pool, @requests, @readers)
 
 // A request only waits in the queue if every helper is working for other requests.
 spec fn serves_requests_first(helpers: Pool, requests: [Request]) -> Bool {
@@ -63,6 +62,14 @@ spec fn serves_requests_first(helpers: Pool, requests: [Request]) -> Bool {
       or helpers.jobs.any(job => job.page == request.page)
       or (helpers.jobs.size == helpers.size
         and helpers.jobs.all(job => is_awaited(job.page, requests)))
+  }
+}
+
+// Work that nobody is waiting for has low priority, and is for a reader whose recent guesses didn't
+// mostly go unused.
+spec fn only_guesses_with_merit(helpers: Pool, requests: [Request], everyone: Readers) -> Bool {
+  every job in helpers.jobs {
+    is_awaited(job.page, requests) or (job.is_guess and everyone.merit_guess(job.page))
   }
 }
 
@@ -98,7 +105,7 @@ fn Desk.has_chapter(self, name: Str) -> Bool { @contents.has_chapter(name) }
 fn plan(edit helpers: Pool, requests: [Request], everyone: Readers) {
   claim helpers.continues(old helpers)
   claim serves_requests_first(helpers, requests)
-  claim every job in helpers.jobs { job.is_guess or is_awaited(job.page, requests) }
+  claim only_guesses_with_merit(helpers, requests, everyone)
 
   requested = requests.filter(request => request.answer is none).map(request => request.page)
   helpers.assign(requested, everyone.pending_guesses())

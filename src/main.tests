@@ -259,3 +259,13 @@ test "a reader isn't told that a guess failed, but gets a rendering of their own
     expect seconds_for("ann", 2) == 6
   })
 }
+
+test "guessing stops for a reader who jumps about, but not for others, and starts when they settle" {
+  with_daemon("--helpers 2", () => {
+    _ = read_pages("ann", [1, 22, 7, 28, 14, 3, 24, 9])
+    expect pages_started() == "1 2? 22 23? 7 8? 28 29? 14 15? 3 24 9"
+    expect read_pages("bo", [4, 5]) == [4, 0]
+
+    expect read_pages("ann", [16, 17, 18, 19, 20, 21]) == [4, 4, 4, 4, 4, 0]
+  })
+}

@@ -4,6 +4,7 @@ import ./cache { Cache }
 import ./outline { Outline }
 
 pub const max_lookahead = 3
+const verdicts_kept = 8
 
 pub type Pattern = forward | backward | figures_forward | figures_backward
 
@@ -19,13 +20,17 @@ fn Pattern.step(self, contents: Outline, from: Page) -> Page? {
 // A likely page that wasn't in the cache. It's pending until a helper has finished or failed at it.
 data Guess { page: Page, is_pending: Bool }
 
+pub type Verdict = used | unused
+
 pub type Reader {
   pub readonly name: Name,
   pub readonly pattern: Pattern = :forward,
   page: Page,
-  streak: Size = 0,           // How many turns in a row have fit the pattern.
-  guesses: List<Guess> = [],  // The nearest is first.
+  streak: Size = 0,                           // How many turns in a row have fit the pattern.
+  guesses: List<Guess> = [],                  // The nearest is first.
+  pub readonly verdicts: List<Verdict> = [],  // On the latest guesses, with the oldest first.
 }
+  claim @verdicts.size <= 8
 
 pub fn Reader.new(name: Name, page: Page) -> Reader { Reader { name, page } }
 
@@ -63,17 +68,44 @@ fn Reader.likely_pages(self, contents: Outline) -> List<Page> {
   pages
 }
 
-// Only a request makes guesses, so edits and evictions can't keep helpers busy for an absent
-// reader.
+// Judges the guesses by the page that was just asked for, and makes new ones. Only a request makes
+// guesses, so edits and evictions can't keep helpers busy for a reader who has gone.
 pub fn Reader.guess_again(edit self, contents: Outline, kept: Cache) {
-  @guesses = @likely_pages(contents)
-    .filter(page => not kept.has(page) or @guesses.any(guess => guess.page == page))
+  likely = @likely_pages(contents)
+  earlier = @guesses.map(guess => guess.page)
+  for page in earlier {
+    if page == @page { @judge(:used) } else if not likely.has(page) { @judge(:unused) }
+  }
+
+  @guesses = likely
+    .filter(page => not kept.has(page) or earlier.has(page))
     .map(page => Guess { page, is_pending: not kept.has(page) })
 }
 
+fn Reader.judge(edit self, verdict: Verdict) {
+  claim @verdicts == (old @verdicts)[max(old @verdicts.size - 7, 0)..] + [verdict]
+
+  if @verdicts.size == verdicts_kept { @verdicts.remove(0) }
+  @verdicts.push(verdict)
+}
+
+// While guessing is stopped, guesses are still made and judged, but not rendered. That's how it can
+// start again.
+pub fn Reader.is_guessing_stopped(self) -> Bool {
+  @verdicts.count(verdict => verdict is :unused) > verdicts_kept / 2
+}
+
+// Whether a helper may guess this page for this reader.
+pub spec fn Reader.merits_guess(self, page: Page) -> Bool {
+  @verdicts.count(verdict => verdict is :unused) < 5
+    and any guess in @guesses { guess.page == page }
+}
+
 pub fn Reader.pending_guess(self, rank: Int) -> Page? {
+  claim if result is some(page) { @merits_guess(page) }
+
   guess = try @guesses.get(rank)
-  if guess.is_pending { guess.page } else { none }
+  if guess.is_pending and not @is_guessing_stopped() { guess.page } else { none }
 }
 
 pub fn Reader.note_attempt(edit self, page: Page) {
@@ -83,5 +115,10 @@ pub fn Reader.note_attempt(edit self, page: Page) {
 }
 
 pub fn Reader.note_edit(edit self, edited: Page) {
+  spoiled = @guesses.count(guess => guess.page.is_affected_by(edited))
   @guesses.retain(guess => not guess.page.is_affected_by(edited))
+  for _ in 0..spoiled { @judge(:unused) }
+
+  // Edits come in runs, so go back to guessing one page at a time.
+  if spoiled > 0 { @streak = 0 }
 }

@@ -32,3 +32,46 @@ test likely_after {
   [5, 12, 27]        => [28]
   [99]               => []
 }
+
+fn Reader.ask_for(edit self, number: Int) {
+  @turn_to(optics(number), sample())
+  @guess_again(sample(), Cache.new(0))
+}
+
+fn is_stopped_after(numbers: [Int]) -> Bool {
+  var reader = Reader.new("ann", optics(numbers[0]))
+  for number in numbers { reader.ask_for(number) }
+  expect (reader.pending_guess(0) is none) == reader.is_guessing_stopped()
+  reader.is_guessing_stopped()
+}
+
+test is_stopped_after {
+  [50, 60, 70, 80, 90]                                 => false  // Only four have gone unused.
+  [50, 60, 70, 80, 90, 55]                             => true
+  [50, 50, 50, 50, 50, 50, 50]                         => false
+  [50, 51, 60, 61, 70, 71, 80, 81, 90, 91, 55, 56, 65] => false  // Half isn't most.
+  [41, 42, 43, 44, 45, 46, 47, 48, 49, 50, 60, 70, 80] => true   // Older successes don't make up.
+  [50, 60, 70, 80, 90, 55, 56, 57, 58]                 => true
+  [50, 60, 70, 80, 90, 55, 56, 57, 58, 59]             => false
+}
+
+test "guesses that edits keep spoiling go unused" {
+  var reader = Reader.new("ann", optics(50))
+  for number in 50..55 {
+    expect not reader.is_guessing_stopped()
+    reader.ask_for(number)
+    reader.note_edit(optics(number))
+  }
+
+  expect reader.is_guessing_stopped()
+}
+
+test "a reader who corrects every page and looks at it again keeps their guesses" {
+  var reader = Reader.new("ann", optics(50))
+  for number in 50..70 {
+    reader.ask_for(number)
+    reader.note_edit(optics(number))
+    reader.ask_for(number)
+    expect reader.pending_guess(0) == optics(number + 1)
+  }
+}

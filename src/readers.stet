@@ -31,8 +31,14 @@ pub fn Readers.note_attempt(edit self, page: Page) {
   for edit known in @all { known.note_attempt(page) }
 }
 
+pub spec fn Readers.merit_guess(self, page: Page) -> Bool {
+  any known in @all { known.merits_guess(page) }
+}
+
 // The guesses to render. Everyone's nearest comes before anyone's second.
 pub fn Readers.pending_guesses(self) -> List<Page> {
+  claim every page in result { @merit_guess(page) }
+
   var pages = List<Page>()
   for rank in 0..max_lookahead {
     for known in @all {
