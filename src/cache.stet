@@ -3,7 +3,7 @@ import ./book { Page }
 import ./helper { Image }
 
 // `job` is the id of the job that made it, which says when the work began.
-pub data Rendering { page: Page, job: Int, image: Image }
+pub data Rendering { page: Page, job: Int, image: Image, is_unused_guess: Bool = false }
 
 pub type Cache {
   pub readonly max_bytes: Size,
@@ -15,9 +15,10 @@ pub fn Cache.new(max_bytes: Size) -> Cache { Cache { max_bytes } }
 
 pub fn Cache.has(self, page: Page) -> Bool { @renderings.any(kept => kept.page == page) }
 
+// Returns the rendering as it was before this use.
 pub fn Cache.use(edit self, page: Page) -> Rendering? {
   rendering = @renderings.remove(try @renderings.find_where(kept => kept.page == page))
-  @renderings.push(rendering)
+  @renderings.push(Rendering { ..rendering, is_unused_guess: false })
   rendering
 }
 

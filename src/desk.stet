@@ -9,6 +9,7 @@ import ./helper { Image }
 import ./outline { Outline }
 import ./pool { HelperCount, Job, Pool }
 import ./readers { Readers }
+import ./report { Report, Source }
 
 // Wakes the tasks that are waiting for an answer, for a job to launch or for one to be dropped.
 pub const changed = tasks.Notify.new()
@@ -24,12 +25,13 @@ pub shared port Previews = Desk {
   launch,
   has_job,
   finish,
+  report,
 }
 
 // How a helper's work on a page ended.
 pub type Outcome = image(Image) | failed(reason: Text)
 
-pub type Answer = page(Rendering) | failed(reason: Text)
+pub type Answer = page(Rendering, Source) | failed(reason: Text)
 
 data Request { ticket: Int, page: Page, answer: Answer? = none }
 
@@ -43,6 +45,7 @@ pub type Desk {
   readers: Readers = Readers.new(),
   requests: List<Request> = [],  // The oldest is first.
   next_ticket: Int = 0,
+  sent: Map<Source, Int> = Map(),
   edits: ProofOnly<List<Edit>> = proof_only([]),  // Every edit that was ever announced.
 }
   // Nothing that could reach a reader is out of date.
@@ -87,7 +90,7 @@ spec fn is_fresh(page: Page, job: Int, edits: [Edit]) -> Bool {
 }
 
 spec fn has_no_wrong_answer(request: Request, edits: [Edit]) -> Bool {
-  if request.answer is some(:page(rendering)) {
+  if request.answer is some(:page(rendering, _)) {
     rendering.page == request.page and is_fresh(rendering.page, rendering.job, edits)
   } else {
     true
@@ -116,7 +119,8 @@ fn plan(edit helpers: Pool, requests: [Request], everyone: Readers) {
 fn Desk.ask(edit self, name: Name, page: Page) -> Int {
   ticket = @next_ticket
   @next_ticket += 1
-  answer = @cache.use(page).map(rendering => Answer.page(rendering))
+  answer = @cache.use(page)
+    .map(kept => Answer.page(kept, if kept.is_unused_guess { :ready_guess } else { :reused }))
   @requests.push(Request { ticket, page, answer })
   @readers.note_request(name, page, @contents, @cache)
   plan(edit @pool, @requests, @readers)
@@ -129,14 +133,16 @@ fn Desk.is_answered(self, ticket: Int) -> Bool {
 
 // Ends the request if it has been answered.
 fn Desk.collect(edit self, ticket: Int) -> Answer? {
-  claim if result is some(:page(rendering)) {
+  claim if result is some(:page(rendering, _)) {
     is_fresh(rendering.page, rendering.job, @edits) and any request in old @requests {
       request.ticket == ticket and request.page == rendering.page
     }
   }
 
   at = try @requests.find_where(request => request.ticket == ticket and request.answer is not none)
-  @requests.remove(at).answer
+  answer = @requests.remove(at).answer
+  if answer is some(:page(_, source)) { @sent.increment(source) }
+  answer
 }
 
 fn Desk.withdraw(edit self, ticket: Int) {
@@ -171,18 +177,43 @@ fn Desk.finish(edit self, id: Int, outcome: Outcome) {
   match outcome {
     :image(image) => {
       rendering = Rendering { page: job.page, job: id, image }
-      @cache.put(rendering)
-      answer_all(edit @requests, job.page, :page(rendering))
+      source: Source = if job.is_guess { :running_guess } else { :on_demand }
+      was_awaited = answer_all(edit @requests, job.page, :page(rendering, source))
+      @cache.put(Rendering { ..rendering, is_unused_guess: not was_awaited })
     }
     // A guess may have failed for its low priority, so a request for its page gets a new job.
-    :failed(reason) => if not job.is_guess { answer_all(edit @requests, job.page, :failed(reason)) }
+    :failed(reason) => if not job.is_guess {
+      _ = answer_all(edit @requests, job.page, :failed(reason))
+    }
   }
 
   plan(edit @pool, @requests, @readers)
 }
 
-fn answer_all(edit requests: [Request], page: Page, answer: Answer) {
+// Returns whether any request was waiting for the page.
+fn answer_all(edit requests: [Request], page: Page, answer: Answer) -> Bool {
+  var is_answered = false
   for edit request in requests {
-    if request.page == page and request.answer is none { request.answer = answer }
+    if request.page != page or request.answer is not none { continue }
+    request.answer = if is_answered and answer is :page(rendering, _) {
+      :page(rendering, :reused)
+    } else {
+      answer
+    }
+
+    is_answered = true
+  }
+
+  is_answered
+}
+
+fn Desk.report(self) -> Report {
+  running = @pool.jobs.count(job => job.is_guess)
+  ready = @cache.renderings.count(kept => kept.is_unused_guess)
+  Report {
+    sent: @sent,
+    guesses_started: @pool.guesses_started,
+    guesses_open: running + ready,
+    readers: @readers.all,
   }
 }

@@ -269,3 +269,37 @@ test "guessing stops for a reader who jumps about, but not for others, and start
     expect read_pages("ann", [16, 17, 18, 19, 20, 21]) == [4, 4, 4, 4, 4, 0]
   })
 }
+
+fn expect_report(report: Str) { expect_reply("report\n", "ok {report.size + 1}\n{report}\n") }
+
+test "the report says where pages came from, and what became of the guesses" {
+  with_daemon("--helpers 1", () => {
+    expect read_pages("bo", [1, 2]) == [4, 0]
+    expect seconds_for("bo", 3) == 0  // 4 and 5 are guessed.
+    expect seconds_for("bo", 4) == 4  // 5, 6 and 7 are guessed.
+    wait(1m)
+    announce("optics", 6)
+    expect read_pages("ann", [3, 2]) == [0, 0]
+
+    expect_report("""
+      pages sent: 6
+        guessed in time: 2 (33%)
+        guess was under way: 1 (17%)
+        rendered for an earlier request: 2 (33%)
+        rendered on demand: 1 (17%)
+      guesses started: 6
+        paid off: 3 (50%)
+        still open: 1 (17%)
+        wasted: 2 (33%)
+      reader ann: backward, used 0 of the last 0 guesses
+      reader bo: forward, used 3 of the last 5 guesses
+      """)
+  })
+}
+
+test "a report before any request has no percentages" {
+  with_daemon("", () => {
+    report = exchange("report\nbye\n", 1000)
+    expect report.contains("guesses started: 0\n  paid off: 0\n") and not report.contains("%")
+  })
+}

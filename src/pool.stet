@@ -12,6 +12,7 @@ pub type Pool {
   pub readonly size: HelperCount,
   pub readonly jobs: List<Job> = [],  // The oldest is first.
   pub readonly next_id: Int = 0,
+  pub readonly guesses_started: Int = 0,
 }
   claim @jobs.size <= @size
 
@@ -65,6 +66,7 @@ fn Pool.start(edit self, page: Page, is_guess: Bool) {
 
   @jobs.push(Job { id: @next_id, page, is_guess })
   @next_id += 1
+  if is_guess { @guesses_started += 1 }
 }
 
 // Returns each job once, to the caller that's to start its process.

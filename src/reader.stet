@@ -6,7 +6,12 @@ import ./outline { Outline }
 pub const max_lookahead = 3
 const verdicts_kept = 8
 
-pub type Pattern = forward | backward | figures_forward | figures_backward
+pub table Pattern  | label: Str {
+  forward          | "forward"
+  backward         | "backward"
+  figures_forward  | "forward by figures"
+  figures_backward | "backward by figures"
+}
 
 fn Pattern.step(self, contents: Outline, from: Page) -> Page? {
   match self {

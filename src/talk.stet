@@ -14,13 +14,14 @@ pub const options: listener.Options = listener.Options {
   shutdown_timeout: 4s,
 }
 
-type Command = page(reader: Name, page: Page) | edited(Page)
+type Command = page(reader: Name, page: Page) | edited(Page) | report
 
 fn parse_command(line: [u8]) -> Command? {
   match (try line.utf8()).words().list() {
     ["page", reader, chapter, number] =>
       :page(try book.parse_name(reader), try Page.parse(chapter, number))
     ["edit", chapter, number] => :edited(try Page.parse(chapter, number))
+    ["report"] => :report
     else => none
   }
 }
@@ -35,6 +36,7 @@ pub fn handle_connection(edit connection: listener.Connection) {
     match command {
       :page(reader, page) => send_page(edit connection, reader, page)
       :edited(page) => announce_edit(edit connection, page)
+      :report => send_ok(edit connection, Previews.report().text())
     }
 
     connection.flush()  // A reply mustn't be held back while the next request waits.
@@ -50,7 +52,7 @@ fn send_page(edit connection: listener.Connection, reader: Name, page: Page) {
   loop {
     match Previews.collect(ticket.number) {
       // Nothing may wait between collecting a page and sending it, or an edit could come between.
-      some(:page(rendering)) => return send_ok(edit connection, rendering.image.value)
+      some(:page(rendering, _)) => return send_ok(edit connection, rendering.image.value)
       some(:failed(reason)) => return send_error(edit connection, reason)
       none => {
         result =
