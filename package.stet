@@ -3,6 +3,7 @@ stet 55 sha384:26ddffcae810c9e652173bd82c143449b901fbec22662ef3d37be99e9c436ea6b
 // All that this program may access. If its code needs more, stet check says what to add.
 limits src/main.stet
   may listen on $--socket
+  may connect to $--socket
   // The socket is never read as a file, but check can't tell which path settings.on_reload is given.
   may read $--outline, $--socket
   may run $--helper *

@@ -6,6 +6,8 @@ import settings
 import tasks
 import unix
 import server/listener
+import ./book { Name, PageNumber }
+import ./client
 import ./desk { Desk, Previews }
 import ./helper { Helper }
 import ./outline { Outline }
@@ -20,7 +22,10 @@ data Options {
 }
 
 type Command =
-  | serve(Serve)  // run the daemon
+  | serve(Serve)                                         // run the daemon
+  | page(reader: Name, chapter: Name, page: PageNumber)  // print a page's preview
+  | edited(chapter: Name, page: PageNumber)              // announce an edit that has been saved
+  | report                                               // say how often guessing has paid off
 
 data Serve {
   outline: cli.File,           // the list of chapters, which is read again when it changes
@@ -34,6 +39,8 @@ type CacheSize = Int where 0 <= it <= 1 << 36
 type Timeout = Duration where it > 0s
 
 Options is cli.Cli { socket as "-s --socket PATH", command as "COMMAND" }
+
+Command is cli.Cli { edited as "edit" }
 
 Serve is cli.Cli {
   helper as "--helper PROGRAM", timeout as "--timeout DURATION"
@@ -71,9 +78,18 @@ fn serve(socket: Path, options: Serve) -> u8 {
   }
 }
 
+fn print_reply(socket: Path, request: Str) -> u8 {
+  io.write_stdout(client.call(socket, request)) catch e { return io.report(1, "previews: {e}") }
+  0
+}
+
 fn main() -> u8 {
   options = cli.read<Options>("previews") catch e { return cli.report(e) }
+  socket = options.socket.path()
   match options.command {
-    :serve(serve_options) => serve(options.socket.path(), serve_options)
+    :serve(serve_options) => serve(socket, serve_options)
+    :page(reader, chapter, page) => print_reply(socket, "page {reader} {chapter} {page}")
+    :edited(chapter, page) => print_reply(socket, "edit {chapter} {page}")
+    :report => print_reply(socket, "report")
   }
 }

@@ -2,7 +2,9 @@
 import exec { Script }
 import net
 import tasks
-import server/scenarios { becomes_true, main_host, run_command, start_command, wait, write_file }
+import server/scenarios {
+  CommandResult, becomes_true, main_host, run_command, start_command, wait, write_file,
+}
 
 with scenarios
 
@@ -301,5 +303,24 @@ test "a report before any request has no percentages" {
   with_daemon("", () => {
     report = exchange("report\nbye\n", 1000)
     expect report.contains("guesses started: 0\n  paid off: 0\n") and not report.contains("%")
+  })
+}
+
+test "the commands fetch a page, announce an edit and print the report" {
+  with_daemon("", () => {
+    expect run_command("-s book.sock page ann optics 3") == CommandResult { stdout: "optics 3" }
+    set_page("optics", 3, "new 3")
+    expect run_command("-s book.sock edit optics 3") == CommandResult {}
+    expect run_command("-s book.sock page ann optics 3") == CommandResult { stdout: "new 3" }
+    expect run_command("-s book.sock report").stdout.starts_with("pages sent: 2\n")
+  })
+}
+
+test "a command that fails prints no page, and says why" {
+  with_daemon("", () => {
+    expect run_command("-s book.sock edit heat 1")
+      == CommandResult { exit_code: 1, stderr: "previews: no such chapter\n" }
+    expect run_command("-s other.sock report").exit_code == 1
+    expect run_command("-s book.sock page ann ../optics 1").exit_code == 2
   })
 }
