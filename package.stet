@@ -5,5 +5,5 @@ limits src/main.stet
   may listen on $--socket
   may connect to $--socket
   // The socket is never read as a file, but check can't tell which path settings.on_reload is given.
-  may read $--outline, $--socket
+  may read $--outline, /proc, $--socket
   may run $--helper *

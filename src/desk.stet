@@ -24,6 +24,7 @@ pub shared port Previews = Desk {
   announce_edit,
   launch,
   has_job,
+  is_requested,
   finish,
   report,
 }
@@ -169,6 +170,10 @@ fn Desk.announce_edit(edit self, edited: Page) {
 fn Desk.launch(edit self) -> Job? { @pool.launch() }
 
 fn Desk.has_job(self, id: Int) -> Bool { @pool.has_job(id) }
+
+fn Desk.is_requested(self, page: Page) -> Bool {
+  @requests.any(request => request.page == page and request.answer is none)
+}
 
 // Takes a helper's result, which is ignored if its job has been dropped.
 fn Desk.finish(edit self, id: Int, outcome: Outcome) {

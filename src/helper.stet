@@ -20,7 +20,10 @@ pub fn Helper.check_exists(self) {
   exec.check_exists("{program}", exec.Start { overrides: exec.any_environment() })
 }
 
-fn Helper.start(self, page: Page, is_guess: Bool) -> exec.StartResult {
+// A helper at work on one page. Dropping it kills the helper.
+pub type Run { process: children.Children<Page>, pub readonly pid: Int? }
+
+pub fn Helper.start(self, page: Page, is_guess: Bool) -> Run {
   options = exec.Start {
     output: :pipe,
     error: :inherit,
@@ -30,20 +33,19 @@ fn Helper.start(self, page: Page, is_guess: Bool) -> exec.StartResult {
   }
 
   program = @program.setting()
-  exec.start("{program} {exec.any_argument(page.chapter)} {page.number}", options)
-}
-
-pub fn Helper.render(self, page: Page, is_guess: Bool) -> Image {
+  started = exec.start("{program} {exec.any_argument(page.chapter)} {page.number}", options)
   var process = children.Children<Page>.new(max_queued_bytes: 0)
-  _ = process.add(page, @start(page, is_guess), @timeout)
-  read_image(edit process)
+  _ = process.add(page, started, @timeout)
+  pid = process.child(page).map(child => Exec.pid(child))
+  Run { process, pid }
 }
 
-fn read_image(edit process: children.Children<Page>) -> Image {
+// Returns the page only if the helper printed all of it and then succeeded.
+pub fn Run.read_image(edit self) -> Image {
   var image = List<u8>()
   while not tasks.is_canceled() {
-    process.wait()
-    while process.next() is some(event) {
+    @process.wait()
+    while @process.next() is some(event) {
       match event {
         :output(_, bytes) => {
           if image.size + bytes.size > max_image_bytes { fail error_for(:too_large) }

@@ -3,6 +3,7 @@ import tasks
 import ./desk { Outcome, Previews }
 import ./helper { Helper, Image }
 import ./pool { Job }
+import ./starvation
 
 // The workers have no limit, so that a new job never waits for a killed helper to be gone.
 pub fn run_jobs(typesetter: Helper) {
@@ -26,10 +27,33 @@ fn run_job(typesetter: Helper, job: Job) -> Outcome {
 }
 
 fn render_while_needed(typesetter: Helper, job: Job) -> Image {
+  var run = typesetter.start(job.page, job.is_guess)
+  pid = run.pid
   tasks.cancel_when(
-    () => typesetter.render(job.page, job.is_guess),
+    () => run.read_image(),
     () => {
-      _ = desk.changed.wait_until(() => not Previews.has_job(job.id))
+      if job.is_guess and pid is some(known) {
+        watch_guess(job, known)
+      } else {
+        _ = wait_for_drop(job, forever)
+      }
     },
   )
+}
+
+// Returns false if the job is still needed after that time.
+fn wait_for_drop(job: Job, time: Duration) -> Bool {
+  desk.changed.wait_until(time, () => not Previews.has_job(job.id)) or tasks.is_canceled()
+}
+
+// Returns when the job is dropped, or when its low priority is holding up a reader. Only root could
+// raise that priority, so the guess is stopped, and the desk starts the page again as a request.
+fn watch_guess(job: Job, pid: Int) {
+  while desk.changed.wait_until(
+    () => Previews.is_requested(job.page) or not Previews.has_job(job.id)
+  ) {
+    before = starvation.sample(pid)
+    if wait_for_drop(job, starvation.interval) { return }
+    if starvation.is_starved(before, starvation.sample(pid)) { return }
+  }
 }

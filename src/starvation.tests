@@ -1,0 +1,15 @@
+test parse_stat {
+  "7 (tex) R 1 7 7 0 -1 0 9 9 9 9 1 20 300 4000 39 19 1" => Sample { ticks: 4321, wants_processor: true }
+  "7 (a) R (b) S 1 7 7 0 -1 0 9 9 9 9 1 0 0 0 39 19 1" => Sample { ticks: 1, wants_processor: false }
+  "7 (tex) R 1 7" => none
+  ""              => none
+}
+
+fn running(ticks: Int) -> Sample { Sample { ticks, wants_processor: true } }
+
+test is_starved {
+  running(100), running(101)          => true
+  running(100), running(112)          => false  // It has half of a processor.
+  Sample { ticks: 100 }, running(100) => false  // It has only just woken.
+  running(100), Sample {}             => false  // It has exited.
+}

@@ -1,0 +1,132 @@
+#!/usr/bin/env python3
+"""Tests the built daemon, $PROGRAM, with real processes, priorities and sockets."""
+import contextlib
+import os
+import socket
+import subprocess
+import time
+
+PROGRAM = os.environ["PROGRAM"]
+
+# The chapter's name says how this typesetter behaves. It notes its process id and its niceness.
+HELPER = """#!/bin/sh
+echo $$ > "pid-$1-$2"
+case $1 in
+  busy) [ "$(nice)" != 19 ] || sh -c 'while :; do :; done' ;;
+  slow) sleep 1 ;;
+  stuck) [ "$2" = 1 ] || { trap '' TERM; setsid sleep 60 & echo $! > pid-orphan; wait; } ;;
+  leaves) (echo first half; sleep 60; echo second half) & sleep 0.2; exit 0 ;;
+esac
+echo "$1 $2 at $(nice)"
+"""
+USUAL = os.nice(0)
+
+
+def write(path, text):
+    with open(path + ".new", "w") as file:
+        file.write(text)
+    os.rename(path + ".new", path)
+
+
+def wait_until(condition):
+    deadline = time.monotonic() + 30
+    while not condition():
+        assert time.monotonic() < deadline, "it never happened"
+        time.sleep(0.02)
+
+
+def pid_in(path):
+    wait_until(lambda: os.path.exists(path) and open(path).read().endswith("\n"))
+    return int(open(path).read())
+
+
+def is_running(pid):
+    try:
+        return open(f"/proc/{pid}/stat").read().rpartition(")")[2].split()[0] != "Z"
+    except OSError:
+        return False
+
+
+@contextlib.contextmanager
+def daemon(*flags, prefix=()):
+    for name in os.listdir():
+        if name.startswith("pid-"):
+            os.remove(name)
+    command = [*prefix, PROGRAM, "-s", "sock", "serve", "--outline", "outline", "--helper", "./helper"]
+    process = subprocess.Popen([*command, *flags], stdout=subprocess.PIPE)
+    try:
+        assert process.stdout.readline() == b"listening on sock\n"
+        yield process
+    finally:
+        process.kill()
+        process.wait()
+
+
+class Viewer:
+    def __init__(self):
+        self.link = socket.socket(socket.AF_UNIX)
+        self.link.connect("sock")
+        self.link.settimeout(30)
+        self.replies = self.link.makefile("rb")
+
+    def send(self, request):
+        self.link.sendall(request.encode() + b"\n")
+
+    def receive(self):
+        kind, rest = self.replies.readline().split(b" ", 1)
+        return self.replies.read(int(rest)) if kind == b"ok" else b"error " + rest
+
+    def ask(self, request):
+        self.send(request)
+        return self.receive().decode().strip()
+
+
+def test_a_guess_has_low_priority_and_a_request_keeps_its_work():
+    with daemon("--helpers", "1"):
+        viewer = Viewer()
+        assert viewer.ask("page ann slow 1") == f"slow 1 at {USUAL}"
+        assert viewer.ask("page ann slow 2") == "slow 2 at 19"
+
+
+def test_a_starved_guess_starts_again_at_full_priority():
+    pin = ("taskset", "-c", str(min(os.sched_getaffinity(0))))
+    hog = subprocess.Popen([*pin, "timeout", "40", "sh", "-c", "while :; do :; done"])
+    try:
+        with daemon("--helpers", "1", prefix=pin):
+            viewer = Viewer()
+            assert viewer.ask("page ann busy 1") == f"busy 1 at {USUAL}"
+            assert viewer.ask("page ann busy 2") == f"busy 2 at {USUAL}"
+    finally:
+        hog.terminate()
+        hog.wait()
+
+
+def test_a_guess_is_killed_with_all_that_it_started():
+    for event in ["page bo plain 9", "edit stuck 2", "SIGTERM", "SIGKILL"]:
+        with daemon("--helpers", "1") as process:
+            assert Viewer().ask("page ann stuck 1") == f"stuck 1 at {USUAL}"
+            pids = [pid_in("pid-stuck-2"), pid_in("pid-orphan")]
+            assert all(map(is_running, pids))
+            if event == "SIGTERM":
+                process.terminate()
+                assert process.wait(30) == 0
+            elif event == "SIGKILL":
+                process.kill()
+            else:
+                assert not Viewer().ask(event).startswith("error")
+            wait_until(lambda: not any(map(is_running, pids)))
+
+
+def test_a_helper_that_exits_before_its_typesetter_gives_no_page():
+    with daemon():
+        assert Viewer().ask("page ann leaves 1") == "error the helper's output was cut off"
+
+
+write("helper", HELPER)
+os.chmod("helper", 0o755)
+write("outline", "".join(f"{name} 9\n" for name in ["busy", "slow", "stuck", "leaves", "plain"]))
+for name, test in list(globals().items()):
+    if name.startswith("test_"):
+        began = time.monotonic()
+        test()
+        print(f"{name}: {time.monotonic() - began:.1f} s", flush=True)
