@@ -324,3 +324,29 @@ test "a command that fails prints no page, and says why" {
     expect run_command("-s book.sock page ann ../optics 1").exit_code == 2
   })
 }
+
+test "whenever an edit comes, nobody who is waiting or asks later is sent the old page" {
+  with_daemon("--helpers 2", () => {
+    edit_time = each(2s, 3900ms, 4s, 4010ms, 5s)
+    replies = simulate(only: [], () => tasks.map_index(3, i => {
+      if i == 0 {
+        wait(edit_time)
+        for number in [1, 2] { set_page("optics", number, "edited {number}") }
+        announce("optics", 1)
+        acknowledged = Clock.monotonic()
+        expect_reply("page cy optics 2\n", "ok 8\nedited 2")
+        return ("", acknowledged)
+      }
+
+      (exchange("page reader-{i} optics {i}\n", 13), Clock.monotonic())
+    }))
+
+    // An old page is only allowed if it was already on its way, which takes moments at most.
+    for number in 1..=2 {
+      (reply, arrived) = replies[number]
+      if reply != "ok 8\nedited {number}" {
+        expect reply == "ok 8\noptics {number}" and arrived < replies[0].1 + 500ms
+      }
+    }
+  })
+}

@@ -1,0 +1,126 @@
+// Plays readers, an editor and helpers against the desk, in any order, and compares each page that
+// it hands out with a model of the book's text.
+type Person = ann | bo
+type Chapter = optics | waves
+type Number = Int where 1 <= it <= 6
+type Pick = Int where 0 <= it <= 3  // Which of the open requests, or of the helpers at work.
+
+type Step =
+  | ask(Person, Chapter, Number)
+  | turn_page(Person)
+  | hang_up(Pick)
+  | collect(Pick)
+  | change(Chapter, Number)
+  | launch
+  | succeed(Pick)
+  | crash(Pick)
+
+type World {
+  desk: Desk,
+  changes: List<Page> = [],
+  places: Map<Person, Page> = Map(),
+  waiting: List<(Int, Page)> = [],
+  // Each helper's job, and the text that it read as it began. One that was killed may still finish.
+  working: List<(Int, Text)> = [],
+  pages_received: Int = 0,
+}
+
+fn World.text_of(self, page: Page) -> Text {
+  version = @changes.count(at => at.chapter == page.chapter and at.number <= page.number)
+  "{page.chapter} {page.number} v{version}"
+}
+
+fn World.ask(edit self, person: Person, page: Page) {
+  @places[person] = page
+  @waiting.push((@desk.ask(person.name, page), page))
+}
+
+fn World.play(edit self, step: Step) {
+  match step {
+    :ask(person, chapter, number) => @ask(person, Page { chapter: chapter.name, number })
+    :turn_page(person) => if @places.get(person) is some(page) {
+      @ask(person, Page { ..page, number: page.number + 1 })
+    }
+    :hang_up(pick) => if pick < @waiting.size { @desk.withdraw(@waiting.remove(pick).0) }
+    :collect(pick) => if @waiting.get(pick) is some((ticket, page)) {
+      answer = @desk.collect(ticket) else return
+      if answer is :page(rendering, _) {
+        expect rendering.image.utf8_lossy() == @text_of(page)
+        @pages_received += 1
+      }
+
+      @waiting.remove(pick)
+    }
+    :change(chapter, number) => {
+      @changes.push(Page { chapter: chapter.name, number })
+      @desk.announce_edit(Page { chapter: chapter.name, number })
+    }
+    :launch => while @desk.launch() is some(job) { @working.push((job.id, @text_of(job.page))) }
+    :succeed(pick) => if pick < @working.size {
+      (id, text) = @working.remove(pick)
+      @desk.finish(id, :image(Frozen.of(copy text.bytes)))
+    }
+    :crash(pick) => if pick < @working.size { @desk.finish(@working.remove(pick).0, :failed("")) }
+  }
+}
+
+// Lets the helpers work until there's nothing left to do.
+fn World.settle(edit self) {
+  @play(:launch)
+  for _ in 0..@working.size + @waiting.size + 6 {  // Each of the two readers has three guesses.
+    @play(:succeed(0))
+    @play(:launch)
+  }
+
+  expect @working.is_empty()
+}
+
+fn new_world(helpers: HelperCount, cache_bytes: Size) -> World {
+  contents = outline.parse("optics 6 figures 2 5\nwaves 6 figures 3") catch e { panic("{e}") }
+  World { desk: Desk.new(contents, helpers, cache_bytes) }
+}
+
+test "every request is answered, with the latest text, and no page is worked on twice at once" (
+  steps: List<Step>,
+  helpers: Pick,
+  cache_bytes: u8,
+) {
+  var world = new_world(helpers + 1, cache_bytes)
+  for step in steps {
+    world.play(step)
+    pages =
+      world.desk.pool.jobs.map(job => job.page) + world.desk.cache.renderings.map(kept => kept.page)
+    expect Set.of(pages).size == pages.size
+  }
+
+  world.settle()
+  for _ in 0..world.waiting.size { world.play(:collect(0)) }
+  expect world.waiting.is_empty()
+
+  totals = world.desk.report()
+  expect totals.sent.values().sum() == world.pages_received
+  paid_off = (totals.sent.get(:ready_guess) else 0) + (totals.sent.get(:running_guess) else 0)
+  expect paid_off + totals.guesses_open <= totals.guesses_started
+}
+
+test "an edit takes back an answer that hasn't been collected" {
+  var world = new_world(1, 100)
+  for step in [Step.ask(:ann, :optics, 3), :launch, :succeed(0), :change(:optics, 1), :collect(0)] {
+    world.play(step)
+  }
+
+  expect world.pages_received == 0
+  world.settle()
+  world.play(:collect(0))
+  expect world.pages_received == 1
+}
+
+test "the reader who has been away longest is forgotten to make room" {
+  var world = new_world(1, 100)
+  for n in 0..=1000 {
+    world.desk.withdraw(world.desk.ask("reader-{n}", Page { chapter: "waves", number: 6 }))
+  }
+
+  known = world.desk.report().readers.map(reader => reader.name)
+  expect known.size == 1000 and not known.has("reader-0")
+}
