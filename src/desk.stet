@@ -11,8 +11,13 @@ import ./pool { HelperCount, Job, Pool }
 import ./readers { Readers }
 import ./report { Report, Source }
 
-// Wakes the tasks that are waiting for an answer, for a job to launch or for one to be dropped.
+// Wakes the tasks that are waiting for a job to launch or to be dropped.
 pub const changed = tasks.Notify.new()
+
+const answer_added = tasks.Notify.new()
+
+// Each request is woken by itself, so that an event doesn't wake everyone in a long queue.
+pub fn answered(ticket: Int) -> tasks.Notify { answer_added.derive(ticket) }
 
 pub shared port Previews = Desk {
   set_outline,
@@ -111,7 +116,8 @@ fn plan(edit helpers: Pool, requests: [Request], everyone: Readers) {
   claim serves_requests_first(helpers, requests)
   claim only_guesses_with_merit(helpers, requests, everyone)
 
-  requested = requests.filter(request => request.answer is none).map(request => request.page)
+  requested =
+    requests.filter_map(request => if request.answer is none { request.page } else { none })
   helpers.assign(requested, everyone.pending_guesses())
   changed.wake_all()
 }
@@ -206,6 +212,7 @@ fn answer_all(edit requests: [Request], page: Page, answer: Answer) -> Bool {
       answer
     }
 
+    answered(request.ticket).wake_all()
     is_answered = true
   }
 

@@ -55,8 +55,11 @@ fn send_page(edit connection: listener.Connection, reader: Name, page: Page) {
       some(:page(rendering, _)) => return send_ok(edit connection, rendering.image.value)
       some(:failed(reason)) => return send_error(edit connection, reason)
       none => {
-        result =
-          connection.wait_for(desk.changed, forever, () => Previews.is_answered(ticket.number))
+        result = connection.wait_for(
+          desk.answered(ticket.number),
+          forever,
+          () => Previews.is_answered(ticket.number),
+        )
         if result is :peer_closed { fail listener.EndReason.closed }
       }
     }

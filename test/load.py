@@ -3,16 +3,20 @@
 import asyncio
 import os
 import random
+import resource
+import socket
 import subprocess
 import time
 
 PROGRAM = os.environ["PROGRAM"]
 LARGEST = 256 << 20
 VIEWERS, TURNS, PAGES = 200, 15, 60
+LONG_QUEUE = 3000
 
 # A page shows how many edits its chapter had had when the helper began.
 HELPER = f"""#!/bin/sh
 if [ "$1" = huge ]; then exec head -c $(({LARGEST} + $2 - 1)) /dev/zero; fi
+if [ "$1" = stuck ]; then exec sleep 60; fi
 read -r version < version
 echo "$2 $version"
 exec head -c 100000 /dev/zero
@@ -57,13 +61,22 @@ async def read_while_editing():
     assert (await ask(link, "report")).startswith(b"pages sent: %d\n" % (VIEWERS * TURNS))
 
 
+def join_queue(number):
+    link = socket.socket(socket.AF_UNIX)
+    link.connect("sock")
+    link.sendall(f"page reader-{number} stuck {number}\n".encode())
+    return link
+
+
 def fetch_huge(number):
     return subprocess.run([PROGRAM, "-s", "sock", "page", "ann", "huge", number], capture_output=True)
 
 
+most_files = resource.getrlimit(resource.RLIMIT_NOFILE)[1]
+resource.setrlimit(resource.RLIMIT_NOFILE, (most_files, most_files))
 write("helper", HELPER)
 os.chmod("helper", 0o755)
-write("outline", f"optics {PAGES}\nhuge 1\n")
+write("outline", f"optics {PAGES}\nhuge 1\nstuck 1\n")
 write("version", "0\n")
 command = [PROGRAM, "-s", "sock", "serve", "--outline", "outline", "--helper", "./helper"]
 daemon = subprocess.Popen(command, stdout=subprocess.PIPE)
@@ -74,6 +87,13 @@ try:
     began = time.monotonic()
     asyncio.run(asyncio.wait_for(read_while_editing(), 120))
     print(f"{VIEWERS * TURNS} pages and {acknowledged} edits: {time.monotonic() - began:.1f} s")
+
+    began = time.monotonic()
+    queue = [join_queue(n) for n in range(1, min(LONG_QUEUE, most_files // 4) + 1)]
+    subprocess.run([PROGRAM, "-s", "sock", "edit", "stuck", "1"], check=True, timeout=60)
+    print(f"an edit behind {len(queue)} requests: {time.monotonic() - began:.1f} s")
+    for link in queue:
+        link.close()
 
     began = time.monotonic()
     assert len(fetch_huge("1").stdout) == LARGEST
