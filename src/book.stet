@@ -1,5 +1,6 @@
 // The pages of a book. They're numbered from 1 in each chapter, so that a chapter can grow without
 // renaming the pages of the next.
+must only panic explicitly
 
 // The name of a chapter or a reader. A helper can't mistake one for an option or a path.
 pub type Name = Text where is_name(it), "has to be letters, digits, - and _, and not begin with -"

@@ -1,4 +1,6 @@
 // Rendered pages, of which the least recently used are dropped to stay within a size.
+must only panic explicitly
+
 import ./book { Page }
 import ./helper { Image }
 

@@ -1,5 +1,8 @@
 // The state that the connections and the helpers share. Each method handles one event, and then
 // decides afresh what the helpers should be doing.
+//
+// A panic in one of these methods would end the daemon, so their guards have to be proved, here and
+// in the modules that they call.
 must only panic explicitly
 
 import tasks

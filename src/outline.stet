@@ -1,5 +1,7 @@
 // The order of a book's chapters, their lengths, and where their figures are. An edit can change
 // those before the outline says so, so it steers guesses and never says which pages exist.
+must only panic explicitly
+
 import ./book { Name, Page, PageNumber }
 
 data Chapter { name: Name, pages: PageNumber, figures: List<PageNumber> }

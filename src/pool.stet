@@ -1,5 +1,7 @@
 // Decides which pages the helpers work on. It starts no process: src/runner.stet makes the real
 // ones match these jobs.
+must only panic explicitly
+
 import ./book { Page }
 
 pub type HelperCount = Int where it >= 1

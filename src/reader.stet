@@ -1,4 +1,6 @@
 // What one reader has been doing, and so which pages they'll probably want next.
+must only panic explicitly
+
 import ./book { Name, Page }
 import ./cache { Cache }
 import ./outline { Outline }

@@ -1,4 +1,6 @@
 // All the readers, whose guesses compete for the spare helpers.
+must only panic explicitly
+
 import ./book { Name, Page }
 import ./cache { Cache }
 import ./outline { Outline }
