@@ -19,3 +19,31 @@
 3. If most of my recent guesses went unused, no helper guesses for me.
 4. I get the page that I asked for, whole, or else an error.
 5. Guesses run at low priority, and no more pages are worked on at once than there are helpers.
+
+## Other rules
+- One turn of the page sets a reader's pattern. A new reader, or one who jumps, is taken to read
+  forward, unless they were following figures and landed on another.
+- One page is guessed at first, and up to three as the pattern holds. An edit that spoils a reader's
+  guesses takes them back to one.
+- A guess is unused once the reader asks for another page and it's no longer among the likely ones.
+- Guesses are only made when a reader asks for a page, so one that an edit cancels, that fails or
+  that falls out of the cache isn't rendered again before that.
+- The newest guess gives way to a request first. It's rendered later, and that doesn't count against
+  its reader, though the report counts the lost start as wasted.
+- A guess that a reader is waiting for starts again at full priority if it wants a processor and
+  gets under a quarter of one for 250 ms. Seeing that in a script's children needs a kernel with
+  /proc/PID/task/TID/children.
+- A reader is never sent a guess's error, and errors aren't cached.
+- A request doesn't wait for a killed helper to be gone, so there can briefly be more processes than
+  `--helpers`.
+- The outline is read again when it changes, or at SIGHUP, and a broken one is logged and ignored.
+  That doesn't count as an edit.
+- A chapter that isn't in the outline is an error. A page past its chapter's listed end goes to the
+  helper, since an edit may have added it.
+- A line that isn't a request gets an error, and closes the connection.
+- A page can be up to 256 MiB, and a request line 1,024 bytes. The latest 1,000 readers are
+  remembered.
+- A helper gets the daemon's environment and standard error. One that prints nothing, or exits while
+  something that it started is still running, has failed.
+- A command exits with 1 if the daemon reports an error or can't be reached, and with 2 for a bad
+  option. `serve` exits with 2 for a bad outline or helper, and with 1 if it can't listen.
