@@ -64,8 +64,8 @@ pub type Desk {
   claim every request in @requests { has_no_wrong_answer(request, @edits) }
 
   claim serves_requests_first(@pool, @requests)
-
   claim only_guesses_with_merit(@pool, @requests, @readers)
+  claim every request in @requests { request.ticket < @next_ticket }
 
 // A request only waits in the queue if every helper is working for other requests.
 spec fn serves_requests_first(helpers: Pool, requests: [Request]) -> Bool {
@@ -127,6 +127,10 @@ fn plan(edit helpers: Pool, requests: [Request], everyone: Readers) {
 
 // Returns the ticket to collect the answer with.
 fn Desk.ask(edit self, name: Name, page: Page) -> Int {
+  // The ticket is new, and can only be for this page.
+  claim result == old @next_ticket and @next_ticket > result
+  claim every request in @requests { request.ticket != result or request.page == page }
+
   ticket = @next_ticket
   @next_ticket += 1
   answer = @cache.use(page)
