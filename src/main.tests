@@ -59,6 +59,14 @@ test "a bad line closes the connection, and starts no helper" {
   })
 }
 
+test "a line that's never finished closes the connection" {
+  with_daemon("", () => {
+    began = Clock.monotonic()
+    expect exchange("page ann opticu", 100) == ""
+    expect Clock.monotonic() - began < 70s
+  })
+}
+
 test "a helper that fails, hangs or prints nothing gives an error, and never part of a page" {
   with_daemon("--timeout 10s", () => {
     (script, reason) = each(
@@ -266,6 +274,7 @@ test "guessing stops for a reader who jumps about, but not for others, and start
   with_daemon("--helpers 2", () => {
     _ = read_pages("ann", [1, 22, 7, 28, 14, 3, 24, 9])
     expect pages_started() == "1 2? 22 23? 7 8? 28 29? 14 15? 3 24 9"
+    expect exchange("report\nbye\n", 1000).contains("0 of the last 7 guesses, guessing stopped\n")
     expect read_pages("bo", [4, 5]) == [4, 0]
 
     expect read_pages("ann", [16, 17, 18, 19, 20, 21]) == [4, 4, 4, 4, 4, 0]
