@@ -1,22 +1,14 @@
 # Notes
 
 ## Open questions about the spec
-- **What if an edit is announced while a reply is already on its way?** Bytes that have been sent
-  can't be taken back, so a reply counts from its first byte. A request that's still waiting when
-  the edit arrives gets a new rendering.
-- **What if a reader asks for the very page that's being guessed?** The request takes over the
-  guess, and doesn't throw its work away. Linux won't let an ordinary user raise a priority again,
-  so if that helper is being kept off the processor, the page starts again at full priority.
-- **What are "recent" and "mostly"?** Five or more of the reader's last eight guesses.
-- **Does guessing ever start again?** Yes. The daemon goes on guessing on paper, with no helper, and
-  starts again once no more than four of the last eight were unused.
-- **Does a guess that an edit threw away count as unused?** Yes.
+None.
 
 ## Rules that must always hold
 1. I'm never sent a page that was rendered before an edit to it, or to an earlier page of its
-   chapter, was announced.
+   chapter, was announced. A reply counts from its first byte, so one that has begun is finished,
+   and a request that's still waiting gets a new rendering.
 2. My request never waits in the queue while a helper works on a guess.
-3. If most of my recent guesses went unused, no helper guesses for me.
+3. If five or more of my last eight guesses went unused, no helper guesses for me.
 4. I get the page that I asked for, whole, or else an error.
 5. Guesses run at low priority, and no more pages are worked on at once than there are helpers.
 
@@ -26,13 +18,17 @@
 - One page is guessed at first, and up to three as the pattern holds. An edit that spoils a reader's
   guesses takes them back to one.
 - A guess is unused once the reader asks for another page and it's no longer among the likely ones.
+  One that an edit threw away counts as unused too.
+- When guessing has stopped for a reader, the daemon goes on guessing on paper, with no helper. It
+  starts again once no more than four of the last eight were unused.
 - Guesses are only made when a reader asks for a page, so one that an edit cancels, that fails or
   that falls out of the cache isn't rendered again before that.
 - The newest guess gives way to a request first. It's rendered later, and that doesn't count against
   its reader, though the report counts the lost start as wasted.
-- A guess that a reader is waiting for starts again at full priority if it wants a processor and
-  gets under a quarter of one for 250 ms. Seeing that in a script's children needs a kernel with
-  /proc/PID/task/TID/children.
+- A request for the page that's being guessed takes over the guess, and keeps its work. Linux won't
+  let an ordinary user raise a priority again, so the page starts again at full priority if that
+  helper wants a processor and gets under a quarter of one for 250 ms. Seeing that in a script's
+  children needs a kernel with /proc/PID/task/TID/children.
 - A reader is never sent a guess's error, and errors aren't cached.
 - A request doesn't wait for a killed helper to be gone, so there can briefly be more processes than
   `--helpers`.
