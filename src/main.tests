@@ -359,3 +359,137 @@ test "whenever an edit comes, nobody who is waiting or asks later is sent the ol
     }
   })
 }
+
+// Changes the text of every page. A helper that has already started still prints the earlier text.
+fn save(text: Str) {
+  for number in 1..=30 { set_page("optics", number, text) }
+  for number in 1..20 { set_page("waves", number, text) }
+}
+
+const huge_size = 5_000_000
+
+fn huge_page() -> Text { "x".repeat(huge_size) }
+
+// Runs `scene` once bo has fetched optics 24, whose text is "old". Waves 20 is huge.
+fn with_kept_page(scene: fn()) {
+  with_daemon("--helpers 4", () => {
+    save("old")
+    set_page("waves", 20, huge_page())
+    expect seconds_for("bo", 24, "old") == 4
+    main_host().run_function(scene)
+  })
+}
+
+fn send(viewer: net.Conn, lines: Str) { expect Net.write(viewer, lines) is :sent }
+
+// Sends the lines on a new connection, which stays open.
+fn connect(lines: Str) -> net.Conn {
+  viewer = net.connect_at("book.sock") catch e { panic("the connection failed: {e}") }
+  send(viewer, lines)
+  viewer
+}
+
+// Reads `size` bytes, or fewer if the daemon hangs up first.
+fn receive(viewer: net.Conn, size: Int) -> Text {
+  var received = List<u8>()
+  while received.size < size and Net.read(viewer, edit received, size - received.size) is :ok(_) {}
+  received.utf8_lossy()
+}
+
+fn expect_to_receive(viewer: net.Conn, replies: Str) {
+  expect receive(viewer, replies.size) == replies
+}
+
+fn expect_kept_page_soon(text: Str) {
+  wait(500ms)
+  _ = seconds_for("bo", 24, text)
+}
+
+test "edits that are sent together all take effect, though their replies are never read" {
+  with_kept_page(() => {
+    save("new")
+    Net.close(connect("edit waves 1\nedit optics 1\n"))
+    expect_kept_page_soon("new")
+  })
+}
+
+test "an edit takes effect at once, and only once, while its own connection waits for a page" {
+  with_kept_page(() => {
+    viewer = connect("page ann optics 10\n")
+    wait(1s)
+    save("new")
+    send(viewer, "edit optics 10\n")
+    expect_kept_page_soon("new")
+    expect_to_receive(viewer, "ok 3\nnewok 0\n")
+    expect seconds_for("bo", 24, "new") == 0
+    expect pages_started().words().list().count(page => page == "24") == 2
+  })
+}
+
+test "an edit takes effect though its viewer then closes, and the waiting request is withdrawn" {
+  with_kept_page(() => {
+    viewer = connect("page ann optics 10\n")
+    wait(1s)
+    save("new")
+    send(viewer, "edit optics 10\n")
+    if each(false, true) {
+      Net.close(viewer)
+    } else {
+      Net.shutdown(viewer)
+      expect receive(viewer, 100) == ""
+    }
+
+    expect_kept_page_soon("new")
+  })
+}
+
+test "an edit takes effect while an earlier reply is unread" {
+  with_kept_page(() => {
+    viewer = connect("page ann waves 20\n")
+    wait(5s)
+    save("new")
+    send(viewer, "edit optics 1\n")
+    reads_on = each(true, false)
+    if not reads_on { Net.close(viewer) }
+    expect_kept_page_soon("new")
+    if reads_on {
+      expect_to_receive(viewer, "ok {huge_size}\n{huge_page()}ok 0\n")
+    }
+  })
+}
+
+test "an edit takes effect at once behind 100 requests" {
+  with_kept_page(() => {
+    viewer = connect("page ann waves 10\n".repeat(100))
+    wait(1s)
+    save("new")
+    send(viewer, "edit optics 1\n")
+    expect_kept_page_soon("new")
+    expect_to_receive(viewer, "ok 3\nold".repeat(100) + "ok 0\n")
+  })
+}
+
+test "closing doesn't lose an edit behind 3,000 requests" {
+  with_kept_page(() => {
+    save("new")
+    Net.close(connect("page ann waves 10\n".repeat(3000) + "edit optics 1\n"))
+    expect_kept_page_soon("new")
+  })
+}
+
+test "an edit after a bad line doesn't count" {
+  with_kept_page(() => {
+    save("new")
+    viewer = connect("page ann waves 10\nhello\nedit optics 1\n")
+    expect receive(viewer, 100) == "ok 3\nnewerror bad request\n"
+    expect_kept_page_soon("old")
+  })
+}
+
+test "an edit without its newline doesn't count" {
+  with_kept_page(() => {
+    save("new")
+    Net.close(connect("edit optics 1"))
+    expect_kept_page_soon("old")
+  })
+}
