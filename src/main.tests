@@ -493,3 +493,89 @@ test "an edit without its newline doesn't count" {
     expect_kept_page_soon("old")
   })
 }
+
+// What a viewer may do around an edit. The lines between two pauses are sent in one write.
+type Move = ask(Repeats) | ask_large | edit_other | report | bad_line | long_line | pause
+type Repeats = Int where 1 <= it <= 150
+type Moves = List<Move> where it.size <= 4
+type Ending = reads_on | walks_away | closes | closes_sending_side
+
+const large_size = 100_000  // This is more than a simulated socket holds.
+
+type Viewer {
+  socket: net.Conn,
+  unsent: Text = "",
+  replies: List<Text> = [],  // What it's owed. Only the start of a report is listed.
+  has_sent_bad_line: Bool = false,
+}
+
+fn Viewer.request(edit self, line: Str, reply: Str) {
+  @unsent.add("{line}\n")
+  if not @has_sent_bad_line { @replies.push(reply) }
+  if reply == "error bad request" { @has_sent_bad_line = true }
+}
+
+fn Viewer.flush(edit self) {
+  expect Net.write(@socket, @unsent) is :sent or @has_sent_bad_line
+  @unsent.clear()
+}
+
+fn Viewer.play(edit self, move: Move) {
+  match move {
+    :ask(repeats) => for _ in 0..repeats { @request("page ann waves 10", "waves 10") }
+    :ask_large => @request("page ann waves 19", "x".repeat(large_size))
+    :edit_other => @request("edit waves 1", "")
+    :report => @request("report", "pages sent")
+    :bad_line => @request("hello", "error bad request")
+    :long_line => @request("report".pad_end(1025), "error bad request")
+    :pause => {
+      @flush()
+      wait(3s)
+    }
+  }
+}
+
+// Returns the next reply's body, or its error line.
+fn receive_reply(viewer: net.Conn) -> Text {
+  var header = ""
+  loop {
+    byte = receive(viewer, 1)
+    if byte is "" | "\n" { break }
+    header.add(byte)
+  }
+
+  size = header.strip_prefix("ok ")?.to_int() else return header
+  receive(viewer, size)
+}
+
+test "an edit takes effect once, unless it follows a bad line, whatever else its viewer does" (
+  before: Moves,
+  after: Moves,
+  ending: Ending,
+) {
+  with_kept_page(() => {
+    set_page("waves", 10, "waves 10")
+    set_page("waves", 19, "x".repeat(large_size))
+    set_page("optics", 24, "new")
+    var viewer = Viewer { socket: connect("") }
+    for move in before { viewer.play(move) }
+    text = if viewer.has_sent_bad_line { "old" } else { "new" }
+    is_near = viewer.replies.size <= 100
+    viewer.request("edit optics 1", "")
+    for move in after { viewer.play(move) }
+    viewer.flush()
+
+    if ending is :closes { Net.close(viewer.socket) }
+    if ending is :closes_sending_side { Net.shutdown(viewer.socket) }
+    is_due = is_near or ending is :closes | :closes_sending_side
+    if is_due { expect_kept_page_soon(text) }
+
+    if ending is :reads_on {
+      for reply in viewer.replies { expect receive_reply(viewer.socket).cut(':').0 == reply }
+    }
+
+    wait(2m)
+    waited = seconds_for("bo", 24, text)
+    expect waited == 0 or not is_due
+  })
+}
