@@ -5,12 +5,13 @@ None.
 
 ## Rules that must always hold
 1. I'm never sent a page that was rendered before an edit to it, or to an earlier page of its
-   chapter, was announced. A reply counts from its first byte, so one that has begun is finished,
-   and a request that's still waiting gets a new rendering.
+   chapter, was announced, whichever connection the edit came on. A reply counts from its first
+   byte, so one that has begun is finished, and a request that's still waiting gets a new rendering.
 2. My request never waits in the queue while a helper works on a guess.
 3. If five or more of my last eight guesses went unused, no helper guesses for me.
 4. I get the page that I asked for, whole, or else an error.
 5. Guesses run at low priority, and no more pages are worked on at once than there are helpers.
+6. Once I've sent an edit, it takes effect, whatever I then do with my connection.
 
 ## Other rules
 - One turn of the page sets a reader's pattern. A new reader, or one who jumps, is taken to read
@@ -36,7 +37,10 @@ None.
   That doesn't count as an edit.
 - A chapter that isn't in the outline is an error. A page past its chapter's listed end goes to the
   helper, since an edit may have added it.
-- A line that isn't a request gets an error, and closes the connection.
+- A viewer is cut off if it leaves a reply stuck for 60 s. Its edits still count until it has been
+  silent for 2 s. A line that stays unfinished for 60 s after the last reply also ends a connection.
+- After a viewer closes its sending side, it's still sent its replies up to the first page that isn't
+  ready. That request and the later ones get none, though their edits take effect.
 - A page can be up to 256 MiB, and a request line 1,024 bytes. The latest 1,000 readers are
   remembered.
 - A helper gets the daemon's environment and standard error. One that prints nothing, or exits while

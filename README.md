@@ -71,6 +71,15 @@ Names are letters, digits, `-` and `_`, and don't begin with `-`. Closing a conn
 sending side, withdraws the request that it's waiting for. Anyone who may write to the socket may do
 all of this, so set the daemon's umask or the folder's permissions to suit.
 
+Page requests and reports take their turns, but an edit is announced as soon as its whole line
+reaches the daemon, even while an earlier request is waiting or an earlier reply is unread. Only its
+reply waits for its turn. That holds with **up to 100 unanswered requests ahead of it**, and further
+back it may wait until it's that near. Closing a connection, or its sending side, never loses an edit
+that was sent whole, however far back it is.
+
+A line that isn't a request gets `error bad request` in its turn and ends the connection, and nothing
+after it counts. A line without its newline is no request.
+
 ## What's proved
 
 These are proved of the state that decides what to render and what to send, for any order of events:
@@ -83,8 +92,9 @@ These are proved of the state that decides what to render and what to send, for 
 - There are never more jobs than helpers, and the cached pages fit in the cache's size.
 
 The rest is only tested: that requests are answered at all, the patterns, the report, the protocol,
-and that real processes are started, given low priority and killed to match those jobs. The tests
-include a model of the book's text, simulated races, and real processes under load.
+that each edit that's sent is announced in time, and that real processes are started, given low
+priority and killed to match those jobs. The tests include a model of the book's text, simulated
+races, generated viewers that edit and leave, and real processes and sockets under load.
 
 ## The files
 
@@ -95,4 +105,5 @@ include a model of the book's text, simulated races, and real processes under lo
 | reader.stet, readers.stet | Patterns, guesses, and when guessing stops |
 | book.stet, outline.stet | Pages, and their order |
 | runner.stet, helper.stet, starvation.stet | The helpers' processes |
+| link.stet | A viewer's socket, which is read ahead for edits |
 | talk.stet, report.stet, client.stet, main.stet | The protocol and the commands |

@@ -26,7 +26,6 @@ pub shared port Previews = Desk {
   set_outline,
   has_chapter,
   ask,
-  is_answered,
   collect,
   withdraw,
   announce_edit,
@@ -139,10 +138,6 @@ fn Desk.ask(edit self, name: Name, page: Page) -> Int {
   @readers.note_request(name, page, @contents, @cache)
   plan(edit @pool, @requests, @readers)
   ticket
-}
-
-fn Desk.is_answered(self, ticket: Int) -> Bool {
-  @requests.any(request => request.ticket == ticket and request.answer is not none)
 }
 
 // Ends the request if it has been answered.

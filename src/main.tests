@@ -579,3 +579,41 @@ test "an edit takes effect once, unless it follows a bad line, whatever else its
     expect waited == 0 or not is_due
   })
 }
+
+test "a page that's kept isn't sent ahead of an edit that came with its request" {
+  with_kept_page(() => {
+    save("new")
+    expect_reply("page bo optics 24\nedit optics 1\n", "ok 3\nnewok 0\n")
+  })
+}
+
+test "a viewer that stops reading is cut off, and an edit far back still takes effect" {
+  with_kept_page(() => {
+    save("new")
+    viewer = connect("page ann waves 20\n".repeat(3000) + "edit optics 1\n")
+    wait(70s)
+    expect_kept_page_soon("new")
+    expect receive(viewer, huge_size).size < huge_size
+  })
+}
+
+test "a line may come in pieces, and its time limit doesn't cut short an earlier request" {
+  with_kept_page(() => {
+    save("new")
+    Exec.register("typeset", Script { steps: [:sleep(100s), :stdout("slow")] }, ["waves", "10"])
+    viewer = connect("page ann waves 10\nedit optics 2")
+    wait(90s)
+    expect_kept_page_soon("old")
+    send(viewer, "0\n")
+    expect_kept_page_soon("new")
+    expect_to_receive(viewer, "ok 4\nslowok 0\n")
+  })
+}
+
+test "a viewer that closes its sending side still gets the replies that are ready" {
+  with_kept_page(() => {
+    viewer = connect("edit waves 1\npage bo optics 24\npage ann waves 10\nedit waves 1\n")
+    Net.shutdown(viewer)
+    expect receive(viewer, 100) == "ok 0\nok 3\nold"
+  })
+}

@@ -4,8 +4,8 @@ import net
 import server/listener
 import ./book { Name, Page }
 import ./desk { Previews }
+import ./link { Command, Link }
 
-const max_line_bytes = 1024
 const no_chapter = "no such chapter"
 
 pub const options: listener.Options = listener.Options {
@@ -14,79 +14,64 @@ pub const options: listener.Options = listener.Options {
   shutdown_timeout: 4s,
 }
 
-type Command = page(reader: Name, page: Page) | edited(Page) | report
+pub fn handle_connection(edit connection: listener.Connection) {
+  var viewer = Link.new(connection.socket)
+  loop {
+    command = viewer.next(edit connection)
+    answer(edit viewer, command) catch reason {
+      viewer.read_to_end()
+      fail reason
+    }
 
-fn parse_command(line: [u8]) -> Command? {
-  match (try line.utf8()).words().list() {
-    ["page", reader, chapter, number] =>
-      :page(try book.parse_name(reader), try Page.parse(chapter, number))
-    ["edit", chapter, number] => :edited(try Page.parse(chapter, number))
-    ["report"] => :report
-    else => none
+    // A bad line closes the connection, since the client may be speaking some other protocol.
+    if command is :bad { return }
   }
 }
 
-pub fn handle_connection(edit connection: listener.Connection) {
-  loop {
-    connection.mark_idle()
-    line = connection.read_line(max_line_bytes)
-
-    // A bad line closes the connection, since the client may be speaking some other protocol.
-    command = parse_command(line) else return send_error(edit connection, "bad request")
-    match command {
-      :page(reader, page) => send_page(edit connection, reader, page)
-      :edited(page) => announce_edit(edit connection, page)
-      :report => send_ok(edit connection, Previews.report().text())
-    }
-
-    connection.flush()  // A reply mustn't be held back while the next request waits.
+fn answer(edit viewer: Link, command: Command) {
+  match command {
+    :page(reader, page) => send_page(edit viewer, reader, page)
+    :edited(page) => acknowledge_edit(edit viewer, page)
+    :report => send_ok(edit viewer, Previews.report().text())
+    :bad => send_error(edit viewer, "bad request")
   }
 }
 
 // A place in the queue, which is given up however the connection ends.
 unique type Ticket { number: Int } cleanup Previews.withdraw(number)
 
-fn send_page(edit connection: listener.Connection, reader: Name, page: Page) {
-  if not Previews.has_chapter(page.chapter) { return send_error(edit connection, no_chapter) }
+fn send_page(edit viewer: Link, reader: Name, page: Page) {
+  if not Previews.has_chapter(page.chapter) { return send_error(edit viewer, no_chapter) }
   ticket = Ticket { number: Previews.ask(reader, page) }
   loop {
     match Previews.collect(ticket.number) {
       // Nothing may wait between collecting a page and sending it, or an edit could come between.
-      some(:page(rendering, _)) => return send_ok(edit connection, rendering.image.value)
-      some(:failed(reason)) => return send_error(edit connection, reason)
-      none => {
-        result = connection.wait_for(
-          desk.answered(ticket.number),
-          forever,
-          () => Previews.is_answered(ticket.number),
-        )
-        if result is :peer_closed { fail listener.EndReason.closed }
-      }
+      some(:page(rendering, _)) => return send_ok(edit viewer, rendering.image.value)
+      some(:failed(reason)) => return send_error(edit viewer, reason)
+      none => viewer.wait_for(desk.answered(ticket.number))
     }
   }
 }
 
-fn announce_edit(edit connection: listener.Connection, page: Page) {
-  // This comes first, since a chapter that has left the outline may be put back with its old pages.
-  Previews.announce_edit(page)
-  if not Previews.has_chapter(page.chapter) { return send_error(edit connection, no_chapter) }
-  send_ok(edit connection, "")
+// The edit was announced when it was read.
+fn acknowledge_edit(edit viewer: Link, page: Page) {
+  if not Previews.has_chapter(page.chapter) { return send_error(edit viewer, no_chapter) }
+  send_ok(edit viewer, "")
 }
 
-fn send_ok(edit connection: listener.Connection, body: [u8]) {
-  connection.send("ok {body.size}\n")
-  connection.send(body)
+fn send_ok(edit viewer: Link, body: [u8]) {
+  // A small reply takes just one write.
+  start = body.first_items(4096)
+  viewer.send(concat(["ok {body.size}\n", start]))
+  viewer.send(body[start.size..])
 }
 
-fn send_error(edit connection: listener.Connection, message: Str) {
-  connection.send("error {message}\n")
-}
+fn send_error(edit viewer: Link, message: Str) { viewer.send("error {message}\n") }
 
 // The listener calls this when a connection ends, unless handle_connection returned normally.
 pub fn send_goodbye(socket: net.Conn, reason: listener.EndReason) {
   match reason {
     :full => _ = Net.write(socket, "error too many connections\n")
-    :too_long => _ = Net.write(socket, "error bad request\n")
-    :draining | :idle | :stopped(_) | :closed | :aborted => {}
+    :too_long | :draining | :idle | :stopped(_) | :closed | :aborted => {}
   }
 }

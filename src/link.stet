@@ -1,0 +1,153 @@
+// Reads and writes a viewer's socket. Whatever it's waiting for, it goes on reading, and announces
+// each edit as its line arrives. The commands then wait here for their turn to be answered.
+//
+// A listener.Connection can't show its input during a write, or after one has failed, so it's only
+// used to wait for a viewer who is owed nothing.
+import net
+import tasks
+import server/listener { Connection, EndReason }
+import ./book { Name, Page }
+import ./desk { Previews }
+
+const max_line_bytes = 1024
+const max_queued = 100  // With this many commands waiting for their turn, reading pauses.
+const read_bytes = 4096
+const write_timeout = 60s      // How long a viewer may leave a reply stuck.
+const last_input_timeout = 2s  // How long a viewer has to be silent before it's cut off.
+
+pub type Command = page(reader: Name, page: Page) | edited(Page) | report | bad
+
+fn parse_command(line: [u8]) -> Command? {
+  match (try line.utf8()).words().list() {
+    ["page", reader, chapter, number] =>
+      :page(try book.parse_name(reader), try Page.parse(chapter, number))
+    ["edit", chapter, number] => :edited(try Page.parse(chapter, number))
+    ["report"] => :report
+    else => none
+  }
+}
+
+// Removes the first line if it's whole. One that's too long is bad even before it ends.
+fn take_line(edit input: List<u8>) -> Command? {
+  (line, rest) = input.cut('\n')
+  if (line.strip_suffix("\r") else line).size > max_line_bytes { return :bad }
+  if rest is none { return none }
+  command: Command = parse_command(line) else :bad
+  input.remove_range(0, line.size + 1)
+  command
+}
+
+pub type Link {
+  socket: net.ConnId,
+  input: List<u8> = [],
+  queue: Deque<Command> = Deque(),
+  has_bad_line: Bool = false,
+  has_peer_closed: Bool = false,  // It will send no more, though it may still be reading.
+}
+
+pub fn Link.new(socket: net.ConnId) -> Link { Link { socket } }
+
+// Every line is taken here, so each edit is announced once, and nothing counts after a bad line.
+fn Link.take_command(edit self) -> Command? {
+  if @has_bad_line { return none }
+  command = try take_line(edit @input)
+  match command {
+    // Even if its chapter has left the outline, since it may be put back with its old pages.
+    :edited(page) => Previews.announce_edit(page)
+    :bad => @has_bad_line = true
+    :page(_, _) | :report => {}
+  }
+
+  command
+}
+
+// Once the peer has closed, all that's left is what the socket holds, so that needs no limit.
+fn Link.wants_input(self) -> Bool {
+  not @has_bad_line and (@queue.size < max_queued or @has_peer_closed)
+}
+
+// Queues the commands that have arrived, without waiting for more.
+fn Link.read_ahead(edit self) {
+  while @wants_input() {
+    if @take_command() is some(command) {
+      @queue.push_back(command)
+      if not tasks.yield_now() { fail EndReason.aborted }
+      continue
+    }
+
+    result = Net.read_some(@socket, edit @input, read_bytes)
+    if result is :closed | :broken { @has_peer_closed = true }
+    if result is :closed | :broken | :ok(0) { return }
+  }
+}
+
+// Returns the command whose turn it is, once the edits that are behind it have been announced.
+pub fn Link.next(edit self, edit connection: Connection) -> Command {
+  loop {
+    if @queue.pop_front() is some(command) {
+      @read_ahead()
+      return command
+    }
+
+    if @input.is_empty() { connection.mark_idle() }
+    connection.fill_buffer()
+    @input.extend(connection.buffered())
+    connection.skip(connection.buffered_size())
+    @read_ahead()
+  }
+}
+
+// Waits until `key` is woken or the peer does something. It fails if the peer has closed.
+pub fn Link.wait_for(edit self, key: tasks.Notify) {
+  if @has_peer_closed { fail EndReason.closed }
+  tasks.cancel_on_wake(key, () => {
+    if @wants_input() { _ = Net.wait_for_any([@socket], []) } else { @wait_for_close() }
+  })
+
+  if tasks.is_canceled() { fail EndReason.aborted }
+  @read_ahead()
+}
+
+fn Link.wait_for_close(edit self) {
+  if Net.wait_for_close(@socket) is :closed { @has_peer_closed = true }
+}
+
+// Waits until the peer does something or the socket has room, and returns whether it has room.
+fn Link.wait_for_peer_or_room(edit self) -> Bool {
+  socket = @socket
+  if @has_peer_closed { return Net.wait_for_any([], [socket]) is :ready(_) }
+  if @wants_input() {
+    return Net.wait_for_any([socket], [socket]) is :ready(sides) and sides.has(1)
+  }
+
+  tasks.race(() => @wait_for_close(), () => Net.wait_for_any([], [socket])).1 is :ready(_)
+}
+
+fn Link.wait_for_room(edit self) {
+  deadline = Clock.monotonic() + write_timeout
+  while Clock.monotonic() < deadline and not tasks.is_canceled() {
+    has_room = tasks.limit_waits(deadline - Clock.monotonic(), () => @wait_for_peer_or_room())
+    @read_ahead()
+    if has_room { return }
+  }
+
+  fail EndReason.aborted
+}
+
+pub fn Link.send(edit self, bytes: [u8]) {
+  var sent = 0
+  while sent < bytes.size {
+    :sent(count) = Net.write_some(@socket, bytes[sent..]) else fail EndReason.aborted
+    sent += count
+    if sent < bytes.size { @wait_for_room() }
+  }
+}
+
+// Announces the edits that are still to be read, on a connection that will get no more replies.
+pub fn Link.read_to_end(edit self) {
+  while not @has_bad_line and tasks.yield_now() {
+    if @take_command() is not none { continue }
+    result = tasks.limit_waits(last_input_timeout, () => Net.read(@socket, edit @input, read_bytes))
+    if result is not :ok(_) { return }
+  }
+}

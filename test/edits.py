@@ -1,0 +1,106 @@
+#!/usr/bin/env python3
+"""Sends edits to the built daemon, $PROGRAM, over real sockets that fill up, reset and close."""
+import contextlib
+import os
+import socket
+import subprocess
+import time
+
+PROGRAM = os.environ["PROGRAM"]
+HUGE = 5_000_000
+
+HELPER = f"""#!/bin/sh
+read -r text < text
+case $1 in
+  huge) exec head -c {HUGE} /dev/zero ;;
+  stuck) exec sleep 60 ;;
+esac
+printf %s "$text"
+"""
+
+
+def write(path, text):
+    with open(path + ".new", "w") as file:
+        file.write(text)
+    os.rename(path + ".new", path)
+
+
+def connect(lines):
+    link = socket.socket(socket.AF_UNIX)
+    link.connect("sock")
+    link.settimeout(30)
+    link.sendall(lines)
+    return link
+
+
+def receive(replies):
+    kind, rest = replies.readline().split(b" ", 1)
+    assert kind == b"ok", rest
+    return replies.read(int(rest))
+
+
+def kept_page():
+    with connect(b"page bo optics 24\n") as link, link.makefile("rb") as replies:
+        return receive(replies)
+
+
+def wait_for_new_page():
+    deadline = time.monotonic() + 20
+    while kept_page() != b"new":
+        assert time.monotonic() < deadline, "the edit never took effect"
+        time.sleep(0.02)
+
+
+@contextlib.contextmanager
+def daemon_with_old_page():
+    write("text", "old\n")
+    command = [PROGRAM, "-s", "sock", "serve", "--outline", "outline", "--helper", "./helper"]
+    process = subprocess.Popen([*command, "--helpers", "4"], stdout=subprocess.PIPE)
+    try:
+        assert process.stdout.readline() == b"listening on sock\n"
+        assert kept_page() == b"old"
+        write("text", "new\n")
+        yield process
+    finally:
+        process.kill()
+        process.wait()
+
+
+# Linux resets a connection that's closed with a reply unread.
+def test_no_way_of_closing_loses_an_edit():
+    for first in [b"edit stuck 1\n", b"page ann stuck 1\n", b"page ann huge 1\n"]:
+        for between in [0, 9000]:  # The second is most of what a socket holds.
+            for pause in [0, 0.1]:
+                for close in [socket.socket.close, lambda link: link.shutdown(socket.SHUT_WR)]:
+                    with daemon_with_old_page(), connect(first) as link:
+                        time.sleep(pause)
+                        link.sendall(b"page ann stuck 1\n" * between + b"edit optics 1\n")
+                        close(link)
+                        wait_for_new_page()
+
+
+def test_an_edit_passes_100_of_the_longest_requests_and_an_unread_reply():
+    with daemon_with_old_page(), connect((b"page ann huge 1".ljust(1024) + b"\r\n") * 100) as link:
+        link.recv(1, socket.MSG_PEEK)
+        link.sendall(b"edit optics 1\n")
+        wait_for_new_page()
+        replies = link.makefile("rb")
+        assert [len(receive(replies)) for _ in range(101)] == [HUGE] * 100 + [0]
+
+
+def test_a_viewer_that_never_reads_cannot_fill_the_daemon():
+    with daemon_with_old_page(), connect(b"page ann huge 1\n") as link:
+        link.settimeout(1)
+        with contextlib.suppress(socket.timeout):
+            link.sendall(b"report\n" * 1_000_000)
+            raise AssertionError("the daemon read it all")
+
+
+write("helper", HELPER)
+os.chmod("helper", 0o755)
+write("outline", "huge 1\nstuck 1\noptics 24\n")
+for name, test in list(globals().items()):
+    if name.startswith("test_"):
+        began = time.monotonic()
+        test()
+        print(f"{name}: {time.monotonic() - began:.1f} s", flush=True)
