@@ -617,3 +617,29 @@ test "a viewer that closes its sending side still gets the replies that are read
     expect receive(viewer, 100) == "ok 0\nok 3\nold"
   })
 }
+
+// A viewer asks for a page until its socket is full of replies that are `reply_size` long. After an
+// edit, every reply of which no byte had arrived has to have the new text.
+fn expect_only_begun_replies_are_old(reply_size: Int, is_own_edit: Bool) {
+  with_kept_page(() => {
+    size = reply_size - "ok {reply_size}\n".size
+    set_page("waves", 10, "o".repeat(size))
+    count = large_size / reply_size + 1
+    viewer = connect("page ann waves 10\n".repeat(count))
+    wait(10s)
+    set_page("waves", 10, "n".repeat(size))
+    if is_own_edit { send(viewer, "edit waves 1\n") } else { announce("waves", 1) }
+    wait(1s)
+
+    var arrived = List<u8>()
+    while Net.read_some(viewer, edit arrived, large_size) is :ok(n) and n > 0 {}
+    replies = arrived.utf8_lossy() + receive(viewer, count * reply_size - arrived.size)
+    begun = arrived.size.ceil_div(reply_size)
+    texts = replies.split('\n').list()[1..=count].map(body => body.first_bytes(1)).join("")
+    expect texts == "o".repeat(begun) + "n".repeat(count - begun)
+  })
+}
+
+test "an edit takes back a page that a full socket has kept from beginning" {
+  expect_only_begun_replies_are_old(32_768, is_own_edit: false)
+}
