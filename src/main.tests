@@ -643,3 +643,15 @@ fn expect_only_begun_replies_are_old(reply_size: Int, is_own_edit: Bool) {
 test "an edit takes back a page that a full socket has kept from beginning" {
   expect_only_begun_replies_are_old(32_768, is_own_edit: false)
 }
+
+type Doublings = Int where 0 <= it <= 5
+type Slack = Int where -2 <= it <= 2
+
+// These sizes fill the socket at, just before or just after the end of a reply.
+test "only the replies that had begun are old, wherever a socket fills and whoever edits" (
+  doublings: Doublings,
+  slack: Slack,
+  is_own_edit: Bool,
+) {
+  expect_only_begun_replies_are_old((2048 << doublings) + slack, is_own_edit)
+}
