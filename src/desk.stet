@@ -26,7 +26,8 @@ pub shared port Previews = Desk {
   set_outline,
   has_chapter,
   ask,
-  collect,
+  answer_to,
+  note_sent,
   withdraw,
   announce_edit,
   launch,
@@ -140,18 +141,24 @@ fn Desk.ask(edit self, name: Name, page: Page) -> Int {
   ticket
 }
 
-// Ends the request if it has been answered.
-fn Desk.collect(edit self, ticket: Int) -> Answer? {
+// The request stays open, so an edit can still take its answer back.
+fn Desk.answer_to(self, ticket: Int) -> Answer? {
   claim if result is some(:page(rendering, _)) {
-    is_fresh(rendering.page, rendering.job, @edits) and any request in old @requests {
-      request.ticket == ticket and request.page == rendering.page
-    }
+    is_fresh(rendering.page, rendering.job, @edits)
+      and any request in @requests { request.ticket == ticket and request.page == rendering.page }
   }
 
-  at = try @requests.find_where(request => request.ticket == ticket and request.answer is not none)
-  answer = @requests.remove(at).answer
-  if answer is some(:page(_, source)) { @sent.increment(source) }
-  answer
+  @requests[try @find_answered(ticket)].answer
+}
+
+// Ends a request whose reply has begun.
+fn Desk.note_sent(edit self, ticket: Int) {
+  at = @find_answered(ticket) else return
+  if @requests.remove(at).answer is some(:page(_, source)) { @sent.increment(source) }
+}
+
+fn Desk.find_answered(self, ticket: Int) -> Int? {
+  @requests.find_where(request => request.ticket == ticket and request.answer is not none)
 }
 
 fn Desk.withdraw(edit self, ticket: Int) {

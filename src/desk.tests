@@ -43,7 +43,8 @@ fn World.play(edit self, step: Step) {
     }
     :hang_up(pick) => if pick < @waiting.size { @desk.withdraw(@waiting.remove(pick).0) }
     :collect(pick) => if @waiting.get(pick) is some((ticket, page)) {
-      answer = @desk.collect(ticket) else return
+      answer = @desk.answer_to(ticket) else return
+      @desk.note_sent(ticket)
       if answer is :page(rendering, _) {
         expect rendering.image.utf8_lossy() == @text_of(page)
         @pages_received += 1

@@ -123,7 +123,7 @@ fn Link.wait_for_peer_or_room(edit self) -> Bool {
   tasks.race(() => @wait_for_close(), () => Net.wait_for_any([], [socket])).1 is :ready(_)
 }
 
-fn Link.wait_for_room(edit self) {
+pub fn Link.wait_for_room(edit self) {
   deadline = Clock.monotonic() + write_timeout
   while Clock.monotonic() < deadline and not tasks.is_canceled() {
     has_room = tasks.limit_waits(deadline - Clock.monotonic(), () => @wait_for_peer_or_room())
@@ -134,11 +134,16 @@ fn Link.wait_for_room(edit self) {
   fail EndReason.aborted
 }
 
+// Sends what the socket has room for, and returns how much that was. It never waits.
+pub fn Link.send_some(self, bytes: [u8]) -> Int {
+  :sent(count) = Net.write_some(@socket, bytes) else fail EndReason.aborted
+  count
+}
+
 pub fn Link.send(edit self, bytes: [u8]) {
   var sent = 0
   while sent < bytes.size {
-    :sent(count) = Net.write_some(@socket, bytes[sent..]) else fail EndReason.aborted
-    sent += count
+    sent += @send_some(bytes[sent..])
     if sent < bytes.size { @wait_for_room() }
   }
 }

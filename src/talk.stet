@@ -44,9 +44,20 @@ fn send_page(edit viewer: Link, reader: Name, page: Page) {
   if not Previews.has_chapter(page.chapter) { return send_error(edit viewer, no_chapter) }
   ticket = Ticket { number: Previews.ask(reader, page) }
   loop {
-    match Previews.collect(ticket.number) {
-      // Nothing may wait between collecting a page and sending it, or an edit could come between.
-      some(:page(rendering, _)) => return send_ok(edit viewer, rendering.image.value)
+    match Previews.answer_to(ticket.number) {
+      some(:page(rendering, _)) => {
+        // Nothing may wait between getting a page and its first byte, or an edit could come
+        // between.
+        (head, tail) = frame(rendering.image.value)
+        sent = viewer.send_some(head)
+        if sent > 0 {
+          Previews.note_sent(ticket.number)
+          viewer.send(head[sent..])
+          return viewer.send(tail)
+        }
+
+        viewer.wait_for_room()
+      }
       some(:failed(reason)) => return send_error(edit viewer, reason)
       none => viewer.wait_for(desk.answered(ticket.number))
     }
@@ -59,11 +70,17 @@ fn acknowledge_edit(edit viewer: Link, page: Page) {
   send_ok(edit viewer, "")
 }
 
-fn send_ok(edit viewer: Link, body: [u8]) {
-  // A small reply takes just one write.
+// Returns an `ok` reply in two parts, so that a small one takes one write and a large one isn't
+// copied.
+fn frame(body: [u8]) -> (List<u8>, [u8]) {
   start = body.first_items(4096)
-  viewer.send(concat(["ok {body.size}\n", start]))
-  viewer.send(body[start.size..])
+  (concat(["ok {body.size}\n", start]), body[start.size..])
+}
+
+fn send_ok(edit viewer: Link, body: [u8]) {
+  (head, tail) = frame(body)
+  viewer.send(head)
+  viewer.send(tail)
 }
 
 fn send_error(edit viewer: Link, message: Str) { viewer.send("error {message}\n") }
