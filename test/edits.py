@@ -2,6 +2,8 @@
 """Sends edits to the built daemon, $PROGRAM, over real sockets that fill up, reset and close."""
 import contextlib
 import os
+import resource
+import select
 import socket
 import subprocess
 import time
@@ -52,10 +54,10 @@ def wait_for_new_page():
 
 
 @contextlib.contextmanager
-def daemon_with_old_page():
+def daemon_with_old_page(prefix=()):
     write("text", "old\n")
     command = [PROGRAM, "-s", "sock", "serve", "--outline", "outline", "--helper", "./helper"]
-    process = subprocess.Popen([*command, "--helpers", "4"], stdout=subprocess.PIPE)
+    process = subprocess.Popen([*prefix, *command, "--helpers", "4"], stdout=subprocess.PIPE)
     try:
         assert process.stdout.readline() == b"listening on sock\n"
         assert kept_page() == b"old"
@@ -94,6 +96,37 @@ def test_a_viewer_that_never_reads_cannot_fill_the_daemon():
         with contextlib.suppress(socket.timeout):
             link.sendall(b"report\n" * 1_000_000)
             raise AssertionError("the daemon read it all")
+
+
+# It counts another viewer's replies, and not seconds, so that a slow machine doesn't fail it.
+def test_an_edit_is_not_held_up_by_other_new_connections():
+    most_files = resource.getrlimit(resource.RLIMIT_NOFILE)[1]
+    resource.setrlimit(resource.RLIMIT_NOFILE, (most_files, most_files))
+    with daemon_with_old_page(), connect(b"") as viewer, contextlib.ExitStack() as crowd:
+        replies = viewer.makefile("rb")
+        for number in range(1, min(3000, most_files // 4) + 1):
+            crowd.enter_context(connect(b"page reader-%d stuck %d\n" % (number, number)))
+        acknowledgment = select.poll()
+        acknowledgment.register(crowd.enter_context(connect(b"edit optics 1\n")), select.POLLIN)
+        overtaken = 0
+        while not acknowledgment.poll(0):
+            viewer.sendall(b"edit huge 1\n")
+            receive(replies)
+            overtaken += 1
+        assert overtaken < 3000, f"{overtaken} later requests overtook the edit"
+
+
+def test_an_edit_takes_effect_though_the_daemon_is_full():
+    for ahead in [b"", b"page ann stuck 1\n" * 3000]:
+        with daemon_with_old_page(["prlimit", "--nofile=256"]), contextlib.ExitStack() as crowd:
+            while (reply := crowd.enter_context(connect(b"edit stuck 1\n")).recv(99)) == b"ok 0\n":
+                pass
+            assert reply == b"error too many connections\n"
+            connect(ahead + b"edit optics 1\n").close()
+            time.sleep(1)
+            crowd.close()
+            time.sleep(1)
+            wait_for_new_page()
 
 
 write("helper", HELPER)
