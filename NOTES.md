@@ -1,7 +1,10 @@
 # Notes
 
 ## Open questions about the spec
-None.
+- **Does an edit count on a connection that's turned away because the daemon is full?** We say yes:
+  it's told `error too many connections`, and its edits take effect until it has been silent for
+  100 ms. But in a flood of connections, Stet's listener may reset one without showing it to the
+  daemon, and rule 6 can't be kept for that one. Only `ok 0` tells a sender for sure.
 
 ## Rules that must always hold
 1. I'm never sent a page that was rendered before an edit to it, or to an earlier page of its

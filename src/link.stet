@@ -12,8 +12,7 @@ import ./desk { Previews }
 const max_line_bytes = 1024
 const max_queued = 100  // With this many commands waiting for their turn, reading pauses.
 const read_bytes = 4096
-const write_timeout = 60s      // How long a viewer may leave a reply stuck.
-const last_input_timeout = 2s  // How long a viewer has to be silent before it's cut off.
+const write_timeout = 60s  // How long a viewer may leave a reply stuck.
 
 pub type Command = page(reader: Name, page: Page) | edited(Page) | report | bad
 
@@ -148,11 +147,12 @@ pub fn Link.send(edit self, bytes: [u8]) {
   }
 }
 
-// Announces the edits that are still to be read, on a connection that will get no more replies.
-pub fn Link.read_to_end(edit self) {
+// Announces the edits that are still to be read, on a connection that will get no more replies. It
+// returns once the peer has closed, or has been silent for `patience`.
+pub fn Link.read_to_end(edit self, patience: Duration) {
   while not @has_bad_line and tasks.yield_now() {
     if @take_command() is not none { continue }
-    result = tasks.limit_waits(last_input_timeout, () => Net.read(@socket, edit @input, read_bytes))
+    result = tasks.limit_waits(patience, () => Net.read(@socket, edit @input, read_bytes))
     if result is not :ok(_) { return }
   }
 }

@@ -12,6 +12,7 @@ pub const options: listener.Options = listener.Options {
   idle_timeout: forever,  // A viewer stays connected while its reader is at lunch.
   read_timeout: 60s,
   shutdown_timeout: 4s,
+  queues_new_callers: false,  // A new caller may have brought an edit.
 }
 
 pub fn handle_connection(edit connection: listener.Connection) {
@@ -19,7 +20,7 @@ pub fn handle_connection(edit connection: listener.Connection) {
   loop {
     command = viewer.next(edit connection)
     answer(edit viewer, command) catch reason {
-      viewer.read_to_end()
+      viewer.read_to_end(patience: 2s)
       fail reason
     }
 
@@ -88,7 +89,15 @@ fn send_error(edit viewer: Link, message: Str) { viewer.send("error {message}\n"
 // The listener calls this when a connection ends, unless handle_connection returned normally.
 pub fn send_goodbye(socket: net.Conn, reason: listener.EndReason) {
   match reason {
-    :full => _ = Net.write(socket, "error too many connections\n")
+    :full => {
+      _ = Net.write(socket, "error too many connections\n")
+      Net.shutdown(socket)
+
+      // A save script may never read that error, so its edits still have to count. The wait is
+      // short, since the listener only turns a few clients away at a time.
+      var viewer = Link.new(socket.id())
+      viewer.read_to_end(patience: 100ms)
+    }
     :too_long | :draining | :idle | :stopped(_) | :closed | :aborted => {}
   }
 }
