@@ -655,3 +655,15 @@ test "only the replies that had begun are old, wherever a socket fills and whoev
 ) {
   expect_only_begun_replies_are_old((2048 << doublings) + slack, is_own_edit)
 }
+
+test "closing the sending side brings an edit forward, and the reply that has begun is finished" {
+  with_kept_page(() => {
+    viewer = connect("page ann waves 20\n" + "page ann waves 10\n".repeat(3000))
+    wait(5s)
+    save("new")
+    send(viewer, "edit optics 1\n")
+    Net.shutdown(viewer)
+    expect_kept_page_soon("new")
+    expect receive(viewer, 2 * huge_size) == "ok {huge_size}\n{huge_page()}"
+  })
+}
