@@ -42,8 +42,8 @@
   helper, since an edit may have added it.
 - A viewer is cut off if it leaves a reply stuck for 60 s. Its edits still count until it has been
   silent for 2 s. A line that stays unfinished for 60 s after the last reply also ends a connection.
-- After a viewer closes its sending side, it's still sent its replies up to the first page that isn't
-  ready. That request and the later ones get none, though their edits take effect.
+- After a viewer closes its sending side, it's still sent its replies up to the first page that
+  isn't ready. That request and the later ones get none, though their edits take effect.
 - A page can be up to 256 MiB, and a request line 1,024 bytes. The latest 1,000 readers are
   remembered.
 - A helper gets the daemon's environment and standard error. One that prints nothing, or exits while

@@ -74,12 +74,12 @@ all of this, so set the daemon's umask or the folder's permissions to suit.
 Page requests and reports take their turns, but an edit is announced as soon as its whole line
 reaches the daemon, even while an earlier request is waiting or an earlier reply is unread. Only its
 reply waits for its turn. That holds with **up to 100 unanswered requests ahead of it**, and further
-back it may wait until it's that near. Closing a connection, or its sending side, never loses an edit
-that was sent whole, however far back it is. NOTES.md says what happens if the daemon has no room for
-another connection.
+back it may wait until it's that near. Closing a connection, or its sending side, never loses an
+edit that was sent whole, however far back it is. NOTES.md says what happens if the daemon has no
+room for another connection.
 
-A line that isn't a request gets `error bad request` in its turn and ends the connection, and nothing
-after it counts. A line without its newline is no request.
+A line that isn't a request gets `error bad request` in its turn and ends the connection, and
+nothing after it counts. A line without its newline is no request.
 
 ## What's proved
 
