@@ -13,7 +13,8 @@
 2. My request never waits in the queue while a helper works on a guess.
 3. If five or more of my last eight guesses went unused, no helper guesses for me.
 4. I get the page that I asked for, whole, or else an error.
-5. Guesses run at low priority, and no more pages are worked on at once than there are helpers.
+5. Guesses run at low priority, a helper that's started for my request doesn't, and no more pages
+   are worked on at once than there are helpers.
 6. Once I've sent an edit, it takes effect, whatever I then do with my connection.
 
 ## Other rules
@@ -33,6 +34,8 @@
   let an ordinary user raise a priority again, so the page starts again at full priority if that
   helper wants a processor and gets under a quarter of one for 250 ms. Seeing that in a script's
   children needs a kernel with /proc/PID/task/TID/children.
+- A guess whose helper hasn't been started isn't taken over or counted in the report. A request for
+  its page gets a helper at full priority.
 - A reader is never sent a guess's error, and errors aren't cached.
 - A request doesn't wait for a killed helper to be gone, so there can briefly be more processes than
   `--helpers`.

@@ -229,7 +229,7 @@ fn answer_all(edit requests: [Request], page: Page, answer: Answer) -> Bool {
 }
 
 fn Desk.report(self) -> Report {
-  running = @pool.jobs.count(job => job.is_guess)
+  running = @pool.jobs.count(job => job.is_guess and job.is_launched)
   ready = @cache.renderings.count(kept => kept.is_unused_guess)
   Report {
     sent: @sent,

@@ -241,6 +241,18 @@ test "a request for the page that's being guessed keeps that work" {
   })
 }
 
+test "a request for a guessed page that no helper has begun runs at full priority" {
+  with_daemon("--helpers 1", () => {
+    expect seconds_for("ann", 1) == 4
+    announce("optics", 2)
+
+    // Page 1 is kept, so page 2 is guessed and then asked for with no pause between.
+    expect_reply("page ann optics 1\npage ann optics 2\n", "ok 8\noptics 1ok 8\noptics 2")
+    expect pages_started() == "1 2? 2 3?"
+    expect exchange("report\nbye\n", 1000).contains("guesses started: 2\n")
+  })
+}
+
 test "an edit cancels a guess, which isn't made again until the reader asks for a page" {
   with_daemon("--helpers 1", () => {
     expect seconds_for("ann", 1) == 4

@@ -6,9 +6,18 @@ import ./book { Page }
 
 pub type HelperCount = Int where it >= 1
 
-// Ids count up, so they also say which of two jobs began first. A job that began as a guess stays
-// one, at low priority, even if a reader then asks for its page.
+// Ids count up, so they also say which of two jobs began first. A job that was launched as a guess
+// stays one, at low priority, even if a reader then asks for its page.
 pub data Job { id: Int, page: Page, is_guess: Bool, is_launched: Bool = false }
+
+// A guess that hasn't been launched has no work to keep, so a request for its page replaces it.
+fn Job.is_worth_keeping(self, requested: [Page], guessed: [Page]) -> Bool {
+  if requested.has(@page) {
+    @is_launched or not @is_guess
+  } else {
+    @is_guess and guessed.has(@page)
+  }
+}
 
 pub type Pool {
   pub readonly size: HelperCount,
@@ -45,7 +54,7 @@ pub fn Pool.assign(edit self, requested: [Page], guessed: [Page]) {
     requested.has(job.page) or (job.is_guess and guessed.has(job.page))
   }
 
-  @jobs.retain(job => requested.has(job.page) or (job.is_guess and guessed.has(job.page)))
+  @jobs.retain(job => job.is_worth_keeping(requested, guessed))
   for page in requested {
     if @is_working_on(page) { continue }
     if @jobs.size == @size {
@@ -68,13 +77,13 @@ fn Pool.start(edit self, page: Page, is_guess: Bool) {
 
   @jobs.push(Job { id: @next_id, page, is_guess })
   @next_id += 1
-  if is_guess { @guesses_started += 1 }
 }
 
 // Returns each job once, to the caller that's to start its process.
 pub fn Pool.launch(edit self) -> Job? {
   at = try @jobs.find_where(job => not job.is_launched)
   @jobs[at].is_launched = true
+  if @jobs[at].is_guess { @guesses_started += 1 }
   @jobs[at]
 }
 
