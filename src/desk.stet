@@ -65,6 +65,7 @@ pub type Desk {
 
   claim serves_requests_first(@pool, @requests)
   claim only_guesses_with_merit(@pool, @requests, @readers)
+  claim will_launch_at_right_priority(@pool, @requests)
   claim every request in @requests { request.ticket < @next_ticket }
 
 // A request only waits in the queue if every helper is working for other requests.
@@ -82,6 +83,13 @@ spec fn serves_requests_first(helpers: Pool, requests: [Request]) -> Bool {
 spec fn only_guesses_with_merit(helpers: Pool, requests: [Request], everyone: Readers) -> Bool {
   every job in helpers.jobs {
     is_awaited(job.page, requests) or (job.is_guess and everyone.merit_guess(job.page))
+  }
+}
+
+// Until it's launched, a job is marked as a guess exactly when nobody is waiting for its page.
+spec fn will_launch_at_right_priority(helpers: Pool, requests: [Request]) -> Bool {
+  every job in helpers.jobs {
+    job.is_launched or job.is_guess == not is_awaited(job.page, requests)
   }
 }
 
@@ -118,6 +126,7 @@ fn plan(edit helpers: Pool, requests: [Request], everyone: Readers) {
   claim helpers.continues(old helpers)
   claim serves_requests_first(helpers, requests)
   claim only_guesses_with_merit(helpers, requests, everyone)
+  claim will_launch_at_right_priority(helpers, requests)
 
   requested =
     requests.filter_map(request => if request.answer is none { request.page } else { none })
@@ -182,7 +191,14 @@ fn Desk.announce_edit(edit self, edited: Page) {
   plan(edit @pool, @requests, @readers)
 }
 
-fn Desk.launch(edit self) -> Job? { @pool.launch() }
+fn Desk.launch(edit self) -> Job? {
+  // Work that's begun for a request is never a guess, and all other work is.
+  claim if result is some(job) {
+    @pool.jobs.has(job) and job.is_guess == not is_awaited(job.page, @requests)
+  }
+
+  @pool.launch()
+}
 
 fn Desk.has_job(self, id: Int) -> Bool { @pool.has_job(id) }
 

@@ -24,6 +24,11 @@ pub fn Helper.check_exists(self) {
 pub type Run { process: children.Children<Page>, pub readonly pid: Int? }
 
 pub fn Helper.start(self, page: Page, is_guess: Bool) -> Run {
+  // A guess has the lowest priority that Linux offers, and a request has the daemon's own.
+  claim before exec.start(_, options) {
+    if is_guess { options.priority == 19 } else { options.priority is none }
+  }
+
   options = exec.Start {
     output: :pipe,
     error: :inherit,

@@ -54,6 +54,10 @@ pub fn Pool.assign(edit self, requested: [Page], guessed: [Page]) {
     requested.has(job.page) or (job.is_guess and guessed.has(job.page))
   }
 
+  claim every job in @jobs {
+    job.is_launched or job.is_guess == not requested.has(job.page)
+  }
+
   @jobs.retain(job => job.is_worth_keeping(requested, guessed))
   for page in requested {
     if @is_working_on(page) { continue }

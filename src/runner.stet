@@ -1,4 +1,5 @@
 // Keeps a helper process running for each of the desk's jobs, and kills it if the job is dropped.
+import exec
 import tasks
 import ./desk { Outcome, Previews }
 import ./helper { Helper, Image }
@@ -16,6 +17,10 @@ pub fn run_jobs(typesetter: Helper) {
 
 // Even after a panic there has to be an outcome, or the job would keep its helper for good.
 fn run_job(typesetter: Helper, job: Job) -> Outcome {
+  // A job's helper is started for that job's page, and as a guess only if the job is one.
+  claim before Helper.start(_, page, is_guess) { page == job.page and is_guess == job.is_guess }
+  claim never uses exec.start except [Helper.start]
+
   image = tasks.isolated(() => render_while_needed(typesetter, job)) catch e {
     return match e {
       helper.RenderError(error) => :failed(error.reason)
