@@ -91,6 +91,8 @@ These are proved of the state that decides what to render and what to send, for 
 - Work that nobody is waiting for is marked as a guess, and is for a reader who has fewer than five
   unused guesses among their last eight. Judging each guess as used or unused is only tested.
 - A helper is started at low priority exactly when nobody was waiting for its page at its launch.
+- A request makes guesses of its reader's likely pages that aren't cached, starting with the next in
+  their pattern. No helper is idle while such a guess waits, unless guessing has stopped for them.
 - There are never more jobs than helpers, and the cached pages fit in the cache's size.
 
 The rest is only tested: that requests are answered at all, the patterns, the report, the protocol,

@@ -65,6 +65,7 @@ pub type Desk {
 
   claim serves_requests_first(@pool, @requests)
   claim only_guesses_with_merit(@pool, @requests, @readers)
+  claim spare_helpers_guess(@pool, @readers)
   claim will_launch_at_right_priority(@pool, @requests)
   claim every request in @requests { request.ticket < @next_ticket }
 
@@ -83,6 +84,13 @@ spec fn serves_requests_first(helpers: Pool, requests: [Request]) -> Bool {
 spec fn only_guesses_with_merit(helpers: Pool, requests: [Request], everyone: Readers) -> Bool {
   every job in helpers.jobs {
     is_awaited(job.page, requests) or (job.is_guess and everyone.merit_guess(job.page))
+  }
+}
+
+// A helper is only idle if every page that merits a guess is being worked on.
+spec fn spare_helpers_guess(helpers: Pool, everyone: Readers) -> Bool {
+  helpers.jobs.size == helpers.size or every page: Page {
+    not everyone.merit_guess(page) or helpers.jobs.any(job => job.page == page)
   }
 }
 
@@ -126,6 +134,7 @@ fn plan(edit helpers: Pool, requests: [Request], everyone: Readers) {
   claim helpers.continues(old helpers)
   claim serves_requests_first(helpers, requests)
   claim only_guesses_with_merit(helpers, requests, everyone)
+  claim spare_helpers_guess(helpers, everyone)
   claim will_launch_at_right_priority(helpers, requests)
 
   requested =
@@ -139,6 +148,8 @@ fn Desk.ask(edit self, name: Name, page: Page) -> Int {
   // The ticket is new, and can only be for this page.
   claim result == old @next_ticket and @next_ticket > result
   claim every request in @requests { request.ticket != result or request.page == page }
+
+  claim @readers.has_guessed_for(name, page, @contents, @cache)
 
   ticket = @next_ticket
   @next_ticket += 1

@@ -58,6 +58,9 @@ pub fn Pool.assign(edit self, requested: [Page], guessed: [Page]) {
     job.is_launched or job.is_guess == not requested.has(job.page)
   }
 
+  // No helper is left idle while there's a page to guess.
+  claim @jobs.size == @size or every page in guessed { @jobs.any(job => job.page == page) }
+
   @jobs.retain(job => job.is_worth_keeping(requested, guessed))
   for page in requested {
     if @is_working_on(page) { continue }

@@ -25,23 +25,26 @@ fn Pattern.step(self, contents: Outline, from: Page) -> Page? {
 }
 
 // A likely page that wasn't in the cache. It's pending until a helper has finished or failed at it.
-data Guess { page: Page, is_pending: Bool }
+pub data Guess { page: Page, is_pending: Bool }
 
 pub type Verdict = used | unused
 
 pub type Reader {
   pub readonly name: Name,
   pub readonly pattern: Pattern = :forward,
-  page: Page,
+  pub readonly page: Page,
   streak: Size = 0,                           // How many turns in a row have fit the pattern.
-  guesses: List<Guess> = [],                  // The nearest is first.
+  pub readonly guesses: List<Guess> = [],     // The nearest is first.
   pub readonly verdicts: List<Verdict> = [],  // On the latest guesses, with the oldest first.
 }
   claim @verdicts.size <= 8
+  claim @guesses.size <= 3
 
 pub fn Reader.new(name: Name, page: Page) -> Reader { Reader { name, page } }
 
 pub fn Reader.turn_to(edit self, page: Page, contents: Outline) {
+  claim @page == page
+
   if page == @page { return }  // A refresh says nothing about where they're going.
 
   // If the next page also has the next figure, the turn fits two patterns, and the old one wins.
@@ -66,8 +69,17 @@ table pattern_after_jump(before: Pattern, lands_on_figure: Bool) -> Pattern {
 
 // The nearest page is first. It looks further ahead the longer a pattern has held.
 fn Reader.likely_pages(self, contents: Outline) -> List<Page> {
+  claim result.first() == @pattern.step(contents, @page) and result.size <= 3
+
   var pages = List<Page>(), last = @page
-  for _ in 0..@streak.clamp(1, max_lookahead) {
+  for step in 0..@streak.clamp(1, max_lookahead) {
+    invariant pages.size == step
+    invariant if step == 0 {
+      last == @page
+    } else {
+      pages.first() == @pattern.step(contents, @page)
+    }
+
     last = @pattern.step(contents, last) else break
     pages.push(last)
   }
@@ -78,6 +90,8 @@ fn Reader.likely_pages(self, contents: Outline) -> List<Page> {
 // Judges the guesses by the page that was just asked for, and makes new ones. Only a request makes
 // guesses, so edits and evictions can't keep helpers busy for a reader who has gone.
 pub fn Reader.guess_again(edit self, contents: Outline, kept: Cache) {
+  claim @has_guessed(contents, kept)
+
   likely = @likely_pages(contents)
   earlier = @guesses.map(guess => guess.page)
   for page in earlier {
@@ -87,6 +101,19 @@ pub fn Reader.guess_again(edit self, contents: Outline, kept: Cache) {
   @guesses = likely
     .filter(page => not kept.has(page) or earlier.has(page))
     .map(page => Guess { page, is_pending: not kept.has(page) })
+}
+
+// The pages that are pending are just the likely ones that aren't kept. They begin with the next
+// page in the reader's pattern, if the book has one.
+pub spec fn Reader.has_guessed(self, contents: Outline, kept: Cache) -> Bool {
+  likely = @likely_pages(contents)
+  likely.first() == @pattern.step(contents, @page)
+    and every page in likely {
+      kept.has(page) or @guesses.has(Guess { page, is_pending: true })
+    }
+    and every guess in @guesses {
+      likely.has(guess.page) and guess.is_pending == not kept.has(guess.page)
+    }
 }
 
 fn Reader.judge(edit self, verdict: Verdict) {
@@ -102,14 +129,17 @@ pub fn Reader.is_guessing_stopped(self) -> Bool {
   @verdicts.count(verdict => verdict is :unused) > verdicts_kept / 2
 }
 
-// Whether a helper may guess this page for this reader.
+// Whether a helper may guess this page for this reader. A spare one also has to.
 pub spec fn Reader.merits_guess(self, page: Page) -> Bool {
   @verdicts.count(verdict => verdict is :unused) < 5
-    and any guess in @guesses { guess.page == page }
+    and any guess in @guesses { guess.page == page and guess.is_pending }
 }
 
 pub fn Reader.pending_guess(self, rank: Int) -> Page? {
   claim if result is some(page) { @merits_guess(page) }
+  claim if @guesses.get(rank) is some(guess) and guess.is_pending and @merits_guess(guess.page) {
+    result == guess.page
+  }
 
   guess = try @guesses.get(rank)
   if guess.is_pending and not @is_guessing_stopped() { guess.page } else { none }

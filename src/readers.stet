@@ -13,6 +13,8 @@ pub type Readers { pub readonly all: List<Reader> = [] }  // The latest to ask f
 pub fn Readers.new() -> Readers { Readers {} }
 
 pub fn Readers.note_request(edit self, name: Name, page: Page, contents: Outline, kept: Cache) {
+  claim @has_guessed_for(name, page, contents, kept)
+
   var asker = if @all.find_where(known => known.name == name) is some(at) {
     @all.remove(at)
   } else {
@@ -23,6 +25,19 @@ pub fn Readers.note_request(edit self, name: Name, page: Page, contents: Outline
   asker.guess_again(contents, kept)
   @all.insert(0, asker)
   @all.truncate(max_readers)
+}
+
+pub spec fn Readers.has_guessed_for(
+  self,
+  name: Name,
+  page: Page,
+  contents: Outline,
+  kept: Cache,
+) -> Bool {
+  @all.first() is some(asker)
+    and asker.name == name
+    and asker.page == page
+    and asker.has_guessed(contents, kept)
 }
 
 pub fn Readers.note_edit(edit self, edited: Page) {
@@ -40,13 +55,27 @@ pub spec fn Readers.merit_guess(self, page: Page) -> Bool {
 // The guesses to render. Everyone's nearest comes before anyone's second.
 pub fn Readers.pending_guesses(self) -> List<Page> {
   claim every page in result { @merit_guess(page) }
+  claim every page: Page { not @merit_guess(page) or result.has(page) }
 
   var pages = List<Page>()
   for rank in 0..max_lookahead {
-    for known in @all {
+    invariant every known in @all { has_nearest_guesses(pages, known, rank) }
+
+    for at, known in @all {
+      invariant every other in @all { has_nearest_guesses(pages, other, rank) }
+      invariant every other in @all[..at] { has_nearest_guesses(pages, other, rank + 1) }
+
       if known.pending_guess(rank) is some(page) { pages.push(page) }
     }
   }
 
   pages
+}
+
+spec fn has_nearest_guesses(pages: [Page], known: Reader, count: Int) -> Bool {
+  every rank, guess in known.guesses {
+    if rank < count and guess.is_pending and known.merits_guess(guess.page) {
+      pages.has(guess.page)
+    }
+  }
 }
