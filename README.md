@@ -88,6 +88,9 @@ These are proved of the state that decides what to render and what to send, for 
 - A request is only answered with its own page, from work that began after every announced edit to
   that page or an earlier page of its chapter.
 - A request only waits without a helper if every helper is working on a page that's been asked for.
+- A request stays in the queue until it's withdrawn or its reply begins. It's answered at once if its
+  page is cached, or else when a helper finishes that page or, unless it was a guess, fails at it.
+  Only an edit that affects the page stops that helper or takes the answer back.
 - Work that nobody is waiting for is marked as a guess, and is for a reader who has fewer than five
   unused guesses among their last eight. Judging each guess as used or unused is only tested.
 - A helper is started at low priority exactly when nobody was waiting for its page at its launch.

@@ -67,7 +67,21 @@ pub type Desk {
   claim only_guesses_with_merit(@pool, @requests, @readers)
   claim spare_helpers_guess(@pool, @readers)
   claim will_launch_at_right_priority(@pool, @requests)
+
+  // A ticket stands for one request.
   claim every request in @requests { request.ticket < @next_ticket }
+  claim every j in 0..@requests.size {
+    every i in 0..j { @requests[i].ticket < @requests[j].ticket }
+  }
+
+  // Other events leave the requests, and the work on their pages, alone. These say what they
+  // change.
+  claim every method except [ask, note_sent, withdraw, announce_edit, finish] {
+    @requests == old @requests
+  }
+  claim every method except [announce_edit, finish] {
+    every job in old @pool.jobs { is_work_kept(job, @pool, @requests) }
+  }
 
 // A request only waits in the queue if every helper is working for other requests.
 spec fn serves_requests_first(helpers: Pool, requests: [Request]) -> Bool {
@@ -101,6 +115,11 @@ spec fn will_launch_at_right_priority(helpers: Pool, requests: [Request]) -> Boo
   }
 }
 
+// Whether a job is still there, if it has begun and somebody is waiting for its page.
+spec fn is_work_kept(job: Job, helpers: Pool, requests: [Request]) -> Bool {
+  if job.is_launched and is_awaited(job.page, requests) { helpers.jobs.has(job) } else { true }
+}
+
 spec fn is_awaited(page: Page, requests: [Request]) -> Bool {
   any request in requests { request.page == page and request.answer is none }
 }
@@ -108,10 +127,12 @@ spec fn is_awaited(page: Page, requests: [Request]) -> Bool {
 // Whether a job began after every edit to its page, and to the earlier pages of that chapter.
 spec fn is_fresh(page: Page, job: Int, edits: [Edit]) -> Bool {
   every past in edits {
-    if past.page.chapter == page.chapter and past.page.number <= page.number {
-      past.next_job <= job
-    }
+    if affects(past.page, page) { past.next_job <= job }
   }
+}
+
+spec fn affects(edited: Page, page: Page) -> Bool {
+  edited.chapter == page.chapter and edited.number <= page.number
 }
 
 spec fn has_no_wrong_answer(request: Request, edits: [Edit]) -> Bool {
@@ -136,6 +157,7 @@ fn plan(edit helpers: Pool, requests: [Request], everyone: Readers) {
   claim only_guesses_with_merit(helpers, requests, everyone)
   claim spare_helpers_guess(helpers, everyone)
   claim will_launch_at_right_priority(helpers, requests)
+  claim every job in old helpers.jobs { is_work_kept(job, helpers, requests) }
 
   requested =
     requests.filter_map(request => if request.answer is none { request.page } else { none })
@@ -148,6 +170,13 @@ fn Desk.ask(edit self, name: Name, page: Page) -> Int {
   // The ticket is new, and can only be for this page.
   claim result == old @next_ticket and @next_ticket > result
   claim every request in @requests { request.ticket != result or request.page == page }
+
+  // The request joins the end of the queue, and is answered at once if its page is kept.
+  claim @requests.last() is some(added)
+    and @requests == old @requests + [added]
+    and added.ticket == result
+    and (added.answer is some(:page(_, _))) == (old @cache).has(page)
+    and added.answer is not some(:failed(_))
 
   claim @readers.has_guessed_for(name, page, @contents, @cache)
 
@@ -168,11 +197,16 @@ fn Desk.answer_to(self, ticket: Int) -> Answer? {
       and any request in @requests { request.ticket == ticket and request.page == rendering.page }
   }
 
+  claim every request in @requests { request.ticket != ticket or result == request.answer }
+
   @requests[try @find_answered(ticket)].answer
 }
 
 // Ends a request whose reply has begun.
 fn Desk.note_sent(edit self, ticket: Int) {
+  claim @requests
+    == (old @requests).filter(request => request.ticket != ticket or request.answer is none)
+
   at = @find_answered(ticket) else return
   if @requests.remove(at).answer is some(:page(_, source)) { @sent.increment(source) }
 }
@@ -182,6 +216,8 @@ fn Desk.find_answered(self, ticket: Int) -> Int? {
 }
 
 fn Desk.withdraw(edit self, ticket: Int) {
+  claim @requests == (old @requests).filter(request => request.ticket != ticket)
+
   at = @requests.find_where(request => request.ticket == ticket) else return
   @requests.remove(at)
   plan(edit @pool, @requests, @readers)
@@ -190,6 +226,17 @@ fn Desk.withdraw(edit self, ticket: Int) {
 // Requests for the affected pages keep their places in the queue, and get new renderings.
 fn Desk.announce_edit(edit self, edited: Page) {
   claim @edits == old @edits + [Edit { page: edited, next_job: old @pool.next_id }]
+
+  // It takes back no other answer, and stops no other work for a request.
+  claim @requests == (old @requests).map(request => if request.page.is_affected_by(edited) {
+    Request { ..request, answer: none }
+  } else {
+    request
+  })
+
+  claim every job in old @pool.jobs {
+    affects(edited, job.page) or is_work_kept(job, @pool, @requests)
+  }
 
   @edits = proof_only(@edits + [Edit { page: edited, next_job: @pool.next_id }])
   @pool.drop_affected(edited)
@@ -208,6 +255,9 @@ fn Desk.launch(edit self) -> Job? {
     @pool.jobs.has(job) and job.is_guess == not is_awaited(job.page, @requests)
   }
 
+  // No job is left without a process.
+  claim (result is none) == (old @pool.jobs).all(job => job.is_launched)
+
   @pool.launch()
 }
 
@@ -219,6 +269,26 @@ fn Desk.is_requested(self, page: Page) -> Bool {
 
 // Takes a helper's result, which is ignored if its job has been dropped.
 fn Desk.finish(edit self, id: Int, outcome: Outcome) {
+  // Everyone who was waiting for the job's page is answered, unless it was a guess that failed.
+  claim @requests.size == old @requests.size
+  claim every at, request in old @requests {
+    if (old @pool.jobs).first_where(job => job.id == id) is some(job)
+        and settles(job, outcome, request) {
+      is_answered_with(@requests[at], request, outcome)
+    } else {
+      @requests[at] == request
+    }
+  }
+
+  // Its helper is free again, and no other work for a request is lost.
+  claim every job in old @pool.jobs {
+    if job.id == id {
+      @pool.jobs.all(left => left.id != id)
+    } else {
+      is_work_kept(job, @pool, @requests)
+    }
+  }
+
   job = @pool.finish(id) else return
   @readers.note_attempt(job.page)
   match outcome {
@@ -235,6 +305,17 @@ fn Desk.finish(edit self, id: Int, outcome: Outcome) {
   }
 
   plan(edit @pool, @requests, @readers)
+}
+
+spec fn settles(job: Job, outcome: Outcome, request: Request) -> Bool {
+  request.page == job.page and request.answer is none and (outcome is :image(_) or not job.is_guess)
+}
+
+spec fn is_answered_with(request: Request, earlier: Request, outcome: Outcome) -> Bool {
+  request.ticket == earlier.ticket and request.page == earlier.page and match outcome {
+    :image(image) => request.answer is some(:page(rendering, _)) and rendering.image == image
+    :failed(reason) => request.answer == :failed(reason)
+  }
 }
 
 // Returns whether any request was waiting for the page.

@@ -27,6 +27,12 @@ pub type Pool {
 }
   claim @jobs.size <= @size
 
+  // An id stands for one job.
+  claim every job in @jobs { job.id < @next_id }
+  claim every j in 0..@jobs.size {
+    every i in 0..j { @jobs[i].id < @jobs[j].id }
+  }
+
 pub fn Pool.new(size: HelperCount) -> Pool { Pool { size } }
 
 // Whether each job either was in the earlier pool, or has an id that wasn't in use then.
@@ -56,6 +62,11 @@ pub fn Pool.assign(edit self, requested: [Page], guessed: [Page]) {
 
   claim every job in @jobs {
     job.is_launched or job.is_guess == not requested.has(job.page)
+  }
+
+  // Work on a requested page is never lost.
+  claim every job in old @jobs {
+    if requested.has(job.page) and (job.is_launched or not job.is_guess) { @jobs.has(job) }
   }
 
   // No helper is left idle while there's a page to guess.
@@ -88,6 +99,8 @@ fn Pool.start(edit self, page: Page, is_guess: Bool) {
 
 // Returns each job once, to the caller that's to start its process.
 pub fn Pool.launch(edit self) -> Job? {
+  claim (result is none) == (old @jobs).all(job => job.is_launched)
+
   at = try @jobs.find_where(job => not job.is_launched)
   @jobs[at].is_launched = true
   if @jobs[at].is_guess { @guesses_started += 1 }
