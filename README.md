@@ -91,6 +91,7 @@ These are proved of the state that decides what to render and what to send, for 
 - A request stays in the queue until it's withdrawn or its reply begins. It's answered at once if its
   page is cached, or else when a helper finishes that page or, unless it was a guess, fails at it.
   Only an edit that affects the page stops that helper or takes the answer back.
+- A free helper never goes to a request while an older one is left without.
 - Work that nobody is waiting for is marked as a guess, and is for a reader who has fewer than five
   unused guesses among their last eight. Judging each guess as used or unused is only tested.
 - A helper is started at low priority exactly when nobody was waiting for its page at its launch.

@@ -74,6 +74,9 @@ pub type Desk {
     every i in 0..j { @requests[i].ticket < @requests[j].ticket }
   }
 
+  // Nobody is overtaken in the queue for a helper.
+  claim every method { takes_turns(@pool, @requests, old @pool.next_id) }
+
   // Other events leave the requests, and the work on their pages, alone. These say what they
   // change.
   claim every method except [ask, note_sent, withdraw, announce_edit, finish] {
@@ -120,6 +123,15 @@ spec fn is_work_kept(job: Job, helpers: Pool, requests: [Request]) -> Bool {
   if job.is_launched and is_awaited(job.page, requests) { helpers.jobs.has(job) } else { true }
 }
 
+// If a request is left without a helper, every job from `first_new` on is for an older request.
+spec fn takes_turns(helpers: Pool, requests: [Request], first_new: Int) -> Bool {
+  every at, request in requests {
+    request.answer is not none
+      or helpers.jobs.any(job => job.page == request.page)
+      or every job in helpers.jobs { job.id < first_new or is_awaited(job.page, requests[..at]) }
+  }
+}
+
 spec fn is_awaited(page: Page, requests: [Request]) -> Bool {
   any request in requests { request.page == page and request.answer is none }
 }
@@ -158,6 +170,7 @@ fn plan(edit helpers: Pool, requests: [Request], everyone: Readers) {
   claim spare_helpers_guess(helpers, everyone)
   claim will_launch_at_right_priority(helpers, requests)
   claim every job in old helpers.jobs { is_work_kept(job, helpers, requests) }
+  claim takes_turns(helpers, requests, old helpers.next_id)
 
   requested =
     requests.filter_map(request => if request.answer is none { request.page } else { none })

@@ -64,6 +64,12 @@ pub fn Pool.assign(edit self, requested: [Page], guessed: [Page]) {
     job.is_launched or job.is_guess == not requested.has(job.page)
   }
 
+  // No work is begun ahead of an earlier request.
+  claim every at, page in requested {
+    @jobs.any(job => job.page == page)
+      or every job in @jobs { job.id < old @next_id or requested[..at].has(job.page) }
+  }
+
   // Work on a requested page is never lost.
   claim every job in old @jobs {
     if requested.has(job.page) and (job.is_launched or not job.is_guess) { @jobs.has(job) }
