@@ -93,7 +93,9 @@ These are proved of the state that decides what to render and what to send, for 
   Only an edit that affects the page stops that helper or takes the answer back.
 - A free helper never goes to a request while an older one is left without.
 - Work that nobody is waiting for is marked as a guess, and is for a reader who has fewer than five
-  unused guesses among their last eight. Judging each guess as used or unused is only tested.
+  unused guesses among their last eight.
+- Each guess is judged: used if its reader asks for it, and unused if an edit affects it or their
+  next request leaves it no longer likely. Nothing else changes a remembered reader's last eight.
 - A helper is started at low priority exactly when nobody was waiting for its page at its launch.
 - A request makes guesses of its reader's likely pages that aren't cached, starting with the next in
   their pattern. No helper is idle while such a guess waits, unless guessing has stopped for them.

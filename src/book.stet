@@ -28,6 +28,11 @@ pub fn Page.is_affected_by(self, edited: Page) -> Bool {
   @chapter == edited.chapter and @number >= edited.number
 }
 
+// The same rule for claims, which is kept apart so that a slip in the code's can't change them too.
+pub spec fn affects(edited: Page, page: Page) -> Bool {
+  edited.chapter == page.chapter and edited.number <= page.number
+}
+
 expect Page.parse("03-optics", "12") == Page { chapter: "03-optics", number: 12 }
 expect Page.parse(each("", "-rf", "../x", "a b", "é"), "1") is none
 expect Page.parse("optics", each("", "0", "-1", "+1", "1.5", "99999999999999999999")) is none

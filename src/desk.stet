@@ -6,7 +6,7 @@
 must only panic explicitly
 
 import tasks
-import ./book { Name, Page }
+import ./book { Name, Page, affects }
 import ./cache { Cache, Rendering }
 import ./helper { Image }
 import ./outline { Outline }
@@ -73,6 +73,8 @@ pub type Desk {
   claim every j in 0..@requests.size {
     every i in 0..j { @requests[i].ticket < @requests[j].ticket }
   }
+
+  claim every method except [ask, announce_edit, finish] { @readers == old @readers }
 
   // Nobody is overtaken in the queue for a helper.
   claim every method { takes_turns(@pool, @requests, old @pool.next_id) }
@@ -143,10 +145,6 @@ spec fn is_fresh(page: Page, job: Int, edits: [Edit]) -> Bool {
   }
 }
 
-spec fn affects(edited: Page, page: Page) -> Bool {
-  edited.chapter == page.chapter and edited.number <= page.number
-}
-
 spec fn has_no_wrong_answer(request: Request, edits: [Edit]) -> Bool {
   if request.answer is some(:page(rendering, _)) {
     rendering.page == request.page and is_fresh(rendering.page, rendering.job, edits)
@@ -192,6 +190,7 @@ fn Desk.ask(edit self, name: Name, page: Page) -> Int {
     and added.answer is not some(:failed(_))
 
   claim @readers.has_guessed_for(name, page, @contents, @cache)
+  claim @readers.has_judged_for(old @readers, name, @contents)
 
   ticket = @next_ticket
   @next_ticket += 1
@@ -251,6 +250,8 @@ fn Desk.announce_edit(edit self, edited: Page) {
     affects(edited, job.page) or is_work_kept(job, @pool, @requests)
   }
 
+  claim @readers.has_noted_edit(old @readers, edited)
+
   @edits = proof_only(@edits + [Edit { page: edited, next_job: @pool.next_id }])
   @pool.drop_affected(edited)
   @cache.drop_affected(edited)
@@ -300,6 +301,11 @@ fn Desk.finish(edit self, id: Int, outcome: Outcome) {
     } else {
       is_work_kept(job, @pool, @requests)
     }
+  }
+
+  claim match (old @pool.jobs).first_where(job => job.id == id) {
+    some(job) => @readers.has_noted_attempt(old @readers, job.page)
+    none => @readers == old @readers
   }
 
   job = @pool.finish(id) else return

@@ -1,7 +1,7 @@
 // What one reader has been doing, and so which pages they'll probably want next.
 must only panic explicitly
 
-import ./book { Name, Page }
+import ./book { Name, Page, affects }
 import ./cache { Cache }
 import ./outline { Outline }
 
@@ -39,6 +39,15 @@ pub type Reader {
 }
   claim @verdicts.size <= 8
   claim @guesses.size <= 3
+
+  // Only a request or an edit can add a verdict, or make or drop a guess.
+  claim every pub method except [guess_again, note_edit] { @has_same_record(old self) }
+
+spec fn Reader.has_same_record(self, earlier: Reader) -> Bool {
+  @name == earlier.name
+    and @verdicts == earlier.verdicts
+    and @guesses.map(guess => guess.page) == earlier.guesses.map(guess => guess.page)
+}
 
 pub fn Reader.new(name: Name, page: Page) -> Reader { Reader { name, page } }
 
@@ -91,10 +100,32 @@ fn Reader.likely_pages(self, contents: Outline) -> List<Page> {
 // guesses, so edits and evictions can't keep helpers busy for a reader who has gone.
 pub fn Reader.guess_again(edit self, contents: Outline, kept: Cache) {
   claim @has_guessed(contents, kept)
+  claim @has_judged(old self, contents)
+
+  // Nobody is credited with a guess that they didn't ask for, and each request that only throws
+  // guesses away takes its reader nearer to five in a row.
+  claim if (old @guesses).all(guess => guess.page != @page) {
+    @verdicts.count_of(:used) <= (old @verdicts).count_of(:used)
+      and if (old @guesses).any(guess => not @is_guessing(guess.page)) {
+        every run in 0..5 {
+          if (old self).has_wasted_last(run) { @has_wasted_last(run + 1) }
+        }
+      }
+  }
+
+  // Nobody is blamed for a guess that they asked for, or one that's still open.
+  claim if (old @guesses).all(guess => guess.page == @page or @is_guessing(guess.page)) {
+    @verdicts.count_of(:unused) <= (old @verdicts).count_of(:unused)
+  }
 
   likely = @likely_pages(contents)
   earlier = @guesses.map(guess => guess.page)
-  for page in earlier {
+  for at, page in earlier {
+    invariant @verdicts == last_eight(
+      old @verdicts
+        + (old @guesses)[..at].filter_map(guess => verdict_on(guess.page, @page, likely))
+    )
+
     if page == @page { @judge(:used) } else if not likely.has(page) { @judge(:unused) }
   }
 
@@ -116,8 +147,30 @@ pub spec fn Reader.has_guessed(self, contents: Outline, kept: Cache) -> Bool {
     }
 }
 
+// Each earlier guess is used if it's for the page that was just asked for, is still open if it's
+// likely, and is otherwise unused.
+pub spec fn Reader.has_judged(self, earlier: Reader, contents: Outline) -> Bool {
+  likely = @likely_pages(contents)
+  @verdicts == last_eight(
+    earlier.verdicts + earlier.guesses.filter_map(guess => verdict_on(guess.page, @page, likely))
+  ) and every guess in earlier.guesses { @is_guessing(guess.page) == likely.has(guess.page) }
+}
+
+spec fn verdict_on(guessed: Page, asked: Page, likely: [Page]) -> Verdict? {
+  if guessed == asked { :used } else if likely.has(guessed) { none } else { :unused }
+}
+
+spec fn last_eight(verdicts: [Verdict]) -> [Verdict] { verdicts[max(verdicts.size - 8, 0)..] }
+
+spec fn Reader.is_guessing(self, page: Page) -> Bool { @guesses.any(guess => guess.page == page) }
+
+spec fn Reader.has_wasted_last(self, count: Int) -> Bool {
+  0 <= count <= @verdicts.size
+    and @verdicts[@verdicts.size - count..].all(verdict => verdict is :unused)
+}
+
 fn Reader.judge(edit self, verdict: Verdict) {
-  claim @verdicts == (old @verdicts)[max(old @verdicts.size - 7, 0)..] + [verdict]
+  claim @verdicts == last_eight(old @verdicts + [verdict])
 
   if @verdicts.size == verdicts_kept { @verdicts.remove(0) }
   @verdicts.push(verdict)
@@ -137,6 +190,7 @@ pub spec fn Reader.merits_guess(self, page: Page) -> Bool {
 
 pub fn Reader.pending_guess(self, rank: Int) -> Page? {
   claim if result is some(page) { @merits_guess(page) }
+  claim if @has_wasted_last(5) { result is none }
   claim if @guesses.get(rank) is some(guess) and guess.is_pending and @merits_guess(guess.page) {
     result == guess.page
   }
@@ -146,16 +200,43 @@ pub fn Reader.pending_guess(self, rank: Int) -> Page? {
 }
 
 pub fn Reader.note_attempt(edit self, page: Page) {
+  claim @has_noted_attempt(old self, page)
+
   for edit guess in @guesses {
     if guess.page == page { guess.is_pending = false }
   }
 }
 
+// The page is no longer pending, and nothing else has changed.
+pub spec fn Reader.has_noted_attempt(self, earlier: Reader, page: Page) -> Bool {
+  self == Reader { ..earlier, guesses: @guesses }
+    and @guesses == earlier.guesses.map(guess => Guess {
+      ..guess,
+      is_pending: guess.is_pending and guess.page != page,
+    })
+}
+
 pub fn Reader.note_edit(edit self, edited: Page) {
+  claim @has_noted_edit(old self, edited)
+
   spoiled = @guesses.count(guess => guess.page.is_affected_by(edited))
   @guesses.retain(guess => not guess.page.is_affected_by(edited))
-  for _ in 0..spoiled { @judge(:unused) }
+  for done in 0..spoiled {
+    invariant @verdicts == last_eight(old @verdicts + unused_verdicts(done))
+
+    @judge(:unused)
+  }
 
   // Edits come in runs, so go back to guessing one page at a time.
   if spoiled > 0 { @streak = 0 }
 }
+
+// Each guess that the edit affects is dropped, and is unused.
+pub spec fn Reader.has_noted_edit(self, earlier: Reader, edited: Page) -> Bool {
+  spoiled = earlier.guesses.count(guess => affects(edited, guess.page))
+  @name == earlier.name
+    and @guesses == earlier.guesses.filter(guess => not affects(edited, guess.page))
+    and @verdicts == last_eight(earlier.verdicts + unused_verdicts(spoiled))
+}
+
+spec fn unused_verdicts(count: Int) -> [Verdict] { range_list(0, count).map(_ => Verdict.unused) }

@@ -9,11 +9,15 @@ import ./reader { Reader, max_lookahead }
 const max_readers = 1000  // Beyond this, the one who has been away longest is forgotten.
 
 pub type Readers { pub readonly all: List<Reader> = [] }  // The latest to ask for a page is first.
+  claim every j in 0..@all.size {
+    every i in 0..j { @all[i].name != @all[j].name }
+  }
 
 pub fn Readers.new() -> Readers { Readers {} }
 
 pub fn Readers.note_request(edit self, name: Name, page: Page, contents: Outline, kept: Cache) {
   claim @has_guessed_for(name, page, contents, kept)
+  claim @has_judged_for(old self, name, contents)
 
   var asker = if @all.find_where(known => known.name == name) is some(at) {
     @all.remove(at)
@@ -40,12 +44,37 @@ pub spec fn Readers.has_guessed_for(
     and asker.has_guessed(contents, kept)
 }
 
+// The reader's own guesses were judged, and the latest 999 other readers are as they were.
+pub spec fn Readers.has_judged_for(self, earlier: Readers, name: Name, contents: Outline) -> Bool {
+  others = earlier.all.filter(known => known.name != name)
+  @all.first() is some(asker)
+    and @all[1..] == others[..min(others.size, 999)]
+    and match earlier.all.first_where(known => known.name == name) {
+      some(known) => asker.has_judged(known, contents)
+      none => asker.verdicts.is_empty()
+    }
+}
+
 pub fn Readers.note_edit(edit self, edited: Page) {
+  claim @has_noted_edit(old self, edited)
+
   for edit known in @all { known.note_edit(edited) }
 }
 
+pub spec fn Readers.has_noted_edit(self, earlier: Readers, edited: Page) -> Bool {
+  @all.size == earlier.all.size
+    and every at, known in @all { known.has_noted_edit(earlier.all[at], edited) }
+}
+
 pub fn Readers.note_attempt(edit self, page: Page) {
+  claim @has_noted_attempt(old self, page)
+
   for edit known in @all { known.note_attempt(page) }
+}
+
+pub spec fn Readers.has_noted_attempt(self, earlier: Readers, page: Page) -> Bool {
+  @all.size == earlier.all.size
+    and every at, known in @all { known.has_noted_attempt(earlier.all[at], page) }
 }
 
 pub spec fn Readers.merit_guess(self, page: Page) -> Bool {
