@@ -75,3 +75,107 @@ test "a reader who corrects every page and looks at it again keeps their guesses
     expect reader.pending_guess(0) == optics(number + 1)
   }
 }
+
+// A model of one reader, from NOTES.md. It knows a page by its place in this book, from 0.
+const model_outline = "optics 7 figures 6 2 7\nheat 2\nwaves 7 figures 1 5"
+const model_figures: List<Int> = [1, 5, 6, 9, 13]
+
+type Place = Int where 0 <= it < 16
+type Action = follow(Pattern) | carry_on | jump(Place) | refresh | correct(Place)
+
+fn page_at(place: Int) -> Page {
+  match place {
+    0..=6 => Page { chapter: "optics", number: place + 1 }
+    7..=8 => Page { chapter: "heat", number: place - 6 }
+    else => Page { chapter: "waves", number: place - 8 }
+  }
+}
+
+// All the places that a pattern leads to, with the nearest first.
+fn places_ahead(pattern: Pattern, from: Int) -> List<Int> {
+  every_place = List.filled_by(16, place => Int(place))
+  match pattern {
+    :forward => every_place.filter(place => place > from)
+    :backward => every_place.filter(place => place < from).reversed()
+    :figures_forward => model_figures.filter(place => place > from)
+    :figures_backward => model_figures.filter(place => place < from).reversed()
+  }
+}
+
+type Model {
+  place: Int = 0,
+  pattern: Pattern = :forward,
+  turns_held: Int = 0,
+  guesses: List<Int> = [],
+  verdicts: List<Verdict> = [],  // Every one so far.
+}
+
+fn Model.ask_for(edit self, place: Int, kept: [Place]) {
+  if place != @place {
+    fitting = Pattern.all.filter(pattern => places_ahead(pattern, @place).first() == place)
+    stays_on_figures = @pattern is :figures_forward | :figures_backward and model_figures.has(place)
+    if fitting.has(@pattern) {
+      @turns_held += 1
+    } else {
+      @turns_held = if fitting.is_empty() { 0 } else { 1 }
+      @pattern = fitting.first() else if stays_on_figures { @pattern } else { :forward }
+    }
+  }
+
+  @place = place
+  ahead = places_ahead(@pattern, place)
+  likely = ahead.first_items(min(max(@turns_held, 1), 3))
+  for guess in @guesses {
+    if not likely.has(guess) {
+      @verdicts.push(if guess == place { :used } else { :unused })
+    }
+  }
+
+  @guesses = likely.filter(next => @guesses.has(next) or not kept.any(other => other == next))
+}
+
+fn Model.correct(edit self, place: Int) {
+  for guess in copy @guesses {
+    if guess < place or page_at(guess).chapter != page_at(place).chapter { continue }
+    @guesses.retain(other => other != guess)
+    @verdicts.push(:unused)
+    @turns_held = 0
+  }
+}
+
+test "a reader's pattern, guesses and verdicts agree with the model's" (
+  actions: List<Action>,
+  kept: [Place; 2],
+) {
+  contents = outline.parse(model_outline)
+  var pages = Cache.new(0), reader = Reader.new("ann", page_at(0)), model = Model {}
+  for place in kept {
+    pages.put(cache.Rendering { page: page_at(place), job: 0, image: Frozen.of(List<u8>()) })
+  }
+
+  // Repeating them makes even a short list reach eight verdicts.
+  for action in actions + actions + actions {
+    if action is :correct(place) {
+      reader.note_edit(page_at(place))
+      model.correct(place)
+    } else {
+      place = match action {
+        :follow(pattern) => places_ahead(pattern, model.place).first() else model.place
+        :carry_on => places_ahead(model.pattern, model.place).first() else model.place
+        :jump(target) => Int(target)
+        :refresh | :correct(_) => model.place
+      }
+
+      reader.turn_to(page_at(place), contents)
+      reader.guess_again(contents, pages)
+      model.ask_for(place, kept)
+    }
+
+    recent = model.verdicts.last_items(8)
+    is_stopped = recent.count(verdict => verdict is :unused) >= 5
+    to_render = model.guesses.map(page_at).filter(page => not is_stopped and not pages.has(page))
+    expect reader.pattern == model.pattern
+    expect reader.verdicts == recent
+    expect [0, 1, 2].filter_map(rank => reader.pending_guess(rank)) == to_render
+  }
+}
