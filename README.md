@@ -101,9 +101,11 @@ These are proved of the state that decides what to render and what to send, for 
   their pattern. No helper is idle while such a guess waits, unless guessing has stopped for them.
 - There are never more jobs than helpers, and the cached pages fit in the cache's size.
 
+No edit can come between getting a page from that state and sending its first byte.
+
 The rest is only tested: that requests are answered at all, the patterns, the report, the protocol,
-that each edit that's sent is announced in time, that no edit comes between an answer and its first
-byte, and that real processes are started, given low priority and killed to match those jobs. The
+that each edit that's sent is announced in time,
+and that real processes are started, given low priority and killed to match those jobs. The
 tests include a model of the book's text, simulated races, generated viewers that edit and leave,
 and real processes and sockets under load.
 

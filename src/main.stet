@@ -15,6 +15,9 @@ import ./pool { HelperCount }
 import ./runner
 import ./talk
 
+// There's no other way to get a page from the desk.
+claim never uses Previews.answer_to except [talk.begin_page]
+
 // Renders page previews ahead of time.
 data Options {
   socket: cli.File,  // the daemon's Unix socket

@@ -4,9 +4,11 @@ import net
 import server/listener
 import ./book { Name, Page }
 import ./desk { Previews }
+import ./helper { Image }
 import ./link { Command, Link }
 
 const no_chapter = "no such chapter"
+const head_bytes = 4096
 
 pub const options: listener.Options = listener.Options {
   idle_timeout: forever,  // A viewer stays connected while its reader is at lunch.
@@ -45,25 +47,51 @@ fn send_page(edit viewer: Link, reader: Name, page: Page) {
   if not Previews.has_chapter(page.chapter) { return send_error(edit viewer, no_chapter) }
   ticket = Ticket { number: Previews.ask(reader, page) }
   loop {
-    match Previews.answer_to(ticket.number) {
-      some(:page(rendering, _)) => {
-        // Nothing may wait between getting a page and its first byte, or an edit could come
-        // between.
-        (head, tail) = frame(rendering.image.value)
-        sent = viewer.send_some(head)
-        if sent > 0 {
-          Previews.note_sent(ticket.number)
-          viewer.send(head[sent..])
-          return viewer.send(tail)
-        }
-
-        viewer.wait_for_room()
+    match begin_page(edit viewer, ticket.number) {
+      :begun(rest_of_head, image) => {
+        viewer.send(rest_of_head)
+        return viewer.send(tail_of(image.value))
       }
-      some(:failed(reason)) => return send_error(edit viewer, reason)
-      none => viewer.wait_for(desk.answered(ticket.number))
+      :failed(reason) => return send_error(edit viewer, reason)
+      :no_room => viewer.wait_for_room()
+      :not_ready => viewer.wait_for(desk.answered(ticket.number))
     }
   }
 }
+
+type Attempt =
+  | begun(rest_of_head: List<u8>, image: Image)
+  | failed(reason: Text)
+  | no_room
+  | not_ready
+
+// Sends the start of a request's page, if the page is ready and the socket has room.
+fn begin_page(edit viewer: Link, ticket: Int) -> Attempt {
+  claim never uses Previews.announce_edit
+
+  // A page only leaves here once its first byte has been sent.
+  claim if succeeds and result is :begun(_, image) {
+    (any Link.send_some returned count { count > 0 })
+      and (last Previews.answer_to(ticket) returned some(:page(rendering, _))
+        and rendering.image == image)
+  }
+
+  // Tasks only switch at waits, so no edit can come between getting a page and its first byte.
+  without_waiting(() => match Previews.answer_to(ticket) {
+    some(:page(rendering, _)) => {
+      head = head_of(rendering.image.value)
+      sent = viewer.send_some(head)
+      if sent == 0 { return Attempt.no_room }
+      Previews.note_sent(ticket)
+      :begun(copy head[sent..], rendering.image)
+    }
+    some(:failed(reason)) => :failed(reason)
+    none => :not_ready
+  })
+}
+
+// Work that could wait doesn't compile. A claim that `cost.wait_time()` is 0 would allow a yield.
+fn without_waiting<E>(work: nonblocking fn() -> Attempt fails E) -> Attempt { work() }
 
 // The edit was announced when it was read.
 fn acknowledge_edit(edit viewer: Link, page: Page) {
@@ -71,17 +99,15 @@ fn acknowledge_edit(edit viewer: Link, page: Page) {
   send_ok(edit viewer, "")
 }
 
-// Returns an `ok` reply in two parts, so that a small one takes one write and a large one isn't
+// An `ok` reply is sent in two parts, so that a small one takes one write and a large one isn't
 // copied.
-fn frame(body: [u8]) -> (List<u8>, [u8]) {
-  start = body.first_items(4096)
-  (concat(["ok {body.size}\n", start]), body[start.size..])
-}
+fn head_of(body: [u8]) -> List<u8> { concat(["ok {body.size}\n", body.first_items(head_bytes)]) }
+
+fn tail_of(body: [u8]) -> [u8] { body[min(head_bytes, body.size)..] }
 
 fn send_ok(edit viewer: Link, body: [u8]) {
-  (head, tail) = frame(body)
-  viewer.send(head)
-  viewer.send(tail)
+  viewer.send(head_of(body))
+  viewer.send(tail_of(body))
 }
 
 fn send_error(edit viewer: Link, message: Str) { viewer.send("error {message}\n") }
