@@ -101,7 +101,8 @@ These are proved of the state that decides what to render and what to send, for 
   their pattern. No helper is idle while such a guess waits, unless guessing has stopped for them.
 - There are never more jobs than helpers, and the cached pages fit in the cache's size.
 
-No edit can come between getting a page from that state and sending its first byte.
+No edit can come between getting a page from that state and sending its first byte. What's written
+to the socket is that whole page behind its size, or the error, unless the connection ends first.
 
 The rest is only tested: that requests are answered at all, the patterns, the report, the protocol,
 that each edit that's sent is announced in time,

@@ -42,7 +42,9 @@ pub type Link {
   queue: Deque<Command> = Deque(),
   has_bad_line: Bool = false,
   has_peer_closed: Bool = false,  // It will send no more, though it may still be reading.
+  pub readonly written: ProofOnly<List<u8>> = proof_only([]),  // All that the socket has accepted.
 }
+  claim every method except [send_some, send] { @written == old @written }
 
 pub fn Link.new(socket: net.ConnId) -> Link { Link { socket } }
 
@@ -134,14 +136,27 @@ pub fn Link.wait_for_room(edit self) {
 }
 
 // Sends what the socket has room for, and returns how much that was. It never waits.
-pub fn Link.send_some(self, bytes: [u8]) -> Int {
+pub fn Link.send_some(edit self, bytes: [u8]) -> Int {
+  claim Net.write_some.calls.size == 1
+  claim before Net.write_some(socket, offered) { socket == old @socket and offered == bytes }
+  claim if succeeds {
+    Net.write_some returned :sent(result)
+      and 0 <= result <= bytes.size
+      and @written == old @written + bytes[..result]
+  }
+
   :sent(count) = Net.write_some(@socket, bytes) else fail EndReason.aborted
+  @written = proof_only(@written + bytes[..count])
   count
 }
 
 pub fn Link.send(edit self, bytes: [u8]) {
+  claim if succeeds { @written == old @written + bytes }
+
   var sent = 0
   while sent < bytes.size {
+    invariant sent <= bytes.size and @written == old @written + bytes[..sent]
+
     sent += @send_some(bytes[sent..])
     if sent < bytes.size { @wait_for_room() }
   }

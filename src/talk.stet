@@ -18,6 +18,9 @@ pub const options: listener.Options = listener.Options {
 }
 
 pub fn handle_connection(edit connection: listener.Connection) {
+  // A Link's `written` is all that's sent. Filling a buffer only flushes one that's never used.
+  claim never uses Net.write except [Link.send_some, listener.Connection.fill_buffer]
+
   var viewer = Link.new(connection.socket)
   loop {
     command = viewer.next(edit connection)
@@ -44,9 +47,27 @@ fn answer(edit viewer: Link, command: Command) {
 unique type Ticket { number: Int } cleanup Previews.withdraw(number)
 
 fn send_page(edit viewer: Link, reader: Name, page: Page) {
+  // The desk is asked once, for this page, and that ticket is the only one whose answer is sent.
+  claim Previews.ask.calls.size <= 1
+  claim before Previews.ask(name, asked) { name == reader and asked == page }
+  claim before begin_page(_, ticket) { Previews.ask returned ticket }
+
+  // The viewer is sent the desk's whole answer and nothing else, unless the connection ends.
+  claim if succeeds {
+    (Previews.has_chapter(page.chapter) returned false
+        and viewer.written == old viewer.written + error_reply(no_chapter))
+      or (last begin_page returned attempt and match attempt {
+        :begun(_, image) => viewer.written == old viewer.written + ok_reply(image.value)
+        :failed(reason) => viewer.written == old viewer.written + error_reply(reason)
+        :no_room | :not_ready => false
+      })
+  }
+
   if not Previews.has_chapter(page.chapter) { return send_error(edit viewer, no_chapter) }
   ticket = Ticket { number: Previews.ask(reader, page) }
   loop {
+    invariant viewer.written == old viewer.written
+
     match begin_page(edit viewer, ticket.number) {
       :begun(rest_of_head, image) => {
         viewer.send(rest_of_head)
@@ -69,11 +90,18 @@ type Attempt =
 fn begin_page(edit viewer: Link, ticket: Int) -> Attempt {
   claim never uses Previews.announce_edit
 
-  // A page only leaves here once its first byte has been sent.
-  claim if succeeds and result is :begun(_, image) {
-    (any Link.send_some returned count { count > 0 })
-      and (last Previews.answer_to(ticket) returned some(:page(rendering, _))
-        and rendering.image == image)
+  // A page only leaves here once its first byte has been sent, and nothing else is sent.
+  claim if succeeds {
+    last Previews.answer_to(ticket) returned answer and match result {
+      :begun(rest_of_head, image) => answer is some(:page(rendering, _))
+        and rendering.image == image
+        and viewer.written.size > (old viewer.written).size
+        and viewer.written + rest_of_head + tail_of(image.value)
+          == old viewer.written + ok_reply(image.value)
+      :failed(reason) => answer == :failed(reason) and viewer.written == old viewer.written
+      :no_room => Link.send_some returned 0 and viewer.written == old viewer.written
+      :not_ready => answer is none and viewer.written == old viewer.written
+    }
   }
 
   // Tasks only switch at waits, so no edit can come between getting a page and its first byte.
@@ -99,6 +127,10 @@ fn acknowledge_edit(edit viewer: Link, page: Page) {
   send_ok(edit viewer, "")
 }
 
+spec fn ok_reply(body: [u8]) -> [u8] { "ok {body.size}\n".bytes + body }
+
+spec fn error_reply(message: Str) -> [u8] { "error {message}\n".bytes }
+
 // An `ok` reply is sent in two parts, so that a small one takes one write and a large one isn't
 // copied.
 fn head_of(body: [u8]) -> List<u8> { concat(["ok {body.size}\n", body.first_items(head_bytes)]) }
@@ -106,6 +138,8 @@ fn head_of(body: [u8]) -> List<u8> { concat(["ok {body.size}\n", body.first_item
 fn tail_of(body: [u8]) -> [u8] { body[min(head_bytes, body.size)..] }
 
 fn send_ok(edit viewer: Link, body: [u8]) {
+  claim if succeeds { viewer.written == old viewer.written + ok_reply(body) }
+
   viewer.send(head_of(body))
   viewer.send(tail_of(body))
 }
