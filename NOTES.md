@@ -3,8 +3,9 @@
 ## Open questions about the spec
 - **Does an edit count on a connection that's turned away because the daemon is full?** We say yes:
   it's told `error too many connections`, and its edits take effect until it has been silent for
-  100 ms. But in a flood of connections, Stet's listener may reset one without showing it to the
-  daemon, and rule 6 can't be kept for that one. Only `ok 0` tells a sender for sure.
+  100 ms, for 2 s at most. But in a flood of connections, Stet's listener may reset one without
+  showing it to the daemon, and rule 6 can't be kept for that one. Only `ok 0` tells a sender for
+  sure.
 
 ## Rules that must always hold
 1. I'm never sent a page that was rendered before an edit to it, or to an earlier page of its
@@ -43,6 +44,7 @@
   That doesn't count as an edit.
 - A chapter that isn't in the outline is an error. A page past its chapter's listed end goes to the
   helper, since an edit may have added it.
+- A full daemon turns new connections away, and never ends a silent one to make room.
 - A viewer is cut off if it leaves a reply stuck for 60 s. Its edits still count until it has been
   silent for 2 s. A line that stays unfinished for 60 s after the last reply also ends a connection.
 - After a viewer closes its sending side, it's still sent its replies up to the first page that

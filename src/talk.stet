@@ -15,6 +15,7 @@ pub const options: listener.Options = listener.Options {
   read_timeout: 60s,
   shutdown_timeout: 4s,
   queues_new_callers: false,  // A new caller may have brought an edit.
+  evict_when_full: :never,    // So may a silent one, just as it's being ended.
 }
 
 pub fn handle_connection(edit connection: listener.Connection) {

@@ -129,6 +129,17 @@ def test_an_edit_takes_effect_though_the_daemon_is_full():
             wait_for_new_page()
 
 
+# A listener's default is to make room by ending the connections that haven't yet sent anything.
+def test_a_silent_connection_keeps_its_place_and_its_edit_when_the_daemon_fills():
+    with daemon_with_old_page(["prlimit", "--nofile=256"]), contextlib.ExitStack() as crowd:
+        editors = [crowd.enter_context(connect(b"")) for _ in range(20)]
+        while crowd.enter_context(connect(b"edit stuck 1\n")).recv(99) == b"ok 0\n":
+            pass
+        for editor in editors:
+            editor.sendall(b"edit optics 1\n")
+            assert editor.recv(99) == b"ok 0\n"
+
+
 write("helper", HELPER)
 os.chmod("helper", 0o755)
 write("outline", "huge 1\nstuck 1\noptics 24\n")
