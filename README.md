@@ -119,5 +119,6 @@ and real processes and sockets under load.
 | reader.stet, readers.stet | Patterns, guesses, and when guessing stops |
 | book.stet, outline.stet | Pages, and their order |
 | runner.stet, helper.stet, starvation.stet | The helpers' processes |
+| inbox.stet | A viewer's lines, and the edits among them |
 | link.stet | A viewer's socket, which is read ahead for edits |
 | talk.stet, report.stet, client.stet, main.stet | The protocol and the commands |

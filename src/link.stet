@@ -6,77 +6,36 @@
 import net
 import tasks
 import server/listener { Connection, EndReason }
-import ./book { Name, Page }
-import ./desk { Previews }
+import ./inbox { Command, Inbox }
 
-const max_line_bytes = 1024
-const max_queued = 100  // With this many commands waiting for their turn, reading pauses.
-const read_bytes = 4096
+const max_queued = 100     // With this many commands waiting for their turn, reading pauses.
 const write_timeout = 60s  // How long a viewer may leave a reply stuck.
 
-pub type Command = page(reader: Name, page: Page) | edited(Page) | report | bad
-
-fn parse_command(line: [u8]) -> Command? {
-  match (try line.utf8()).words().list() {
-    ["page", reader, chapter, number] =>
-      :page(try book.parse_name(reader), try Page.parse(chapter, number))
-    ["edit", chapter, number] => :edited(try Page.parse(chapter, number))
-    ["report"] => :report
-    else => none
-  }
-}
-
-// Removes the first line if it's whole. One that's too long is bad even before it ends.
-fn take_line(edit input: List<u8>) -> Command? {
-  (line, rest) = input.cut('\n')
-  if (line.strip_suffix("\r") else line).size > max_line_bytes { return :bad }
-  if rest is none { return none }
-  command: Command = parse_command(line) else :bad
-  input.remove_range(0, line.size + 1)
-  command
-}
-
 pub type Link {
-  socket: net.ConnId,
-  input: List<u8> = [],
+  inbox: Inbox,
   queue: Deque<Command> = Deque(),
-  has_bad_line: Bool = false,
   has_peer_closed: Bool = false,  // It will send no more, though it may still be reading.
   pub readonly written: ProofOnly<List<u8>> = proof_only([]),  // All that the socket has accepted.
 }
   claim every method except [send_some, send] { @written == old @written }
 
-pub fn Link.new(socket: net.ConnId) -> Link { Link { socket } }
-
-// Every line is taken here, so each edit is announced once, and nothing counts after a bad line.
-fn Link.take_command(edit self) -> Command? {
-  if @has_bad_line { return none }
-  command = try take_line(edit @input)
-  match command {
-    // Even if its chapter has left the outline, since it may be put back with its old pages.
-    :edited(page) => Previews.announce_edit(page)
-    :bad => @has_bad_line = true
-    :page(_, _) | :report => {}
-  }
-
-  command
-}
+pub fn Link.new(socket: net.ConnId) -> Link { Link { inbox: Inbox.new(socket) } }
 
 // Once the peer has closed, all that's left is what the socket holds, so that needs no limit.
 fn Link.wants_input(self) -> Bool {
-  not @has_bad_line and (@queue.size < max_queued or @has_peer_closed)
+  not @inbox.has_bad_line and (@queue.size < max_queued or @has_peer_closed)
 }
 
 // Queues the commands that have arrived, without waiting for more.
 fn Link.read_ahead(edit self) {
   while @wants_input() {
-    if @take_command() is some(command) {
+    if @inbox.take_command() is some(command) {
       @queue.push_back(command)
       if not tasks.yield_now() { fail EndReason.aborted }
       continue
     }
 
-    result = Net.read_some(@socket, edit @input, read_bytes)
+    result = @inbox.read_some()
     if result is :closed | :broken { @has_peer_closed = true }
     if result is :closed | :broken | :ok(0) { return }
   }
@@ -90,10 +49,7 @@ pub fn Link.next(edit self, edit connection: Connection) -> Command {
       return command
     }
 
-    if @input.is_empty() { connection.mark_idle() }
-    connection.fill_buffer()
-    @input.extend(connection.buffered())
-    connection.skip(connection.buffered_size())
+    @inbox.read_from(edit connection)
     @read_ahead()
   }
 }
@@ -102,7 +58,7 @@ pub fn Link.next(edit self, edit connection: Connection) -> Command {
 pub fn Link.wait_for(edit self, key: tasks.Notify) {
   if @has_peer_closed { fail EndReason.closed }
   tasks.cancel_on_wake(key, () => {
-    if @wants_input() { _ = Net.wait_for_any([@socket], []) } else { @wait_for_close() }
+    if @wants_input() { _ = Net.wait_for_any([@inbox.socket], []) } else { @wait_for_close() }
   })
 
   if tasks.is_canceled() { fail EndReason.aborted }
@@ -110,12 +66,12 @@ pub fn Link.wait_for(edit self, key: tasks.Notify) {
 }
 
 fn Link.wait_for_close(edit self) {
-  if Net.wait_for_close(@socket) is :closed { @has_peer_closed = true }
+  if Net.wait_for_close(@inbox.socket) is :closed { @has_peer_closed = true }
 }
 
 // Waits until the peer does something or the socket has room, and returns whether it has room.
 fn Link.wait_for_peer_or_room(edit self) -> Bool {
-  socket = @socket
+  socket = @inbox.socket
   if @has_peer_closed { return Net.wait_for_any([], [socket]) is :ready(_) }
   if @wants_input() {
     return Net.wait_for_any([socket], [socket]) is :ready(sides) and sides.has(1)
@@ -138,14 +94,14 @@ pub fn Link.wait_for_room(edit self) {
 // Sends what the socket has room for, and returns how much that was. It never waits.
 pub fn Link.send_some(edit self, bytes: [u8]) -> Int {
   claim Net.write_some.calls.size == 1
-  claim before Net.write_some(socket, offered) { socket == old @socket and offered == bytes }
+  claim before Net.write_some(socket, offered) { socket == old @inbox.socket and offered == bytes }
   claim if succeeds {
     Net.write_some returned :sent(result)
       and 0 <= result <= bytes.size
       and @written == old @written + bytes[..result]
   }
 
-  :sent(count) = Net.write_some(@socket, bytes) else fail EndReason.aborted
+  :sent(count) = Net.write_some(@inbox.socket, bytes) else fail EndReason.aborted
   @written = proof_only(@written + bytes[..count])
   count
 }
@@ -165,9 +121,7 @@ pub fn Link.send(edit self, bytes: [u8]) {
 // Announces the edits that are still to be read, on a connection that will get no more replies. It
 // returns once the peer has closed, or has been silent for `patience`.
 pub fn Link.read_to_end(edit self, patience: Duration) {
-  while not @has_bad_line and tasks.yield_now() {
-    if @take_command() is not none { continue }
-    result = tasks.limit_waits(patience, () => Net.read(@socket, edit @input, read_bytes))
-    if result is not :ok(_) { return }
+  while not @inbox.has_bad_line and tasks.yield_now() {
+    if @inbox.take_command() is none and not @inbox.read(patience) { return }
   }
 }

@@ -5,7 +5,8 @@ import server/listener
 import ./book { Name, Page }
 import ./desk { Previews }
 import ./helper { Image }
-import ./link { Command, Link }
+import ./inbox { Command }
+import ./link { Link }
 
 const no_chapter = "no such chapter"
 const head_bytes = 4096
