@@ -101,6 +101,9 @@ These are proved of the state that decides what to render and what to send, for 
   their pattern. No helper is idle while such a guess waits, unless guessing has stopped for them.
 - There are never more jobs than helpers, and the cached pages fit in the cache's size.
 
+However a viewer's bytes are split, the edits that have been announced are just those on the lines
+that have been taken, once each and in order.
+
 No edit can come between getting a page from that state and sending its first byte. What's written
 to the socket is that whole page behind its size, or the error, unless the connection ends first.
 

@@ -10,13 +10,15 @@ import ./book { Name, PageNumber }
 import ./client
 import ./desk { Desk, Previews }
 import ./helper { Helper }
+import ./inbox
 import ./outline { Outline }
 import ./pool { HelperCount }
 import ./runner
 import ./talk
 
-// There's no other way to get a page from the desk.
+// There's no other way to get a page from the desk, or to announce an edit.
 claim never uses Previews.answer_to except [talk.begin_page]
+claim never uses Previews.announce_edit except [inbox.Inbox.take_command]
 
 // Renders page previews ahead of time.
 data Options {

@@ -5,7 +5,7 @@ import server/listener
 import ./book { Name, Page }
 import ./desk { Previews }
 import ./helper { Image }
-import ./inbox { Command }
+import ./inbox { Command, Inbox }
 import ./link { Link }
 
 const no_chapter = "no such chapter"
@@ -20,6 +20,10 @@ pub const options: listener.Options = listener.Options {
 }
 
 pub fn handle_connection(edit connection: listener.Connection) {
+  // All that's read goes into one Inbox.
+  claim Inbox.new.calls.size == 1
+  claim never uses Net.read except [Inbox.read_some, Inbox.read, Inbox.read_from]
+
   // A Link's `written` is all that's sent. Filling a buffer only flushes one that's never used.
   claim never uses Net.write except [Link.send_some, listener.Connection.fill_buffer]
 
