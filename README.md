@@ -102,7 +102,8 @@ These are proved of the state that decides what to render and what to send, for 
 - There are never more jobs than helpers, and the cached pages fit in the cache's size.
 
 However a viewer's bytes are split, the edits that have been announced are just those on the lines
-that have been taken, once each and in order.
+that have been taken, once each and in order. A connection doesn't wait or end with a whole line
+that it has read still to be taken, unless it follows a bad line or 100 queued requests.
 
 No edit can come between getting a page from that state and sending its first byte. What's written
 to the socket is that whole page behind its size, or the error, unless the connection ends first.

@@ -12,12 +12,27 @@ const max_queued = 100     // With this many commands waiting for their turn, re
 const write_timeout = 60s  // How long a viewer may leave a reply stuck.
 
 pub type Link {
-  inbox: Inbox,
+  pub readonly inbox: Inbox,
   queue: Deque<Command> = Deque(),
   has_peer_closed: Bool = false,  // It will send no more, though it may still be reading.
   pub readonly written: ProofOnly<List<u8>> = proof_only([]),  // All that the socket has accepted.
 }
   claim every method except [send_some, send] { @written == old @written }
+
+  // `ok 0` is only ever sent for an edit that has been announced.
+  claim every command in @queue {
+    if command is :edited(page) { @inbox.announced.has(page) }
+  }
+
+  claim every pub method except [read_to_end] {
+    if succeeds and old @is_caught_up() { @is_caught_up() }
+  }
+
+// Whether every edit that has been read has been announced, apart from any that's behind more than
+// 100 unanswered requests from a viewer who hasn't closed.
+pub spec fn Link.is_caught_up(self) -> Bool {
+  @inbox.is_caught_up() or (@queue.size >= 100 and not @has_peer_closed)
+}
 
 pub fn Link.new(socket: net.ConnId) -> Link { Link { inbox: Inbox.new(socket) } }
 
@@ -26,24 +41,51 @@ fn Link.wants_input(self) -> Bool {
   not @inbox.has_bad_line and (@queue.size < max_queued or @has_peer_closed)
 }
 
+// Lets other tasks run, and returns false if the listener has canceled this one.
+fn may_go_on() -> Bool { tasks.yield_now() }
+
 // Queues the commands that have arrived, without waiting for more.
 fn Link.read_ahead(edit self) {
+  claim if succeeds { @is_caught_up() } else { may_go_on returned false }
+
+  // It only stops short of all that the socket holds at a bad line, or with a full queue.
+  claim if succeeds {
+    @inbox.has_bad_line
+      or (@queue.size >= 100 and not @has_peer_closed)
+      or last Inbox.read_some returned :closed | :broken | :ok(0)
+  }
+
+  // A read that ends the stream isn't promised to add nothing, so lines are taken after it too.
+  var is_drained = false
   while @wants_input() {
+    invariant if is_drained { last Inbox.read_some returned :closed | :broken | :ok(0) }
+
     if @inbox.take_command() is some(command) {
       @queue.push_back(command)
-      if not tasks.yield_now() { fail EndReason.aborted }
+      if not may_go_on() { fail EndReason.aborted }
       continue
     }
 
+    if is_drained { return }
     result = @inbox.read_some()
     if result is :closed | :broken { @has_peer_closed = true }
-    if result is :closed | :broken | :ok(0) { return }
+    is_drained = result is :closed | :broken | :ok(0)
   }
 }
 
 // Returns the command whose turn it is, once the edits that are behind it have been announced.
 pub fn Link.next(edit self, edit connection: Connection) -> Command {
+  proved require @is_caught_up()
+  claim if succeeds and result is :edited(page) { @inbox.announced.has(page) }
+
+  // If the connection ends here, no edit that has been read is left behind.
+  claim if fails {
+    may_go_on returned false or (Inbox.read_from failed _ and @inbox.is_caught_up())
+  }
+
   loop {
+    invariant @is_caught_up()
+
     if @queue.pop_front() is some(command) {
       @read_ahead()
       return command
@@ -56,6 +98,9 @@ pub fn Link.next(edit self, edit connection: Connection) -> Command {
 
 // Waits until `key` is woken or the peer does something. It fails if the peer has closed.
 pub fn Link.wait_for(edit self, key: tasks.Notify) {
+  proved require @is_caught_up()
+  claim if succeeds { Link.read_ahead called }
+
   if @has_peer_closed { fail EndReason.closed }
   tasks.cancel_on_wake(key, () => {
     if @wants_input() { _ = Net.wait_for_any([@inbox.socket], []) } else { @wait_for_close() }
@@ -71,6 +116,8 @@ fn Link.wait_for_close(edit self) {
 
 // Waits until the peer does something or the socket has room, and returns whether it has room.
 fn Link.wait_for_peer_or_room(edit self) -> Bool {
+  proved require @is_caught_up()
+
   socket = @inbox.socket
   if @has_peer_closed { return Net.wait_for_any([], [socket]) is :ready(_) }
   if @wants_input() {
@@ -81,6 +128,9 @@ fn Link.wait_for_peer_or_room(edit self) -> Bool {
 }
 
 pub fn Link.wait_for_room(edit self) {
+  proved require @is_caught_up()
+  claim if succeeds { Link.read_ahead called }
+
   deadline = Clock.monotonic() + write_timeout
   while Clock.monotonic() < deadline and not tasks.is_canceled() {
     has_room = tasks.limit_waits(deadline - Clock.monotonic(), () => @wait_for_peer_or_room())
@@ -107,6 +157,7 @@ pub fn Link.send_some(edit self, bytes: [u8]) -> Int {
 }
 
 pub fn Link.send(edit self, bytes: [u8]) {
+  proved require @is_caught_up()
   claim if succeeds { @written == old @written + bytes }
 
   var sent = 0
@@ -121,7 +172,16 @@ pub fn Link.send(edit self, bytes: [u8]) {
 // Announces the edits that are still to be read, on a connection that will get no more replies. It
 // returns once the peer has closed, or has been silent for `patience`.
 pub fn Link.read_to_end(edit self, patience: Duration) {
-  while not @inbox.has_bad_line and tasks.yield_now() {
-    if @inbox.take_command() is none and not @inbox.read(patience) { return }
+  claim @inbox.has_bad_line
+    or may_go_on returned false
+    or (@inbox.is_caught_up() and last Inbox.read returned false)
+
+  var has_ended = false
+  while not @inbox.has_bad_line and may_go_on() {
+    invariant if has_ended { last Inbox.read returned false }
+
+    if @inbox.take_command() is not none { continue }
+    if has_ended { return }
+    has_ended = not @inbox.read(patience)
   }
 }

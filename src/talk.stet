@@ -21,14 +21,23 @@ pub const options: listener.Options = listener.Options {
 
 pub fn handle_connection(edit connection: listener.Connection) {
   // All that's read goes into one Inbox.
-  claim Inbox.new.calls.size == 1
+  claim Inbox.new.calls.size <= 1
   claim never uses Net.read except [Inbox.read_some, Inbox.read, Inbox.read_from]
+
+  // A connection only ends at a bad line, with nothing owed, or once it has been read to its end.
+  claim if succeeds {
+    last Link.next returned :bad
+  } else {
+    Link.next failed _ or Link.read_to_end called
+  }
 
   // A Link's `written` is all that's sent. Filling a buffer only flushes one that's never used.
   claim never uses Net.write except [Link.send_some, listener.Connection.fill_buffer]
 
   var viewer = Link.new(connection.socket)
   loop {
+    invariant viewer.is_caught_up()
+
     command = viewer.next(edit connection)
     answer(edit viewer, command) catch reason {
       viewer.read_to_end(patience: 2s)
@@ -41,6 +50,9 @@ pub fn handle_connection(edit connection: listener.Connection) {
 }
 
 fn answer(edit viewer: Link, command: Command) {
+  proved require viewer.is_caught_up()
+  claim if succeeds { viewer.is_caught_up() }
+
   match command {
     :page(reader, page) => send_page(edit viewer, reader, page)
     :edited(page) => acknowledge_edit(edit viewer, page)
@@ -53,6 +65,9 @@ fn answer(edit viewer: Link, command: Command) {
 unique type Ticket { number: Int } cleanup Previews.withdraw(number)
 
 fn send_page(edit viewer: Link, reader: Name, page: Page) {
+  proved require viewer.is_caught_up()
+  claim if succeeds { viewer.is_caught_up() }
+
   // The desk is asked once, for this page, and that ticket is the only one whose answer is sent.
   claim Previews.ask.calls.size <= 1
   claim before Previews.ask(name, asked) { name == reader and asked == page }
@@ -72,7 +87,7 @@ fn send_page(edit viewer: Link, reader: Name, page: Page) {
   if not Previews.has_chapter(page.chapter) { return send_error(edit viewer, no_chapter) }
   ticket = Ticket { number: Previews.ask(reader, page) }
   loop {
-    invariant viewer.written == old viewer.written
+    invariant viewer.written == old viewer.written and viewer.is_caught_up()
 
     match begin_page(edit viewer, ticket.number) {
       :begun(rest_of_head, image) => {
@@ -129,6 +144,8 @@ fn without_waiting<E>(work: nonblocking fn() -> Attempt fails E) -> Attempt { wo
 
 // The edit was announced when it was read.
 fn acknowledge_edit(edit viewer: Link, page: Page) {
+  proved require viewer.is_caught_up()
+
   if not Previews.has_chapter(page.chapter) { return send_error(edit viewer, no_chapter) }
   send_ok(edit viewer, "")
 }
@@ -144,16 +161,24 @@ fn head_of(body: [u8]) -> List<u8> { concat(["ok {body.size}\n", body.first_item
 fn tail_of(body: [u8]) -> [u8] { body[min(head_bytes, body.size)..] }
 
 fn send_ok(edit viewer: Link, body: [u8]) {
+  proved require viewer.is_caught_up()
   claim if succeeds { viewer.written == old viewer.written + ok_reply(body) }
 
   viewer.send(head_of(body))
   viewer.send(tail_of(body))
 }
 
-fn send_error(edit viewer: Link, message: Str) { viewer.send("error {message}\n") }
+fn send_error(edit viewer: Link, message: Str) {
+  proved require viewer.is_caught_up()
+  claim if succeeds { viewer.written == old viewer.written + error_reply(message) }
+
+  viewer.send("error {message}\n")
+}
 
 // The listener calls this when a connection ends, unless handle_connection returned normally.
 pub fn send_goodbye(socket: net.Conn, reason: listener.EndReason) {
+  claim if reason is :full { Link.read_to_end called }
+
   match reason {
     :full => {
       _ = Net.write(socket, "error too many connections\n")
