@@ -113,6 +113,12 @@ test "requests take turns at the helpers, in the order that they came" {
   })
 }
 
+test "every helper can be at work at once" {
+  with_daemon("--helpers 20", () => {
+    expect tasks.map_index(20, i => seconds_for("reader-{i}", i + 1)) == List.filled(20, 4)
+  })
+}
+
 test "readers who ask for a page together share one rendering" {
   with_daemon("--helpers 2", () => {
     _ = simulate(only: [], () => tasks.map_index(3, i => seconds_for("reader-{i}", 7)))
@@ -162,6 +168,19 @@ test "a page is sent even if the cache has no room for it" {
   with_daemon("--cache-mib 0", () => {
     expect seconds_for("ann", 1) == 4
     expect seconds_for("ann", 1) == 4
+  })
+}
+
+test "the cache holds as many mebibytes as it was given, and no more" {
+  with_daemon("--cache-mib 1", () => {
+    // The guesses fail, so they take no room.
+    for number in [2, 11] { set_page("optics", number, "") }
+    (first, second) = ("1".repeat(1 << 19), "2".repeat((1 << 19) + each(0, 1)))
+    set_page("optics", 1, first)
+    set_page("optics", 10, second)
+    _ = seconds_for("ann", 1, first)
+    _ = seconds_for("bo", 10, second)
+    expect (seconds_for("ann", 1, first) == 0) == (first.size + second.size == 1 << 20)
   })
 }
 
@@ -677,5 +696,68 @@ test "closing the sending side brings an edit forward, and the reply that has be
     Net.shutdown(viewer)
     expect_kept_page_soon("new")
     expect receive(viewer, 2 * huge_size) == "ok {huge_size}\n{huge_page()}"
+  })
+}
+
+// What each of several viewers may do, all at the same time.
+type FirstPages = Int where 1 <= it <= 4
+type Turn = read(FirstPages) | give_up_on(FirstPages) | correct(FirstPages) | think
+type Turns = List<Turn> where it.size <= 6
+
+// For each page, how many edits to it or an earlier one have been saved, and acknowledged.
+type Versions { saved: [Int; 5] = [0; 5], acknowledged: [Int; 5] = [0; 5] }
+
+shared port Manuscript = Versions { save, acknowledge, oldest_allowed }
+
+fn Versions.save(edit self, edited: FirstPages) -> [Int; 5] {
+  for number in edited..5 { @saved[number] += 1 }
+  @saved
+}
+
+fn Versions.acknowledge(edit self, edited: FirstPages, versions: [Int; 5]) {
+  for number in edited..5 {
+    @acknowledged[number] = max(@acknowledged[number], versions[number])
+  }
+}
+
+fn Versions.oldest_allowed(self, number: FirstPages) -> Int { @acknowledged[number] }
+
+fn take_turns(reader: Str, turns: [Turn]) {
+  viewer = connect("")
+  for turn in turns {
+    match turn {
+      :read(number) => {
+        oldest_allowed = Manuscript.oldest_allowed(number)
+        send(viewer, "page {reader} optics {number}\n")
+        reply = tasks.limit_waits(2m, () => receive_reply(viewer))
+        expect reply.strip_prefix("{number} v")?.to_int() is some(version)
+          and version >= oldest_allowed
+      }
+      :give_up_on(number) => {
+        other = connect("page {reader} optics {number}\n")
+        wait(1s)
+        Net.close(other)
+      }
+      :correct(edited) => {
+        versions = Manuscript.save(edited)
+        for number in edited..5 { set_page("optics", number, "{number} v{versions[number]}") }
+        send(viewer, "edit optics {edited}\n")
+        expect_to_receive(viewer, "ok 0\n")
+        Manuscript.acknowledge(edited, versions)
+      }
+      :think => wait(2s)
+    }
+  }
+}
+
+test "viewers who read, edit and give up at the same time all get their pages, and no old ones" (
+  viewers: [Turns; 3],
+  has_two_helpers: Bool,
+) with Manuscript = Versions {} {
+  with_daemon(if has_two_helpers { "--helpers 2" } else { "--helpers 1" }, () => {
+    for number in 1..5 { set_page("optics", number, "{number} v0") }
+    main_host().run_function(() => {
+      _ = tasks.map_index(3, i => take_turns("reader-{i}", viewers[i]))
+    })
   })
 }

@@ -16,6 +16,7 @@ case $1 in
   slow) sleep 1 ;;
   stuck) [ "$2" = 1 ] || { trap '' TERM; setsid sleep 60 & echo $! > pid-orphan; wait; } ;;
   leaves) (echo first half; sleep 60; echo second half) & sleep 0.2; exit 0 ;;
+  crashes) echo first half; kill -KILL $$ ;;
 esac
 echo "$1 $2 at $(nice)"
 """
@@ -119,6 +120,45 @@ def test_a_guess_is_killed_with_all_that_it_started():
             wait_until(lambda: not any(map(is_running, pids)))
 
 
+def test_work_for_a_request_is_killed_by_an_edit_or_when_its_viewer_leaves():
+    for is_edit in [True, False]:
+        with daemon("--helpers", "1"):
+            viewer = Viewer()
+            viewer.send("page ann stuck 2")
+            pids = [pid_in("pid-stuck-2"), pid_in("pid-orphan")]
+            assert all(map(is_running, pids))
+            if is_edit:
+                assert Viewer().ask("edit stuck 1") == ""
+            else:
+                viewer.link.shutdown(socket.SHUT_RDWR)
+            wait_until(lambda: not any(map(is_running, pids)))
+
+
+def test_a_helper_that_is_killed_partway_gives_no_page():
+    with daemon():
+        assert Viewer().ask("page ann crashes 1") == "error the helper was killed by signal 9"
+
+
+def test_the_command_prints_nothing_of_a_reply_that_is_cut_short_or_malformed():
+    for reply, problem in [
+        (b"ok 10\nhalf", b"the connection ended before the reply did"),
+        (b"", b"the connection ended before the reply did"),
+        (b"ok -1\n", b"that socket isn't the daemon's"),
+    ]:
+        with socket.socket(socket.AF_UNIX) as server:
+            server.bind("other")
+            server.listen()
+            server.settimeout(30)
+            command = [PROGRAM, "-s", "other", "page", "ann", "plain", "1"]
+            client = subprocess.Popen(command, stdout=subprocess.PIPE, stderr=subprocess.PIPE)
+            with server.accept()[0] as link:
+                assert link.recv(99) == b"page ann plain 1\n"
+                link.sendall(reply)
+            assert client.communicate(timeout=30) == (b"", b"previews: " + problem + b"\n")
+            assert client.returncode == 1
+        os.remove("other")
+
+
 def test_a_helper_that_exits_before_its_typesetter_gives_no_page():
     with daemon():
         assert Viewer().ask("page ann leaves 1") == "error the helper's output was cut off"
@@ -126,7 +166,7 @@ def test_a_helper_that_exits_before_its_typesetter_gives_no_page():
 
 write("helper", HELPER)
 os.chmod("helper", 0o755)
-write("outline", "".join(f"{name} 9\n" for name in ["busy", "slow", "stuck", "leaves", "plain"]))
+write("outline", "".join(f"{name} 9\n" for name in ["busy", "slow", "stuck", "leaves", "crashes", "plain"]))
 for name, test in list(globals().items()):
     if name.startswith("test_"):
         began = time.monotonic()
