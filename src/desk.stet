@@ -269,8 +269,11 @@ fn Desk.launch(edit self) -> Job? {
     @pool.jobs.has(job) and job.is_guess == not is_awaited(job.page, @requests)
   }
 
-  // No job is left without a process.
+  // Each job is handed out, and only once.
   claim (result is none) == (old @pool.jobs).all(job => job.is_launched)
+  claim if result is some(job) {
+    job.is_launched and (old @pool.jobs).has(Job { ..job, is_launched: false })
+  }
 
   @pool.launch()
 }
