@@ -74,13 +74,11 @@ pub type Desk {
     every i in 0..j { @requests[i].ticket < @requests[j].ticket }
   }
 
-  claim every method except [ask, announce_edit, finish] { @readers == old @readers }
-
   // Nobody is overtaken in the queue for a helper.
   claim every method { takes_turns(@pool, @requests, old @pool.next_id) }
 
-  // Other events leave the requests, and the work on their pages, alone. These say what they
-  // change.
+  // No request, work or verdict is lost. Each method that's let off claims just what it changes.
+  claim every method except [ask, announce_edit, finish] { @readers == old @readers }
   claim every method except [ask, note_sent, withdraw, announce_edit, finish] {
     @requests == old @requests
   }
@@ -240,7 +238,7 @@ fn Desk.announce_edit(edit self, edited: Page) {
   claim @edits == old @edits + [Edit { page: edited, next_job: old @pool.next_id }]
 
   // It takes back no other answer, and stops no other work for a request.
-  claim @requests == (old @requests).map(request => if request.page.is_affected_by(edited) {
+  claim @requests == (old @requests).map(request => if affects(edited, request.page) {
     Request { ..request, answer: none }
   } else {
     request

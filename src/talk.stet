@@ -24,7 +24,7 @@ pub fn handle_connection(edit connection: listener.Connection) {
   claim Inbox.new.calls.size <= 1
   claim never uses Net.read except [Inbox.read_some, Inbox.read, Inbox.read_from]
 
-  // A connection only ends at a bad line, with nothing owed, or once it has been read to its end.
+  // It ends at a bad line, while waiting for a request, or else only after reading to the end.
   claim if succeeds {
     last Link.next returned :bad
   } else {
@@ -87,7 +87,8 @@ fn send_page(edit viewer: Link, reader: Name, page: Page) {
   if not Previews.has_chapter(page.chapter) { return send_error(edit viewer, no_chapter) }
   ticket = Ticket { number: Previews.ask(reader, page) }
   loop {
-    invariant viewer.written == old viewer.written and viewer.is_caught_up()
+    invariant viewer.written == old viewer.written
+    invariant viewer.is_caught_up()
 
     match begin_page(edit viewer, ticket.number) {
       :begun(rest_of_head, image) => {
@@ -110,18 +111,25 @@ type Attempt =
 // Sends the start of a request's page, if the page is ready and the socket has room.
 fn begin_page(edit viewer: Link, ticket: Int) -> Attempt {
   claim never uses Previews.announce_edit
+  claim if succeeds and old viewer.is_caught_up() { viewer.is_caught_up() }
+
+  claim if succeeds {
+    last Previews.answer_to(ticket) returned answer and match result {
+      :begun(_, image) => answer is some(:page(rendering, _)) and rendering.image == image
+      :failed(reason) => answer == :failed(reason)
+      :no_room => Link.send_some returned 0
+      :not_ready => answer is none
+    }
+  }
 
   // A page only leaves here once its first byte has been sent, and nothing else is sent.
   claim if succeeds {
-    last Previews.answer_to(ticket) returned answer and match result {
-      :begun(rest_of_head, image) => answer is some(:page(rendering, _))
-        and rendering.image == image
-        and viewer.written.size > (old viewer.written).size
+    if result is :begun(rest_of_head, image) {
+      viewer.written.size > (old viewer.written).size
         and viewer.written + rest_of_head + tail_of(image.value)
           == old viewer.written + ok_reply(image.value)
-      :failed(reason) => answer == :failed(reason) and viewer.written == old viewer.written
-      :no_room => Link.send_some returned 0 and viewer.written == old viewer.written
-      :not_ready => answer is none and viewer.written == old viewer.written
+    } else {
+      viewer.written == old viewer.written
     }
   }
 
@@ -131,6 +139,7 @@ fn begin_page(edit viewer: Link, ticket: Int) -> Attempt {
       head = head_of(rendering.image.value)
       sent = viewer.send_some(head)
       if sent == 0 { return Attempt.no_room }
+      prove viewer.written + head[sent..] == old viewer.written + head
       Previews.note_sent(ticket)
       :begun(copy head[sent..], rendering.image)
     }
@@ -145,24 +154,39 @@ fn without_waiting<E>(work: nonblocking fn() -> Attempt fails E) -> Attempt { wo
 // The edit was announced when it was read.
 fn acknowledge_edit(edit viewer: Link, page: Page) {
   proved require viewer.is_caught_up()
+  claim if succeeds { viewer.is_caught_up() }
 
   if not Previews.has_chapter(page.chapter) { return send_error(edit viewer, no_chapter) }
   send_ok(edit viewer, "")
 }
 
-spec fn ok_reply(body: [u8]) -> [u8] { "ok {body.size}\n".bytes + body }
+spec fn ok_reply(body: [u8]) -> [u8] {
+  opaque
 
-spec fn error_reply(message: Str) -> [u8] { "error {message}\n".bytes }
+  "ok {body.size}\n".bytes + body
+}
+
+spec fn error_reply(message: Str) -> [u8] {
+  opaque
+
+  "error {message}\n".bytes
+}
 
 // An `ok` reply is sent in two parts, so that a small one takes one write and a large one isn't
 // copied.
-fn head_of(body: [u8]) -> List<u8> { concat(["ok {body.size}\n", body.first_items(head_bytes)]) }
+fn head_of(body: [u8]) -> List<u8> {
+  claim result + tail_of(body) == ok_reply(body)
+
+  concat(["ok {body.size}\n", body.first_items(head_bytes)])
+}
 
 fn tail_of(body: [u8]) -> [u8] { body[min(head_bytes, body.size)..] }
 
 fn send_ok(edit viewer: Link, body: [u8]) {
   proved require viewer.is_caught_up()
-  claim if succeeds { viewer.written == old viewer.written + ok_reply(body) }
+  claim if succeeds {
+    viewer.is_caught_up() and viewer.written == old viewer.written + ok_reply(body)
+  }
 
   viewer.send(head_of(body))
   viewer.send(tail_of(body))
@@ -170,7 +194,9 @@ fn send_ok(edit viewer: Link, body: [u8]) {
 
 fn send_error(edit viewer: Link, message: Str) {
   proved require viewer.is_caught_up()
-  claim if succeeds { viewer.written == old viewer.written + error_reply(message) }
+  claim if succeeds {
+    viewer.is_caught_up() and viewer.written == old viewer.written + error_reply(message)
+  }
 
   viewer.send("error {message}\n")
 }
