@@ -162,6 +162,7 @@ pub fn Link.send(edit self, bytes: [u8]) {
 
   var sent = 0
   while sent < bytes.size {
+    // However little each write takes, no byte is skipped or repeated.
     invariant sent <= bytes.size and @written == old @written + bytes[..sent]
 
     sent += @send_some(bytes[sent..])

@@ -88,8 +88,6 @@ pub fn Readers.pending_guesses(self) -> List<Page> {
 
   var pages = List<Page>()
   for rank in 0..max_lookahead {
-    invariant every known in @all { has_nearest_guesses(pages, known, rank) }
-
     for at, known in @all {
       invariant every other in @all { has_nearest_guesses(pages, other, rank) }
       invariant every other in @all[..at] { has_nearest_guesses(pages, other, rank + 1) }

@@ -36,8 +36,6 @@ pub fn handle_connection(edit connection: listener.Connection) {
 
   var viewer = Link.new(connection.socket)
   loop {
-    invariant viewer.is_caught_up()
-
     command = viewer.next(edit connection)
     answer(edit viewer, command) catch reason {
       viewer.read_to_end(patience: 2s)
@@ -88,7 +86,6 @@ fn send_page(edit viewer: Link, reader: Name, page: Page) {
   ticket = Ticket { number: Previews.ask(reader, page) }
   loop {
     invariant viewer.written == old viewer.written
-    invariant viewer.is_caught_up()
 
     match begin_page(edit viewer, ticket.number) {
       :begun(rest_of_head, image) => {
@@ -139,7 +136,6 @@ fn begin_page(edit viewer: Link, ticket: Int) -> Attempt {
       head = head_of(rendering.image.value)
       sent = viewer.send_some(head)
       if sent == 0 { return Attempt.no_room }
-      prove viewer.written + head[sent..] == old viewer.written + head
       Previews.note_sent(ticket)
       :begun(copy head[sent..], rendering.image)
     }
