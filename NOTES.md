@@ -17,6 +17,7 @@
 5. Guesses run at low priority, a helper that's started for my request doesn't, and no more pages
    are worked on at once than there are helpers.
 6. Once I've sent an edit, it takes effect, whatever I then do with my connection.
+7. Unless guessing has stopped for me, no helper is idle while one of my guesses waits for one.
 
 ## Other rules
 - One turn of the page sets a reader's pattern. A new reader, or one who jumps, is taken to read

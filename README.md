@@ -83,42 +83,60 @@ nothing after it counts. A line without its newline is no request.
 
 ## What's proved
 
-These are proved of the state that decides what to render and what to send, for any order of events:
+These hold for any order of events. Each is followed by where its proof stops.
 
-- A request is only answered with its own page, from work that began after every announced edit to
-  that page or an earlier page of its chapter.
-- A request only waits without a helper if every helper is working on a page that's been asked for.
-- A request stays in the queue until it's withdrawn or its reply begins. It's answered at once if its
-  page is cached, or else when a helper finishes that page or, unless it was a guess, fails at it.
-  Only an edit that affects the page stops that helper or takes the answer back.
-- A free helper never goes to a request while an older one is left without.
-- Work that nobody is waiting for is marked as a guess, and is for a reader who has fewer than five
-  unused guesses among their last eight.
-- Each guess is judged: used if its reader asks for it, and unused if an edit affects it or their
-  next request leaves it no longer likely. Nothing else changes a remembered reader's last eight.
-- A helper is started at low priority exactly when nobody was waiting for its page at its launch.
-- A request makes guesses of its reader's likely pages that aren't cached, starting with the next in
-  their pattern. No helper is idle while such a guess waits, unless guessing has stopped for them.
-- There are never more jobs than helpers, and the cached pages fit in the cache's size.
+**No old or wrong page is sent.** A request is only answered with its own page, from work that began
+after every announced edit to that page or an earlier page of its chapter. Nothing waits, and no
+edit is announced, between getting that answer and sending its first byte. The viewer is then sent
+the whole page behind its size, unless the connection ends first. It's only tested that the bytes
+which are kept for a page are what its helper printed.
 
-However a viewer's bytes are split, the edits that have been announced are just those on the lines
-that have been taken, once each and in order. A connection doesn't wait or end with a whole line
-that it has read still to be taken, unless it follows a bad line or 100 queued requests.
+**Each edit that's read is announced once.** However a viewer's bytes are split, the edits that are
+announced are just those on its whole lines, once each and in order, up to any bad line. A
+connection doesn't wait with a line that it has read still untaken, unless 100 requests are queued
+and it hasn't seen the viewer close. If a reply fails, it reads on until the viewer closes or goes
+silent. None of that says when input is read: it's only tested that input ends each wait, and that
+the listener hands over all that was sent. A connection that the listener cancels or stops, as at a
+shutdown, can end with edits untaken.
 
-No edit can come between getting a page from that state and sending its first byte. What's written
-to the socket is that whole page behind its size, or the error, unless the connection ends first.
+**Requests come first, and are answered.** A request only waits without a helper if every helper is
+working on a page that's been asked for, and no work is begun ahead of an older request. It's
+answered at once if its page is cached, or else when a helper finishes that page or, unless it was a
+guess, fails at it. While it waits, only an edit that affects its page takes away its running job or
+its answer. This starts from a request's turn on its connection. It's only tested that turns come in
+order, that waiting tasks are woken, and that every helper ends or runs out of time.
 
-The rest is only tested: that requests are answered at all, the patterns, the report, the protocol,
-that each edit that's sent is announced in time,
-and that real processes are started, given low priority and killed to match those jobs. The
-tests include a model of the book's text, simulated races, generated viewers that edit and leave,
-and real processes and sockets under load.
+**Priorities are right.** Each job is launched once, and as a guess exactly when nobody is waiting
+for its page. A guess's process is asked for at niceness 19, and any other's at the daemon's own.
+There are never more jobs than helpers. It's only tested that real processes are started and killed
+to match the jobs, and that a starved guess starts again.
+
+**Spare helpers guess.** A request makes guesses of its reader's likely pages that aren't cached,
+starting with the next one in their pattern. No helper is idle while such a guess is waiting, unless
+guessing has stopped for that reader. It's only tested that the right pattern is found, which page
+it leads to, and how far ahead it looks.
+
+**Guessing stops.** A guess is judged used if its reader asks for it, and unused if an edit affects
+it or their next request leaves it no longer likely. Nothing else changes their last eight verdicts
+while they're among the latest 1,000 readers. Work that nobody is waiting for is always a guess for
+a reader with fewer than five unused among those eight.
+
+**The cached pages fit** in the cache's size.
+
+The proofs assume that a read of a socket only adds to its buffer, and that all tasks share one
+core. The code that changes the shared state is proved not to panic, except that four 64-bit
+counters are checked for overflow at run time. Elsewhere, indexes and sums that aren't proved safe
+are checked at run time too.
+
+The report, the outline, the commands, the time limits and the wording of a page request are only
+tested. The tests include models of the book's text and of a reader, simulated races, generated
+viewers that read, edit and leave at the same time, and real processes and sockets under load.
 
 ## The files
 
 | In src/ | What it has |
 |-|-|
-| desk.stet | The shared state, and the claims above |
+| desk.stet | The shared state, and the claims on requests and jobs |
 | pool.stet, cache.stet | Which pages the helpers work on, and which are kept |
 | reader.stet, readers.stet | Patterns, guesses, and when guessing stops |
 | book.stet, outline.stet | Pages, and their order |
