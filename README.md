@@ -91,11 +91,11 @@ edit is announced, between getting that answer and sending its first byte. The v
 the whole page behind its size, unless the connection ends first. It's only tested that the bytes
 which are kept for a page are what its helper printed.
 
-**Each edit that's read is announced once.** However a viewer's bytes are split, the edits that are
-announced are just those on its whole lines, once each and in order, up to any bad line. A
-connection doesn't wait with a line that it has read still untaken, unless 100 requests are queued
-and it hasn't seen the viewer close. If a reply fails, it reads on until the viewer closes or goes
-silent. None of that says when input is read: it's only tested that input ends each wait, and that
+**Each edit that's read is announced once.** However a viewer's bytes are split, they're taken a
+whole line at a time, up to any bad line, and just the edits on those lines are announced, once each
+and in order. A connection takes all such lines that it has read before it waits for its viewer or a
+page, unless 100 requests are queued and it hasn't seen the viewer close. If a reply fails, it reads
+on until the viewer closes or goes silent. It's only tested that new input ends each wait, and that
 the listener hands over all that was sent. A connection that the listener cancels or stops, as at a
 shutdown, can end with edits untaken.
 

@@ -132,6 +132,7 @@ pub fn Inbox.read_some(edit self) -> Net.read_some {
 
 // Returns false if the peer has closed, or has been silent for `patience`.
 pub fn Inbox.read(edit self, patience: Duration) -> Bool {
+  proved require @is_caught_up()
   claim Net.read.calls.size == 1
   claim any Net.read(socket, input) returned outcome {
     socket == @socket and (outcome is :ok(_)) == result and @has_received(old self, input)
@@ -150,6 +151,7 @@ spec fn Inbox.has_received(self, earlier: Inbox, input: [u8]) -> Bool {
 
 // Waits for input under the listener's time limits, for a viewer who is owed nothing.
 pub fn Inbox.read_from(edit self, edit connection: Connection) {
+  proved require @is_caught_up()
   claim old connection.consumed + @received[(old @received).size..] == connection.consumed
     and (old @received).is_prefix_of(@received)
   claim if succeeds { connection.buffered().is_empty() } else { self == old self }
