@@ -4,6 +4,7 @@ import contextlib
 import os
 import socket
 import subprocess
+import sys
 import time
 
 PROGRAM = os.environ["PROGRAM"]
@@ -17,10 +18,21 @@ case $1 in
   stuck) [ "$2" = 1 ] || { trap '' TERM; setsid sleep 60 & echo $! > pid-orphan; wait; } ;;
   leaves) (echo first half; sleep 60; echo second half) & sleep 0.2; exit 0 ;;
   crashes) echo first half; kill -KILL $$ ;;
+  heavy) [ "$(nice)" != 19 ] || exec "$PYTHON" heavy.py ;;
 esac
 echo "$1 $2 at $(nice)"
 """
 USUAL = os.nice(0)
+PIN = ("taskset", "-c", str(min(os.sched_getaffinity(0))))
+
+# A killed process needs its processor to give back its memory, so at niceness 19 this one takes
+# seconds to go if that processor is busy.
+HEAVY = """import os
+memory = b"x" * (200 << 20)
+os.sched_setaffinity(0, [min(os.sched_getaffinity(0))])
+print(os.getpid(), file=open("pid-ready", "w"), flush=True)
+while True: pass
+"""
 
 
 def write(path, text):
@@ -63,6 +75,18 @@ def daemon(*flags, prefix=()):
         process.wait()
 
 
+@contextlib.contextmanager
+def busy_processor(hogs):
+    spin = [*PIN, "timeout", "40", "sh", "-c", "while :; do :; done"]
+    processes = [subprocess.Popen(spin) for _ in range(hogs)]
+    try:
+        yield
+    finally:
+        for process in processes:
+            process.terminate()
+            process.wait()
+
+
 class Viewer:
     def __init__(self):
         self.link = socket.socket(socket.AF_UNIX)
@@ -92,16 +116,33 @@ def test_a_guess_has_low_priority_and_a_request_keeps_its_work():
 def test_a_starved_guess_starts_again_at_full_priority():
     if USUAL > 10:
         return print("skipped: at this niceness, nothing that the test starts can starve a guess")
-    pin = ("taskset", "-c", str(min(os.sched_getaffinity(0))))
-    hog = subprocess.Popen([*pin, "timeout", "40", "sh", "-c", "while :; do :; done"])
-    try:
-        with daemon("--helpers", "1", prefix=pin):
-            viewer = Viewer()
-            assert viewer.ask("page ann busy 1") == f"busy 1 at {USUAL}"
-            assert viewer.ask("page ann busy 2") == f"busy 2 at {USUAL}"
-    finally:
-        hog.terminate()
-        hog.wait()
+    with busy_processor(hogs=1), daemon("--helpers", "1", prefix=PIN):
+        viewer = Viewer()
+        assert viewer.ask("page ann busy 1") == f"busy 1 at {USUAL}"
+        assert viewer.ask("page ann busy 2") == f"busy 2 at {USUAL}"
+
+
+# How long it takes to answer the requests, of which the first makes the daemon kill a heavy guess.
+def seconds_past_heavy_guess(requests):
+    with daemon("--helpers", "1"):
+        viewer = Viewer()
+        assert viewer.ask("page ann heavy 1") == f"heavy 1 at {USUAL}"
+        pid = pid_in("pid-ready")
+        with busy_processor(hogs=4):
+            time.sleep(0.1)
+            began = time.monotonic()
+            assert not any(viewer.ask(request).startswith("error") for request in requests)
+            seconds = time.monotonic() - began
+        wait_until(lambda: not is_running(pid))
+        return seconds
+
+
+# A daemon that waits for the guess takes a second or more every time. A slow machine gets ten tries.
+def test_nobody_waits_for_a_killed_guess_to_be_gone():
+    if USUAL > 10:
+        return print("skipped: at this niceness, nothing that the test starts can starve a guess")
+    requests = ["page bo plain 9"]
+    assert any(seconds_past_heavy_guess(requests) < 0.9 for _ in range(10)), requests
 
 
 def test_a_guess_is_killed_with_all_that_it_started():
@@ -166,7 +207,10 @@ def test_a_helper_that_exits_before_its_typesetter_gives_no_page():
 
 write("helper", HELPER)
 os.chmod("helper", 0o755)
-write("outline", "".join(f"{name} 9\n" for name in ["busy", "slow", "stuck", "leaves", "crashes", "plain"]))
+write("heavy.py", HEAVY)
+os.environ["PYTHON"] = sys.executable
+chapters = ["busy", "slow", "stuck", "leaves", "crashes", "heavy", "plain"]
+write("outline", "".join(f"{name} 9\n" for name in chapters))
 for name, test in list(globals().items()):
     if name.startswith("test_"):
         began = time.monotonic()
