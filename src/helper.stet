@@ -20,8 +20,9 @@ pub fn Helper.check_exists(self) {
   exec.check_exists("{program}", exec.Start { overrides: exec.any_environment() })
 }
 
-// A helper at work on one page. Dropping it kills the helper.
-pub type Run { process: children.Children<Page>, pub readonly pid: Int? }
+// A helper at work on one page. It can't just be dropped, since dropping a child that hasn't exited
+// holds up every task until it has, or for a second.
+pub unique type Run { process: children.Children<Page>, pub readonly pid: Int? } must finish
 
 pub fn Helper.start(self, page: Page, is_guess: Bool) -> Run {
   // A guess has the lowest priority that Linux offers, and a request has the daemon's own.

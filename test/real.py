@@ -141,8 +141,13 @@ def seconds_past_heavy_guess(requests):
 def test_nobody_waits_for_a_killed_guess_to_be_gone():
     if USUAL > 10:
         return print("skipped: at this niceness, nothing that the test starts can starve a guess")
-    requests = ["page bo plain 9"]
-    assert any(seconds_past_heavy_guess(requests) < 0.9 for _ in range(10)), requests
+    for requests in [
+        ["page bo plain 9"],  # It gives way.
+        ["page ann plain 9"],  # It's no longer likely.
+        ["edit heavy 2", "page bo plain 9"],
+        ["page ann heavy 2"],  # It's taken over, and is starved.
+    ]:
+        assert any(seconds_past_heavy_guess(requests) < 0.9 for _ in range(10)), requests
 
 
 def test_a_guess_is_killed_with_all_that_it_started():
