@@ -8,6 +8,9 @@ import ./book { Page }
 pub const max_image_bytes = 256 << 20
 const lowest_priority: i8 = 19
 
+// A tree gives up on a process that won't die after 10 s, so this wait outlasts it.
+const stop_options = exec.StopOptions { signal: :kill, after_kill: 30s }
+
 pub data Helper { program: cli.Setting, timeout: Duration }
 
 // Whatever the helper printed. It's shared, and not copied, among those who are sent it.
@@ -41,9 +44,17 @@ pub fn Helper.start(self, page: Page, is_guess: Bool) -> Run {
   program = @program.setting()
   started = exec.start("{program} {exec.any_argument(page.chapter)} {page.number}", options)
   var process = children.Children<Page>.new(max_queued_bytes: 0)
-  _ = process.add(page, started, @timeout)
+  _ = process.add(page, started, @timeout, stop_options)
   pid = process.child(page).map(child => Exec.pid(child))
   Run { process, pid }
+}
+
+// Kills the helper at once, if it's still running, and lets other tasks run until it's gone. That
+// can take seconds, since even a killed guess needs its turn on a processor.
+pub fn Run.end(take self) {
+  Run { process, .. } = take self
+  var dying = process
+  dying.stop_all()
 }
 
 // Returns the page only if the helper printed all of it and then succeeded.

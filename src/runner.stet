@@ -2,7 +2,7 @@
 import exec
 import tasks
 import ./desk { Outcome, Previews }
-import ./helper { Helper, Image }
+import ./helper { Helper, Run }
 import ./pool { Job }
 import ./starvation
 
@@ -11,30 +11,33 @@ pub fn run_jobs(typesetter: Helper) {
   tasks.workers(
     max_tasks: tasks.unlimited,
     () => desk.changed.wait_for_item(() => Previews.launch()),
-    job => Previews.finish(job.id, run_job(typesetter, job)),
+    job => run_job(typesetter, job),
   )
 }
 
-// Even after a panic there has to be an outcome, or the job would keep its helper for good.
-fn run_job(typesetter: Helper, job: Job) -> Outcome {
+fn run_job(typesetter: Helper, job: Job) {
   // A job's helper is started for that job's page, and as a guess only if the job is one.
   claim before Helper.start(_, page, is_guess) { page == job.page and is_guess == job.is_guess }
   claim never uses exec.start except [Helper.start]
 
-  image = tasks.isolated(() => render_while_needed(typesetter, job)) catch e {
-    return match e {
-      helper.RenderError(error) => :failed(error.reason)
-      tasks.StopReport(_) => :failed("the daemon couldn't finish the page")
-    }
+  // Even after a panic there has to be an outcome, or the job would keep its helper for good.
+  tasks.isolated(() => render(typesetter, job)) catch tasks.StopReport(_) {
+    Previews.finish(job.id, :failed("the daemon couldn't finish the page"))
   }
-
-  :image(image)
 }
 
-fn render_while_needed(typesetter: Helper, job: Job) -> Image {
+fn render(typesetter: Helper, job: Job) {
+  // The desk doesn't wait for a killed helper to be gone.
+  claim before Run.end(_) { Previews.finish(id: job.id) called }
+
   var run = typesetter.start(job.page, job.is_guess)
+  Previews.finish(job.id, read_while_needed(edit run, job))
+  run.end()
+}
+
+fn read_while_needed(edit run: Run, job: Job) -> Outcome {
   pid = run.pid
-  tasks.cancel_when(
+  image = tasks.cancel_when(
     () => run.read_image(),
     () => {
       if job.is_guess and pid is some(known) {
@@ -43,7 +46,11 @@ fn render_while_needed(typesetter: Helper, job: Job) -> Image {
         _ = wait_for_drop(job, forever)
       }
     },
-  )
+  ) catch e {
+    return :failed(e.reason)
+  }
+
+  :image(image)
 }
 
 // Returns false if the job is still needed after that time.
