@@ -3,7 +3,7 @@ import exec { Script }
 import net
 import tasks
 import server/scenarios {
-  CommandResult, becomes_true, main_host, run_command, start_command, wait, write_file,
+  CommandResult, HostProcess, becomes_true, main_host, run_command, start_command, wait, write_file,
 }
 
 with scenarios
@@ -15,13 +15,24 @@ fn set_page(chapter: Str, number: Int, image: Str) {
   Exec.register("typeset", Script { steps: [:sleep(4s), :stdout(image)] }, [chapter, "{number}"])
 }
 
-// Starts the daemon, and runs `scene` against it.
-fn with_daemon(flags: Str, scene: fn()) {
+fn start_daemon(flags: Str) -> HostProcess {
+  daemon = start_command("-s book.sock serve --outline outline.txt --helper typeset {flags}")
+  expect becomes_true(1s, () => daemon.stdout() == "listening on book.sock\n")
+  daemon
+}
+
+fn with_book(scene: fn()) {
   scenarios.run(main, autostart: false, files: [("outline.txt", sample_outline)], () => {
     for number in 1..=30 { set_page("optics", number, "optics {number}") }
     for number in 1..=20 { set_page("waves", number, "waves {number}") }
-    daemon = start_command("-s book.sock serve --outline outline.txt --helper typeset {flags}")
-    expect becomes_true(1s, () => daemon.stdout() == "listening on book.sock\n")
+    scene()
+  })
+}
+
+// Starts the daemon, and runs `scene` against it.
+fn with_daemon(flags: Str, scene: fn()) {
+  with_book(() => {
+    _ = start_daemon(flags)
     scene()
   })
 }
@@ -696,6 +707,32 @@ test "closing the sending side brings an edit forward, and the reply that has be
     Net.shutdown(viewer)
     expect_kept_page_soon("new")
     expect receive(viewer, 2 * huge_size) == "ok {huge_size}\n{huge_page()}"
+  })
+}
+
+test "a daemon that's stopping sends no page, since it no longer hears of every edit" {
+  with_book(() => {
+    daemon = start_daemon("")
+    main_host().run_function(() => {
+      (viewer, editor) = (connect("page ann optics 10\n"), connect(""))
+      wait(2s)
+      daemon.signal(:term)
+      wait(100ms)
+      save("new")
+      is_restarted = each(true, false)
+      if is_restarted {
+        _ = start_daemon("")
+        expect_to_receive(connect("edit optics 1\n"), "ok 0\n")
+      } else {
+        // The listener may have let go of this connection, or do so after one request.
+        for line in ["edit waves 1\n", "edit optics 1\n"] {
+          _ = Net.write(editor, line)
+          wait(100ms)
+        }
+      }
+
+      expect receive(viewer, 100) == "error the daemon is shutting down\n"
+    })
   })
 }
 
