@@ -110,6 +110,9 @@ fn begin_page(edit viewer: Link, ticket: Int) -> Attempt {
   claim never uses Previews.announce_edit
   claim if succeeds and old viewer.is_caught_up() { viewer.is_caught_up() }
 
+  // A page only begins while every edit can still reach this daemon.
+  claim before Link.send_some(_, _) { last listener.is_stopping returned false }
+
   claim if succeeds {
     last Previews.answer_to(ticket) returned answer and match result {
       :begun(_, image) => answer is some(:page(rendering, _)) and rendering.image == image
