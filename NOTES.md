@@ -46,6 +46,9 @@
 - A chapter that isn't in the outline is an error. A page past its chapter's listed end goes to the
   helper, since an edit may have added it.
 - A full daemon turns new connections away, and never ends a silent one to make room.
+- From SIGTERM or Ctrl-C on, no page is begun, since an edit may go unread or to the next daemon. A
+  request gets `error the daemon is shutting down`, or its connection ends within 4 s. A reply that
+  has begun has about 3 s to finish.
 - A viewer is cut off if it leaves a reply stuck for 60 s. Its edits still count until it has been
   silent for 2 s. A line that stays unfinished for 60 s after the last reply also ends a connection.
 - After a viewer closes its sending side, it's still sent its replies up to the first page that

@@ -9,6 +9,7 @@ import ./inbox { Command, Inbox }
 import ./link { Link }
 
 const no_chapter = "no such chapter"
+const shutting_down = "the daemon is shutting down"
 const head_bytes = 4096
 
 pub const options: listener.Options = listener.Options {
@@ -78,6 +79,7 @@ fn send_page(edit viewer: Link, reader: Name, page: Page) {
       or (last begin_page returned attempt and match attempt {
         :begun(_, image) => viewer.written == old viewer.written + ok_reply(image.value)
         :failed(reason) => viewer.written == old viewer.written + error_reply(reason)
+        :stopping => viewer.written == old viewer.written + error_reply(shutting_down)
         :no_room | :not_ready => false
       })
   }
@@ -93,6 +95,7 @@ fn send_page(edit viewer: Link, reader: Name, page: Page) {
         return viewer.send(tail_of(image.value))
       }
       :failed(reason) => return send_error(edit viewer, reason)
+      :stopping => return send_error(edit viewer, shutting_down)
       :no_room => viewer.wait_for_room()
       :not_ready => viewer.wait_for(desk.answered(ticket.number))
     }
@@ -102,6 +105,7 @@ fn send_page(edit viewer: Link, reader: Name, page: Page) {
 type Attempt =
   | begun(rest_of_head: List<u8>, image: Image)
   | failed(reason: Text)
+  | stopping
   | no_room
   | not_ready
 
@@ -117,6 +121,7 @@ fn begin_page(edit viewer: Link, ticket: Int) -> Attempt {
     last Previews.answer_to(ticket) returned answer and match result {
       :begun(_, image) => answer is some(:page(rendering, _)) and rendering.image == image
       :failed(reason) => answer == :failed(reason)
+      :stopping => listener.is_stopping returned true
       :no_room => Link.send_some returned 0
       :not_ready => answer is none
     }
@@ -135,6 +140,7 @@ fn begin_page(edit viewer: Link, ticket: Int) -> Attempt {
 
   // Tasks only switch at waits, so no edit can come between getting a page and its first byte.
   without_waiting(() => match Previews.answer_to(ticket) {
+    _ if listener.is_stopping() => :stopping
     some(:page(rendering, _)) => {
       head = head_of(rendering.image.value)
       sent = viewer.send_some(head)

@@ -4,6 +4,7 @@ import contextlib
 import os
 import resource
 import select
+import signal
 import socket
 import subprocess
 import time
@@ -138,6 +139,20 @@ def test_a_silent_connection_keeps_its_place_and_its_edit_when_the_daemon_fills(
         for editor in editors:
             editor.sendall(b"edit optics 1\n")
             assert editor.recv(99) == b"ok 0\n"
+
+
+def test_a_daemon_that_is_stopping_finishes_its_reply_but_begins_no_page():
+    for stop in [signal.SIGTERM, signal.SIGINT]:
+        with daemon_with_old_page() as process, connect(b"page ann huge 1\npage bo optics 24\n") as link:
+            link.recv(1, socket.MSG_PEEK)
+            process.send_signal(stop)
+            with contextlib.suppress(ConnectionError):
+                while process.poll() is None:
+                    connect(b"").close()
+                    time.sleep(0.02)
+            replies = link.makefile("rb")
+            assert len(receive(replies)) == HUGE
+            assert replies.readline() == b"error the daemon is shutting down\n"
 
 
 write("helper", HELPER)
