@@ -101,8 +101,6 @@ def test_a_viewer_that_never_reads_cannot_fill_the_daemon():
 
 # It counts another viewer's replies, and not seconds, so that a slow machine doesn't fail it.
 def test_an_edit_is_not_held_up_by_other_new_connections():
-    most_files = resource.getrlimit(resource.RLIMIT_NOFILE)[1]
-    resource.setrlimit(resource.RLIMIT_NOFILE, (most_files, most_files))
     with daemon_with_old_page(), connect(b"") as viewer, contextlib.ExitStack() as crowd:
         replies = viewer.makefile("rb")
         for number in range(1, min(3000, most_files // 4) + 1):
@@ -130,6 +128,32 @@ def test_an_edit_takes_effect_though_the_daemon_is_full():
             wait_for_new_page()
 
 
+# Yields a viewer that has a place, and a stack for more connections.
+@contextlib.contextmanager
+def full_daemon():
+    with daemon_with_old_page(["prlimit", "--nofile=256"]), contextlib.ExitStack() as crowd:
+        viewer = crowd.enter_context(connect(b""))
+        while crowd.enter_context(connect(b"edit stuck 1\n")).recv(99) == b"ok 0\n":
+            pass
+        yield viewer, crowd
+
+
+def wait_for_new_page_on(viewer):
+    deadline = time.monotonic() + 20
+    with viewer.makefile("rb") as replies:
+        while viewer.sendall(b"page bo optics 24\n") or receive(replies) != b"new":
+            assert time.monotonic() < deadline, "the edit never took effect"
+            time.sleep(0.02)
+
+
+def test_an_edit_takes_effect_though_a_full_daemon_is_flooded():
+    with full_daemon() as (viewer, crowd):
+        for _ in range(min(1000, most_files // 2)):
+            crowd.enter_context(connect(b""))
+        connect(b"edit optics 1\n").close()
+        wait_for_new_page_on(viewer)
+
+
 # A listener's default is to make room by ending the connections that haven't yet sent anything.
 def test_a_silent_connection_keeps_its_place_and_its_edit_when_the_daemon_fills():
     with daemon_with_old_page(["prlimit", "--nofile=256"]), contextlib.ExitStack() as crowd:
@@ -155,6 +179,8 @@ def test_a_daemon_that_is_stopping_finishes_its_reply_but_begins_no_page():
             assert replies.readline() == b"error the daemon is shutting down\n"
 
 
+most_files = resource.getrlimit(resource.RLIMIT_NOFILE)[1]
+resource.setrlimit(resource.RLIMIT_NOFILE, (most_files, most_files))
 write("helper", HELPER)
 os.chmod("helper", 0o755)
 write("outline", "huge 1\nstuck 1\noptics 24\n")
