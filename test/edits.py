@@ -154,6 +154,17 @@ def test_an_edit_takes_effect_though_a_full_daemon_is_flooded():
         wait_for_new_page_on(viewer)
 
 
+def test_a_late_edit_to_a_full_daemon_takes_effect_unless_its_write_fails():
+    for pause in [0.02, 0.15, 0.18, 0.4]:
+        with full_daemon() as (viewer, _), connect(b"") as editor:
+            time.sleep(pause)
+            try:
+                editor.sendall(b"edit optics 1\n")
+            except BrokenPipeError:
+                continue
+            wait_for_new_page_on(viewer)
+
+
 # A listener's default is to make room by ending the connections that haven't yet sent anything.
 def test_a_silent_connection_keeps_its_place_and_its_edit_when_the_daemon_fills():
     with daemon_with_old_page(["prlimit", "--nofile=256"]), contextlib.ExitStack() as crowd:
