@@ -710,6 +710,18 @@ test "closing the sending side brings an edit forward, and the reply that has be
   })
 }
 
+// The daemon gives up on an unfinished line after 60 s, and on an unread reply 2 s later than that.
+test "an edit takes effect unless its write fails, however late the daemon cuts its viewer off" {
+  with_kept_page(() => {
+    (start, limit) = each(("edit op", 60s), ("page ann waves 20\nedit op", 66s))
+    viewer = connect(start)
+    wait(limit + each(-200ms, 20ms, 100ms, 400ms, 1s, 3s))
+    save("new")
+    is_sent = Net.write(viewer, "tics 1\n") is :sent
+    expect_kept_page_soon(if is_sent { "new" } else { "old" })
+  })
+}
+
 test "a daemon that's stopping sends no page, since it no longer hears of every edit" {
   with_book(() => {
     daemon = start_daemon("")
