@@ -222,4 +222,7 @@ pub fn send_goodbye(socket: net.Conn, reason: listener.EndReason) {
     }
     :too_long | :draining | :idle | :stopped(_) | :closed | :aborted => {}
   }
+
+  // Otherwise the listener would read on and discard, and a late edit would seem to have been sent.
+  Net.close(socket)
 }
