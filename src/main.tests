@@ -323,6 +323,15 @@ test "guessing stops for a reader who jumps about, but not for others, and start
   })
 }
 
+test "guessing stops for a reader whose guesses are right, but are gone before they're asked for" {
+  with_daemon("--helpers 4 --cache-mib 0", () => {
+    expect read_pages("ann", [1, 2, 3, 4, 5, 6, 7]) == List.filled(7, 4)
+    expect pages_started().ends_with("? 6 7")
+    report = exchange("report\nbye\n", 1000)
+    expect report.contains("paid off: 0 (0%)") and report.contains(", guessing stopped\n")
+  })
+}
+
 fn expect_report(report: Str) { expect_reply("report\n", "ok {report.size + 1}\n{report}\n") }
 
 test "the report says where pages came from, and what became of the guesses" {
