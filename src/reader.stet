@@ -102,9 +102,9 @@ pub fn Reader.guess_again(edit self, contents: Outline, kept: Cache) {
   claim @has_guessed(contents, kept)
   claim @has_judged(old self, contents)
 
-  // Nobody is credited with a guess that they didn't ask for, and each request that only throws
-  // guesses away takes its reader nearer to five in a row.
-  claim if (old @guesses).all(guess => guess.page != @page) {
+  // Nobody is credited with a guess that's no use to their request, and each request that only
+  // throws guesses away takes its reader nearer to five in a row.
+  claim if (old @guesses).all(guess => not can_serve(guess, @page, kept)) {
     @verdicts.count_of(:used) <= (old @verdicts).count_of(:used)
       and if (old @guesses).any(guess => not @is_guessing(guess.page)) {
         every run in 0..5 {
@@ -158,6 +158,11 @@ pub spec fn Reader.has_judged(self, earlier: Reader, contents: Outline) -> Bool 
 
 spec fn verdict_on(guessed: Page, asked: Page, likely: [Page]) -> Verdict? {
   if guessed == asked { :used } else if likely.has(guessed) { none } else { :unused }
+}
+
+// A guess that has had its attempt is only of use if its page is still kept.
+spec fn can_serve(guess: Guess, asked: Page, kept: Cache) -> Bool {
+  guess.page == asked and (guess.is_pending or kept.has(asked))
 }
 
 spec fn last_eight(verdicts: [Verdict]) -> [Verdict] { verdicts[max(verdicts.size - 8, 0)..] }

@@ -81,7 +81,7 @@ const model_outline = "optics 7 figures 6 2 7\nheat 2\nwaves 7 figures 1 5"
 const model_figures: List<Int> = [1, 5, 6, 9, 13]
 
 type Place = Int where 0 <= it < 16
-type Action = follow(Pattern) | carry_on | jump(Place) | refresh | correct(Place)
+type Action = follow(Pattern) | carry_on | jump(Place) | refresh | correct(Place) | lose_guess
 
 fn page_at(place: Int) -> Page {
   match place {
@@ -107,6 +107,7 @@ type Model {
   pattern: Pattern = :forward,
   turns_held: Int = 0,
   guesses: List<Int> = [],
+  lost: List<Int> = [],          // The guesses that were rendered in vain since the last request.
   verdicts: List<Verdict> = [],  // Every one so far.
 }
 
@@ -127,11 +128,17 @@ fn Model.ask_for(edit self, place: Int, kept: [Place]) {
   likely = ahead.first_items(min(max(@turns_held, 1), 3))
   for guess in @guesses {
     if not likely.has(guess) {
-      @verdicts.push(if guess == place { :used } else { :unused })
+      @verdicts.push(if guess == place and not @lost.has(guess) { :used } else { :unused })
     }
   }
 
   @guesses = likely.filter(next => @guesses.has(next) or not kept.any(other => other == next))
+  @lost.clear()
+}
+
+fn Model.is_to_render(self, guess: Int, kept: [Place]) -> Bool {
+  is_stopped = @verdicts.last_items(8).count(verdict => verdict is :unused) >= 5
+  not is_stopped and not @lost.has(guess) and not kept.any(other => other == guess)
 }
 
 fn Model.correct(edit self, place: Int) {
@@ -158,12 +165,16 @@ test "a reader's pattern, guesses and verdicts agree with the model's" (
     if action is :correct(place) {
       reader.note_edit(page_at(place))
       model.correct(place)
+    } else if action is :lose_guess {
+      place = model.guesses.first_where(guess => model.is_to_render(guess, kept)) else continue
+      reader.note_attempt(page_at(place))
+      model.lost.push(place)
     } else {
       place = match action {
         :follow(pattern) => places_ahead(pattern, model.place).first() else model.place
         :carry_on => places_ahead(model.pattern, model.place).first() else model.place
         :jump(target) => Int(target)
-        :refresh | :correct(_) => model.place
+        :refresh | :correct(_) | :lose_guess => model.place
       }
 
       reader.turn_to(page_at(place), contents)
@@ -172,8 +183,7 @@ test "a reader's pattern, guesses and verdicts agree with the model's" (
     }
 
     recent = model.verdicts.last_items(8)
-    is_stopped = recent.count(verdict => verdict is :unused) >= 5
-    to_render = model.guesses.map(page_at).filter(page => not is_stopped and not pages.has(page))
+    to_render = model.guesses.filter(guess => model.is_to_render(guess, kept)).map(page_at)
     expect reader.pattern == model.pattern
     expect reader.verdicts == recent
     expect [0, 1, 2].filter_map(rank => reader.pending_guess(rank)) == to_render
