@@ -25,7 +25,8 @@
 - One page is guessed at first, and up to three as the pattern holds. An edit that spoils a reader's
   guesses takes them back to one.
 - A guess is unused once the reader asks for another page and it's no longer among the likely ones.
-  One that an edit threw away counts as unused too.
+  One that an edit threw away counts as unused too, and so does one that has failed or has left the
+  cache by the time that it's asked for.
 - When guessing has stopped for a reader, the daemon goes on guessing on paper, with no helper. It
   starts again once no more than four of the last eight were unused.
 - Guesses are only made when a reader asks for a page, so one that an edit cancels, that fails or

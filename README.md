@@ -116,10 +116,11 @@ starting with the next one in their pattern. No helper is idle while such a gues
 guessing has stopped for that reader. It's only tested that the right pattern is found, which page
 it leads to, and how far ahead it looks.
 
-**Guessing stops.** A guess is judged used if its reader asks for it, and unused if an edit affects
-it or their next request leaves it no longer likely. Nothing else changes their last eight verdicts
-while they're among the latest 1,000 readers. Work that nobody is waiting for is always a guess for
-a reader with fewer than five unused among those eight.
+**Guessing stops.** A guess is judged used if its reader asks for it while it's still to be
+finished or its page is cached. It's judged unused if they ask for it after it was lost, if an edit
+affects it, or if their next request leaves it no longer likely. Nothing else changes their last
+eight verdicts while they're among the latest 1,000 readers. Work that nobody is waiting for is
+always a guess for a reader with fewer than five unused among those eight.
 
 **The cached pages fit** in the cache's size.
 

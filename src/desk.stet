@@ -188,7 +188,7 @@ fn Desk.ask(edit self, name: Name, page: Page) -> Int {
     and added.answer is not some(:failed(_))
 
   claim @readers.has_guessed_for(name, page, @contents, @cache)
-  claim @readers.has_judged_for(old @readers, name, @contents)
+  claim @readers.has_judged_for(old @readers, name, @contents, @cache)
 
   ticket = @next_ticket
   @next_ticket += 1

@@ -100,7 +100,7 @@ fn Reader.likely_pages(self, contents: Outline) -> List<Page> {
 // guesses, so edits and evictions can't keep helpers busy for a reader who has gone.
 pub fn Reader.guess_again(edit self, contents: Outline, kept: Cache) {
   claim @has_guessed(contents, kept)
-  claim @has_judged(old self, contents)
+  claim @has_judged(old self, contents, kept)
 
   // Nobody is credited with a guess that's no use to their request, and each request that only
   // throws guesses away takes its reader nearer to five in a row.
@@ -113,24 +113,29 @@ pub fn Reader.guess_again(edit self, contents: Outline, kept: Cache) {
       }
   }
 
-  // Nobody is blamed for a guess that they asked for, or one that's still open.
-  claim if (old @guesses).all(guess => guess.page == @page or @is_guessing(guess.page)) {
+  // Nobody is blamed for a guess that can serve their request, or one that's still open.
+  claim if (old @guesses).all(
+    guess => can_serve(guess, @page, kept) or (guess.page != @page and @is_guessing(guess.page))
+  ) {
     @verdicts.count_of(:unused) <= (old @verdicts).count_of(:unused)
   }
 
   likely = @likely_pages(contents)
-  earlier = @guesses.map(guess => guess.page)
-  for at, page in earlier {
+  earlier = @guesses
+  for at, guess in earlier {
     invariant @verdicts == last_eight(
-      old @verdicts
-        + (old @guesses)[..at].filter_map(guess => verdict_on(guess.page, @page, likely))
+      old @verdicts + (old @guesses)[..at].filter_map(made => verdict_on(made, @page, likely, kept))
     )
 
-    if page == @page { @judge(:used) } else if not likely.has(page) { @judge(:unused) }
+    if guess.page == @page {
+      @judge(if guess.is_pending or kept.has(@page) { :used } else { :unused })
+    } else if not likely.has(guess.page) {
+      @judge(:unused)
+    }
   }
 
   @guesses = likely
-    .filter(page => not kept.has(page) or earlier.has(page))
+    .filter(page => not kept.has(page) or earlier.any(guess => guess.page == page))
     .map(page => Guess { page, is_pending: not kept.has(page) })
 }
 
@@ -147,17 +152,18 @@ pub spec fn Reader.has_guessed(self, contents: Outline, kept: Cache) -> Bool {
     }
 }
 
-// Each earlier guess is used if it's for the page that was just asked for, is still open if it's
-// likely, and is otherwise unused.
-pub spec fn Reader.has_judged(self, earlier: Reader, contents: Outline) -> Bool {
+// Each earlier guess is used if it can serve the request that was just made, is still open if it's
+// for another page that's likely, and is otherwise unused.
+pub spec fn Reader.has_judged(self, earlier: Reader, contents: Outline, kept: Cache) -> Bool {
   likely = @likely_pages(contents)
   @verdicts == last_eight(
-    earlier.verdicts + earlier.guesses.filter_map(guess => verdict_on(guess.page, @page, likely))
+    earlier.verdicts + earlier.guesses.filter_map(guess => verdict_on(guess, @page, likely, kept))
   ) and every guess in earlier.guesses { @is_guessing(guess.page) == likely.has(guess.page) }
 }
 
-spec fn verdict_on(guessed: Page, asked: Page, likely: [Page]) -> Verdict? {
-  if guessed == asked { :used } else if likely.has(guessed) { none } else { :unused }
+spec fn verdict_on(guess: Guess, asked: Page, likely: [Page], kept: Cache) -> Verdict? {
+  is_open = guess.page != asked and likely.has(guess.page)
+  if can_serve(guess, asked, kept) { :used } else if is_open { none } else { :unused }
 }
 
 // A guess that has had its attempt is only of use if its page is still kept.

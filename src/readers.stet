@@ -17,7 +17,7 @@ pub fn Readers.new() -> Readers { Readers {} }
 
 pub fn Readers.note_request(edit self, name: Name, page: Page, contents: Outline, kept: Cache) {
   claim @has_guessed_for(name, page, contents, kept)
-  claim @has_judged_for(old self, name, contents)
+  claim @has_judged_for(old self, name, contents, kept)
 
   var asker = if @all.find_where(known => known.name == name) is some(at) {
     @all.remove(at)
@@ -45,12 +45,18 @@ pub spec fn Readers.has_guessed_for(
 }
 
 // The reader's own guesses were judged, and the latest 999 other readers are as they were.
-pub spec fn Readers.has_judged_for(self, earlier: Readers, name: Name, contents: Outline) -> Bool {
+pub spec fn Readers.has_judged_for(
+  self,
+  earlier: Readers,
+  name: Name,
+  contents: Outline,
+  kept: Cache,
+) -> Bool {
   others = earlier.all.filter(known => known.name != name)
   @all.first() is some(asker)
     and @all[1..] == others[..min(others.size, 999)]
     and match earlier.all.first_where(known => known.name == name) {
-      some(known) => asker.has_judged(known, contents)
+      some(known) => asker.has_judged(known, contents, kept)
       none => asker.verdicts.is_empty()
     }
 }
