@@ -1,11 +1,21 @@
 # Notes
 
 ## Open questions about the spec
-- **Does an edit count on a connection that's turned away because the daemon is full?** We say yes:
-  it's told `error too many connections`, and its edits take effect until it has been silent for
-  100 ms, for 2 s at most. But in a flood of connections, Stet's listener may reset one without
-  showing it to the daemon, and rule 6 can't be kept for that one. Only `ok 0` tells a sender for
-  sure.
+- **Does an edit count on a connection that the daemon ends?** We say yes, for as long as it's read.
+  One that's turned away by a full daemon is told `error too many connections`, and is read until it
+  has been silent for 100 ms, for 2 s at most. Once a connection has been ended, a write to it fails.
+  Rule 6 can't be kept for an edit that arrives just as it's ended, so only `ok 0` tells a sender
+  for sure. The alternative is to leave newcomers and their edits waiting until there's room.
+- **Is a request "in the queue" before its turn on its connection?** We say no. So if a viewer sends
+  two requests together, the second can wait for the first while a spare helper guesses. The
+  alternative is to begin it early, and let only its reply wait.
+- **Is a guess used if its reader takes it over, and it then fails or is starved?** We say yes. So
+  on a busy machine, a quick reader can lose 250 ms on every page without guessing ever stopping.
+  The alternative is to judge such a guess when it ends.
+- **Should guessing start again if the guesses were right, but were lost?** We say yes, since a
+  guess on paper can't be lost. So if the cache is too small for the pages that are guessed, it
+  stops and starts, and is on about half of the time. A farther guess can also push a nearer one
+  out. The alternative is to guess only as far ahead as the cache has room for.
 
 ## Rules that must always hold
 1. I'm never sent a page that was rendered before an edit to it, or to an earlier page of its
@@ -40,8 +50,8 @@
 - A guess whose helper hasn't been started isn't taken over or counted in the report. A request for
   its page gets a helper at full priority.
 - A reader is never sent a guess's error, and errors aren't cached.
-- A request doesn't wait for a killed helper to be gone, so there can briefly be more processes than
-  `--helpers`.
+- A request doesn't wait for a killed helper to be gone, so there can be more processes than
+  `--helpers`, for some seconds on a busy machine.
 - The outline is read again when it changes, or at SIGHUP, and a broken one is logged and ignored.
   That doesn't count as an edit.
 - A chapter that isn't in the outline is an error. A page past its chapter's listed end goes to the

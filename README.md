@@ -88,23 +88,25 @@ These hold for any order of events. Each is followed by where its proof stops.
 **No old or wrong page is sent.** A request is only answered with its own page, from work that began
 after every announced edit to that page or an earlier page of its chapter. Nothing waits, and no
 edit is announced, between getting that answer and sending its first byte. The viewer is then sent
-the whole page behind its size, unless the connection ends first. It's only tested that the bytes
-which are kept for a page are what its helper printed.
+the whole page behind its size, unless the connection ends first. No page is begun once the daemon
+is shutting down. It's only tested that the bytes which are kept for a page are what its helper
+printed.
 
 **Each edit that's read is announced once.** However a viewer's bytes are split, they're taken a
 whole line at a time, up to any bad line, and just the edits on those lines are announced, once each
 and in order. A connection takes all such lines that it has read before it waits for its viewer or a
 page, unless 100 requests are queued and it hasn't seen the viewer close. If a reply fails, it reads
-on until the viewer closes or goes silent. It's only tested that new input ends each wait, and that
-the listener hands over all that was sent. A connection that the listener cancels or stops, as at a
-shutdown, can end with edits untaken.
+on until the viewer closes or goes silent. It's only tested that new input ends each wait, that the
+listener hands over all that was sent, and that a write fails once the daemon has cut its viewer
+off. A connection that the listener cancels or stops, as at a shutdown, can end with edits untaken.
 
 **Requests come first, and are answered.** A request only waits without a helper if every helper is
 working on a page that's been asked for, and no work is begun ahead of an older request. It's
 answered at once if its page is cached, or else when a helper finishes that page or, unless it was a
 guess, fails at it. While it waits, only an edit that affects its page takes away its running job or
-its answer. This starts from a request's turn on its connection. It's only tested that turns come in
-order, that waiting tasks are woken, and that every helper ends or runs out of time.
+its answer. This starts from a request's turn on its connection, and ends at a shutdown. It's only
+tested that turns come in order, that waiting tasks are woken, that every helper ends or runs out of
+time, and that killing one holds nobody up.
 
 **Priorities are right.** Each job is launched once, and as a guess exactly when nobody is waiting
 for its page. A guess's process is asked for at niceness 19, and any other's at the daemon's own.
