@@ -3,9 +3,9 @@
 ## Open questions about the spec
 - **Does an edit count on a connection that the daemon ends?** We say yes, for as long as it's read.
   One that's turned away by a full daemon is told `error too many connections`, and is read until it
-  has been silent for 100 ms, for 2 s at most. Once a connection has been ended, a write to it fails.
-  Rule 6 can't be kept for an edit that arrives just as it's ended, so only `ok 0` tells a sender
-  for sure. The alternative is to leave newcomers and their edits waiting until there's room.
+  has been silent for 100 ms, for 2 s at most. Once a connection has been ended, a write to it
+  fails. Rule 6 can't be kept for an edit that arrives just as it's ended, so only `ok 0` tells a
+  sender for sure. The alternative is to leave newcomers and their edits waiting until there's room.
 - **Is a request "in the queue" before its turn on its connection?** We say no. So if a viewer sends
   two requests together, the second can wait for the first while a spare helper guesses. The
   alternative is to begin it early, and let only its reply wait.
