@@ -332,6 +332,133 @@ test "guessing stops for a reader whose guesses are right, but are gone before t
   })
 }
 
+// Runs `scene` against four helpers, and one chapter that has no figures.
+fn with_long_chapter(scene: fn()) {
+  with_book(() => {
+    write_file("outline.txt", "optics 200\n")
+    for number in 31..=50 { set_page("optics", number, "optics {number}") }
+    _ = start_daemon("--helpers 4 --timeout 1m")
+    main_host().run_function(scene)
+  })
+}
+
+// Makes the next helper for a page take that long, and then exit with that code.
+fn set_next_run(number: Int, time: Duration, code: Int) {
+  script = Script { steps: [:sleep(time), :stdout("optics {number}")], code }
+  Exec.register_once("typeset", script, ["optics", "{number}"])
+}
+
+// Returns the connection that's waiting for the page, a second after asking.
+fn begin_waiting(reader: Str, number: Int) -> net.Conn {
+  viewer = connect("page {reader} optics {number}\n")
+  wait(1s)
+  viewer
+}
+
+// Ann fetches page 1, and asks for page 2 while its guess is running.
+fn take_over_page_2(time: Duration, code: Int) -> net.Conn {
+  set_next_run(2, time, code)
+  expect seconds_for("ann", 1) == 4
+  begin_waiting("ann", 2)
+}
+
+// What the report says of a reader who is going forward.
+fn record_of(reader: Str) -> Text {
+  lines = receive_reply(connect("report\n")).lines().map(line => "{line}")
+  lines.filter_map(line => line.strip_prefix("reader {reader}: forward, ")).join("\n")
+}
+
+test "a guess that's taken over counts as used, unless it then fails or runs out of time" {
+  with_long_chapter(() => {
+    (time, code, used, started) =
+      each((10s, 0, 1, "1 2? 3?"), (10s, 3, 0, "1 2? 3? 2"), (1h, 0, 0, "1 2? 3? 2"))
+    viewer = take_over_page_2(time, code)
+    expect record_of("ann") == "used 1 of the last 1 guesses"
+    expect receive_reply(viewer) == "optics 2"
+    expect record_of("ann") == "used {used} of the last 1 guesses"
+    expect pages_started() == started
+  })
+}
+
+test "a guess that fails is unused for each reader who took it over, and for nobody else" {
+  with_long_chapter(() => {
+    set_next_run(2, 10s, code: 3)
+    for reader in ["ann", "bo", "dee"] { _ = seconds_for(reader, 1) }
+    readers = ["ann", "bo", "cy"]
+    _ = simulate(only: [], () => tasks.map_index(3, i => seconds_for(readers[i], 2)))
+    expect pages_started() == "1 2? 3? 2"
+    for reader in ["ann", "bo"] { expect record_of(reader) == "used 0 of the last 1 guesses" }
+    for reader in ["cy", "dee"] { expect record_of(reader) == "used 0 of the last 0 guesses" }
+  })
+}
+
+test "guessing stops at once if a guess that was taken over is the fifth to go unused" {
+  with_long_chapter(() => {
+    set_next_run(42, 6s, code: 3)
+    for number in [1, 11, 21, 31, 41] { expect seconds_for("ann", number) == 4 }
+    viewer = begin_waiting("ann", 42)
+    expect pages_started().ends_with(" 41 42? 43?")
+    expect record_of("ann") == "used 1 of the last 5 guesses"
+
+    kills = Exec.signals.count(signal => signal is :kill)
+    wait(1500ms)  // The guess of 42 has failed, and that of 43 would still be running.
+    expect Exec.signals.count(signal => signal is :kill) == kills + 1
+    expect receive_reply(connect("report\n")).contains("still open: 0 ")
+    expect receive_reply(viewer) == "optics 42"
+    expect pages_started().ends_with(" 41 42? 43? 42")
+    expect record_of("ann") == "used 0 of the last 5 guesses, guessing stopped"
+  })
+}
+
+test "a guess that's killed when its reader leaves stays used, though a later one fails" {
+  with_long_chapter(() => {
+    Net.close(take_over_page_2(10s, code: 0))
+    wait(1s)
+    set_next_run(2, 1s, code: 3)
+    expect seconds_for("bo", 1) == 0
+    wait(10s)
+    expect pages_started() == "1 2? 3? 2?"
+    expect record_of("ann") == "used 1 of the last 1 guesses"
+    expect record_of("bo") == "used 0 of the last 0 guesses"
+  })
+}
+
+test "a guess that outlives its reader's request, for another reader, is unused if it fails" {
+  with_long_chapter(() => {
+    viewer = take_over_page_2(10s, code: 3)
+    expect seconds_for("bo", 1) == 0
+    Net.close(viewer)
+    wait(20s)
+    expect pages_started() == "1 2? 3?"
+    expect record_of("ann") == "used 0 of the last 1 guesses"
+    expect record_of("bo") == "used 0 of the last 0 guesses"
+  })
+}
+
+test "a guess that an edit kills after it's taken over stays used, though the next helper fails" {
+  with_long_chapter(() => {
+    viewer = take_over_page_2(10s, code: 0)
+    set_next_run(2, 4s, code: 3)
+    announce("optics", 2)
+    expect record_of("ann") == "used 1 of the last 2 guesses"
+    expect receive_reply(viewer) == "error the helper exited with 3"
+    expect record_of("ann") == "used 1 of the last 2 guesses"
+  })
+}
+
+test "a verdict that turns to unused keeps its place, and one that has left changes nothing" {
+  with_long_chapter(() => {
+    viewer = take_over_page_2(50s, code: 3)
+    (last_read, used) = each((9, 7), (10, 8))
+    for number in 3..=last_read { _ = seconds_for("ann", number) }
+    expect record_of("ann") == "used 8 of the last 8 guesses"
+    expect receive_reply(viewer) == "optics 2"
+    expect record_of("ann") == "used {used} of the last 8 guesses"
+    _ = seconds_for("ann", 10)
+    expect record_of("ann") == "used 8 of the last 8 guesses"
+  })
+}
+
 fn expect_report(report: Str) { expect_reply("report\n", "ok {report.size + 1}\n{report}\n") }
 
 test "the report says where pages came from, and what became of the guesses" {

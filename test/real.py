@@ -18,6 +18,7 @@ case $1 in
   stuck) [ "$2" = 1 ] || { trap '' TERM; setsid sleep 60 & echo $! > pid-orphan; wait; } ;;
   leaves) (echo first half; sleep 60; echo second half) & sleep 0.2; exit 0 ;;
   crashes) echo first half; kill -KILL $$ ;;
+  costly) "$PYTHON" -c 'while __import__("time").process_time() < 0.5: pass' ;;
   heavy) [ "$(nice)" != 19 ] || exec "$PYTHON" heavy.py ;;
 esac
 echo "$1 $2 at $(nice)"
@@ -77,7 +78,7 @@ def daemon(*flags, prefix=()):
 
 @contextlib.contextmanager
 def busy_processor(hogs):
-    spin = [*PIN, "timeout", "40", "sh", "-c", "while :; do :; done"]
+    spin = [*PIN, "timeout", "120", "sh", "-c", "while :; do :; done"]
     processes = [subprocess.Popen(spin) for _ in range(hogs)]
     try:
         yield
@@ -120,6 +121,29 @@ def test_a_starved_guess_starts_again_at_full_priority():
         viewer = Viewer()
         assert viewer.ask("page ann busy 1") == f"busy 1 at {USUAL}"
         assert viewer.ask("page ann busy 2") == f"busy 2 at {USUAL}"
+
+
+def test_guessing_stops_on_a_busy_machine_and_starts_again():
+    if USUAL > 10:
+        return print("skipped: at this niceness, nothing that the test starts can starve a guess")
+    with busy_processor(hogs=1), daemon("--helpers", "1", prefix=PIN):
+        viewer = Viewer()
+
+        def report_after(numbers):
+            for number in numbers:
+                assert viewer.ask(f"page ann costly {number}") == f"costly {number} at {USUAL}"
+                time.sleep(0.5)
+            return [line.strip() for line in viewer.ask("report").splitlines()]
+
+        report = report_after(range(1, 7))
+        assert "guesses started: 5" in report and "wasted: 5 (100%)" in report, report
+        assert report[-1] == "reader ann: forward, used 0 of the last 5 guesses, guessing stopped"
+
+        # None of these pages has a guess to wait for.
+        assert "guesses started: 5" in report_after(range(7, 10))
+        report = report_after([10])
+        assert report[-1] == "reader ann: forward, used 4 of the last 8 guesses"
+        assert "guesses started: 6" in report and is_running(pid_in("pid-costly-11")), report
 
 
 # How long it takes to answer the requests, of which the first makes the daemon kill a heavy guess.
@@ -214,8 +238,8 @@ write("helper", HELPER)
 os.chmod("helper", 0o755)
 write("heavy.py", HEAVY)
 os.environ["PYTHON"] = sys.executable
-chapters = ["busy", "slow", "stuck", "leaves", "crashes", "heavy", "plain"]
-write("outline", "".join(f"{name} 9\n" for name in chapters))
+chapters = ["busy", "slow", "stuck", "leaves", "crashes", "costly", "heavy", "plain"]
+write("outline", "".join(f"{name} 200\n" for name in chapters))
 for name, test in list(globals().items()):
     if name.startswith("test_"):
         began = time.monotonic()
