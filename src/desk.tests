@@ -1,5 +1,8 @@
 // Plays readers, an editor and helpers against the desk, in any order, and compares each page that
-// it hands out with a model of the book's text.
+// it hands out with a model of the book's text, and each verdict with a model of the readers'
+// records.
+import ./reader { Guess }
+
 type Person = ann | bo
 type Chapter = optics | waves
 type Number = Int where 1 <= it <= 6
@@ -15,14 +18,18 @@ type Step =
   | succeed(Pick)
   | crash(Pick)
 
+// A verdict, and the helper that its reader took over, if they did.
+type Judgment { is_used: Bool = false, taken_over: Int? = none }
+
 type World {
   desk: Desk,
   changes: List<Page> = [],
   places: Map<Person, Page> = Map(),
   waiting: List<(Int, Page)> = [],
   // Each helper's job, and the text that it read as it began. One that was killed may still finish.
-  working: List<(Int, Text)> = [],
+  working: List<(Job, Text)> = [],
   pages_received: Int = 0,
+  judgments: Map<Person, List<Judgment>> = Map(),  // Every one so far.
 }
 
 fn World.text_of(self, page: Page) -> Text {
@@ -30,9 +37,53 @@ fn World.text_of(self, page: Page) -> Text {
   "{page.chapter} {page.number} v{version}"
 }
 
+// Which pages are guessed is taken from the desk, since src/reader.tests has a model of that.
+fn World.guesses_of(self, person: Person) -> List<Guess> {
+  @desk.readers.all.filter(known => known.name == person.name).flat_map(known => known.guesses)
+}
+
+fn World.judge(edit self, person: Person, judgment: Judgment) {
+  @judgments.get_or_insert(person, []).push(judgment)
+}
+
 fn World.ask(edit self, person: Person, page: Page) {
+  earlier = @guesses_of(person)
+  is_kept = @desk.cache.has(page)
+  taken_over = @working
+    .map(((job, _)) => job)
+    .first_where(job => job.page == page and job.is_guess and @desk.has_job(job.id))?.id
+
   @places[person] = page
   @waiting.push((@desk.ask(person.name, page), page))
+  for guess in earlier {
+    if guess.page == page {
+      @judge(person, Judgment { is_used: guess.is_pending or is_kept, taken_over })
+    } else if not @guesses_of(person).any(left => left.page == guess.page) {
+      @judge(person, Judgment {})
+    }
+  }
+}
+
+fn World.change(edit self, edited: Page) {
+  for person in Person.all {
+    for guess in @guesses_of(person) {
+      if guess.page.is_affected_by(edited) { @judge(person, Judgment {}) }
+    }
+  }
+
+  @changes.push(edited)
+  @desk.announce_edit(edited)
+}
+
+fn World.crash(edit self, job: Job) {
+  was_killed = not @desk.has_job(job.id)
+  for _, edit record in @judgments {
+    for edit judgment in record {
+      if judgment.taken_over == job.id and not was_killed { judgment.is_used = false }
+    }
+  }
+
+  @desk.finish(job.id, :failed(""))
 }
 
 fn World.play(edit self, step: Step) {
@@ -52,16 +103,13 @@ fn World.play(edit self, step: Step) {
 
       @waiting.remove(pick)
     }
-    :change(chapter, number) => {
-      @changes.push(Page { chapter: chapter.name, number })
-      @desk.announce_edit(Page { chapter: chapter.name, number })
-    }
-    :launch => while @desk.launch() is some(job) { @working.push((job.id, @text_of(job.page))) }
+    :change(chapter, number) => @change(Page { chapter: chapter.name, number })
+    :launch => while @desk.launch() is some(job) { @working.push((job, @text_of(job.page))) }
     :succeed(pick) => if pick < @working.size {
-      (id, text) = @working.remove(pick)
-      @desk.finish(id, :image(Frozen.of(copy text.bytes)))
+      (job, text) = @working.remove(pick)
+      @desk.finish(job.id, :image(Frozen.of(copy text.bytes)))
     }
-    :crash(pick) => if pick < @working.size { @desk.finish(@working.remove(pick).0, :failed("")) }
+    :crash(pick) => if pick < @working.size { @crash(@working.remove(pick).0) }
   }
 }
 
@@ -102,6 +150,26 @@ test "every request is answered, with the latest text, and no page is worked on 
   expect totals.sent.values().sum() == world.pages_received
   paid_off = (totals.sent.get(:ready_guess) else 0) + (totals.sent.get(:running_guess) else 0)
   expect paid_off + totals.guesses_open <= totals.guesses_started
+}
+
+test "each reader's verdicts agree with the model's, however the helpers that they take over end" (
+  steps: List<(Step, Bool)>,
+  helpers: Pick,
+  cache_bytes: u8,
+) {
+  var world = new_world(helpers + 1, cache_bytes)
+
+  // Readers who begin together, and helpers that often launch at once, make takeovers common.
+  for person in Person.all { world.play(:ask(person, :optics, 1)) }
+  for (step, launches_first) in steps + steps + steps {
+    if launches_first { world.play(:launch) }
+    world.play(step)
+    for known in world.desk.report().readers {
+      record = world.judgments.get(Person.from_name(known.name) else panic("a stranger")) else []
+      expect known.verdicts.map(verdict => verdict is not :unused)
+        == record.last_items(8).map(judgment => judgment.is_used)
+    }
+  }
 }
 
 test "an edit takes back an answer that hasn't been collected" {
