@@ -188,14 +188,27 @@ fn Desk.ask(edit self, name: Name, page: Page) -> Int {
     and added.answer is not some(:failed(_))
 
   claim @readers.has_guessed_for(name, page, @contents, @cache)
-  claim @readers.has_judged_for(old @readers, name, @contents, @cache)
+  claim @readers.has_judged_for(
+    old @readers,
+    name,
+    @contents,
+    @cache,
+    (old @pool).running_guess(page),
+  )
+
+  // A request takes over the guess that it's left waiting for, and no other job.
+  claim if not (old @cache).has(page) {
+    every job in @pool.jobs {
+      ((old @pool).running_guess(page) == job.id) == (job.page == page and job.is_guess)
+    }
+  }
 
   ticket = @next_ticket
   @next_ticket += 1
   answer = @cache.use(page)
     .map(kept => Answer.page(kept, if kept.is_unused_guess { :ready_guess } else { :reused }))
   @requests.push(Request { ticket, page, answer })
-  @readers.note_request(name, page, @contents, @cache)
+  @readers.note_request(name, page, @contents, @cache, @pool.running_guess(page))
   plan(edit @pool, @requests, @readers)
   ticket
 }
@@ -307,6 +320,11 @@ fn Desk.finish(edit self, id: Int, outcome: Outcome) {
   claim match (old @pool.jobs).first_where(job => job.id == id) {
     some(job) => @readers.has_noted_attempt(old @readers, job.page)
     none => @readers == old @readers
+  }
+
+  // Nobody is still credited with a guess that they took over, once it has failed.
+  claim if outcome is :failed(_) and (old @pool.jobs).any(job => job.id == id) {
+    every known in @readers.all { not known.verdicts.has(:used(id)) }
   }
 
   job = @pool.finish(id) else return

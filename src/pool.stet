@@ -33,18 +33,33 @@ pub type Pool {
     every i in 0..j { @jobs[i].id < @jobs[j].id }
   }
 
+  // No page is worked on twice at once.
+  claim every j in 0..@jobs.size {
+    every i in 0..j { @jobs[i].page != @jobs[j].page }
+  }
+
 pub fn Pool.new(size: HelperCount) -> Pool { Pool { size } }
 
-// Whether each job either was in the earlier pool, or has an id that wasn't in use then.
+// Whether each job either was in the earlier pool, or has a new id and is yet to be launched.
 pub spec fn Pool.continues(self, earlier: Pool) -> Bool {
-  @size == earlier.size
-    and @next_id >= earlier.next_id
-    and every job in @jobs { job.id >= earlier.next_id or earlier.jobs.has(job) }
+  @size == earlier.size and @next_id >= earlier.next_id and every job in @jobs {
+    (job.id >= earlier.next_id and not job.is_launched) or earlier.jobs.has(job)
+  }
 }
 
 pub fn Pool.has_job(self, id: Int) -> Bool { @jobs.any(job => job.id == id) }
 
 pub fn Pool.is_working_on(self, page: Page) -> Bool { @jobs.any(job => job.page == page) }
+
+// The id of the job that a request for this page would take over.
+pub fn Pool.running_guess(self, page: Page) -> Int? {
+  claim if result is some(id) { @has_job(id) }
+  claim every job in @jobs {
+    (result == job.id) == (job.page == page and job.is_guess and job.is_launched)
+  }
+
+  @jobs.first_where(job => job.page == page and job.is_guess and job.is_launched)?.id
+}
 
 // Gives the helpers to the requested pages, in order, and any that are left to the guessed ones.
 pub fn Pool.assign(edit self, requested: [Page], guessed: [Page]) {
@@ -98,6 +113,7 @@ pub fn Pool.assign(edit self, requested: [Page], guessed: [Page]) {
 
 fn Pool.start(edit self, page: Page, is_guess: Bool) {
   require @jobs.size < @size
+  proved require not @is_working_on(page)
 
   @jobs.push(Job { id: @next_id, page, is_guess })
   @next_id += 1

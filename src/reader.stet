@@ -27,7 +27,8 @@ fn Pattern.step(self, contents: Outline, from: Page) -> Page? {
 // A likely page that wasn't in the cache. It's pending until a helper has finished or failed at it.
 pub data Guess { page: Page, is_pending: Bool }
 
-pub type Verdict = used | unused
+// `taken_over` is the id of the job that was guessing the page when it was asked for, if one was.
+pub type Verdict = used(taken_over: Int?) | unused
 
 pub type Reader {
   pub readonly name: Name,
@@ -98,14 +99,14 @@ fn Reader.likely_pages(self, contents: Outline) -> List<Page> {
 
 // Judges the guesses by the page that was just asked for, and makes new ones. Only a request makes
 // guesses, so edits and evictions can't keep helpers busy for a reader who has gone.
-pub fn Reader.guess_again(edit self, contents: Outline, kept: Cache) {
+pub fn Reader.guess_again(edit self, contents: Outline, kept: Cache, taken_over: Int?) {
   claim @has_guessed(contents, kept)
-  claim @has_judged(old self, contents, kept)
+  claim @has_judged(old self, contents, kept, taken_over)
 
   // Nobody is credited with a guess that's no use to their request, and each request that only
   // throws guesses away takes its reader nearer to five in a row.
   claim if (old @guesses).all(guess => not can_serve(guess, @page, kept)) {
-    @verdicts.count_of(:used) <= (old @verdicts).count_of(:used)
+    @used_count() <= (old self).used_count()
       and if (old @guesses).any(guess => not @is_guessing(guess.page)) {
         every run in 0..5 {
           if (old self).has_wasted_last(run) { @has_wasted_last(run + 1) }
@@ -124,11 +125,12 @@ pub fn Reader.guess_again(edit self, contents: Outline, kept: Cache) {
   earlier = @guesses
   for at, guess in earlier {
     invariant @verdicts == last_eight(
-      old @verdicts + (old @guesses)[..at].filter_map(made => verdict_on(made, @page, likely, kept))
+      old @verdicts
+        + (old @guesses)[..at].filter_map(made => verdict_on(made, @page, likely, kept, taken_over))
     )
 
     if guess.page == @page {
-      @judge(if guess.is_pending or kept.has(@page) { :used } else { :unused })
+      @judge(if guess.is_pending or kept.has(@page) { :used(taken_over) } else { :unused })
     } else if not likely.has(guess.page) {
       @judge(:unused)
     }
@@ -154,16 +156,29 @@ pub spec fn Reader.has_guessed(self, contents: Outline, kept: Cache) -> Bool {
 
 // Each earlier guess is used if it can serve the request that was just made, is still open if it's
 // for another page that's likely, and is otherwise unused.
-pub spec fn Reader.has_judged(self, earlier: Reader, contents: Outline, kept: Cache) -> Bool {
+pub spec fn Reader.has_judged(
+  self,
+  earlier: Reader,
+  contents: Outline,
+  kept: Cache,
+  taken_over: Int?,
+) -> Bool {
   likely = @likely_pages(contents)
   @verdicts == last_eight(
-    earlier.verdicts + earlier.guesses.filter_map(guess => verdict_on(guess, @page, likely, kept))
+    earlier.verdicts
+      + earlier.guesses.filter_map(guess => verdict_on(guess, @page, likely, kept, taken_over))
   ) and every guess in earlier.guesses { @is_guessing(guess.page) == likely.has(guess.page) }
 }
 
-spec fn verdict_on(guess: Guess, asked: Page, likely: [Page], kept: Cache) -> Verdict? {
+spec fn verdict_on(
+  guess: Guess,
+  asked: Page,
+  likely: [Page],
+  kept: Cache,
+  taken_over: Int?,
+) -> Verdict? {
   is_open = guess.page != asked and likely.has(guess.page)
-  if can_serve(guess, asked, kept) { :used } else if is_open { none } else { :unused }
+  if can_serve(guess, asked, kept) { :used(taken_over) } else if is_open { none } else { :unused }
 }
 
 // A guess that has had its attempt is only of use if its page is still kept.
@@ -174,6 +189,8 @@ spec fn can_serve(guess: Guess, asked: Page, kept: Cache) -> Bool {
 spec fn last_eight(verdicts: [Verdict]) -> [Verdict] { verdicts[max(verdicts.size - 8, 0)..] }
 
 spec fn Reader.is_guessing(self, page: Page) -> Bool { @guesses.any(guess => guess.page == page) }
+
+spec fn Reader.used_count(self) -> Int { @verdicts.count(verdict => verdict is :used(_)) }
 
 spec fn Reader.has_wasted_last(self, count: Int) -> Bool {
   0 <= count <= @verdicts.size

@@ -35,7 +35,7 @@ test likely_after {
 
 fn Reader.ask_for(edit self, number: Int) {
   @turn_to(optics(number), sample())
-  @guess_again(sample(), Cache.new(0))
+  @guess_again(sample(), Cache.new(0), taken_over: none)
 }
 
 fn is_stopped_after(numbers: [Int]) -> Bool {
@@ -128,7 +128,7 @@ fn Model.ask_for(edit self, place: Int, kept: [Place]) {
   likely = ahead.first_items(min(max(@turns_held, 1), 3))
   for guess in @guesses {
     if not likely.has(guess) {
-      @verdicts.push(if guess == place and not @lost.has(guess) { :used } else { :unused })
+      @verdicts.push(if guess == place and not @lost.has(guess) { :used(none) } else { :unused })
     }
   }
 
@@ -178,7 +178,7 @@ test "a reader's pattern, guesses and verdicts agree with the model's" (
       }
 
       reader.turn_to(page_at(place), contents)
-      reader.guess_again(contents, pages)
+      reader.guess_again(contents, pages, taken_over: none)
       model.ask_for(place, kept)
     }
 

@@ -15,9 +15,16 @@ pub type Readers { pub readonly all: List<Reader> = [] }  // The latest to ask f
 
 pub fn Readers.new() -> Readers { Readers {} }
 
-pub fn Readers.note_request(edit self, name: Name, page: Page, contents: Outline, kept: Cache) {
+pub fn Readers.note_request(
+  edit self,
+  name: Name,
+  page: Page,
+  contents: Outline,
+  kept: Cache,
+  taken_over: Int?,
+) {
   claim @has_guessed_for(name, page, contents, kept)
-  claim @has_judged_for(old self, name, contents, kept)
+  claim @has_judged_for(old self, name, contents, kept, taken_over)
 
   var asker = if @all.find_where(known => known.name == name) is some(at) {
     @all.remove(at)
@@ -26,7 +33,7 @@ pub fn Readers.note_request(edit self, name: Name, page: Page, contents: Outline
   }
 
   asker.turn_to(page, contents)
-  asker.guess_again(contents, kept)
+  asker.guess_again(contents, kept, taken_over)
   @all.insert(0, asker)
   @all.truncate(max_readers)
 }
@@ -51,12 +58,13 @@ pub spec fn Readers.has_judged_for(
   name: Name,
   contents: Outline,
   kept: Cache,
+  taken_over: Int?,
 ) -> Bool {
   others = earlier.all.filter(known => known.name != name)
   @all.first() is some(asker)
     and @all[1..] == others[..min(others.size, 999)]
     and match earlier.all.first_where(known => known.name == name) {
-      some(known) => asker.has_judged(known, contents, kept)
+      some(known) => asker.has_judged(known, contents, kept, taken_over)
       none => asker.verdicts.is_empty()
     }
 }

@@ -39,7 +39,7 @@ fn share_line(label: Str, part: Int, whole: Int) -> Text {
 }
 
 fn reader_line(known: Reader) -> Text {
-  used = known.verdicts.count(verdict => verdict is :used)
+  used = known.verdicts.count(verdict => verdict is :used(_))
   record = "used {used} of the last {known.verdicts.size} guesses"
   stopped = if known.is_guessing_stopped() { ", guessing stopped" } else { "" }
   "reader {known.name}: {known.pattern.label}, {record}{stopped}\n"
