@@ -9,9 +9,6 @@
 - **Is a request "in the queue" before its turn on its connection?** We say no. So if a viewer sends
   two requests together, the second can wait for the first while a spare helper guesses. The
   alternative is to begin it early, and let only its reply wait.
-- **Is a guess used if its reader takes it over, and it then fails or is starved?** We say yes. So
-  on a busy machine, a quick reader can lose 250 ms on every page without guessing ever stopping.
-  The alternative is to judge such a guess when it ends.
 - **Should guessing start again if the guesses were right, but were lost?** We say yes, since a
   guess on paper can't be lost. So if the cache is too small for the pages that are guessed, it
   stops and starts, and is on about half of the time. A farther guess can also push a nearer one
@@ -28,6 +25,7 @@
    are worked on at once than there are helpers.
 6. Once I've sent an edit, it takes effect, whatever I then do with my connection.
 7. Unless guessing has stopped for me, no helper is idle while one of my guesses waits for one.
+8. A guess that fails or is starved while I wait for it never stays counted as used.
 
 ## Other rules
 - One turn of the page sets a reader's pattern. A new reader, or one who jumps, is taken to read
@@ -47,6 +45,13 @@
   let an ordinary user raise a priority again, so the page starts again at full priority if that
   helper wants a processor and gets under a quarter of one for 250 ms. Seeing that in a script's
   children needs a kernel with /proc/PID/task/TID/children.
+- A guess that's taken over counts as used from the time of the request. If that helper then fails,
+  runs out of time or is starved, the verdict turns to unused, in its place among the last eight.
+  That goes for each reader who got a used verdict by taking it over, even from a guess on paper or
+  if they've since stopped waiting. It can stop their guessing at once, but they still get the page.
+- That verdict stays used if the helper finishes, or is killed because of an edit or a withdrawn
+  request. No other helper's failure changes a verdict, and nor does that of a helper that was
+  started for a request.
 - A guess whose helper hasn't been started isn't taken over or counted in the report. A request for
   its page gets a helper at full priority.
 - A reader is never sent a guess's error, and errors aren't cached.

@@ -120,9 +120,11 @@ it leads to, and how far ahead it looks.
 
 **Guessing stops.** A guess is judged used if its reader asks for it while it's still to be
 finished or its page is cached. It's judged unused if they ask for it after it was lost, if an edit
-affects it, or if their next request leaves it no longer likely. Nothing else changes their last
-eight verdicts while they're among the latest 1,000 readers. Work that nobody is waiting for is
-always a guess for a reader with fewer than five unused among those eight.
+affects it, or if their next request leaves it no longer likely. If they asked while a helper was
+guessing that page, and that helper then fails, the used verdict turns to unused in its place.
+Nothing else changes their last eight verdicts while they're among the latest 1,000 readers. Work
+that nobody is waiting for is always a guess for a reader with fewer than five unused among those
+eight. It's only tested that a helper that runs out of time or is starved counts as having failed.
 
 **The cached pages fit** in the cache's size.
 
@@ -132,8 +134,9 @@ counters are checked for overflow at run time. Elsewhere, indexes and sums that 
 are checked at run time too.
 
 The report, the outline, the commands, the time limits and the wording of a page request are only
-tested. The tests include models of the book's text and of a reader, simulated races, generated
-viewers that read, edit and leave at the same time, and real processes and sockets under load.
+tested. The tests include models of the book's text, of a reader and of every reader's verdicts,
+simulated races, generated viewers that read, edit and leave at the same time, and real processes
+and sockets under load.
 
 ## The files
 

@@ -318,7 +318,7 @@ fn Desk.finish(edit self, id: Int, outcome: Outcome) {
   }
 
   claim match (old @pool.jobs).first_where(job => job.id == id) {
-    some(job) => @readers.has_noted_attempt(old @readers, job.page)
+    some(job) => @readers.has_noted_attempt(old @readers, job, outcome is :failed(_))
     none => @readers == old @readers
   }
 
@@ -328,7 +328,7 @@ fn Desk.finish(edit self, id: Int, outcome: Outcome) {
   }
 
   job = @pool.finish(id) else return
-  @readers.note_attempt(job.page)
+  @readers.note_attempt(job, has_failed: outcome is :failed(_))
   match outcome {
     :image(image) => {
       rendering = Rendering { page: job.page, job: id, image }

@@ -403,7 +403,7 @@ test "guessing stops at once if a guess that was taken over is the fifth to go u
     kills = Exec.signals.count(signal => signal is :kill)
     wait(1500ms)  // The guess of 42 has failed, and that of 43 would still be running.
     expect Exec.signals.count(signal => signal is :kill) == kills + 1
-    expect receive_reply(connect("report\n")).contains("still open: 0 ")
+    expect receive_reply(connect("report\n")).contains("still open: 4 (67%)\n  wasted: 2 (33%)")
     expect receive_reply(viewer) == "optics 42"
     expect pages_started().ends_with(" 41 42? 43? 42")
     expect record_of("ann") == "used 0 of the last 5 guesses, guessing stopped"

@@ -4,6 +4,7 @@ must only panic explicitly
 import ./book { Name, Page, affects }
 import ./cache { Cache }
 import ./outline { Outline }
+import ./pool { Job }
 
 pub const max_lookahead = 3
 const verdicts_kept = 8
@@ -41,8 +42,10 @@ pub type Reader {
   claim @verdicts.size <= 8
   claim @guesses.size <= 3
 
-  // Only a request or an edit can add a verdict, or make or drop a guess.
-  claim every pub method except [guess_again, note_edit] { @has_same_record(old self) }
+  // Only a request, an edit or the end of a job can change the verdicts or the guessed pages.
+  claim every pub method except [guess_again, note_edit, note_attempt] {
+    @has_same_record(old self)
+  }
 
 spec fn Reader.has_same_record(self, earlier: Reader) -> Bool {
   @name == earlier.name
@@ -227,20 +230,31 @@ pub fn Reader.pending_guess(self, rank: Int) -> Page? {
   if guess.is_pending and not @is_guessing_stopped() { guess.page } else { none }
 }
 
-pub fn Reader.note_attempt(edit self, page: Page) {
-  claim @has_noted_attempt(old self, page)
+// A job also counts as having failed if it ran out of time or was starved.
+pub fn Reader.note_attempt(edit self, job: Job, has_failed: Bool) {
+  claim @has_noted_attempt(old self, job, has_failed)
 
   for edit guess in @guesses {
-    if guess.page == page { guess.is_pending = false }
+    if guess.page == job.page { guess.is_pending = false }
+  }
+
+  if not has_failed { return }
+  for edit verdict in @verdicts {
+    if verdict == :used(job.id) { verdict = :unused }
   }
 }
 
-// The page is no longer pending, and nothing else has changed.
-pub spec fn Reader.has_noted_attempt(self, earlier: Reader, page: Page) -> Bool {
-  self == Reader { ..earlier, guesses: @guesses }
+// The job's page is no longer pending. If the job failed, each verdict that came from taking it
+// over has turned to unused, in its place. Nothing else has changed.
+pub spec fn Reader.has_noted_attempt(self, earlier: Reader, job: Job, has_failed: Bool) -> Bool {
+  self == Reader { ..earlier, guesses: @guesses, verdicts: @verdicts }
+    and @verdicts.size == earlier.verdicts.size
+    and every at, verdict in earlier.verdicts {
+      @verdicts[at] == if has_failed and verdict == :used(job.id) { :unused } else { verdict }
+    }
     and @guesses == earlier.guesses.map(guess => Guess {
       ..guess,
-      is_pending: guess.is_pending and guess.page != page,
+      is_pending: guess.is_pending and guess.page != job.page,
     })
 }
 

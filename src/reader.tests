@@ -77,6 +77,7 @@ test "a reader who corrects every page and looks at it again keeps their guesses
 }
 
 // A model of one reader, from NOTES.md. It knows a page by its place in this book, from 0.
+// Guesses that are taken over need the helpers too, so they're in the model in src/desk.tests.
 const model_outline = "optics 7 figures 6 2 7\nheat 2\nwaves 7 figures 1 5"
 const model_figures: List<Int> = [1, 5, 6, 9, 13]
 
@@ -167,7 +168,7 @@ test "a reader's pattern, guesses and verdicts agree with the model's" (
       model.correct(place)
     } else if action is :lose_guess {
       place = model.guesses.first_where(guess => model.is_to_render(guess, kept)) else continue
-      reader.note_attempt(page_at(place))
+      reader.note_attempt(Job { id: 0, page: page_at(place), is_guess: true }, has_failed: true)
       model.lost.push(place)
     } else {
       place = match action {

@@ -4,6 +4,7 @@ must only panic explicitly
 import ./book { Name, Page }
 import ./cache { Cache }
 import ./outline { Outline }
+import ./pool { Job }
 import ./reader { Reader, max_lookahead }
 
 const max_readers = 1000  // Beyond this, the one who has been away longest is forgotten.
@@ -80,15 +81,15 @@ pub spec fn Readers.has_noted_edit(self, earlier: Readers, edited: Page) -> Bool
     and every at, known in @all { known.has_noted_edit(earlier.all[at], edited) }
 }
 
-pub fn Readers.note_attempt(edit self, page: Page) {
-  claim @has_noted_attempt(old self, page)
+pub fn Readers.note_attempt(edit self, job: Job, has_failed: Bool) {
+  claim @has_noted_attempt(old self, job, has_failed)
 
-  for edit known in @all { known.note_attempt(page) }
+  for edit known in @all { known.note_attempt(job, has_failed) }
 }
 
-pub spec fn Readers.has_noted_attempt(self, earlier: Readers, page: Page) -> Bool {
+pub spec fn Readers.has_noted_attempt(self, earlier: Readers, job: Job, has_failed: Bool) -> Bool {
   @all.size == earlier.all.size
-    and every at, known in @all { known.has_noted_attempt(earlier.all[at], page) }
+    and every at, known in @all { known.has_noted_attempt(earlier.all[at], job, has_failed) }
 }
 
 pub spec fn Readers.merit_guess(self, page: Page) -> Bool {
