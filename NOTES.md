@@ -1,14 +1,6 @@
 # Notes
 
 ## Open questions about the spec
-- **Does an edit count on a connection that the daemon ends?** We say yes, for as long as it's read.
-  One that's turned away by a full daemon is told `error too many connections`, and is read until it
-  has been silent for 100 ms, for 2 s at most. Once a connection has been ended, a write to it
-  fails. Rule 6 can't be kept for an edit that arrives just as it's ended, so only `ok 0` tells a
-  sender for sure. The alternative is to leave newcomers and their edits waiting until there's room.
-- **Is a request "in the queue" before its turn on its connection?** We say no. So if a viewer sends
-  two requests together, the second can wait for the first while a spare helper guesses. The
-  alternative is to begin it early, and let only its reply wait.
 - **Should guessing start again if the guesses were right, but were lost?** We say yes, since a
   guess on paper can't be lost. So if the cache is too small for the pages that are guessed, it
   stops and starts, and is on about half of the time. A farther guess can also push a nearer one
@@ -18,12 +10,14 @@
 1. I'm never sent a page that was rendered before an edit to it, or to an earlier page of its
    chapter, was announced, whichever connection the edit came on. A reply counts from its first
    byte, so one that has begun is finished, and a request that's still waiting gets a new rendering.
-2. My request never waits in the queue while a helper works on a guess.
+2. My request never waits in the queue while a helper works on a guess. It joins the queue at its
+   turn on its connection, so that one viewer's long list doesn't hold up the others.
 3. If five or more of my last eight guesses went unused, no helper guesses for me.
 4. I get the page that I asked for, whole, or else an error.
 5. Guesses run at low priority, a helper that's started for my request doesn't, and no more pages
    are worked on at once than there are helpers.
-6. Once I've sent an edit, it takes effect, whatever I then do with my connection.
+6. Once I've sent an edit, it takes effect, whatever I then do with my connection. On a connection
+   that the daemon ends, an edit counts for as long as it's read, so only `ok 0` tells me for sure.
 7. Unless guessing has stopped for me, no helper is idle while one of my guesses waits for one.
 8. A guess that fails or is starved while I wait for it never stays counted as used.
 
@@ -61,7 +55,10 @@
   That doesn't count as an edit.
 - A chapter that isn't in the outline is an error. A page past its chapter's listed end goes to the
   helper, since an edit may have added it.
-- A full daemon turns new connections away, and never ends a silent one to make room.
+- A full daemon turns new connections away, and never ends a silent one to make room. One that's
+  turned away is told `error too many connections`, and is read for edits until it has been silent
+  for 100 ms, for 2 s at most.
+- Once the daemon has ended a connection, a write to it fails.
 - From SIGTERM or Ctrl-C on, no page is begun, since an edit may go unread or to the next daemon. A
   request gets `error the daemon is shutting down`, or its connection ends within 4 s. A reply that
   has begun has about 3 s to finish.

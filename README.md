@@ -71,12 +71,20 @@ Names are letters, digits, `-` and `_`, and don't begin with `-`. Closing a conn
 sending side, withdraws the request that it's waiting for. Anyone who may write to the socket may do
 all of this, so set the daemon's umask or the folder's permissions to suit.
 
+**To get several pages at once, open a connection for each.** A request only joins the queue at its
+turn on its connection. With four helpers, four scattered pages of 1 s each took 4 s on one
+connection, and 1 s on four.
+
 Page requests and reports take their turns, but an edit is announced as soon as its whole line
 reaches the daemon, even while an earlier request is waiting or an earlier reply is unread. Only its
 reply waits for its turn. That holds with **up to 100 unanswered requests ahead of it**, and further
 back it may wait until it's that near. Closing a connection, or its sending side, never loses an
 edit that was sent whole, however far back it is. NOTES.md says what happens if the daemon has no
 room for another connection.
+
+**A save script should wait for `ok 0`, and send the edit again if it doesn't come.** An edit can be
+lost if it arrives just as the daemon ends its connection. It's safe to send one twice.
+`previews edit` does the waiting, and only exits with 0 once it has that reply.
 
 A line that isn't a request gets `error bad request` in its turn and ends the connection, and
 nothing after it counts. A line without its newline is no request.

@@ -130,6 +130,23 @@ test "every helper can be at work at once" {
   })
 }
 
+test "pages are rendered in turn on one connection, and together on one each" {
+  with_daemon("--helpers 4", () => {
+    (connections, seconds) = each((1, 16), (4, 4))
+    numbers = [1, 8, 15, 22]
+    began = Clock.monotonic()
+    _ = tasks.map_index(connections, i => {
+      share = numbers[i * 4 / connections..(i + 1) * 4 / connections]
+      expect_reply(
+        share.map(number => "page ann optics {number}\n").join(""),
+        share.map(number => "ok {"optics {number}".size}\noptics {number}").join(""),
+      )
+    })
+
+    expect (Clock.monotonic() - began + 500ms).seconds() == seconds
+  })
+}
+
 test "readers who ask for a page together share one rendering" {
   with_daemon("--helpers 2", () => {
     _ = simulate(only: [], () => tasks.map_index(3, i => seconds_for("reader-{i}", 7)))
