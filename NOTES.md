@@ -1,10 +1,7 @@
 # Notes
 
 ## Open questions about the spec
-- **Should guessing start again if the guesses were right, but were lost?** We say yes, since a
-  guess on paper can't be lost. So if the cache is too small for the pages that are guessed, it
-  stops and starts, and is on about half of the time. A farther guess can also push a nearer one
-  out. The alternative is to guess only as far ahead as the cache has room for.
+None.
 
 ## Rules that must always hold
 1. I'm never sent a page that was rendered before an edit to it, or to an earlier page of its
@@ -30,7 +27,10 @@
   One that an edit threw away counts as unused too, and so does one that has failed or has left the
   cache by the time that it's asked for.
 - When guessing has stopped for a reader, the daemon goes on guessing on paper, with no helper. It
-  starts again once no more than four of the last eight were unused.
+  starts again once no more than four of the last eight were unused, even if the real guesses were
+  right but were lost.
+- How far ahead it guesses doesn't depend on the cache's size, so a farther guess can push a nearer
+  one out. `--cache-mib` isn't checked against any memory limit.
 - Guesses are only made when a reader asks for a page, so one that an edit cancels, that fails or
   that falls out of the cache isn't rendered again before that.
 - The newest guess gives way to a request first. It's rendered later, and that doesn't count against

@@ -56,6 +56,16 @@ the preview in any format, and exits with 0. Pages count from 1 in each chapter.
 run at once, and one that's no longer needed gets SIGKILL, along with all that it started. So they
 mustn't share files that they write.
 
+**Guessing stops** for a reader when five of their last eight guesses went unused. The daemon goes
+on guessing on paper, with no helper, and starts again when those guesses come right. So where real
+guesses keep being lost, guessing stops and starts. That happens on a busy machine, where they're
+starved of processor time, and with too small a cache, where they're pushed out.
+
+**Size the cache** by your pages and your readers. One reader going forward needed room for five
+pages: with room for four, 47% of the guesses were wasted. Each further reader at the same pace
+needed six more. Allow extra if some read faster than others, and look at `wasted` in the report.
+Pages that are being rendered or sent need memory beyond `--cache-mib`.
+
 ## The protocol
 
 A request is one line. The reply is the line `ok SIZE` and then that many bytes, or the line

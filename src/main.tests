@@ -349,6 +349,25 @@ test "guessing stops for a reader whose guesses are right, but are gone before t
   })
 }
 
+test "a reader going forward needs room for five pages, and each further reader for six" {
+  (readers, needed) = each((1, 5), (2, 11))
+  room = each(needed, needed - 1)
+  with_book(() => {
+    image = "x".repeat((1 << 20) / room)
+    write_file("outline.txt", "optics 200\n")
+    for number in 1..=30 { set_page("optics", number, image) }
+    _ = start_daemon("--helpers 4 --cache-mib 1")
+    for number in 1..=10 {
+      for i in 0..readers {
+        _ = seconds_for("reader-{i}", 15 * i + number, image)
+        wait(10s)
+      }
+    }
+
+    expect exchange("report\nbye\n", 1000).contains("wasted: 0 ") == (room == needed)
+  })
+}
+
 // Runs `scene` against four helpers, and one chapter that has no figures.
 fn with_long_chapter(scene: fn()) {
   with_book(() => {
