@@ -142,7 +142,8 @@ affects it, or if their next request leaves it no longer likely. If they asked w
 guessing that page, and that helper then fails, the used verdict turns to unused in its place.
 Nothing else changes their last eight verdicts while they're among the latest 1,000 readers. Work
 that nobody is waiting for is always a guess for a reader with fewer than five unused among those
-eight. It's only tested that a helper that runs out of time or is starved counts as having failed.
+eight. It's only tested that a real helper is seen to have failed when it exits with an error, runs
+out of time or is starved.
 
 **The cached pages fit** in the cache's size.
 
