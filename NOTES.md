@@ -15,24 +15,42 @@ None.
    are worked on at once than there are helpers.
 6. Once I've sent an edit, it takes effect, whatever I then do with my connection. On a connection
    that the daemon ends, an edit counts for as long as it's read, so only `ok 0` tells me for sure.
-7. Unless guessing has stopped for me, no helper is idle while one of my guesses waits for one.
+7. Unless I'm away or guessing has stopped for me, no helper is idle while one of my guesses waits
+   for one, including those that an edit spoiled.
 8. A guess that fails or is starved while I wait for it never stays counted as used.
+9. While I'm away, no helper guesses for me, however many edits arrive.
+10. An edit never changes my last eight verdicts.
 
 ## Other rules
 - One turn of the page sets a reader's pattern. A new reader, or one who jumps, is taken to read
   forward, unless they were following figures and landed on another.
-- One page is guessed at first, and up to three as the pattern holds. An edit that spoils a reader's
-  guesses takes them back to one.
+- One page is guessed at first, and up to three as the pattern holds, whatever is edited.
+- A reader's likely pages are worked out at their request, from the outline as it is then. An edit
+  has those that it affects guessed again at once, even one that had failed or was cached.
 - A guess is unused once the reader asks for another page and it's no longer among the likely ones.
-  One that an edit threw away counts as unused too, and so does one that has failed or has left the
-  cache by the time that it's asked for.
+  So is one that has failed or has left the cache by the time that it's asked for. However often it's
+  rendered, it gets one verdict.
+- A correction is an edit that names exactly the page of a reader's latest request, while nobody's
+  request for that page is waiting. A request waits from its turn until its reply begins.
+- A correction adds that page as the reader's nearest guess, the second look. Until their next
+  request, any edit that affects it has it guessed again, like their other likely pages.
+- A reader's next request after a correction turns their second looks on if it's for the corrected
+  page, and otherwise off. That holds even if they were away or guessing had stopped.
+- A reader is away from `leave`, or once `--away-after` has passed since their latest page request
+  took its turn, and until their next one. Their guesses go on, on paper. A request that's refused
+  for its chapter doesn't count as one here.
+- A `leave` takes its turn on its connection. If the requests ahead of it will get no replies, as
+  when the viewer has closed, its turn comes then, and it takes effect with no reply.
 - When guessing has stopped for a reader, the daemon goes on guessing on paper, with no helper. It
   starts again once no more than four of the last eight were unused, even if the real guesses were
   right but were lost.
 - How far ahead it guesses doesn't depend on the cache's size, so a farther guess can push a nearer
   one out. `--cache-mib` isn't checked against any memory limit.
-- Guesses are only made when a reader asks for a page, so one that an edit cancels, that fails or
-  that falls out of the cache isn't rendered again before that.
+- A guess that fails or falls out of the cache isn't rendered again until its reader asks for a page
+  or an edit affects it.
+- The report counts a guess as still open while it's running, even if it has been taken over, or is
+  cached and hasn't been asked for. Just those count as spoiled when an edit throws them away. One
+  that's killed because its reader is away is wasted.
 - The newest guess gives way to a request first. It's rendered later, and that doesn't count against
   its reader, though the report counts the lost start as wasted.
 - A request for the page that's being guessed takes over the guess, and keeps its work. Linux won't
@@ -65,7 +83,7 @@ None.
 - A viewer is cut off if it leaves a reply stuck for 60 s. Its edits still count until it has been
   silent for 2 s. A line that stays unfinished for 60 s after the last reply also ends a connection.
 - After a viewer closes its sending side, it's still sent its replies up to the first page that
-  isn't ready. That request and the later ones get none, though their edits take effect.
+  isn't ready. That request and the later ones get none, though their edits and leaves count.
 - A page can be up to 256 MiB, and a request line 1,024 bytes. The latest 1,000 readers are
   remembered.
 - A helper gets the daemon's environment and standard error. One that prints nothing, or exits while
