@@ -28,8 +28,8 @@ None.
 - A reader's likely pages are worked out at their request, from the outline as it is then. An edit
   has those that it affects guessed again at once, even one that had failed or was cached.
 - A guess is unused once the reader asks for another page and it's no longer among the likely ones.
-  So is one that has failed or has left the cache by the time that it's asked for. However often it's
-  rendered, it gets one verdict.
+  So is one that has failed or has left the cache by the time that it's asked for. However often
+  it's rendered, it gets one verdict.
 - A correction is an edit that names exactly the page of a reader's latest request, while nobody's
   request for that page is waiting. A request waits from its turn until its reply begins.
 - A correction adds that page as the reader's nearest guess, the second look. Until their next

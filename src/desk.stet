@@ -55,6 +55,7 @@ pub type Desk {
   requests: List<Request> = [],  // The oldest is first.
   next_ticket: Int = 0,
   sent: Map<Source, Int> = Map(),
+  guesses_spoiled: Int = 0,
   edits: ProofOnly<List<Edit>> = proof_only([]),  // Every edit that was ever announced.
 }
   // Nothing that could reach a reader is out of date.
@@ -264,6 +265,7 @@ fn Desk.announce_edit(edit self, edited: Page) {
   claim @readers.has_noted_edit(old @readers, edited)
 
   @edits = proof_only(@edits + [Edit { page: edited, next_job: @pool.next_id }])
+  @guesses_spoiled += count_open_guesses(@pool, @cache, page => page.is_affected_by(edited))
   @pool.drop_affected(edited)
   @cache.drop_affected(edited)
   @readers.note_edit(edited)
@@ -374,13 +376,18 @@ fn answer_all(edit requests: [Request], page: Page, answer: Answer) -> Bool {
   is_answered
 }
 
+fn count_open_guesses(helpers: Pool, kept: Cache, is_counted: fn(Page) -> Bool) -> Int {
+  running = helpers.jobs.count(job => job.is_guess and job.is_launched and is_counted(job.page))
+  ready = kept.renderings.count(made => made.is_unused_guess and is_counted(made.page))
+  running + ready
+}
+
 fn Desk.report(self) -> Report {
-  running = @pool.jobs.count(job => job.is_guess and job.is_launched)
-  ready = @cache.renderings.count(kept => kept.is_unused_guess)
   Report {
     sent: @sent,
     guesses_started: @pool.guesses_started,
-    guesses_open: running + ready,
+    guesses_open: count_open_guesses(@pool, @cache, _ => true),
+    guesses_spoiled: @guesses_spoiled,
     readers: @readers.all,
   }
 }

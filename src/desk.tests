@@ -149,7 +149,24 @@ test "every request is answered, with the latest text, and no page is worked on 
   totals = world.desk.report()
   expect totals.sent.values().sum() == world.pages_received
   paid_off = (totals.sent.get(:ready_guess) else 0) + (totals.sent.get(:running_guess) else 0)
-  expect paid_off + totals.guesses_open <= totals.guesses_started
+  expect paid_off + totals.guesses_open + totals.guesses_spoiled <= totals.guesses_started
+}
+
+test "an edit spoils a guess that's running, taken over or ready, and no other" {
+  (steps, spoiled): (List<Step>, Int) = each(
+    ([], 0),  // No helper has begun it.
+    ([:launch], 1),
+    ([:launch, :turn_page(:ann)], 1),
+    ([:launch, :succeed(0)], 1),
+    ([:launch, :crash(0)], 0),
+    ([:launch, :succeed(0), :turn_page(:ann), :collect(0)], 0),
+  )
+  var world = new_world(1, 100)
+  for step in [Step.ask(:ann, :optics, 1), :launch, :succeed(0), :collect(0)] { world.play(step) }
+  for step in steps + [:change(:optics, 3), :change(:waves, 1)] { world.play(step) }
+  expect world.desk.report().guesses_spoiled == 0
+  for _ in 0..2 { world.play(:change(:optics, 1)) }
+  expect world.desk.report().guesses_spoiled == spoiled
 }
 
 test "each reader's verdicts agree with the model's, however the helpers that they take over end" (

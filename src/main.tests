@@ -404,6 +404,10 @@ fn record_of(reader: Str) -> Text {
   lines.filter_map(line => line.strip_prefix("reader {reader}: forward, ")).join("\n")
 }
 
+fn expect_guess_counts(open: Str, spoiled: Str, wasted: Str) {
+  expect receive_reply(connect("report\n")).contains("  {open}\n  {spoiled}\n  {wasted}\n")
+}
+
 test "a guess that's taken over counts as used, unless it then fails or runs out of time" {
   with_long_chapter(() => {
     (time, code, used, started) =
@@ -439,7 +443,7 @@ test "guessing stops at once if a guess that was taken over is the fifth to go u
     kills = Exec.signals.count(signal => signal is :kill)
     wait(1500ms)  // The guess of 42 has failed, and that of 43 would still be running.
     expect Exec.signals.count(signal => signal is :kill) == kills + 1
-    expect receive_reply(connect("report\n")).contains("still open: 4 (67%)\n  wasted: 2 (33%)")
+    expect_guess_counts("still open: 4 (67%)", "spoiled by edits: 0 (0%)", "wasted: 2 (33%)")
     expect receive_reply(viewer) == "optics 42"
     expect pages_started().ends_with(" 41 42? 43? 42")
     expect record_of("ann") == "used 0 of the last 5 guesses, guessing stopped"
@@ -515,7 +519,8 @@ test "the report says where pages came from, and what became of the guesses" {
       guesses started: 6
         paid off: 3 (50%)
         still open: 1 (17%)
-        wasted: 2 (33%)
+        spoiled by edits: 2 (33%)
+        wasted: 0 (0%)
       reader ann: backward, used 0 of the last 0 guesses
       reader bo: forward, used 3 of the last 5 guesses
       """)

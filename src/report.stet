@@ -12,7 +12,8 @@ pub table Source | label: Str {
 pub data Report {
   sent: Map<Source, Int>,
   guesses_started: Int,
-  guesses_open: Int,  // These are running, or in the cache and not yet asked for.
+  guesses_open: Int,     // These are running, or in the cache and not yet asked for.
+  guesses_spoiled: Int,  // These were open when an edit threw them away.
   readers: List<Reader>,
 }
 
@@ -24,10 +25,12 @@ pub fn Report.text(self) -> Text {
   for source in Source.all { text.add(share_line(source.label, @count(source), pages)) }
 
   paid_off = @count(:ready_guess) + @count(:running_guess)
+  wasted = @guesses_started - paid_off - @guesses_open - @guesses_spoiled
   text.add("guesses started: {@guesses_started}\n")
   text.add(share_line("paid off", paid_off, @guesses_started))
   text.add(share_line("still open", @guesses_open, @guesses_started))
-  text.add(share_line("wasted", @guesses_started - paid_off - @guesses_open, @guesses_started))
+  text.add(share_line("spoiled by edits", @guesses_spoiled, @guesses_started))
+  text.add(share_line("wasted", wasted, @guesses_started))
 
   for known in @readers.sorted_by(known => known.name[..]) { text.add(reader_line(known)) }
   text
