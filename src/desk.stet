@@ -30,6 +30,7 @@ pub shared port Previews = Desk {
   note_sent,
   withdraw,
   announce_edit,
+  leave,
   launch,
   has_job,
   is_requested,
@@ -79,7 +80,7 @@ pub type Desk {
   claim every method { takes_turns(@pool, @requests, old @pool.next_id) }
 
   // No request, work or verdict is lost. Each method that's let off claims just what it changes.
-  claim every method except [ask, announce_edit, finish] { @readers == old @readers }
+  claim every method except [ask, announce_edit, leave, finish] { @readers == old @readers }
   claim every method except [ask, note_sent, withdraw, announce_edit, finish] {
     @requests == old @requests
   }
@@ -97,8 +98,8 @@ spec fn serves_requests_first(helpers: Pool, requests: [Request]) -> Bool {
   }
 }
 
-// Work that nobody is waiting for has low priority, and is for a reader whose recent guesses didn't
-// mostly go unused.
+// Work that nobody is waiting for has low priority, and is for a reader who isn't away, and whose
+// recent guesses didn't mostly go unused.
 spec fn only_guesses_with_merit(helpers: Pool, requests: [Request], everyone: Readers) -> Bool {
   every job in helpers.jobs {
     is_awaited(job.page, requests) or (job.is_guess and everyone.merit_guess(job.page))
@@ -273,6 +274,13 @@ fn Desk.announce_edit(edit self, edited: Page) {
     if request.page.is_affected_by(edited) { request.answer = none }
   }
 
+  plan(edit @pool, @requests, @readers)
+}
+
+fn Desk.leave(edit self, name: Name) {
+  claim @readers.has_noted_leave(old @readers, name)
+
+  @readers.note_leave(name)
   plan(edit @pool, @requests, @readers)
 }
 

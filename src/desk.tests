@@ -14,6 +14,7 @@ type Step =
   | hang_up(Pick)
   | collect(Pick)
   | change(Chapter, Number)
+  | leave(Person)
   | launch
   | succeed(Pick)
   | crash(Pick)
@@ -29,6 +30,7 @@ type World {
   // Each helper's job, and the text that it read as it began. One that was killed may still finish.
   working: List<(Job, Text)> = [],
   pages_received: Int = 0,
+  present: Set<Person> = Set(),
   judgments: Map<Person, List<Judgment>> = Map(),  // Every one so far.
 }
 
@@ -54,6 +56,7 @@ fn World.ask(edit self, person: Person, page: Page) {
     .first_where(job => job.page == page and job.is_guess and @desk.has_job(job.id))?.id
 
   @places[person] = page
+  @present.add(person)
   @waiting.push((@desk.ask(person.name, page), page))
   for guess in earlier {
     if guess.page == page {
@@ -104,6 +107,10 @@ fn World.play(edit self, step: Step) {
       @waiting.remove(pick)
     }
     :change(chapter, number) => @change(Page { chapter: chapter.name, number })
+    :leave(person) => {
+      @present.swap_remove(person)
+      @desk.leave(person.name)
+    }
     :launch => while @desk.launch() is some(job) { @working.push((job, @text_of(job.page))) }
     :succeed(pick) => if pick < @working.size {
       (job, text) = @working.remove(pick)
@@ -189,6 +196,22 @@ test "each reader's verdicts agree with the model's, however the helpers that th
   }
 }
 
+test "helpers only work for a request, or for a reader who is present" (
+  steps: List<Step>,
+  helpers: Pick,
+) {
+  var world = new_world(helpers + 1, 100)
+  for step in steps + steps {
+    world.play(step)
+    wanted = world.waiting.map(((_, page)) => page)
+      + world.present.keys().flat_map(person => world.guesses_of(person)).map(guess => guess.page)
+    expect world.desk.pool.jobs.all(job => wanted.has(job.page))
+    for known in world.desk.report().readers {
+      expect known.is_away == not world.present.any(person => person.name == known.name)
+    }
+  }
+}
+
 test "an edit takes back an answer that hasn't been collected" {
   var world = new_world(1, 100)
   for step in [Step.ask(:ann, :optics, 3), :launch, :succeed(0), :change(:optics, 1), :collect(0)] {
@@ -201,7 +224,7 @@ test "an edit takes back an answer that hasn't been collected" {
   expect world.pages_received == 1
 }
 
-test "the reader who has been away longest is forgotten to make room" {
+test "the reader who has been silent longest is forgotten to make room" {
   var world = new_world(1, 100)
   for n in 0..=1000 {
     world.desk.withdraw(world.desk.ask("reader-{n}", Page { chapter: "waves", number: 6 }))

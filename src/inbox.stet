@@ -8,7 +8,12 @@ import ./desk { Previews }
 const max_line_bytes = 1024
 const read_bytes = 4096
 
-pub type Command = page(reader: Name, page: Page) | edited(Page) | report | bad
+pub type Command =
+  | page(reader: Name, page: Page)
+  | edited(Page)
+  | leave(reader: Name)
+  | report
+  | bad
 
 fn parse_command(line: [u8]) -> Command? {
   claim if line.utf8() is some(text) {
@@ -23,6 +28,7 @@ fn parse_command(line: [u8]) -> Command? {
     ["page", reader, chapter, number] =>
       :page(try book.parse_name(reader), try Page.parse(chapter, number))
     ["edit", chapter, number] => :edited(try Page.parse(chapter, number))
+    ["leave", reader] => :leave(try book.parse_name(reader))
     ["report"] => :report
     else => none
   }

@@ -30,6 +30,7 @@ type Command =
   | serve(Serve)                                         // run the daemon
   | page(reader: Name, chapter: Name, page: PageNumber)  // print a page's preview
   | edited(chapter: Name, page: PageNumber)              // announce an edit that has been saved
+  | leave(reader: Name)                                  // say that a reader has gone
   | report                                               // say how often guessing has paid off
 
 data Serve {
@@ -95,6 +96,7 @@ fn main() -> u8 {
     :serve(serve_options) => serve(socket, serve_options)
     :page(reader, chapter, page) => print_reply(socket, "page {reader} {chapter} {page}")
     :edited(chapter, page) => print_reply(socket, "edit {chapter} {page}")
+    :leave(reader) => print_reply(socket, "leave {reader}")
     :report => print_reply(socket, "report")
   }
 }

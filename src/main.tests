@@ -64,7 +64,16 @@ test "pages are sent in the order that they were asked for" {
 
 test "a bad line closes the connection, and starts no helper" {
   with_daemon("", () => {
-    line = each("", "page ann optics", "page ann -rf 1", "page ann optics 0", "x".repeat(2000))
+    line = each(
+      "",
+      "page ann optics",
+      "page ann -rf 1",
+      "page ann optics 0",
+      "leave",
+      "leave -rf",
+      "leave ann bo",
+      "x".repeat(2000),
+    )
     expect exchange("{line}\npage ann optics 1\n", 100) == "error bad request\n"
     expect not Exec.calls.any(call => call[0] == "typeset")
   })
@@ -440,9 +449,9 @@ test "guessing stops at once if a guess that was taken over is the fifth to go u
     expect pages_started().ends_with(" 41 42? 43?")
     expect record_of("ann") == "used 1 of the last 5 guesses"
 
-    kills = Exec.signals.count(signal => signal is :kill)
+    earlier_kills = kills()
     wait(1500ms)  // The guess of 42 has failed, and that of 43 would still be running.
-    expect Exec.signals.count(signal => signal is :kill) == kills + 1
+    expect kills() == earlier_kills + 1
     expect_guess_counts("still open: 4 (67%)", "spoiled by edits: 0 (0%)", "wasted: 2 (33%)")
     expect receive_reply(viewer) == "optics 42"
     expect pages_started().ends_with(" 41 42? 43? 42")
@@ -499,6 +508,59 @@ test "a verdict that turns to unused keeps its place, and one that has left chan
   })
 }
 
+fn leave(reader: Str) { expect_reply("leave {reader}\n", "ok 0\n") }
+
+fn kills() -> Int { Exec.signals.count(signal => signal is :kill) }
+
+test "a guess is killed once all its readers have left, and goes on for them on paper" {
+  with_long_chapter(() => {
+    set_next_run(2, 1h, code: 0)
+    for reader in ["ann", "bo"] { _ = seconds_for(reader, 1) }
+    earlier_kills = kills()
+    for _ in 0..2 { leave("ann") }
+    wait(1s)
+    expect kills() == earlier_kills
+    leave("bo")
+    wait(1s)
+    expect kills() == earlier_kills + 1
+    expect_guess_counts("still open: 0 (0%)", "spoiled by edits: 0 (0%)", "wasted: 1 (100%)")
+
+    leave("cy")
+    expect not receive_reply(connect("report\n")).contains("reader cy")
+    expect read_pages("ann", [2]) == [4]
+    expect pages_started() == "1 2? 2 3?"
+    expect record_of("ann") == "used 1 of the last 1 guesses"
+    expect record_of("bo") == "used 0 of the last 0 guesses, away"
+  })
+}
+
+test "a reader who leaves is still sent the page that they're waiting for, and pages stay cached" {
+  with_long_chapter(() => {
+    viewer = take_over_page_2(10s, code: 0)
+    leave("ann")
+    expect receive_reply(viewer) == "optics 2"
+    expect pages_started() == "1 2? 3?"
+    expect_guess_counts("still open: 0 (0%)", "spoiled by edits: 0 (0%)", "wasted: 1 (50%)")
+    expect seconds_for("bo", 1) == 0
+    expect record_of("ann") == "used 1 of the last 1 guesses, away"
+  })
+}
+
+test "a leave takes its turn on its connection" {
+  with_long_chapter(() => {
+    viewer = connect("page ann optics 1\nleave ann\npage ann optics 9\nreport\nleave ann\n")
+    for _ in 0..2 {
+      wait(3s)
+      expect record_of("ann").ends_with("guesses")
+    }
+
+    expect_to_receive(viewer, "ok 8\noptics 1ok 0\nok 8\noptics 9")
+    expect receive_reply(viewer).ends_with("guesses\n")
+    expect_to_receive(viewer, "ok 0\n")
+    expect record_of("ann") == "used 0 of the last 1 guesses, away"
+  })
+}
+
 fn expect_report(report: Str) { expect_reply("report\n", "ok {report.size + 1}\n{report}\n") }
 
 test "the report says where pages came from, and what became of the guesses" {
@@ -541,6 +603,14 @@ test "the commands fetch a page, announce an edit and print the report" {
     expect run_command("-s book.sock edit optics 3") == CommandResult {}
     expect run_command("-s book.sock page ann optics 3") == CommandResult { stdout: "new 3" }
     expect run_command("-s book.sock report").stdout.starts_with("pages sent: 2\n")
+  })
+}
+
+test "the command says that a reader has left" {
+  with_long_chapter(() => {
+    _ = seconds_for("ann", 1)
+    expect run_command("-s book.sock leave ann") == CommandResult {}
+    expect record_of("ann") == "used 0 of the last 0 guesses, away"
   })
 }
 

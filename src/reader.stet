@@ -38,6 +38,7 @@ pub type Reader {
   streak: Size = 0,                           // How many turns in a row have fit the pattern.
   pub readonly guesses: List<Guess> = [],     // The nearest is first.
   pub readonly verdicts: List<Verdict> = [],  // On the latest guesses, with the oldest first.
+  pub readonly is_away: Bool = false,
 }
   claim @verdicts.size <= 8
   claim @guesses.size <= 3
@@ -56,8 +57,9 @@ spec fn Reader.has_same_record(self, earlier: Reader) -> Bool {
 pub fn Reader.new(name: Name, page: Page) -> Reader { Reader { name, page } }
 
 pub fn Reader.turn_to(edit self, page: Page, contents: Outline) {
-  claim @page == page
+  claim @page == page and not @is_away
 
+  @is_away = false
   if page == @page { return }  // A refresh says nothing about where they're going.
 
   // If the next page also has the next figure, the turn fits two patterns, and the old one wins.
@@ -213,21 +215,33 @@ pub fn Reader.is_guessing_stopped(self) -> Bool {
   @verdicts.count(verdict => verdict is :unused) > verdicts_kept / 2
 }
 
+// Their guesses go on as they do when guessing is stopped.
+pub fn Reader.leave(edit self) {
+  claim @has_left(old self)
+
+  @is_away = true
+}
+
+pub spec fn Reader.has_left(self, earlier: Reader) -> Bool {
+  self == Reader { ..earlier, is_away: true }
+}
+
 // Whether a helper may guess this page for this reader. A spare one also has to.
 pub spec fn Reader.merits_guess(self, page: Page) -> Bool {
-  @verdicts.count(verdict => verdict is :unused) < 5
+  not @is_away
+    and @verdicts.count(verdict => verdict is :unused) < 5
     and any guess in @guesses { guess.page == page and guess.is_pending }
 }
 
 pub fn Reader.pending_guess(self, rank: Int) -> Page? {
   claim if result is some(page) { @merits_guess(page) }
-  claim if @has_wasted_last(5) { result is none }
+  claim if @is_away or @has_wasted_last(5) { result is none }
   claim if @guesses.get(rank) is some(guess) and guess.is_pending and @merits_guess(guess.page) {
     result == guess.page
   }
 
   guess = try @guesses.get(rank)
-  if guess.is_pending and not @is_guessing_stopped() { guess.page } else { none }
+  if guess.is_pending and not @is_away and not @is_guessing_stopped() { guess.page } else { none }
 }
 
 // A job also counts as having failed if it ran out of time or was starved.

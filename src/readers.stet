@@ -7,7 +7,7 @@ import ./outline { Outline }
 import ./pool { Job }
 import ./reader { Reader, max_lookahead }
 
-const max_readers = 1000  // Beyond this, the one who has been away longest is forgotten.
+const max_readers = 1000  // Beyond this, the one who has been silent longest is forgotten.
 
 pub type Readers { pub readonly all: List<Reader> = [] }  // The latest to ask for a page is first.
   claim every j in 0..@all.size {
@@ -49,6 +49,7 @@ pub spec fn Readers.has_guessed_for(
   @all.first() is some(asker)
     and asker.name == name
     and asker.page == page
+    and not asker.is_away
     and asker.has_guessed(contents, kept)
 }
 
@@ -90,6 +91,20 @@ pub fn Readers.note_attempt(edit self, job: Job, has_failed: Bool) {
 pub spec fn Readers.has_noted_attempt(self, earlier: Readers, job: Job, has_failed: Bool) -> Bool {
   @all.size == earlier.all.size
     and every at, known in @all { known.has_noted_attempt(earlier.all[at], job, has_failed) }
+}
+
+pub fn Readers.note_leave(edit self, name: Name) {
+  claim @has_noted_leave(old self, name)
+
+  for edit known in @all {
+    if known.name == name { known.leave() }
+  }
+}
+
+pub spec fn Readers.has_noted_leave(self, earlier: Readers, name: Name) -> Bool {
+  @all.size == earlier.all.size and every at, known in earlier.all {
+    if known.name == name { @all[at].has_left(known) } else { @all[at] == known }
+  }
 }
 
 pub spec fn Readers.merit_guess(self, page: Page) -> Bool {

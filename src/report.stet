@@ -45,5 +45,6 @@ fn reader_line(known: Reader) -> Text {
   used = known.verdicts.count(verdict => verdict is :used(_))
   record = "used {used} of the last {known.verdicts.size} guesses"
   stopped = if known.is_guessing_stopped() { ", guessing stopped" } else { "" }
-  "reader {known.name}: {known.pattern.label}, {record}{stopped}\n"
+  away = if known.is_away { ", away" } else { "" }
+  "reader {known.name}: {known.pattern.label}, {record}{stopped}{away}\n"
 }

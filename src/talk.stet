@@ -55,6 +55,10 @@ fn answer(edit viewer: Link, command: Command) {
   match command {
     :page(reader, page) => send_page(edit viewer, reader, page)
     :edited(page) => acknowledge_edit(edit viewer, page)
+    :leave(reader) => {
+      Previews.leave(reader)
+      send_ok(edit viewer, "")
+    }
     :report => send_ok(edit viewer, Previews.report().text())
     :bad => send_error(edit viewer, "bad request")
   }
