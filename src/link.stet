@@ -6,6 +6,7 @@
 import net
 import tasks
 import server/listener { Connection, EndReason }
+import ./desk { Previews }
 import ./inbox { Command, Inbox }
 
 const max_queued = 100     // With this many commands waiting for their turn, reading pauses.
@@ -170,18 +171,28 @@ pub fn Link.send(edit self, bytes: [u8]) {
   }
 }
 
-// Announces the edits that are still to be read, on a connection that will get no more replies. It
-// returns once the peer has closed, or has been silent for `patience`.
+// A viewer sends `leave` just before it closes, so that has to count even if it gets no reply.
+fn skip_reply(command: Command) {
+  if command is :leave(reader) { Previews.leave(reader) }
+}
+
+// Takes the edits and leaves that remain, on a connection that will get no more replies. It returns
+// once the peer has closed, or has been silent for `patience`.
 pub fn Link.read_to_end(edit self, patience: Duration) {
   claim @inbox.has_bad_line
     or may_go_on returned false
     or (@inbox.is_caught_up() and last Inbox.read returned false)
 
+  while @queue.pop_front() is some(command) { skip_reply(command) }
   var has_ended = false
   while not @inbox.has_bad_line and may_go_on() {
     invariant if has_ended { last Inbox.read returned false }
 
-    if @inbox.take_command() is not none { continue }
+    if @inbox.take_command() is some(command) {
+      skip_reply(command)
+      continue
+    }
+
     if has_ended { return }
     has_ended = not @inbox.read(patience)
   }

@@ -561,6 +561,28 @@ test "a leave takes its turn on its connection" {
   })
 }
 
+test "a leave counts though its viewer closes without waiting for any reply" {
+  with_long_chapter(() => {
+    _ = seconds_for("ann", 1)
+    ahead = each("", "edit optics 1\n", "page ann optics 9\n", "page ann optics 9\n".repeat(3000))
+    viewer = connect("{ahead}leave ann\n")
+    if each(false, true) { Net.close(viewer) } else { Net.shutdown(viewer) }
+    wait(1s)
+    expect record_of("ann").ends_with(", away")
+  })
+}
+
+test "a leave counts though its viewer is cut off, but not after a bad line" {
+  with_long_chapter(() => {
+    set_page("optics", 1, huge_page())
+    (between, counts) = each(("", true), ("report\n".repeat(200), true), ("hello\n", false))
+    viewer = connect("page ann optics 1\n{between}leave ann\n")
+    wait(70s)
+    expect record_of("ann").ends_with(", away") == counts
+    Net.close(viewer)
+  })
+}
+
 fn expect_report(report: Str) { expect_reply("report\n", "ok {report.size + 1}\n{report}\n") }
 
 test "the report says where pages came from, and what became of the guesses" {
