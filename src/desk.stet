@@ -31,6 +31,8 @@ pub shared port Previews = Desk {
   withdraw,
   announce_edit,
   leave,
+  note_time,
+  next_departure,
   launch,
   has_job,
   is_requested,
@@ -52,6 +54,7 @@ pub type Desk {
   contents: Outline,
   pool: Pool,
   cache: Cache,
+  away_after: Duration,
   readers: Readers = Readers.new(),
   requests: List<Request> = [],  // The oldest is first.
   next_ticket: Int = 0,
@@ -80,7 +83,9 @@ pub type Desk {
   claim every method { takes_turns(@pool, @requests, old @pool.next_id) }
 
   // No request, work or verdict is lost. Each method that's let off claims just what it changes.
-  claim every method except [ask, announce_edit, leave, finish] { @readers == old @readers }
+  claim every method except [ask, announce_edit, leave, note_time, finish] {
+    @readers == old @readers
+  }
   claim every method except [ask, note_sent, withdraw, announce_edit, finish] {
     @requests == old @requests
   }
@@ -153,8 +158,13 @@ spec fn has_no_wrong_answer(request: Request, edits: [Edit]) -> Bool {
   }
 }
 
-pub fn Desk.new(contents: Outline, helpers: HelperCount, cache_bytes: Size) -> Desk {
-  Desk { contents, pool: Pool.new(helpers), cache: Cache.new(cache_bytes) }
+pub fn Desk.new(
+  contents: Outline,
+  helpers: HelperCount,
+  cache_bytes: Size,
+  away_after: Duration,
+) -> Desk {
+  Desk { contents, pool: Pool.new(helpers), cache: Cache.new(cache_bytes), away_after }
 }
 
 fn Desk.set_outline(edit self, take contents: Outline) { @contents = contents }
@@ -177,7 +187,7 @@ fn plan(edit helpers: Pool, requests: [Request], everyone: Readers) {
 }
 
 // Returns the ticket to collect the answer with.
-fn Desk.ask(edit self, name: Name, page: Page) -> Int {
+fn Desk.ask(edit self, name: Name, page: Page, now: MonotonicTime) -> Int {
   // The ticket is new, and can only be for this page.
   claim result == old @next_ticket and @next_ticket > result
   claim every request in @requests { request.ticket != result or request.page == page }
@@ -189,6 +199,7 @@ fn Desk.ask(edit self, name: Name, page: Page) -> Int {
     and (added.answer is some(:page(_, _))) == (old @cache).has(page)
     and added.answer is not some(:failed(_))
 
+  claim @readers.is_latest_present_until(now + @away_after)
   claim @readers.has_guessed_for(name, page, @contents, @cache)
   claim @readers.has_judged_for(
     old @readers,
@@ -210,7 +221,7 @@ fn Desk.ask(edit self, name: Name, page: Page) -> Int {
   answer = @cache.use(page)
     .map(kept => Answer.page(kept, if kept.is_unused_guess { :ready_guess } else { :reused }))
   @requests.push(Request { ticket, page, answer })
-  @readers.note_request(name, page, @contents, @cache, @pool.running_guess(page))
+  @readers.note_request(name, page, @contents, @cache, @pool.running_guess(page), now + @away_after)
   plan(edit @pool, @requests, @readers)
   ticket
 }
@@ -282,6 +293,21 @@ fn Desk.leave(edit self, name: Name) {
 
   @readers.note_leave(name)
   plan(edit @pool, @requests, @readers)
+}
+
+// Those who have been silent for too long are now away.
+fn Desk.note_time(edit self, now: MonotonicTime) {
+  claim @readers.has_noted_time(old @readers, now)
+
+  // The runner calls this whenever it's woken, so it mustn't wake the runner for nothing.
+  if not @readers.all.any(known => known.is_overdue(now)) { return }
+  @readers.note_time(now)
+  plan(edit @pool, @requests, @readers)
+}
+
+// When the next reader will be away, unless they ask for a page first.
+fn Desk.next_departure(self) -> MonotonicTime? {
+  @readers.all.filter_map(known => if known.is_away { none } else { known.away_at }).min()
 }
 
 fn Desk.launch(edit self) -> Job? {

@@ -15,6 +15,7 @@ type Step =
   | collect(Pick)
   | change(Chapter, Number)
   | leave(Person)
+  | tick
   | launch
   | succeed(Pick)
   | crash(Pick)
@@ -30,7 +31,8 @@ type World {
   // Each helper's job, and the text that it read as it began. One that was killed may still finish.
   working: List<(Job, Text)> = [],
   pages_received: Int = 0,
-  present: Set<Person> = Set(),
+  now: MonotonicTime = MonotonicTime.distant_past(),
+  ticks_left: Map<Person, Int> = Map(),            // Until they're away.
   judgments: Map<Person, List<Judgment>> = Map(),  // Every one so far.
 }
 
@@ -56,8 +58,8 @@ fn World.ask(edit self, person: Person, page: Page) {
     .first_where(job => job.page == page and job.is_guess and @desk.has_job(job.id))?.id
 
   @places[person] = page
-  @present.add(person)
-  @waiting.push((@desk.ask(person.name, page), page))
+  @ticks_left[person] = 2
+  @waiting.push((@desk.ask(person.name, page, @now), page))
   for guess in earlier {
     if guess.page == page {
       @judge(person, Judgment { is_used: guess.is_pending or is_kept, taken_over })
@@ -108,8 +110,13 @@ fn World.play(edit self, step: Step) {
     }
     :change(chapter, number) => @change(Page { chapter: chapter.name, number })
     :leave(person) => {
-      @present.swap_remove(person)
+      @ticks_left[person] = 0
       @desk.leave(person.name)
+    }
+    :tick => {
+      for _, edit ticks in @ticks_left { ticks -= 1 }
+      @now += 1m
+      @desk.note_time(@now)
     }
     :launch => while @desk.launch() is some(job) { @working.push((job, @text_of(job.page))) }
     :succeed(pick) => if pick < @working.size {
@@ -133,7 +140,7 @@ fn World.settle(edit self) {
 
 fn new_world(helpers: HelperCount, cache_bytes: Size) -> World {
   contents = outline.parse("optics 6 figures 2 5\nwaves 6 figures 3") catch e { panic("{e}") }
-  World { desk: Desk.new(contents, helpers, cache_bytes) }
+  World { desk: Desk.new(contents, helpers, cache_bytes, away_after: 2m) }
 }
 
 test "every request is answered, with the latest text, and no page is worked on twice at once" (
@@ -203,11 +210,12 @@ test "helpers only work for a request, or for a reader who is present" (
   var world = new_world(helpers + 1, 100)
   for step in steps + steps {
     world.play(step)
+    present = Person.all.filter(person => world.ticks_left.get(person) is some(n) and n > 0)
     wanted = world.waiting.map(((_, page)) => page)
-      + world.present.keys().flat_map(person => world.guesses_of(person)).map(guess => guess.page)
+      + present.flat_map(person => world.guesses_of(person)).map(guess => guess.page)
     expect world.desk.pool.jobs.all(job => wanted.has(job.page))
     for known in world.desk.report().readers {
-      expect known.is_away == not world.present.any(person => person.name == known.name)
+      expect known.is_away == not present.any(person => person.name == known.name)
     }
   }
 }
@@ -227,7 +235,9 @@ test "an edit takes back an answer that hasn't been collected" {
 test "the reader who has been silent longest is forgotten to make room" {
   var world = new_world(1, 100)
   for n in 0..=1000 {
-    world.desk.withdraw(world.desk.ask("reader-{n}", Page { chapter: "waves", number: 6 }))
+    world.desk.withdraw(
+      world.desk.ask("reader-{n}", Page { chapter: "waves", number: 6 }, world.now)
+    )
   }
 
   known = world.desk.report().readers.map(reader => reader.name)

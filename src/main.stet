@@ -39,6 +39,7 @@ data Serve {
   helpers: HelperCount?,       // how many pages to render at once (default: one for each processor)
   cache_mib: CacheSize = 256,  // how much memory to keep rendered pages in
   timeout: Timeout = 2m,       // the time limit for one page
+  away_after: Timeout = 10m,   // how long to go on guessing after a reader's latest page request
 }
 
 type CacheSize = Int where 0 <= it <= 1 << 36
@@ -49,7 +50,9 @@ Options is cli.Cli { socket as "-s --socket PATH", command as "COMMAND" }
 Command is cli.Cli { edited as "edit" }
 
 Serve is cli.Cli {
-  helper as "--helper PROGRAM", timeout as "--timeout DURATION"
+  helper as "--helper PROGRAM",
+  timeout as "--timeout DURATION",
+  away_after as "--away-after DURATION"
 }
 
 fn read_outline(file: Path) -> Outline {
@@ -68,7 +71,7 @@ fn serve(socket: Path, options: Serve) -> u8 {
   typesetter.check_exists() catch e { return io.report(2, "previews: can't run the helper: {e}") }
 
   helpers = options.helpers else Process.cpu_count()
-  with Previews = Desk.new(contents, helpers, options.cache_mib << 20) {
+  with Previews = Desk.new(contents, helpers, options.cache_mib << 20, options.away_after) {
     has_listened = listener.serve(
       net.socket_at(socket),
       0,
@@ -77,7 +80,11 @@ fn serve(socket: Path, options: Serve) -> u8 {
       talk.handle_connection,
       talk.send_goodbye,
       background: () => {
-        _ = tasks.all(() => runner.run_jobs(typesetter), () => follow_outline(outline_file))
+        _ = tasks.all(
+          () => runner.run_jobs(typesetter),
+          runner.watch_departures,
+          () => follow_outline(outline_file),
+        )
       },
     )
     if has_listened { 0 } else { 1 }

@@ -378,11 +378,13 @@ test "a reader going forward needs room for five pages, and each further reader 
 }
 
 // Runs `scene` against four helpers, and one chapter that has no figures.
-fn with_long_chapter(scene: fn()) {
+fn with_long_chapter(scene: fn()) { with_long_chapter_and("--helpers 4 --timeout 1m", scene) }
+
+fn with_long_chapter_and(flags: Str, scene: fn()) {
   with_book(() => {
     write_file("outline.txt", "optics 200\n")
     for number in 31..=50 { set_page("optics", number, "optics {number}") }
-    _ = start_daemon("--helpers 4 --timeout 1m")
+    _ = start_daemon(flags)
     main_host().run_function(scene)
   })
 }
@@ -580,6 +582,46 @@ test "a leave counts though its viewer is cut off, but not after a bad line" {
     wait(70s)
     expect record_of("ann").ends_with(", away") == counts
     Net.close(viewer)
+  })
+}
+
+test "a reader's guess is killed when their time is up, though nothing more is sent" {
+  (flag, time) = each(("--away-after 30s", 30s), ("", 10m))
+  with_long_chapter_and("--helpers 4 --timeout 2h {flag}", () => {
+    for number in [2, 22] { set_next_run(number, 1h, code: 0) }
+    for reader in ["bo", "ann"] { _ = seconds_for(reader, 1) }
+    _ = seconds_for("bo", 21)
+    wait(6s)
+    _ = seconds_for("bo", 21)  // Now bo has ten seconds more than ann.
+    earlier_kills = kills()
+    for count in 0..2 {
+      wait(if count == 0 { time - 11s } else { 8s })
+      expect kills() == earlier_kills + count
+      wait(2s)
+      expect kills() == earlier_kills + count + 1
+    }
+
+    expect record_of("ann") == "used 0 of the last 0 guesses, away"
+    expect read_pages("ann", [2, 3]) == [4, 0]
+    expect record_of("ann") == "used 2 of the last 2 guesses"
+  })
+}
+
+test "a reader's time counts from their request's turn, and they get a page that takes longer" {
+  with_long_chapter_and("--away-after 3s", () => {
+    viewer = connect("page bo optics 9\npage ann optics 1\n")
+    wait(6s)
+    expect record_of("ann") == "used 0 of the last 0 guesses"
+    expect_to_receive(viewer, "ok 8\noptics 9ok 8\noptics 1")
+    expect record_of("ann") == "used 0 of the last 0 guesses, away"
+  })
+}
+
+test "the time until a reader is away has to be positive, and can be huge" {
+  with_long_chapter_and("--away-after 300000000h", () => {
+    serve = "-s other.sock serve --outline outline.txt --helper typeset"
+    expect run_command("{serve} --away-after {each("0s", "-1s", "soon")}").exit_code == 2
+    expect read_pages("ann", [1, 2]) == [4, 0]
   })
 }
 

@@ -39,6 +39,7 @@ pub type Reader {
   pub readonly guesses: List<Guess> = [],     // The nearest is first.
   pub readonly verdicts: List<Verdict> = [],  // On the latest guesses, with the oldest first.
   pub readonly is_away: Bool = false,
+  pub readonly away_at: MonotonicTime = MonotonicTime.distant_future(),  // Unless they ask again.
 }
   claim @verdicts.size <= 8
   claim @guesses.size <= 3
@@ -57,9 +58,8 @@ spec fn Reader.has_same_record(self, earlier: Reader) -> Bool {
 pub fn Reader.new(name: Name, page: Page) -> Reader { Reader { name, page } }
 
 pub fn Reader.turn_to(edit self, page: Page, contents: Outline) {
-  claim @page == page and not @is_away
+  claim @page == page
 
-  @is_away = false
   if page == @page { return }  // A refresh says nothing about where they're going.
 
   // If the next page also has the next figure, the turn fits two patterns, and the old one wins.
@@ -214,6 +214,13 @@ fn Reader.judge(edit self, verdict: Verdict) {
 pub fn Reader.is_guessing_stopped(self) -> Bool {
   @verdicts.count(verdict => verdict is :unused) > verdicts_kept / 2
 }
+
+pub fn Reader.stay_until(edit self, away_at: MonotonicTime) {
+  @is_away = false
+  @away_at = away_at
+}
+
+pub fn Reader.is_overdue(self, now: MonotonicTime) -> Bool { not @is_away and @away_at <= now }
 
 // Their guesses go on as they do when guessing is stopped.
 pub fn Reader.leave(edit self) {

@@ -23,8 +23,10 @@ pub fn Readers.note_request(
   contents: Outline,
   kept: Cache,
   taken_over: Int?,
+  away_at: MonotonicTime,
 ) {
   claim @has_guessed_for(name, page, contents, kept)
+  claim @is_latest_present_until(away_at)
   claim @has_judged_for(old self, name, contents, kept, taken_over)
 
   var asker = if @all.find_where(known => known.name == name) is some(at) {
@@ -33,6 +35,7 @@ pub fn Readers.note_request(
     Reader.new(name, page)
   }
 
+  asker.stay_until(away_at)
   asker.turn_to(page, contents)
   asker.guess_again(contents, kept, taken_over)
   @all.insert(0, asker)
@@ -49,8 +52,11 @@ pub spec fn Readers.has_guessed_for(
   @all.first() is some(asker)
     and asker.name == name
     and asker.page == page
-    and not asker.is_away
     and asker.has_guessed(contents, kept)
+}
+
+pub spec fn Readers.is_latest_present_until(self, away_at: MonotonicTime) -> Bool {
+  @all.first() is some(asker) and not asker.is_away and asker.away_at == away_at
 }
 
 // The reader's own guesses were judged, and the latest 999 other readers are as they were.
@@ -104,6 +110,20 @@ pub fn Readers.note_leave(edit self, name: Name) {
 pub spec fn Readers.has_noted_leave(self, earlier: Readers, name: Name) -> Bool {
   @all.size == earlier.all.size and every at, known in earlier.all {
     if known.name == name { @all[at].has_left(known) } else { @all[at] == known }
+  }
+}
+
+pub fn Readers.note_time(edit self, now: MonotonicTime) {
+  claim @has_noted_time(old self, now)
+
+  for edit known in @all {
+    if known.is_overdue(now) { known.leave() }
+  }
+}
+
+pub spec fn Readers.has_noted_time(self, earlier: Readers, now: MonotonicTime) -> Bool {
+  @all.size == earlier.all.size and every at, known in earlier.all {
+    if known.away_at <= now { @all[at].has_left(known) } else { @all[at] == known }
   }
 }
 

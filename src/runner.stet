@@ -10,9 +10,24 @@ import ./starvation
 pub fn run_jobs(typesetter: Helper) {
   tasks.workers(
     max_tasks: tasks.unlimited,
-    () => desk.changed.wait_for_item(() => Previews.launch()),
+    () => desk.changed.wait_for_item(next_job),
     job => run_job(typesetter, job),
   )
+}
+
+// The timer below can be late, and even then no guess may begin for a reader whose time is up.
+fn next_job() -> Job? {
+  Previews.note_time(Clock.monotonic())
+  Previews.launch()
+}
+
+// Drops a reader's guesses when their time is up, even if nothing else happens. Everyone is given
+// the same time, so a request that comes during the sleep can't bring the next departure forward.
+pub fn watch_departures() {
+  while desk.changed.wait_for_item(() => Previews.next_departure()) is :ok(away_at)
+      and tasks.sleep(away_at - Clock.monotonic()) is :woke {
+    Previews.note_time(Clock.monotonic())
+  }
 }
 
 fn run_job(typesetter: Helper, job: Job) {

@@ -73,7 +73,7 @@ fn send_page(edit viewer: Link, reader: Name, page: Page) {
 
   // The desk is asked once, for this page, and that ticket is the only one whose answer is sent.
   claim Previews.ask.calls.size <= 1
-  claim before Previews.ask(name, asked) { name == reader and asked == page }
+  claim before Previews.ask(name, asked, _) { name == reader and asked == page }
   claim before begin_page(_, ticket) { Previews.ask returned ticket }
 
   // The viewer is sent the desk's whole answer and nothing else, unless the connection ends.
@@ -89,7 +89,7 @@ fn send_page(edit viewer: Link, reader: Name, page: Page) {
   }
 
   if not Previews.has_chapter(page.chapter) { return send_error(edit viewer, no_chapter) }
-  ticket = Ticket { number: Previews.ask(reader, page) }
+  ticket = Ticket { number: Previews.ask(reader, page, Clock.monotonic()) }
   loop {
     invariant viewer.written == old viewer.written
 
