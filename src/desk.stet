@@ -276,6 +276,11 @@ fn Desk.announce_edit(edit self, edited: Page) {
 
   claim @readers.has_noted_edit(old @readers, edited)
 
+  // It changes nobody's verdicts, and brings nobody back.
+  claim every at, known in old @readers.all {
+    @readers.all[at].verdicts == known.verdicts and @readers.all[at].is_away == known.is_away
+  }
+
   @edits = proof_only(@edits + [Edit { page: edited, next_job: @pool.next_id }])
   @guesses_spoiled += count_open_guesses(@pool, @cache, page => page.is_affected_by(edited))
   @pool.drop_affected(edited)

@@ -70,12 +70,6 @@ fn World.ask(edit self, person: Person, page: Page) {
 }
 
 fn World.change(edit self, edited: Page) {
-  for person in Person.all {
-    for guess in @guesses_of(person) {
-      if guess.page.is_affected_by(edited) { @judge(person, Judgment {}) }
-    }
-  }
-
   @changes.push(edited)
   @desk.announce_edit(edited)
 }

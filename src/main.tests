@@ -300,7 +300,7 @@ test "a request for the page that's being guessed keeps that work" {
 test "a request for a guessed page that no helper has begun runs at full priority" {
   with_daemon("--helpers 1", () => {
     expect seconds_for("ann", 1) == 4
-    announce("optics", 2)
+    leave("ann")
 
     // Page 1 is kept, so page 2 is guessed and then asked for with no pause between.
     expect_reply("page ann optics 1\npage ann optics 2\n", "ok 8\noptics 1ok 8\noptics 2")
@@ -309,15 +309,15 @@ test "a request for a guessed page that no helper has begun runs at full priorit
   })
 }
 
-test "an edit cancels a guess, which isn't made again until the reader asks for a page" {
+test "an edit cancels a guess, which is made again at once" {
   with_daemon("--helpers 1", () => {
     expect seconds_for("ann", 1) == 4
     wait(1s)
     set_page("optics", 2, "new 2")
     announce("optics", 2)
-    wait(1m)
-    expect pages_started() == "1 2?"
-    expect seconds_for("ann", 2, "new 2") == 4
+    wait(1s)
+    expect pages_started() == "1 2? 2?"
+    expect seconds_for("ann", 2, "new 2") == 3
   })
 }
 
@@ -491,9 +491,9 @@ test "a guess that an edit kills after it's taken over stays used, though the ne
     viewer = take_over_page_2(10s, code: 0)
     set_next_run(2, 4s, code: 3)
     announce("optics", 2)
-    expect record_of("ann") == "used 1 of the last 2 guesses"
+    expect record_of("ann") == "used 1 of the last 1 guesses"
     expect receive_reply(viewer) == "error the helper exited with 3"
-    expect record_of("ann") == "used 1 of the last 2 guesses"
+    expect record_of("ann") == "used 1 of the last 1 guesses"
   })
 }
 
@@ -529,6 +529,7 @@ test "a guess is killed once all its readers have left, and goes on for them on 
 
     leave("cy")
     expect not receive_reply(connect("report\n")).contains("reader cy")
+    expect begun_by_edit(2) == ""
     expect read_pages("ann", [2]) == [4]
     expect pages_started() == "1 2? 2 3?"
     expect record_of("ann") == "used 1 of the last 1 guesses"
@@ -642,14 +643,87 @@ test "the report says where pages came from, and what became of the guesses" {
         guess was under way: 1 (17%)
         rendered for an earlier request: 2 (33%)
         rendered on demand: 1 (17%)
-      guesses started: 6
-        paid off: 3 (50%)
-        still open: 1 (17%)
-        spoiled by edits: 2 (33%)
+      guesses started: 8
+        paid off: 3 (38%)
+        still open: 3 (38%)
+        spoiled by edits: 2 (25%)
         wasted: 0 (0%)
       reader ann: backward, used 0 of the last 0 guesses
-      reader bo: forward, used 3 of the last 5 guesses
+      reader bo: forward, used 3 of the last 3 guesses
       """)
+  })
+}
+
+// Announces an edit, and returns the pages that are begun in the next `time`.
+fn begun_by_edit(number: Int, time: Duration = 10s) -> Text {
+  earlier = pages_started()
+  announce("optics", number)
+  wait(time)
+  pages_started()[earlier.size..].trim()
+}
+
+test "an edit earlier in the chapter has every guess made again, and gives no verdict" {
+  with_long_chapter(() => {
+    _ = read_pages("ann", [1, 2, 3, 4])
+    set_page("optics", 5, "new 5")
+    expect begun_by_edit(2) == "5? 6? 7?"
+    expect record_of("ann") == "used 3 of the last 3 guesses"
+    expect seconds_for("ann", 5, "new 5") == 0
+    wait(10s)
+    expect_report("""
+      pages sent: 5
+        guessed in time: 4 (80%)
+        guess was under way: 0 (0%)
+        rendered for an earlier request: 0 (0%)
+        rendered on demand: 1 (20%)
+      guesses started: 10
+        paid off: 4 (40%)
+        still open: 3 (30%)
+        spoiled by edits: 3 (30%)
+        wasted: 0 (0%)
+      reader ann: forward, used 4 of the last 4 guesses
+      """)
+  })
+}
+
+test "an edit has a likely page guessed that had failed or was cached, but not for one who left" {
+  with_long_chapter(() => {
+    set_next_run(2, 1s, code: 3)
+    _ = read_pages("ann", [1])
+    expect begun_by_edit(3) == ""
+    expect begun_by_edit(2) == "2?"
+    _ = read_pages("bo", [21])
+    leave("bo")
+    _ = read_pages("ann", [20])
+    expect pages_started() == "1 2? 2? 21 22? 20"
+    expect begun_by_edit(21) == "21?"
+  })
+}
+
+test "an edit has a guess made again, but gives its reader no more time" {
+  with_long_chapter_and("--helpers 4 --away-after 1s", () => {
+    set_next_run(1, 0s, code: 0)
+    Exec.register("typeset", Script { steps: [:sleep(1h)] }, ["optics", "2"])
+    asked_at = Clock.monotonic()
+    _ = seconds_for("ann", 1)
+    wait(asked_at + 500ms - Clock.monotonic())
+    expect begun_by_edit(2, 100ms) == "2?"
+    earlier_kills = kills()
+    wait(asked_at + 950ms - Clock.monotonic())
+    expect kills() == earlier_kills
+    wait(150ms)
+    expect kills() == earlier_kills + 1
+    expect begun_by_edit(1) == ""
+    expect record_of("ann") == "used 0 of the last 0 guesses, away"
+  })
+}
+
+test "a new outline doesn't change which pages an edit has guessed again" {
+  with_long_chapter(() => {
+    _ = read_pages("ann", [1, 2, 3, 4])
+    write_file("outline.txt", "optics 5\nwaves 20\n")
+    wait(5s)
+    expect begun_by_edit(2) == "5? 6? 7?"
   })
 }
 

@@ -25,7 +25,8 @@ fn Pattern.step(self, contents: Outline, from: Page) -> Page? {
   }
 }
 
-// A likely page that wasn't in the cache. It's pending until a helper has finished or failed at it.
+// A likely page that wasn't in the cache, or that an edit affected. It's pending until a helper has
+// finished or failed at it.
 pub data Guess { page: Page, is_pending: Bool }
 
 // `taken_over` is the id of the job that was guessing the page when it was asked for, if one was.
@@ -36,13 +37,18 @@ pub type Reader {
   pub readonly pattern: Pattern = :forward,
   pub readonly page: Page,
   streak: Size = 0,                           // How many turns in a row have fit the pattern.
+  likely: List<Page> = [],                    // As of their latest request, with the nearest first.
   pub readonly guesses: List<Guess> = [],     // The nearest is first.
   pub readonly verdicts: List<Verdict> = [],  // On the latest guesses, with the oldest first.
   pub readonly is_away: Bool = false,
   pub readonly away_at: MonotonicTime = MonotonicTime.distant_future(),  // Unless they ask again.
 }
   claim @verdicts.size <= 8
-  claim @guesses.size <= 3
+  claim @guesses.size <= @likely.size <= 3
+  claim every guess in @guesses { @likely.has(guess.page) }
+  claim every a in @guesses {
+    every b in @guesses { a.page != b.page or a == b }
+  }
 
   // Only a request, an edit or the end of a job can change the verdicts or the guessed pages.
   claim every pub method except [guess_again, note_edit, note_attempt] {
@@ -102,8 +108,7 @@ fn Reader.likely_pages(self, contents: Outline) -> List<Page> {
   pages
 }
 
-// Judges the guesses by the page that was just asked for, and makes new ones. Only a request makes
-// guesses, so edits and evictions can't keep helpers busy for a reader who has gone.
+// Judges the guesses by the page that was just asked for, and makes new ones.
 pub fn Reader.guess_again(edit self, contents: Outline, kept: Cache, taken_over: Int?) {
   claim @has_guessed(contents, kept)
   claim @has_judged(old self, contents, kept, taken_over)
@@ -144,13 +149,15 @@ pub fn Reader.guess_again(edit self, contents: Outline, kept: Cache, taken_over:
   @guesses = likely
     .filter(page => not kept.has(page) or earlier.any(guess => guess.page == page))
     .map(page => Guess { page, is_pending: not kept.has(page) })
+  @likely = likely
 }
 
 // The pages that are pending are just the likely ones that aren't kept. They begin with the next
 // page in the reader's pattern, if the book has one.
 pub spec fn Reader.has_guessed(self, contents: Outline, kept: Cache) -> Bool {
   likely = @likely_pages(contents)
-  likely.first() == @pattern.step(contents, @page)
+  @likely == likely
+    and likely.first() == @pattern.step(contents, @page)
     and every page in likely {
       kept.has(page) or @guesses.has(Guess { page, is_pending: true })
     }
@@ -279,27 +286,26 @@ pub spec fn Reader.has_noted_attempt(self, earlier: Reader, job: Job, has_failed
     })
 }
 
+// The likely pages that the edit affects are guessed again, even if they had failed or were kept.
 pub fn Reader.note_edit(edit self, edited: Page) {
   claim @has_noted_edit(old self, edited)
 
-  spoiled = @guesses.count(guess => guess.page.is_affected_by(edited))
-  @guesses.retain(guess => not guess.page.is_affected_by(edited))
-  for done in 0..spoiled {
-    invariant @verdicts == last_eight(old @verdicts + unused_verdicts(done))
+  // No guess is lost before it gets its verdict.
+  claim every guess in old @guesses { @is_guessing(guess.page) }
 
-    @judge(:unused)
-  }
-
-  // Edits come in runs, so go back to guessing one page at a time.
-  if spoiled > 0 { @streak = 0 }
+  @guesses = @likely.filter_map(page => if page.is_affected_by(edited) {
+    Guess { page, is_pending: true }
+  } else {
+    @guesses.first_where(guess => guess.page == page)
+  })
 }
 
-// Each guess that the edit affects is dropped, and is unused.
+// Each likely page that the edit affects is pending, and nothing else has changed.
 pub spec fn Reader.has_noted_edit(self, earlier: Reader, edited: Page) -> Bool {
-  spoiled = earlier.guesses.count(guess => affects(edited, guess.page))
-  @name == earlier.name
-    and @guesses == earlier.guesses.filter(guess => not affects(edited, guess.page))
-    and @verdicts == last_eight(earlier.verdicts + unused_verdicts(spoiled))
+  self == Reader { ..earlier, guesses: @guesses }
+    and every page in @likely {
+      if affects(edited, page) { @guesses.has(Guess { page, is_pending: true }) }
+    }
+    and every guess in earlier.guesses { affects(edited, guess.page) or @guesses.has(guess) }
+    and every guess in @guesses { affects(edited, guess.page) or earlier.guesses.has(guess) }
 }
-
-spec fn unused_verdicts(count: Int) -> [Verdict] { range_list(0, count).map(_ => Verdict.unused) }

@@ -55,15 +55,15 @@ test is_stopped_after {
   [50, 60, 70, 80, 90, 55, 56, 57, 58, 59]             => false
 }
 
-test "guesses that edits keep spoiling go unused" {
+test "guesses that edits keep spoiling are made again, and get one verdict each" {
   var reader = Reader.new("ann", optics(50))
   for number in 50..55 {
-    expect not reader.is_guessing_stopped()
     reader.ask_for(number)
-    reader.note_edit(optics(number))
+    for _ in 0..3 { reader.note_edit(optics(1)) }
   }
 
-  expect reader.is_guessing_stopped()
+  expect reader.verdicts == List.filled(4, Verdict.used(none))
+  expect reader.guesses.map(guess => Int(guess.page.number)) == [55, 56, 57]
 }
 
 test "a reader who corrects every page and looks at it again keeps their guesses" {
@@ -107,8 +107,9 @@ type Model {
   place: Int = 0,
   pattern: Pattern = :forward,
   turns_held: Int = 0,
+  likely: List<Int> = [],
   guesses: List<Int> = [],
-  lost: List<Int> = [],          // The guesses that were rendered in vain since the last request.
+  lost: List<Int> = [],  // The guesses that were rendered in vain since they were last made.
   verdicts: List<Verdict> = [],  // Every one so far.
 }
 
@@ -134,6 +135,7 @@ fn Model.ask_for(edit self, place: Int, kept: [Place]) {
   }
 
   @guesses = likely.filter(next => @guesses.has(next) or not kept.any(other => other == next))
+  @likely = likely
   @lost.clear()
 }
 
@@ -143,20 +145,21 @@ fn Model.is_to_render(self, guess: Int, kept: [Place]) -> Bool {
 }
 
 fn Model.correct(edit self, place: Int) {
-  for guess in copy @guesses {
-    if guess < place or page_at(guess).chapter != page_at(place).chapter { continue }
-    @guesses.retain(other => other != guess)
-    @verdicts.push(:unused)
-    @turns_held = 0
-  }
+  @guesses = @likely.filter(next => @guesses.has(next) or is_spoiled(next, place))
+  @lost.retain(guess => not is_spoiled(guess, place))
+}
+
+fn is_spoiled(place: Int, edited: Int) -> Bool {
+  place >= edited and page_at(place).chapter == page_at(edited).chapter
 }
 
 test "a reader's pattern, guesses and verdicts agree with the model's" (
   actions: List<Action>,
-  kept: [Place; 2],
+  kept_at_first: [Place; 3],
 ) {
   contents = outline.parse(model_outline)
   var pages = Cache.new(0), reader = Reader.new("ann", page_at(0)), model = Model {}
+  var kept: List<Place> = copy kept_at_first[..]
   for place in kept {
     pages.put(cache.Rendering { page: page_at(place), job: 0, image: Frozen.of(List<u8>()) })
   }
@@ -166,6 +169,8 @@ test "a reader's pattern, guesses and verdicts agree with the model's" (
     if action is :correct(place) {
       reader.note_edit(page_at(place))
       model.correct(place)
+      pages.drop_affected(page_at(place))
+      kept.retain(other => not is_spoiled(other, place))
     } else if action is :lose_guess {
       place = model.guesses.first_where(guess => model.is_to_render(guess, kept)) else continue
       reader.note_attempt(Job { id: 0, page: page_at(place), is_guess: true }, has_failed: true)
