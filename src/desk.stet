@@ -274,7 +274,7 @@ fn Desk.announce_edit(edit self, edited: Page) {
     affects(edited, job.page) or is_work_kept(job, @pool, @requests)
   }
 
-  claim @readers.has_noted_edit(old @readers, edited)
+  claim @readers.has_noted_edit(old @readers, edited, is_awaited(edited, @requests))
 
   // It changes nobody's verdicts, and brings nobody back.
   claim every at, known in old @readers.all {
@@ -285,7 +285,7 @@ fn Desk.announce_edit(edit self, edited: Page) {
   @guesses_spoiled += count_open_guesses(@pool, @cache, page => page.is_affected_by(edited))
   @pool.drop_affected(edited)
   @cache.drop_affected(edited)
-  @readers.note_edit(edited)
+  @readers.note_edit(edited, is_awaited: @requests.any(request => request.page == edited))
   for edit request in @requests {
     if request.page.is_affected_by(edited) { request.answer = none }
   }

@@ -14,6 +14,7 @@ type Step =
   | hang_up(Pick)
   | collect(Pick)
   | change(Chapter, Number)
+  | correct(Person)
   | leave(Person)
   | tick
   | launch
@@ -103,6 +104,7 @@ fn World.play(edit self, step: Step) {
       @waiting.remove(pick)
     }
     :change(chapter, number) => @change(Page { chapter: chapter.name, number })
+    :correct(person) => if @places.get(person) is some(page) { @change(page) }
     :leave(person) => {
       @ticks_left[person] = 0
       @desk.leave(person.name)
@@ -124,7 +126,7 @@ fn World.play(edit self, step: Step) {
 // Lets the helpers work until there's nothing left to do.
 fn World.settle(edit self) {
   @play(:launch)
-  for _ in 0..@working.size + @waiting.size + 6 {  // Each of the two readers has three guesses.
+  for _ in 0..@working.size + @waiting.size + 8 {  // Each of the two readers has four guesses.
     @play(:succeed(0))
     @play(:launch)
   }

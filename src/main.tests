@@ -383,7 +383,7 @@ fn with_long_chapter(scene: fn()) { with_long_chapter_and("--helpers 4 --timeout
 fn with_long_chapter_and(flags: Str, scene: fn()) {
   with_book(() => {
     write_file("outline.txt", "optics 200\n")
-    for number in 31..=50 { set_page("optics", number, "optics {number}") }
+    for number in 31..=200 { set_page("optics", number, "optics {number}") }
     _ = start_daemon(flags)
     main_host().run_function(scene)
   })
@@ -724,6 +724,88 @@ test "a new outline doesn't change which pages an edit has guessed again" {
     write_file("outline.txt", "optics 5\nwaves 20\n")
     wait(5s)
     expect begun_by_edit(2) == "5? 6? 7?"
+  })
+}
+
+test "a corrected page is guessed too, for a reader who looked at the last one" {
+  with_long_chapter(() => {
+    _ = read_pages("ann", [1])
+    expect begun_by_edit(1) == "1? 2?"
+    expect read_pages("ann", [1]) == [0]
+    expect record_of("ann") == "used 1 of the last 1 guesses"
+    expect begun_by_edit(1) == "1? 2?"
+    expect read_pages("ann", [2]) == [0]
+    expect record_of("ann") == "used 2 of the last 3 guesses"
+
+    expect begun_by_edit(2) == "3?"
+    expect read_pages("ann", [2]) == [4]
+    expect record_of("ann") == "used 2 of the last 3 guesses"
+    expect begun_by_edit(2) == "2? 3?"
+  })
+}
+
+test "a second look comes on top of three guesses, and an earlier edit has it made again" {
+  with_long_chapter(() => {
+    _ = read_pages("ann", [1, 2, 3, 4])
+    for number in [4, 4, 1] { expect begun_by_edit(number) == "4? 5? 6? 7?" }
+    expect read_pages("ann", [4]) == [0]
+    expect record_of("ann") == "used 4 of the last 4 guesses"
+  })
+}
+
+test "a second look is the nearest guess, and gives way to a request like any other" {
+  with_long_chapter_and("--helpers 1", () => {
+    _ = read_pages("ann", [5])
+    for _ in 0..2 { expect begun_by_edit(5, 1s) == "5?" }
+    expect read_pages("bo", [200]) == [4]
+    expect pages_started() == "5 6? 5? 5? 200 5? 6?"
+    expect_guess_counts("still open: 2 (40%)", "spoiled by edits: 2 (40%)", "wasted: 1 (20%)")
+    expect record_of("ann") == "used 0 of the last 0 guesses"
+  })
+}
+
+test "an edit isn't a correction while its reader waits for that page" {
+  with_long_chapter(() => {
+    viewer = take_over_page_2(10s, code: 0)
+    expect begun_by_edit(2) == "2 3?"
+    expect receive_reply(viewer) == "optics 2"
+    expect record_of("ann") == "used 1 of the last 1 guesses"
+    expect begun_by_edit(2) == "2? 3?"
+  })
+}
+
+test "an edit isn't a correction while somebody else waits for that page" {
+  with_long_chapter(() => {
+    _ = read_pages("ann", [2])
+    expect begun_by_edit(1) == "3?"
+    viewer = begin_waiting("bo", 2)
+    expect begun_by_edit(2) == "2 3?"
+    expect receive_reply(viewer) == "optics 2"
+    _ = read_pages("ann", [3])
+    expect record_of("ann") == "used 1 of the last 1 guesses"
+    expect begun_by_edit(3) == "3? 4?"
+  })
+}
+
+test "a second look is only on paper while guessing has stopped" {
+  with_long_chapter(() => {
+    _ = read_pages("ann", [1, 11, 21, 31, 41, 51])
+    expect begun_by_edit(51) == ""
+    expect read_pages("ann", [51]) == [4]
+    leave("ann")
+    expect record_of("ann") == "used 1 of the last 6 guesses, guessing stopped, away"
+  })
+}
+
+test "a reader who corrects every page only waits for the first, whether or not they look again" {
+  with_long_chapter(() => {
+    looks_again = each(true, false)
+    for number in 1..=12 {
+      expect read_pages("ann", [number]) == [if number == 1 { 4 } else { 0 }]
+      set_page("optics", number, "new")
+      _ = begun_by_edit(number)
+      if looks_again { expect seconds_for("ann", number, "new") == 0 }
+    }
   })
 }
 
@@ -1135,7 +1217,7 @@ test "a daemon that's stopping sends no page, since it no longer hears of every 
 
 // What each of several viewers may do, all at the same time.
 type FirstPages = Int where 1 <= it <= 4
-type Turn = read(FirstPages) | give_up_on(FirstPages) | correct(FirstPages) | think
+type Turn = read(FirstPages) | give_up_on(FirstPages) | correct(FirstPages) | leave | think
 type Turns = List<Turn> where it.size <= 6
 
 // For each page, how many edits to it or an earlier one have been saved, and acknowledged.
@@ -1178,6 +1260,10 @@ fn take_turns(reader: Str, turns: [Turn]) {
         send(viewer, "edit optics {edited}\n")
         expect_to_receive(viewer, "ok 0\n")
         Manuscript.acknowledge(edited, versions)
+      }
+      :leave => {
+        send(viewer, "leave {reader}\n")
+        expect_to_receive(viewer, "ok 0\n")
       }
       :think => wait(2s)
     }

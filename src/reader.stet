@@ -6,7 +6,8 @@ import ./cache { Cache }
 import ./outline { Outline }
 import ./pool { Job }
 
-pub const max_lookahead = 3
+const max_lookahead = 3
+pub const max_guesses = max_lookahead + 1  // There may be a second look too.
 const verdicts_kept = 8
 
 pub table Pattern  | label: Str {
@@ -36,15 +37,17 @@ pub type Reader {
   pub readonly name: Name,
   pub readonly pattern: Pattern = :forward,
   pub readonly page: Page,
-  streak: Size = 0,                           // How many turns in a row have fit the pattern.
-  likely: List<Page> = [],                    // As of their latest request, with the nearest first.
-  pub readonly guesses: List<Guess> = [],     // The nearest is first.
+  streak: Size = 0,  // How many turns in a row have fit the pattern.
+  likely: List<Page> = [],  // Any second look, then those from their latest request.
+  pub readonly guesses: List<Guess> = [],  // The nearest is first.
   pub readonly verdicts: List<Verdict> = [],  // On the latest guesses, with the oldest first.
+  corrected: Page? = none,  // Their page, if it's been corrected since they asked.
+  pub readonly takes_second_looks: Bool = true,
   pub readonly is_away: Bool = false,
   pub readonly away_at: MonotonicTime = MonotonicTime.distant_future(),  // Unless they ask again.
 }
   claim @verdicts.size <= 8
-  claim @guesses.size <= @likely.size <= 3
+  claim @guesses.size <= @likely.size <= if @corrected is none { 3 } else { 4 }
   claim every guess in @guesses { @likely.has(guess.page) }
   claim every a in @guesses {
     every b in @guesses { a.page != b.page or a == b }
@@ -112,6 +115,7 @@ fn Reader.likely_pages(self, contents: Outline) -> List<Page> {
 pub fn Reader.guess_again(edit self, contents: Outline, kept: Cache, taken_over: Int?) {
   claim @has_guessed(contents, kept)
   claim @has_judged(old self, contents, kept, taken_over)
+  claim @has_noted_look(old self)
 
   // Nobody is credited with a guess that's no use to their request, and each request that only
   // throws guesses away takes its reader nearer to five in a row.
@@ -150,6 +154,16 @@ pub fn Reader.guess_again(edit self, contents: Outline, kept: Cache, taken_over:
     .filter(page => not kept.has(page) or earlier.any(guess => guess.page == page))
     .map(page => Guess { page, is_pending: not kept.has(page) })
   @likely = likely
+  if @corrected.take() is some(page) { @takes_second_looks = page == @page }
+}
+
+// Only the first request after a correction says whether the reader takes second looks.
+pub spec fn Reader.has_noted_look(self, earlier: Reader) -> Bool {
+  @corrected is none
+    and @takes_second_looks == match earlier.corrected {
+      some(page) => page == @page
+      none => earlier.takes_second_looks
+    }
 }
 
 // The pages that are pending are just the likely ones that aren't kept. They begin with the next
@@ -287,11 +301,17 @@ pub spec fn Reader.has_noted_attempt(self, earlier: Reader, job: Job, has_failed
 }
 
 // The likely pages that the edit affects are guessed again, even if they had failed or were kept.
-pub fn Reader.note_edit(edit self, edited: Page) {
-  claim @has_noted_edit(old self, edited)
+// `is_awaited` says whether anyone's request for the edited page is waiting.
+pub fn Reader.note_edit(edit self, edited: Page, is_awaited: Bool) {
+  claim @has_noted_edit(old self, edited, is_awaited)
 
   // No guess is lost before it gets its verdict.
   claim every guess in old @guesses { @is_guessing(guess.page) }
+
+  if edited == @page and not is_awaited and @corrected is none {
+    @corrected = edited
+    if @takes_second_looks { @likely.insert(0, edited) }
+  }
 
   @guesses = @likely.filter_map(page => if page.is_affected_by(edited) {
     Guess { page, is_pending: true }
@@ -300,9 +320,17 @@ pub fn Reader.note_edit(edit self, edited: Page) {
   })
 }
 
-// Each likely page that the edit affects is pending, and nothing else has changed.
-pub spec fn Reader.has_noted_edit(self, earlier: Reader, edited: Page) -> Bool {
-  self == Reader { ..earlier, guesses: @guesses }
+// The first correction since a request adds the second look. Each likely page that the edit affects
+// is then pending, and nothing else has changed.
+pub spec fn Reader.has_noted_edit(self, earlier: Reader, edited: Page, is_awaited: Bool) -> Bool {
+  is_first_correction = edited == earlier.page and not is_awaited and earlier.corrected is none
+  self == Reader { ..earlier, corrected: @corrected, likely: @likely, guesses: @guesses }
+    and @corrected == if is_first_correction { some(edited) } else { earlier.corrected }
+    and if is_first_correction and earlier.takes_second_looks {
+      @likely == [edited] + earlier.likely and @guesses.first()?.page == edited
+    } else {
+      @likely == earlier.likely
+    }
     and every page in @likely {
       if affects(edited, page) { @guesses.has(Guess { page, is_pending: true }) }
     }

@@ -59,7 +59,7 @@ test "guesses that edits keep spoiling are made again, and get one verdict each"
   var reader = Reader.new("ann", optics(50))
   for number in 50..55 {
     reader.ask_for(number)
-    for _ in 0..3 { reader.note_edit(optics(1)) }
+    for _ in 0..3 { reader.note_edit(optics(1), is_awaited: false) }
   }
 
   expect reader.verdicts == List.filled(4, Verdict.used(none))
@@ -70,7 +70,7 @@ test "a reader who corrects every page and looks at it again keeps their guesses
   var reader = Reader.new("ann", optics(50))
   for number in 50..70 {
     reader.ask_for(number)
-    reader.note_edit(optics(number))
+    reader.note_edit(optics(number), is_awaited: false)
     reader.ask_for(number)
     expect reader.pending_guess(0) == optics(number + 1)
   }
@@ -82,7 +82,15 @@ const model_outline = "optics 7 figures 6 2 7\nheat 2\nwaves 7 figures 1 5"
 const model_figures: List<Int> = [1, 5, 6, 9, 13]
 
 type Place = Int where 0 <= it < 16
-type Action = follow(Pattern) | carry_on | jump(Place) | refresh | correct(Place) | lose_guess
+
+type Action =
+  | follow(Pattern)
+  | carry_on
+  | jump(Place)
+  | refresh
+  | change(Place)
+  | change_own_page(is_awaited: Bool)
+  | lose_guess
 
 fn page_at(place: Int) -> Page {
   match place {
@@ -108,12 +116,16 @@ type Model {
   pattern: Pattern = :forward,
   turns_held: Int = 0,
   likely: List<Int> = [],
+  has_corrected: Bool = false,
+  never_looks: Bool = false,
   guesses: List<Int> = [],
   lost: List<Int> = [],  // The guesses that were rendered in vain since they were last made.
   verdicts: List<Verdict> = [],  // Every one so far.
 }
 
 fn Model.ask_for(edit self, place: Int, kept: [Place]) {
+  if @has_corrected { @never_looks = place != @place }
+  @has_corrected = false
   if place != @place {
     fitting = Pattern.all.filter(pattern => places_ahead(pattern, @place).first() == place)
     stays_on_figures = @pattern is :figures_forward | :figures_backward and model_figures.has(place)
@@ -144,8 +156,10 @@ fn Model.is_to_render(self, guess: Int, kept: [Place]) -> Bool {
   not is_stopped and not @lost.has(guess) and not kept.any(other => other == guess)
 }
 
-fn Model.correct(edit self, place: Int) {
-  @guesses = @likely.filter(next => @guesses.has(next) or is_spoiled(next, place))
+fn Model.change(edit self, place: Int, is_awaited: Bool) {
+  if place == @place and not is_awaited { @has_corrected = true }
+  second_look: List<Int> = if @has_corrected and not @never_looks { [@place] } else { [] }
+  @guesses = (second_look + @likely).filter(next => @guesses.has(next) or is_spoiled(next, place))
   @lost.retain(guess => not is_spoiled(guess, place))
 }
 
@@ -166,9 +180,11 @@ test "a reader's pattern, guesses and verdicts agree with the model's" (
 
   // Repeating them makes even a short list reach eight verdicts.
   for action in actions + actions + actions {
-    if action is :correct(place) {
-      reader.note_edit(page_at(place))
-      model.correct(place)
+    if action is :change(_) | :change_own_page(_) {
+      place = if action is :change(target) { Int(target) } else { model.place }
+      is_awaited = action is :change_own_page(true)
+      reader.note_edit(page_at(place), is_awaited)
+      model.change(place, is_awaited)
       pages.drop_affected(page_at(place))
       kept.retain(other => not is_spoiled(other, place))
     } else if action is :lose_guess {
@@ -180,7 +196,7 @@ test "a reader's pattern, guesses and verdicts agree with the model's" (
         :follow(pattern) => places_ahead(pattern, model.place).first() else model.place
         :carry_on => places_ahead(model.pattern, model.place).first() else model.place
         :jump(target) => Int(target)
-        :refresh | :correct(_) | :lose_guess => model.place
+        :refresh | :change(_) | :change_own_page(_) | :lose_guess => model.place
       }
 
       reader.turn_to(page_at(place), contents)
@@ -192,6 +208,6 @@ test "a reader's pattern, guesses and verdicts agree with the model's" (
     to_render = model.guesses.filter(guess => model.is_to_render(guess, kept)).map(page_at)
     expect reader.pattern == model.pattern
     expect reader.verdicts == recent
-    expect [0, 1, 2].filter_map(rank => reader.pending_guess(rank)) == to_render
+    expect [0, 1, 2, 3].filter_map(rank => reader.pending_guess(rank)) == to_render
   }
 }

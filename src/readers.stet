@@ -5,7 +5,7 @@ import ./book { Name, Page }
 import ./cache { Cache }
 import ./outline { Outline }
 import ./pool { Job }
-import ./reader { Reader, max_lookahead }
+import ./reader { Reader, max_guesses }
 
 const max_readers = 1000  // Beyond this, the one who has been silent longest is forgotten.
 
@@ -72,20 +72,21 @@ pub spec fn Readers.has_judged_for(
   @all.first() is some(asker)
     and @all[1..] == others[..min(others.size, 999)]
     and match earlier.all.first_where(known => known.name == name) {
-      some(known) => asker.has_judged(known, contents, kept, taken_over)
-      none => asker.verdicts.is_empty()
+      some(known) =>
+        asker.has_judged(known, contents, kept, taken_over) and asker.has_noted_look(known)
+      none => asker.verdicts.is_empty() and asker.takes_second_looks
     }
 }
 
-pub fn Readers.note_edit(edit self, edited: Page) {
-  claim @has_noted_edit(old self, edited)
+pub fn Readers.note_edit(edit self, edited: Page, is_awaited: Bool) {
+  claim @has_noted_edit(old self, edited, is_awaited)
 
-  for edit known in @all { known.note_edit(edited) }
+  for edit known in @all { known.note_edit(edited, is_awaited) }
 }
 
-pub spec fn Readers.has_noted_edit(self, earlier: Readers, edited: Page) -> Bool {
+pub spec fn Readers.has_noted_edit(self, earlier: Readers, edited: Page, is_awaited: Bool) -> Bool {
   @all.size == earlier.all.size
-    and every at, known in @all { known.has_noted_edit(earlier.all[at], edited) }
+    and every at, known in @all { known.has_noted_edit(earlier.all[at], edited, is_awaited) }
 }
 
 pub fn Readers.note_attempt(edit self, job: Job, has_failed: Bool) {
@@ -137,7 +138,7 @@ pub fn Readers.pending_guesses(self) -> List<Page> {
   claim every page: Page { not @merit_guess(page) or result.has(page) }
 
   var pages = List<Page>()
-  for rank in 0..max_lookahead {
+  for rank in 0..max_guesses {
     for at, known in @all {
       invariant every other in @all { has_nearest_guesses(pages, other, rank) }
       invariant every other in @all[..at] { has_nearest_guesses(pages, other, rank + 1) }
