@@ -73,6 +73,11 @@ pub type Desk {
   claim spare_helpers_guess(@pool, @readers)
   claim will_launch_at_right_priority(@pool, @requests)
 
+  // Once everyone has gone home, nothing keeps a helper busy but a request.
+  claim if @readers.all.all(known => known.is_away) {
+    every job in @pool.jobs { is_awaited(job.page, @requests) }
+  }
+
   // A ticket stands for one request.
   claim every request in @requests { request.ticket < @next_ticket }
   claim every j in 0..@requests.size {
@@ -282,7 +287,8 @@ fn Desk.announce_edit(edit self, edited: Page) {
   }
 
   @edits = proof_only(@edits + [Edit { page: edited, next_job: @pool.next_id }])
-  @guesses_spoiled += count_open_guesses(@pool, @cache, page => page.is_affected_by(edited))
+  spoiled = count_open_guesses(@pool, @cache, page => page.is_affected_by(edited))
+  @guesses_spoiled = @guesses_spoiled.checked_add(spoiled) else panic("2^63 guesses were started")
   @pool.drop_affected(edited)
   @cache.drop_affected(edited)
   @readers.note_edit(edited, is_awaited: @requests.any(request => request.page == edited))
