@@ -377,6 +377,37 @@ test "a reader going forward needs room for five pages, and each further reader 
   })
 }
 
+test "a reader who corrects needs room for six pages, and each further reader for seven" {
+  (readers, needed) = each((1, 6), (2, 13))
+  room = each(needed, needed - 1)
+  with_book(() => {
+    image = "x".repeat((1 << 20) / room)
+    write_file("outline.txt", "optics 200\nwaves 200\n")
+    chapters = ["optics", "waves"].first_items(readers)
+    for chapter in chapters {
+      for number in 1..=12 { set_page(chapter, number, image) }
+    }
+
+    _ = start_daemon("--helpers 4 --cache-mib 1")
+    for number in 1..=9 {
+      // They correct one page, and look at it again.
+      for step in 0..(if number == 4 { 3 } else { 1 }) {
+        for chapter in chapters {
+          if step == 1 {
+            announce(chapter, number)
+          } else {
+            expect_reply("page {chapter}-reader {chapter} {number}\n", "ok {image.size}\n{image}")
+          }
+
+          wait(10s)
+        }
+      }
+    }
+
+    expect exchange("report\nbye\n", 1000).contains("wasted: 0 ") == (room == needed)
+  })
+}
+
 // Runs `scene` against four helpers, and one chapter that has no figures.
 fn with_long_chapter(scene: fn()) { with_long_chapter_and("--helpers 4 --timeout 1m", scene) }
 

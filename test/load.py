@@ -12,6 +12,7 @@ PROGRAM = os.environ["PROGRAM"]
 LARGEST = 256 << 20
 VIEWERS, TURNS, PAGES = 200, 15, 60
 LONG_QUEUE = 3000
+MOST_READERS = 1000
 
 # A page shows how many edits its chapter had had when the helper began.
 HELPER = f"""#!/bin/sh
@@ -61,6 +62,24 @@ async def read_while_editing():
     assert (await ask(link, "report")).startswith(b"pages sent: %d\n" % (VIEWERS * TURNS))
 
 
+# Every reader that the daemon can remember has a page corrected, and then they all leave.
+async def correct_and_leave():
+    link = await asyncio.open_unix_connection("sock")
+
+    async def guesses_started_after_edits():
+        for _ in range(100):
+            await ask(link, "edit optics 1")
+        return (await ask(link, "report")).split(b"guesses started: ")[1].split()[0]
+
+    for n in range(MOST_READERS):
+        await ask(link, f"page corrector-{n} optics 1")
+    await guesses_started_after_edits()
+    for n in range(MOST_READERS):
+        await ask(link, f"leave corrector-{n}")
+    assert (await ask(link, "report")).count(b", away\n") == MOST_READERS
+    assert await guesses_started_after_edits() == await guesses_started_after_edits()
+
+
 def join_queue(number):
     link = socket.socket(socket.AF_UNIX)
     link.connect("sock")
@@ -87,6 +106,10 @@ try:
     began = time.monotonic()
     asyncio.run(asyncio.wait_for(read_while_editing(), 120))
     print(f"{VIEWERS * TURNS} pages and {acknowledged} edits: {time.monotonic() - began:.1f} s")
+
+    began = time.monotonic()
+    asyncio.run(asyncio.wait_for(correct_and_leave(), 120))
+    print(f"{MOST_READERS} readers who correct and leave: {time.monotonic() - began:.1f} s")
 
     began = time.monotonic()
     queue = [join_queue(n) for n in range(1, min(LONG_QUEUE, most_files // 4) + 1)]

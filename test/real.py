@@ -175,7 +175,7 @@ def test_nobody_waits_for_a_killed_guess_to_be_gone():
 
 
 def test_a_guess_is_killed_with_all_that_it_started():
-    for event in ["page bo plain 9", "edit stuck 2", "SIGTERM", "SIGKILL"]:
+    for event in ["page bo plain 9", "edit stuck 2", "leave ann", "SIGTERM", "SIGKILL"]:
         with daemon("--helpers", "1") as process:
             assert Viewer().ask("page ann stuck 1") == f"stuck 1 at {USUAL}"
             pids = [pid_in("pid-stuck-2"), pid_in("pid-orphan")]
@@ -188,6 +188,25 @@ def test_a_guess_is_killed_with_all_that_it_started():
             else:
                 assert not Viewer().ask(event).startswith("error")
             wait_until(lambda: not any(map(is_running, pids)))
+
+
+def test_a_spoiled_guess_begins_again_until_its_reader_is_away():
+    with daemon("--away-after", "3s"):
+        viewer = Viewer()
+        asked_at = time.monotonic()
+        assert viewer.ask("page ann stuck 1") == f"stuck 1 at {USUAL}"
+        first = pid_in("pid-stuck-2")
+        os.remove("pid-stuck-2")
+        assert viewer.ask("edit stuck 2") == ""
+        second = pid_in("pid-stuck-2")
+        assert os.getpriority(os.PRIO_PROCESS, second) == 19
+        wait_until(lambda: not is_running(first) and not is_running(second))
+        assert time.monotonic() - asked_at >= 3
+
+        assert viewer.ask("edit stuck 1") == ""
+        report = viewer.ask("report")
+        assert "guesses started: 2\n" in report and "spoiled by edits: 1 (50%)" in report, report
+        assert report.endswith("reader ann: forward, used 0 of the last 0 guesses, away"), report
 
 
 def test_work_for_a_request_is_killed_by_an_edit_or_when_its_viewer_leaves():
