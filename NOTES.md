@@ -1,7 +1,9 @@
 # Notes
 
 ## Open questions about the spec
-None.
+- Should a `leave` count if its viewer closes while an earlier request is still unanswered? A report
+  there never gets its turn, and the ticket says "like a report". But viewers send `leave` just
+  before they close, so for now it counts.
 
 ## Rules that must always hold
 1. I'm never sent a page that was rendered before an edit to it, or to an earlier page of its
@@ -74,8 +76,8 @@ None.
 - A chapter that isn't in the outline is an error. A page past its chapter's listed end goes to the
   helper, since an edit may have added it.
 - A full daemon turns new connections away, and never ends a silent one to make room. One that's
-  turned away is told `error too many connections`, and is read for edits until it has been silent
-  for 100 ms, for 2 s at most.
+  turned away is told `error too many connections`, and is read for edits and leaves until it has
+  been silent for 100 ms, for 2 s at most.
 - Once the daemon has ended a connection, a write to it fails.
 - From SIGTERM or Ctrl-C on, no page is begun, since an edit may go unread or to the next daemon. A
   request gets `error the daemon is shutting down`, or its connection ends within 4 s. A reply that

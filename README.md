@@ -3,7 +3,7 @@
 A Linux daemon that gives proofreaders' viewers the pages of a textbook, over a Unix socket. It
 watches whether each reader is going forward, backward or from figure to figure, and has spare
 helpers render the likely next pages at low priority. Those guesses give way at once to real
-requests and to edits.
+requests, and are rendered again after edits until the reader leaves.
 
 ## Trying it
 
@@ -30,26 +30,33 @@ sleep 1
 previews -s book.sock page ann optics 1   # takes two seconds
 sleep 3
 previews -s book.sock page ann optics 2   # was guessed, so it comes at once
-previews -s book.sock edit optics 2       # drops page 2 and the rest of optics
+previews -s book.sock edit optics 2       # drops page 2 and the rest, and guesses 2 and 3
+sleep 3
+previews -s book.sock page ann optics 2   # the corrected page comes at once too
+previews -s book.sock leave ann
 previews -s book.sock report
 kill $!
 ```
 
 ```text
-pages sent: 2
-  guessed in time: 1 (50%)
+pages sent: 3
+  guessed in time: 2 (67%)
   guess was under way: 0 (0%)
   rendered for an earlier request: 0 (0%)
-  rendered on demand: 1 (50%)
-guesses started: 2
-  paid off: 1 (50%)
-  still open: 0 (0%)
-  wasted: 1 (50%)
-reader ann: forward, used 1 of the last 2 guesses
+  rendered on demand: 1 (33%)
+guesses started: 4
+  paid off: 2 (50%)
+  still open: 1 (25%)
+  spoiled by edits: 1 (25%)
+  wasted: 0 (0%)
+reader ann: forward, used 2 of the last 2 guesses, away
 ```
 
-`serve` also takes `--helpers` (one for each processor by default), `--cache-mib` (256) and
-`--timeout` (2m for a page). SIGTERM or Ctrl-C stops it. It saves nothing.
+Each start of a guess counts in `guesses started`, and the four lines below it add up to that. A
+guess is `spoiled by edits` if it was still open when an edit threw it away.
+
+`serve` also takes `--helpers` (one for each processor by default), `--cache-mib` (256), `--timeout`
+(2m for a page) and `--away-after` (10m). SIGTERM or Ctrl-C stops it. It saves nothing.
 
 **The helper** is your typesetter, or a script around it. It's run as `HELPER CHAPTER PAGE`, prints
 the preview in any format, and exits with 0. Pages count from 1 in each chapter. Several helpers
@@ -61,10 +68,29 @@ on guessing on paper, with no helper, and starts again when those guesses come r
 guesses keep being lost, guessing stops and starts. That happens on a busy machine, where they're
 starved of processor time, and with too small a cache, where they're pushed out.
 
+**An edit** kills the work on its page and the rest of that chapter, and drops those pages. Each of
+a reader's likely pages among them is guessed again at once, even one that had failed or was cached.
+That isn't held against the reader, and doesn't change how far ahead the daemon looks. However often
+a guess is rendered, it's judged once, by its reader's requests.
+
+**A second look.** An edit is a *correction* if it names exactly the page of a reader's latest
+request, while no request for that page is waiting. That page is then guessed too, as their nearest
+guess, on top of the usual one to three. If their next request is for another page, they get no more
+second looks until their next request after a correction is for the corrected page.
+
+**A reader is away** once their viewer sends `leave`, or `--away-after` has passed since their
+latest page request took its turn. Their running guesses are killed, unless a request or another
+reader's guess needs them, and from then on are only made on paper. Their waiting requests are still
+answered, and their cached pages, pattern and verdicts are kept. Only their own next page request
+brings them back.
+
 **Size the cache** by your pages and your readers. One reader going forward needed room for five
 pages: with room for four, 47% of the guesses were wasted. Each further reader at the same pace
-needed six more. Allow extra if some read faster than others, and look at `wasted` in the report.
-Pages that are being rendered or sent need memory beyond `--cache-mib`.
+needed six more. **A reader who corrects needs room for six pages,** and each further one for seven,
+since a second look keeps that page in the cache for longer. With room for five, one who corrected
+every third page had to wait for 5 pages of 20, and not just the first. Allow extra if some read
+faster than others, and look at `wasted` in the report. Pages that are being rendered or sent need
+memory beyond `--cache-mib`.
 
 ## The protocol
 
@@ -75,6 +101,7 @@ A request is one line. The reply is the line `ok SIZE` and then that many bytes,
 |-|-|
 | `page READER CHAPTER PAGE` | The preview |
 | `edit CHAPTER PAGE` | Nothing. Send it after saving, with the first page that changed |
+| `leave READER` | Nothing, even if they're unknown or already away. Send it before closing |
 | `report` | The text above |
 
 Names are letters, digits, `-` and `_`, and don't begin with `-`. Closing a connection, or just its
@@ -85,12 +112,12 @@ all of this, so set the daemon's umask or the folder's permissions to suit.
 turn on its connection. With four helpers, four scattered pages of 1 s each took 4 s on one
 connection, and 1 s on four.
 
-Page requests and reports take their turns, but an edit is announced as soon as its whole line
-reaches the daemon, even while an earlier request is waiting or an earlier reply is unread. Only its
-reply waits for its turn. That holds with **up to 100 unanswered requests ahead of it**, and further
-back it may wait until it's that near. Closing a connection, or its sending side, never loses an
-edit that was sent whole, however far back it is. NOTES.md says what happens if the daemon has no
-room for another connection.
+Page requests, leaves and reports take their turns, but an edit is announced as soon as its whole
+line reaches the daemon, even while an earlier request is waiting or an earlier reply is unread.
+Only its reply waits for its turn. That holds with **up to 100 unanswered requests ahead of it**,
+and further back it may wait until it's that near. Closing a connection, or its sending side, never
+loses an edit or a leave that was sent whole, however far back it is. NOTES.md says what happens if
+the daemon has no room for another connection.
 
 **A save script should wait for `ok 0`, and send the edit again if it doesn't come.** An edit can be
 lost if it arrives just as the daemon ends its connection. It's safe to send one twice.
@@ -132,23 +159,31 @@ There are never more jobs than helpers. It's only tested that real processes are
 to match the jobs, and that a starved guess starts again.
 
 **Spare helpers guess.** A request makes guesses of its reader's likely pages that aren't cached,
-starting with the next one in their pattern. No helper is idle while such a guess is waiting, unless
-guessing has stopped for that reader. It's only tested that the right pattern is found, which page
-it leads to, and how far ahead it looks.
+starting with the next one in their pattern. An edit makes guesses of all those likely pages that it
+affects, and a correction puts the corrected page first among them, unless the reader passed over
+the last one. No helper is idle while such a guess is waiting, unless that reader is away or
+guessing has stopped for them. It's only tested that the right pattern is found, which page it leads
+to, how far ahead it looks, and that nearer guesses get helpers first.
 
 **Guessing stops.** A guess is judged used if its reader asks for it while it's still to be
-finished or its page is cached. It's judged unused if they ask for it after it was lost, if an edit
-affects it, or if their next request leaves it no longer likely. If they asked while a helper was
-guessing that page, and that helper then fails, the used verdict turns to unused in its place.
-Nothing else changes their last eight verdicts while they're among the latest 1,000 readers. Work
-that nobody is waiting for is always a guess for a reader with fewer than five unused among those
-eight. It's only tested that a real helper is seen to have failed when it exits with an error, runs
-out of time or is starved.
+finished or its page is cached. It's judged unused if they ask for it after it was lost, or if their
+next request leaves it no longer likely. If they asked while a helper was guessing that page, and
+that helper then fails, the used verdict turns to unused in its place. Nothing else changes their
+last eight verdicts while they're among the latest 1,000 readers, so no edit does, and nor does
+being away. Work that nobody is waiting for is always a guess for a reader with fewer than five
+unused among those eight. It's only tested that a real helper is seen to have failed when it exits
+with an error, runs out of time or is starved, and that a reader never has two guesses of one page.
+
+**No helper guesses for a reader who is away.** Work that nobody is waiting for is always a guess
+for a reader who is present, however many edits arrive. A reader becomes away just when the shared
+state is told that they've left, or is told a time that's `--away-after` or more past their latest
+request. Only their own next request brings them back. It's only tested that it's told of each
+`leave` in its turn, and of the right time at each request and as a reader's time runs out.
 
 **The cached pages fit** in the cache's size.
 
 The proofs assume that a read of a socket only adds to its buffer, and that all tasks share one
-core. The code that changes the shared state is proved not to panic, except that four 64-bit
+core. The code that changes the shared state is proved not to panic, except that five 64-bit
 counters are checked for overflow at run time. Elsewhere, indexes and sums that aren't proved safe
 are checked at run time too.
 
@@ -163,9 +198,9 @@ and sockets under load.
 |-|-|
 | desk.stet | The shared state, and the claims on requests and jobs |
 | pool.stet, cache.stet | Which pages the helpers work on, and which are kept |
-| reader.stet, readers.stet | Patterns, guesses, and when guessing stops |
+| reader.stet, readers.stet | Patterns, guesses, when guessing stops, and who is away |
 | book.stet, outline.stet | Pages, and their order |
-| runner.stet, helper.stet, starvation.stet | The helpers' processes |
+| runner.stet, helper.stet, starvation.stet | The helpers' processes, and the away timer |
 | inbox.stet | A viewer's lines, and the edits among them |
 | link.stet | A viewer's socket, which is read ahead for edits |
 | talk.stet, report.stet, client.stet, main.stet | The protocol and the commands |

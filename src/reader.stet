@@ -48,6 +48,8 @@ pub type Reader {
 }
   claim @verdicts.size <= 8
   claim @guesses.size <= @likely.size <= if @corrected is none { 3 } else { 4 }
+
+  // An edit rebuilds the guesses from the likely pages, and these are why it loses none.
   claim every guess in @guesses { @likely.has(guess.page) }
   claim every a in @guesses {
     every b in @guesses { a.page != b.page or a == b }

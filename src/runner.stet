@@ -1,4 +1,5 @@
 // Keeps a helper process running for each of the desk's jobs, and kills it if the job is dropped.
+// It also tells the desk the time, since jobs are dropped when their readers have been silent.
 import exec
 import tasks
 import ./desk { Outcome, Previews }
