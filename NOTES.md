@@ -1,9 +1,9 @@
 # Notes
 
 ## Open questions about the spec
-- Should a `leave` count if its viewer closes while an earlier request is still unanswered? A report
-  there never gets its turn, and the ticket says "like a report". But viewers send `leave` just
-  before they close, so for now it counts.
+- Should a `next` count if its viewer closes while an earlier request is still unanswered, as a
+  `leave` does? The ticket says "like a report", and a report there never gets its turn. So for now
+  it doesn't count.
 
 ## Rules that must always hold
 1. I'm never sent a page that was rendered before an edit to it, or to an earlier page of its
@@ -22,16 +22,31 @@
 8. A guess that fails or is starved while I wait for it never stays counted as used.
 9. While I'm away, no helper guesses for me, however many edits arrive.
 10. An edit never changes my last eight verdicts.
+11. A request that uses the guess of my named page gives me no unused verdict for another page.
+12. A `next` never changes my pattern, or anyone else's verdicts.
 
 ## Other rules
 - One turn of the page sets a reader's pattern. A new reader, or one who jumps, is taken to read
   forward, unless they were following figures and landed on another.
 - One page is guessed at first, and up to three as the pattern holds, whatever is edited.
-- A reader's likely pages are worked out at their request, from the outline as it is then. An edit
-  has those that it affects guessed again at once, even one that had failed or was cached.
+- A reader's likely pages are any second look, then any page that `next` has named, then those from
+  their pattern, which are worked out at their request, from the outline as it is then. A page
+  that's likely for several reasons takes the nearest of its places, and is one guess at most.
+- An edit has the likely pages that it affects guessed again at once, even one that had failed or
+  was cached.
 - A guess is unused once the reader asks for another page and it's no longer among the likely ones.
   So is one that has failed or has left the cache by the time that it's asked for. However often
-  it's rendered, it gets one verdict.
+  it's rendered, it gets one verdict at most.
+- A named page stays likely until its reader asks for it or names another, even if they leave or its
+  chapter leaves the outline. Its guess is unused if another is named and it's no longer likely.
+- If a request uses the guess of the named page, the reader's other guesses that are no longer
+  likely end with no verdict. They get none later, even if that guess was taken over and then fails.
+  If the named page had no guess, as when it was already cached, they're judged as usual.
+- Naming a page that's already likely begins nothing, even if its guess has failed or it has left
+  the cache. A named page doesn't take a helper from a guess that's running.
+- A `next` isn't a page request: it doesn't bring a reader back, give them more time or settle their
+  second looks. While they're away or guessing has stopped, their named page is guessed on paper.
+- A `next` is refused for its chapter even if its reader is unknown.
 - A correction is an edit that names exactly the page of a reader's latest request, while nobody's
   request for that page is waiting. A request waits from its turn until its reply begins.
 - A correction adds that page as the reader's nearest guess, the second look. Until their next
