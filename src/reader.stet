@@ -7,7 +7,7 @@ import ./outline { Outline }
 import ./pool { Job }
 
 const max_lookahead = 3
-pub const max_guesses = max_lookahead + 1  // There may be a second look too.
+pub const max_guesses = max_lookahead + 2  // There may be a second look and a named page too.
 const verdicts_kept = 8
 
 pub table Pattern  | label: Str {
@@ -37,8 +37,10 @@ pub type Reader {
   pub readonly name: Name,
   pub readonly pattern: Pattern = :forward,
   pub readonly page: Page,
-  streak: Size = 0,  // How many turns in a row have fit the pattern.
-  likely: List<Page> = [],  // Any second look, then those from their latest request.
+  streak: Size = 0,        // How many turns in a row have fit the pattern.
+  ahead: List<Page> = [],  // Where the pattern led from their latest request.
+  named: Page? = none,     // Where their viewer says that they're going.
+  likely: List<Page> = [],
   pub readonly guesses: List<Guess> = [],  // The nearest is first.
   pub readonly verdicts: List<Verdict> = [],  // On the latest guesses, with the oldest first.
   corrected: Page? = none,  // Their page, if it's been corrected since they asked.
@@ -47,7 +49,9 @@ pub type Reader {
   pub readonly away_at: MonotonicTime = MonotonicTime.distant_future(),  // Unless they ask again.
 }
   claim @verdicts.size <= 8
-  claim @guesses.size <= @likely.size <= if @corrected is none { 3 } else { 4 }
+  claim @ahead.size <= 3
+  claim @likely == in_order(if @takes_second_looks { @corrected } else { none }, @named, @ahead)
+  claim @guesses.size <= @likely.size
 
   // An edit rebuilds the guesses from the likely pages, and these are why it loses none.
   claim every guess in @guesses { @likely.has(guess.page) }
@@ -55,10 +59,27 @@ pub type Reader {
     every b in @guesses { a.page != b.page or a == b }
   }
 
-  // Only a request, an edit or the end of a job can change the verdicts or the guessed pages.
-  claim every pub method except [guess_again, note_edit, note_attempt] {
+  // Only a request, a `next`, an edit or the end of a job can change the verdicts or the guessed
+  // pages.
+  claim every pub method except [guess_again, note_next, note_edit, note_attempt] {
     @has_same_record(old self)
   }
+
+  claim every pub method except [guess_again, note_next] { @named == old @named }
+
+// A page that's likely for several reasons takes the nearest of its places.
+spec fn in_order(second_look: Page?, named: Page?, ahead: [Page]) -> [Page] {
+  (if second_look is some(page) { [page] } else { [] })
+    + (if named is some(page) and named != second_look { [page] } else { [] })
+    + ahead.filter(page => page != second_look and page != named)
+}
+
+fn put_first(first: Page?, take pages: List<Page>) -> List<Page> {
+  page = first else return pages
+  pages.retain(other => other != page)
+  pages.insert(0, page)
+  pages
+}
 
 spec fn Reader.has_same_record(self, earlier: Reader) -> Bool {
   @name == earlier.name
@@ -94,7 +115,7 @@ table pattern_after_jump(before: Pattern, lands_on_figure: Bool) -> Pattern {
 }
 
 // The nearest page is first. It looks further ahead the longer a pattern has held.
-fn Reader.likely_pages(self, contents: Outline) -> List<Page> {
+fn Reader.pages_ahead(self, contents: Outline) -> List<Page> {
   claim result.first() == @pattern.step(contents, @page) and result.size <= 3
 
   var pages = List<Page>(), last = @page
@@ -118,6 +139,7 @@ pub fn Reader.guess_again(edit self, contents: Outline, kept: Cache, taken_over:
   claim @has_guessed(contents, kept)
   claim @has_judged(old self, contents, kept, taken_over)
   claim @has_noted_look(old self)
+  claim @has_kept_named(old self)
 
   // Nobody is credited with a guess that's no use to their request, and each request that only
   // throws guesses away takes its reader nearer to five in a row.
@@ -137,7 +159,9 @@ pub fn Reader.guess_again(edit self, contents: Outline, kept: Cache, taken_over:
     @verdicts.count_of(:unused) <= (old @verdicts).count_of(:unused)
   }
 
-  likely = @likely_pages(contents)
+  ahead = @pages_ahead(contents)
+  named = if @named == @page { none } else { @named }
+  likely = put_first(named, ahead)
   earlier = @guesses
   for at, guess in earlier {
     invariant @verdicts == last_eight(
@@ -155,8 +179,15 @@ pub fn Reader.guess_again(edit self, contents: Outline, kept: Cache, taken_over:
   @guesses = likely
     .filter(page => not kept.has(page) or earlier.any(guess => guess.page == page))
     .map(page => Guess { page, is_pending: not kept.has(page) })
+  @ahead = ahead
+  @named = named
   @likely = likely
   if @corrected.take() is some(page) { @takes_second_looks = page == @page }
+}
+
+// A page stays named through every request but the one for it.
+pub spec fn Reader.has_kept_named(self, earlier: Reader) -> Bool {
+  @named == if earlier.named == @page { none } else { earlier.named }
 }
 
 // Only the first request after a correction says whether the reader takes second looks.
@@ -168,17 +199,17 @@ pub spec fn Reader.has_noted_look(self, earlier: Reader) -> Bool {
     }
 }
 
-// The pages that are pending are just the likely ones that aren't kept. They begin with the next
-// page in the reader's pattern, if the book has one.
+// The pages that are pending are just the likely ones that aren't kept. After any named page, they
+// begin with the next page in the reader's pattern, if the book has one.
 pub spec fn Reader.has_guessed(self, contents: Outline, kept: Cache) -> Bool {
-  likely = @likely_pages(contents)
-  @likely == likely
-    and likely.first() == @pattern.step(contents, @page)
-    and every page in likely {
+  @ahead == @pages_ahead(contents)
+    and @ahead.first() == @pattern.step(contents, @page)
+    and @likely == in_order(none, @named, @ahead)
+    and every page in @likely {
       kept.has(page) or @guesses.has(Guess { page, is_pending: true })
     }
     and every guess in @guesses {
-      likely.has(guess.page) and guess.is_pending == not kept.has(guess.page)
+      @likely.has(guess.page) and guess.is_pending == not kept.has(guess.page)
     }
 }
 
@@ -191,7 +222,7 @@ pub spec fn Reader.has_judged(
   kept: Cache,
   taken_over: Int?,
 ) -> Bool {
-  likely = @likely_pages(contents)
+  likely = in_order(none, @named, @pages_ahead(contents))
   @verdicts == last_eight(
     earlier.verdicts
       + earlier.guesses.filter_map(guess => verdict_on(guess, @page, likely, kept, taken_over))
@@ -302,6 +333,42 @@ pub spec fn Reader.has_noted_attempt(self, earlier: Reader, job: Job, has_failed
     })
 }
 
+// Makes this the named page, in place of any other.
+pub fn Reader.note_next(edit self, named: Page, kept: Cache) {
+  claim @has_noted_next(old self, named, kept)
+
+  second_look = if @takes_second_looks { @corrected } else { none }
+  likely = put_first(second_look, put_first(named, @ahead))
+  if @guesses.any(guess => not likely.has(guess.page)) { @judge(:unused) }
+
+  @guesses = likely.filter_map(page => if @likely.has(page) or kept.has(page) {
+    @guesses.first_where(guess => guess.page == page)
+  } else {
+    Guess { page, is_pending: true }
+  })
+
+  @named = named
+  @likely = likely
+}
+
+// The page is guessed unless it was already likely or is kept. Any guess of the page that it
+// replaces is unused, unless that's still likely. Nothing else has changed.
+pub spec fn Reader.has_noted_next(self, earlier: Reader, named: Page, kept: Cache) -> Bool {
+  is_new = not earlier.likely.has(named) and not kept.has(named)
+  added = Guess { page: named, is_pending: true }
+  is_one_unused =
+    earlier.named is some(page) and earlier.is_guessing(page) and not @likely.has(page)
+  self == Reader { ..earlier, named, likely: @likely, guesses: @guesses, verdicts: @verdicts }
+    and @likely.has(named)
+    and (not is_new or @guesses.has(added))
+    and @verdicts
+      == if is_one_unused { last_eight(earlier.verdicts + [:unused]) } else { earlier.verdicts }
+    and every guess in @guesses { earlier.guesses.has(guess) or (is_new and guess == added) }
+    and every guess in earlier.guesses {
+      @guesses.has(guess) or (guess.page == earlier.named and not @likely.has(guess.page))
+    }
+}
+
 // The likely pages that the edit affects are guessed again, even if they had failed or were kept.
 // `is_awaited` says whether anyone's request for the edited page is waiting.
 pub fn Reader.note_edit(edit self, edited: Page, is_awaited: Bool) {
@@ -312,7 +379,7 @@ pub fn Reader.note_edit(edit self, edited: Page, is_awaited: Bool) {
 
   if edited == @page and not is_awaited and @corrected is none {
     @corrected = edited
-    if @takes_second_looks { @likely.insert(0, edited) }
+    if @takes_second_looks { @likely = put_first(edited, @likely) }
   }
 
   @guesses = @likely.filter_map(page => if page.is_affected_by(edited) {
@@ -329,7 +396,8 @@ pub spec fn Reader.has_noted_edit(self, earlier: Reader, edited: Page, is_awaite
   self == Reader { ..earlier, corrected: @corrected, likely: @likely, guesses: @guesses }
     and @corrected == if is_first_correction { some(edited) } else { earlier.corrected }
     and if is_first_correction and earlier.takes_second_looks {
-      @likely == [edited] + earlier.likely and @guesses.first()?.page == edited
+      @likely == [edited] + earlier.likely.filter(page => page != edited)
+        and @guesses.first()?.page == edited
     } else {
       @likely == earlier.likely
     }

@@ -11,7 +11,7 @@ fn reader_after(numbers: [Int]) -> Reader {
 }
 
 fn likely_after(numbers: [Int]) -> List<Int> {
-  reader_after(numbers).likely_pages(sample()).map(page => Int(page.number))
+  reader_after(numbers).pages_ahead(sample()).map(page => Int(page.number))
 }
 
 test likely_after {
@@ -63,7 +63,7 @@ test "guesses that edits keep spoiling are made again, and get one verdict each"
   }
 
   expect reader.verdicts == List.filled(4, Verdict.used(none))
-  expect reader.guesses.map(guess => Int(guess.page.number)) == [55, 56, 57]
+  expect reader.guessed_numbers() == [55, 56, 57]
 }
 
 test "a reader who corrects every page and looks at it again keeps their guesses" {
@@ -76,12 +76,31 @@ test "a reader who corrects every page and looks at it again keeps their guesses
   }
 }
 
+fn Reader.guessed_numbers(self) -> List<Int> { @guesses.map(guess => Int(guess.page.number)) }
+
+test "a named page comes after the second look and before the pattern's, and is one guess" {
+  (named, guessed): (Int, List<Int>) =
+    each((90, [53, 90, 54, 55, 56]), (55, [53, 55, 54, 56]), (53, [53, 54, 55, 56]))
+  is_named_first = each(true, false)
+  var reader = Reader.new("ann", optics(50))
+  for number in 50..=53 { reader.ask_for(number) }
+  if is_named_first { reader.note_next(optics(named), Cache.new(0)) }
+  reader.note_edit(optics(53), is_awaited: false)
+  if not is_named_first { reader.note_next(optics(named), Cache.new(0)) }
+  expect reader.guessed_numbers() == guessed
+
+  reader.note_next(optics(70), Cache.new(0))
+  expect reader.guessed_numbers() == [53, 70, 54, 55, 56]
+  expect reader.verdicts.has(:unused) == (named == 90)
+}
+
 // A model of one reader, from NOTES.md. It knows a page by its place in this book, from 0.
 // Guesses that are taken over need the helpers too, so they're in the model in src/desk.tests.
 const model_outline = "optics 7 figures 6 2 7\nheat 2\nwaves 7 figures 1 5"
 const model_figures: List<Int> = [1, 5, 6, 9, 13]
 
 type Place = Int where 0 <= it < 16
+type Nearby = Int where -1 <= it <= 3  // These pages are often likely for another reason too.
 
 type Action =
   | follow(Pattern)
@@ -91,6 +110,9 @@ type Action =
   | change(Place)
   | change_own_page(is_awaited: Bool)
   | lose_guess
+  | name(Place)
+  | name_nearby(Nearby)
+  | go_to_named
 
 fn page_at(place: Int) -> Page {
   match place {
@@ -115,12 +137,21 @@ type Model {
   place: Int = 0,
   pattern: Pattern = :forward,
   turns_held: Int = 0,
-  likely: List<Int> = [],
+  likely: List<Int> = [],  // From the pattern.
+  named: Int? = none,
   has_corrected: Bool = false,
   never_looks: Bool = false,
   guesses: List<Int> = [],
   lost: List<Int> = [],  // The guesses that were rendered in vain since they were last made.
   verdicts: List<Verdict> = [],  // Every one so far.
+}
+
+fn Model.all_likely(self) -> List<Int> {
+  var places = List<Int>()
+  if @has_corrected and not @never_looks { places.push(@place) }
+  if @named is some(place) { places.push_unique(place) }
+  for place in @likely { places.push_unique(place) }
+  places
 }
 
 fn Model.ask_for(edit self, place: Int, kept: [Place]) {
@@ -139,7 +170,9 @@ fn Model.ask_for(edit self, place: Int, kept: [Place]) {
 
   @place = place
   ahead = places_ahead(@pattern, place)
-  likely = ahead.first_items(min(max(@turns_held, 1), 3))
+  @likely = ahead.first_items(min(max(@turns_held, 1), 3))
+  if @named == place { @named = none }
+  likely = @all_likely()
   for guess in @guesses {
     if not likely.has(guess) {
       @verdicts.push(if guess == place and not @lost.has(guess) { :used(none) } else { :unused })
@@ -147,8 +180,18 @@ fn Model.ask_for(edit self, place: Int, kept: [Place]) {
   }
 
   @guesses = likely.filter(next => @guesses.has(next) or not kept.any(other => other == next))
-  @likely = likely
   @lost.clear()
+}
+
+fn Model.name(edit self, place: Int, kept: [Place]) {
+  is_new = not @all_likely().has(place) and not kept.any(other => other == place)
+  replaced = replace(edit @named, place)
+  if replaced is some(earlier) and @guesses.has(earlier) and not @all_likely().has(earlier) {
+    @verdicts.push(:unused)
+    @lost.retain(guess => guess != earlier)
+  }
+
+  @guesses = @all_likely().filter(next => @guesses.has(next) or (next == place and is_new))
 }
 
 fn Model.is_to_render(self, guess: Int, kept: [Place]) -> Bool {
@@ -158,8 +201,7 @@ fn Model.is_to_render(self, guess: Int, kept: [Place]) -> Bool {
 
 fn Model.change(edit self, place: Int, is_awaited: Bool) {
   if place == @place and not is_awaited { @has_corrected = true }
-  second_look: List<Int> = if @has_corrected and not @never_looks { [@place] } else { [] }
-  @guesses = (second_look + @likely).filter(next => @guesses.has(next) or is_spoiled(next, place))
+  @guesses = @all_likely().filter(next => @guesses.has(next) or is_spoiled(next, place))
   @lost.retain(guess => not is_spoiled(guess, place))
 }
 
@@ -191,12 +233,20 @@ test "a reader's pattern, guesses and verdicts agree with the model's" (
       place = model.guesses.first_where(guess => model.is_to_render(guess, kept)) else continue
       reader.note_attempt(Job { id: 0, page: page_at(place), is_guess: true }, has_failed: true)
       model.lost.push(place)
+    } else if action is :name(target) {
+      reader.note_next(page_at(target), pages)
+      model.name(target, kept)
+    } else if action is :name_nearby(distance) {
+      target = Place.of(model.place + distance) else continue
+      reader.note_next(page_at(target), pages)
+      model.name(target, kept)
     } else {
       place = match action {
         :follow(pattern) => places_ahead(pattern, model.place).first() else model.place
         :carry_on => places_ahead(model.pattern, model.place).first() else model.place
         :jump(target) => Int(target)
-        :refresh | :change(_) | :change_own_page(_) | :lose_guess => model.place
+        :go_to_named => model.named else model.place
+        else => model.place
       }
 
       reader.turn_to(page_at(place), contents)
@@ -208,6 +258,7 @@ test "a reader's pattern, guesses and verdicts agree with the model's" (
     to_render = model.guesses.filter(guess => model.is_to_render(guess, kept)).map(page_at)
     expect reader.pattern == model.pattern
     expect reader.verdicts == recent
-    expect [0, 1, 2, 3].filter_map(rank => reader.pending_guess(rank)) == to_render
+    expect reader.guesses.map(guess => guess.page) == model.guesses.map(page_at)
+    expect [0, 1, 2, 3, 4].filter_map(rank => reader.pending_guess(rank)) == to_render
   }
 }
