@@ -159,19 +159,27 @@ pub fn Reader.guess_again(edit self, contents: Outline, kept: Cache, taken_over:
     @verdicts.count_of(:unused) <= (old @verdicts).count_of(:unused)
   }
 
+  // Working through a list isn't held against anyone: the one verdict is for the page they named.
+  claim if (old self).is_named_guess_used(@page, kept) {
+    @verdicts == last_eight(old @verdicts + [:used(taken_over)])
+  }
+
   ahead = @pages_ahead(contents)
   named = if @named == @page { none } else { @named }
   likely = put_first(named, ahead)
   earlier = @guesses
+  is_used = earlier.any(guess => guess.page == @page and (guess.is_pending or kept.has(@page)))
+  is_excused = is_used and @named == @page
   for at, guess in earlier {
     invariant @verdicts == last_eight(
-      old @verdicts
-        + (old @guesses)[..at].filter_map(made => verdict_on(made, @page, likely, kept, taken_over))
+      old @verdicts + (old @guesses)[..at].filter_map(
+        made => verdict_on(made, @page, likely, kept, taken_over, is_excused)
+      )
     )
 
     if guess.page == @page {
-      @judge(if guess.is_pending or kept.has(@page) { :used(taken_over) } else { :unused })
-    } else if not likely.has(guess.page) {
+      @judge(if is_used { :used(taken_over) } else { :unused })
+    } else if not likely.has(guess.page) and not is_excused {
       @judge(:unused)
     }
   }
@@ -214,7 +222,8 @@ pub spec fn Reader.has_guessed(self, contents: Outline, kept: Cache) -> Bool {
 }
 
 // Each earlier guess is used if it can serve the request that was just made, is still open if it's
-// for another page that's likely, and is otherwise unused.
+// for another page that's likely, and is otherwise unused. But none is unused if the named page's
+// guess was used.
 pub spec fn Reader.has_judged(
   self,
   earlier: Reader,
@@ -223,9 +232,11 @@ pub spec fn Reader.has_judged(
   taken_over: Int?,
 ) -> Bool {
   likely = in_order(none, @named, @pages_ahead(contents))
+  is_excused = earlier.is_named_guess_used(@page, kept)
   @verdicts == last_eight(
-    earlier.verdicts
-      + earlier.guesses.filter_map(guess => verdict_on(guess, @page, likely, kept, taken_over))
+    earlier.verdicts + earlier.guesses.filter_map(
+      guess => verdict_on(guess, @page, likely, kept, taken_over, is_excused)
+    )
   ) and every guess in earlier.guesses { @is_guessing(guess.page) == likely.has(guess.page) }
 }
 
@@ -235,9 +246,14 @@ spec fn verdict_on(
   likely: [Page],
   kept: Cache,
   taken_over: Int?,
+  is_excused: Bool,
 ) -> Verdict? {
-  is_open = guess.page != asked and likely.has(guess.page)
-  if can_serve(guess, asked, kept) { :used(taken_over) } else if is_open { none } else { :unused }
+  is_spared = guess.page != asked and (likely.has(guess.page) or is_excused)
+  if can_serve(guess, asked, kept) { :used(taken_over) } else if is_spared { none } else { :unused }
+}
+
+spec fn Reader.is_named_guess_used(self, asked: Page, kept: Cache) -> Bool {
+  @named == asked and @guesses.any(guess => can_serve(guess, asked, kept))
 }
 
 // A guess that has had its attempt is only of use if its page is still kept.

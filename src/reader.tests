@@ -94,6 +94,21 @@ test "a named page comes after the second look and before the pattern's, and is 
   expect reader.verdicts.has(:unused) == (named == 90)
 }
 
+test "other guesses end with no verdict only if the named page's guess is used" {
+  has_failed = each(false, true)
+  var reader = Reader.new("ann", optics(50))
+  reader.ask_for(50)
+  reader.note_edit(optics(50), is_awaited: false)
+  reader.note_next(optics(70), Cache.new(0))
+  if has_failed {
+    reader.note_attempt(Job { id: 0, page: optics(70), is_guess: true }, has_failed)
+  }
+
+  reader.ask_for(70)
+  expect reader.verdicts == if has_failed { List.filled(3, Verdict.unused) } else { [:used(none)] }
+  expect reader.guessed_numbers() == [71] and not reader.takes_second_looks
+}
+
 // A model of one reader, from NOTES.md. It knows a page by its place in this book, from 0.
 // Guesses that are taken over need the helpers too, so they're in the model in src/desk.tests.
 const model_outline = "optics 7 figures 6 2 7\nheat 2\nwaves 7 figures 1 5"
@@ -171,10 +186,11 @@ fn Model.ask_for(edit self, place: Int, kept: [Place]) {
   @place = place
   ahead = places_ahead(@pattern, place)
   @likely = ahead.first_items(min(max(@turns_held, 1), 3))
+  uses_named = @named == place and @guesses.has(place) and not @lost.has(place)
   if @named == place { @named = none }
   likely = @all_likely()
   for guess in @guesses {
-    if not likely.has(guess) {
+    if not likely.has(guess) and (guess == place or not uses_named) {
       @verdicts.push(if guess == place and not @lost.has(guess) { :used(none) } else { :unused })
     }
   }
