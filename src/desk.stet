@@ -30,6 +30,7 @@ pub shared port Previews = Desk {
   note_sent,
   withdraw,
   announce_edit,
+  name_next,
   leave,
   note_time,
   next_departure,
@@ -88,7 +89,7 @@ pub type Desk {
   claim every method { takes_turns(@pool, @requests, old @pool.next_id) }
 
   // No request, work or verdict is lost. Each method that's let off claims just what it changes.
-  claim every method except [ask, announce_edit, leave, note_time, finish] {
+  claim every method except [ask, announce_edit, name_next, leave, note_time, finish] {
     @readers == old @readers
   }
   claim every method except [ask, note_sent, withdraw, announce_edit, finish] {
@@ -296,6 +297,20 @@ fn Desk.announce_edit(edit self, edited: Page) {
     if request.page.is_affected_by(edited) { request.answer = none }
   }
 
+  plan(edit @pool, @requests, @readers)
+}
+
+fn Desk.name_next(edit self, name: Name, page: Page) {
+  claim @readers.has_noted_next(old @readers, name, page, @cache)
+
+  // It changes nobody's pattern and nobody else's verdicts, and brings nobody back.
+  claim every at, known in old @readers.all {
+    @readers.all[at].pattern == known.pattern
+      and @readers.all[at].is_away == known.is_away
+      and (known.name == name or @readers.all[at].verdicts == known.verdicts)
+  }
+
+  @readers.note_next(name, page, @cache)
   plan(edit @pool, @requests, @readers)
 }
 

@@ -10,6 +10,7 @@ const read_bytes = 4096
 
 pub type Command =
   | page(reader: Name, page: Page)
+  | next(reader: Name, page: Page)
   | edited(Page)
   | leave(reader: Name)
   | report
@@ -27,6 +28,8 @@ fn parse_command(line: [u8]) -> Command? {
   match (try line.utf8()).words().list() {
     ["page", reader, chapter, number] =>
       :page(try book.parse_name(reader), try Page.parse(chapter, number))
+    ["next", reader, chapter, number] =>
+      :next(try book.parse_name(reader), try Page.parse(chapter, number))
     ["edit", chapter, number] => :edited(try Page.parse(chapter, number))
     ["leave", reader] => :leave(try book.parse_name(reader))
     ["report"] => :report

@@ -29,6 +29,7 @@ data Options {
 type Command =
   | serve(Serve)                                         // run the daemon
   | page(reader: Name, chapter: Name, page: PageNumber)  // print a page's preview
+  | next(reader: Name, chapter: Name, page: PageNumber)  // say which page a reader will want next
   | edited(chapter: Name, page: PageNumber)              // announce an edit that has been saved
   | leave(reader: Name)                                  // say that a reader has gone
   | report                                               // say how often guessing has paid off
@@ -102,6 +103,7 @@ fn main() -> u8 {
   match options.command {
     :serve(serve_options) => serve(socket, serve_options)
     :page(reader, chapter, page) => print_reply(socket, "page {reader} {chapter} {page}")
+    :next(reader, chapter, page) => print_reply(socket, "next {reader} {chapter} {page}")
     :edited(chapter, page) => print_reply(socket, "edit {chapter} {page}")
     :leave(reader) => print_reply(socket, "leave {reader}")
     :report => print_reply(socket, "report")

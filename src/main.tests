@@ -69,6 +69,10 @@ test "a bad line closes the connection, and starts no helper" {
       "page ann optics",
       "page ann -rf 1",
       "page ann optics 0",
+      "next ann optics",
+      "next -rf optics 1",
+      "next ann optics 0",
+      "next ann optics 1 2",
       "leave",
       "leave -rf",
       "leave ann bo",
@@ -840,6 +844,121 @@ test "a reader who corrects every page only waits for the first, whether or not 
   })
 }
 
+// Names ann's next page, and returns the pages that are begun in the next `time`.
+fn begun_by_next(number: Int, time: Duration = 10s) -> Text {
+  earlier = pages_started()
+  expect_reply("next ann optics {number}\n", "ok 0\n")
+  wait(time)
+  pages_started()[earlier.size..].trim()
+}
+
+test "a named page is guessed at once, and counts as a guess in the report" {
+  with_long_chapter(() => {
+    _ = read_pages("ann", [7])
+    expect begun_by_next(31) == "31?"
+    expect read_pages("ann", [31]) == [0]
+    expect_report("""
+      pages sent: 2
+        guessed in time: 1 (50%)
+        guess was under way: 0 (0%)
+        rendered for an earlier request: 0 (0%)
+        rendered on demand: 1 (50%)
+      guesses started: 3
+        paid off: 1 (33%)
+        still open: 2 (67%)
+        spoiled by edits: 0 (0%)
+        wasted: 0 (0%)
+      reader ann: forward, used 1 of the last 1 guesses
+      """)
+  })
+}
+
+test "a reader who works through a list only waits for the first page" {
+  with_long_chapter(() => {
+    _ = read_pages("ann", [1])
+    for number in 11..=81 by 10 {
+      _ = begun_by_next(number)
+      expect read_pages("ann", [number]) == [0]
+    }
+
+    report = receive_reply(connect("report\n"))
+    expect report.contains("guessed in time: 8 (89%)\n")
+      and report.contains("guesses started: 17\n")
+    expect record_of("ann") == "used 8 of the last 8 guesses"
+  })
+}
+
+test "a page stays named through other pages and edits, until it's asked for" {
+  with_long_chapter(() => {
+    _ = read_pages("ann", [7])
+    _ = begun_by_next(31)
+    expect read_pages("ann", [8, 100]) == [0, 4]
+    expect record_of("ann") == "used 1 of the last 2 guesses"
+    expect begun_by_edit(20) == "31? 101?"
+    expect read_pages("ann", [31]) == [0]
+    expect record_of("ann") == "used 2 of the last 3 guesses"
+    _ = read_pages("ann", [40])
+    expect begun_by_edit(20) == "41?"
+  })
+}
+
+test "a named page is guessed after a second look, and before the pattern's" {
+  with_long_chapter_and("--helpers 1", () => {
+    _ = read_pages("ann", [5])
+    _ = begun_by_next(40)
+    expect begun_by_edit(5, 20s) == "5? 40? 6?"
+  })
+}
+
+test "a named page that's replaced is unused, unless it's still likely" {
+  with_long_chapter(() => {
+    _ = read_pages("ann", [7])
+    earlier_kills = kills()
+    expect begun_by_next(31, 1s) == "31?"
+    expect begun_by_next(31, 1s) == "" and kills() == earlier_kills
+    expect record_of("ann") == "used 0 of the last 0 guesses"
+    expect begun_by_next(50, 1s) == "50?" and kills() == earlier_kills + 1
+    expect record_of("ann") == "used 0 of the last 1 guesses"
+    wait(10s)
+    for (number, begun) in [(8, ""), (60, "60?")] {
+      expect begun_by_next(number) == begun
+      expect record_of("ann") == "used 0 of the last 2 guesses"
+    }
+  })
+}
+
+test "a named page that was cached, or whose guess failed, excuses no other guess" {
+  with_long_chapter(() => {
+    _ = read_pages("bo", [31])
+    _ = read_pages("ann", [7])
+    expect begun_by_next(31) == ""
+    _ = read_pages("ann", [31])
+    expect record_of("ann") == "used 0 of the last 1 guesses"
+    set_next_run(50, 1s, code: 3)
+    expect begun_by_next(50) == "50?"
+    expect read_pages("ann", [50]) == [4]
+    expect record_of("ann") == "used 0 of the last 2 guesses"
+  })
+}
+
+test "a next for an unknown reader does nothing, and nor does one that's refused" {
+  with_long_chapter(() => {
+    expect_reply("next cy optics 5\nnext cy heat 5\n", "ok 0\nerror no such chapter\n")
+    wait(10s)
+    expect pages_started() == "" and not receive_reply(connect("report\n")).contains("reader")
+    _ = read_pages("ann", [7])
+    expect run_command("-s book.sock next ann optics 31") == CommandResult {}
+    expect_reply(
+      "next ann heat 5\nnext ann optics 0\n",
+      "error no such chapter\nerror bad request\n",
+    )
+    wait(10s)
+    expect begun_by_edit(20) == "31?"
+    _ = read_pages("cy", [100])
+    expect pages_started() == "7 8? 31? 31? 100 101?"
+  })
+}
+
 test "a report before any request has no percentages" {
   with_daemon("", () => {
     report = exchange("report\nbye\n", 1000)
@@ -869,6 +988,9 @@ test "a command that fails prints no page, and says why" {
   with_daemon("", () => {
     expect run_command("-s book.sock edit heat 1")
       == CommandResult { exit_code: 1, stderr: "previews: no such chapter\n" }
+    expect run_command("-s book.sock next ann heat 1")
+      == CommandResult { exit_code: 1, stderr: "previews: no such chapter\n" }
+    expect run_command("-s book.sock next ann optics 0").exit_code == 2
     expect run_command("-s other.sock report").exit_code == 1
     expect run_command("-s book.sock page ann ../optics 1").exit_code == 2
   })

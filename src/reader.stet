@@ -37,9 +37,9 @@ pub type Reader {
   pub readonly name: Name,
   pub readonly pattern: Pattern = :forward,
   pub readonly page: Page,
-  streak: Size = 0,        // How many turns in a row have fit the pattern.
-  ahead: List<Page> = [],  // Where the pattern led from their latest request.
-  named: Page? = none,     // Where their viewer says that they're going.
+  streak: Size = 0,                  // How many turns in a row have fit the pattern.
+  ahead: List<Page> = [],            // Where the pattern led from their latest request.
+  pub readonly named: Page? = none,  // Where their viewer says that they're going.
   likely: List<Page> = [],
   pub readonly guesses: List<Guess> = [],  // The nearest is first.
   pub readonly verdicts: List<Verdict> = [],  // On the latest guesses, with the oldest first.

@@ -72,10 +72,31 @@ pub spec fn Readers.has_judged_for(
   @all.first() is some(asker)
     and @all[1..] == others[..min(others.size, 999)]
     and match earlier.all.first_where(known => known.name == name) {
-      some(known) =>
-        asker.has_judged(known, contents, kept, taken_over) and asker.has_noted_look(known)
-      none => asker.verdicts.is_empty() and asker.takes_second_looks
+      some(known) => asker.has_judged(known, contents, kept, taken_over)
+        and asker.has_noted_look(known)
+        and asker.has_kept_named(known)
+      none => asker.verdicts.is_empty() and asker.takes_second_looks and asker.named is none
     }
+}
+
+pub fn Readers.note_next(edit self, name: Name, page: Page, kept: Cache) {
+  claim @has_noted_next(old self, name, page, kept)
+
+  for edit known in @all {
+    if known.name == name { known.note_next(page, kept) }
+  }
+}
+
+pub spec fn Readers.has_noted_next(
+  self,
+  earlier: Readers,
+  name: Name,
+  page: Page,
+  kept: Cache,
+) -> Bool {
+  @all.size == earlier.all.size and every at, known in earlier.all {
+    if known.name == name { @all[at].has_noted_next(known, page, kept) } else { @all[at] == known }
+  }
 }
 
 pub fn Readers.note_edit(edit self, edited: Page, is_awaited: Bool) {

@@ -54,6 +54,7 @@ fn answer(edit viewer: Link, command: Command) {
 
   match command {
     :page(reader, page) => send_page(edit viewer, reader, page)
+    :next(reader, page) => name_next(edit viewer, reader, page)
     :edited(page) => acknowledge_edit(edit viewer, page)
     :leave(reader) => {
       Previews.leave(reader)
@@ -159,6 +160,15 @@ fn begin_page(edit viewer: Link, ticket: Int) -> Attempt {
 
 // Work that could wait doesn't compile. A claim that `cost.wait_time()` is 0 would allow a yield.
 fn without_waiting<E>(work: nonblocking fn() -> Attempt fails E) -> Attempt { work() }
+
+fn name_next(edit viewer: Link, reader: Name, page: Page) {
+  proved require viewer.is_caught_up()
+  claim if succeeds { viewer.is_caught_up() }
+
+  if not Previews.has_chapter(page.chapter) { return send_error(edit viewer, no_chapter) }
+  Previews.name_next(reader, page)
+  send_ok(edit viewer, "")
+}
 
 // The edit was announced when it was read.
 fn acknowledge_edit(edit viewer: Link, page: Page) {
