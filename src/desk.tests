@@ -11,6 +11,8 @@ type Pick = Int where 0 <= it <= 3  // Which of the open requests, or of the hel
 type Step =
   | ask(Person, Chapter, Number)
   | turn_page(Person)
+  | name(Person, Chapter, Number)
+  | go_to_named(Person)
   | hang_up(Pick)
   | collect(Pick)
   | change(Chapter, Number)
@@ -28,6 +30,7 @@ type World {
   desk: Desk,
   changes: List<Page> = [],
   places: Map<Person, Page> = Map(),
+  named: Map<Person, Page> = Map(),
   waiting: List<(Int, Page)> = [],
   // Each helper's job, and the text that it read as it began. One that was killed may still finish.
   working: List<(Job, Text)> = [],
@@ -47,6 +50,10 @@ fn World.guesses_of(self, person: Person) -> List<Guess> {
   @desk.readers.all.filter(known => known.name == person.name).flat_map(known => known.guesses)
 }
 
+fn World.is_guessing(self, person: Person, page: Page) -> Bool {
+  @guesses_of(person).any(guess => guess.page == page)
+}
+
 fn World.judge(edit self, person: Person, judgment: Judgment) {
   @judgments.get_or_insert(person, []).push(judgment)
 }
@@ -58,16 +65,31 @@ fn World.ask(edit self, person: Person, page: Page) {
     .map(((job, _)) => job)
     .first_where(job => job.page == page and job.is_guess and @desk.has_job(job.id))?.id
 
+  is_named = @named.get(person) == page
+  is_excused =
+    is_named and earlier.any(guess => guess.page == page and (guess.is_pending or is_kept))
+  if is_named { _ = @named.swap_remove(person) }
+
   @places[person] = page
   @ticks_left[person] = 2
   @waiting.push((@desk.ask(person.name, page, @now), page))
   for guess in earlier {
     if guess.page == page {
       @judge(person, Judgment { is_used: guess.is_pending or is_kept, taken_over })
-    } else if not @guesses_of(person).any(left => left.page == guess.page) {
+    } else if not is_excused and not @is_guessing(person, guess.page) {
       @judge(person, Judgment {})
     }
   }
+}
+
+fn World.name(edit self, person: Person, page: Page) {
+  was_guessed = @named.get(person) is some(earlier) and @is_guessing(person, earlier)
+  @desk.name_next(person.name, page)
+  if was_guessed and @named.get(person) is some(earlier) and not @is_guessing(person, earlier) {
+    @judge(person, Judgment {})
+  }
+
+  if @places.has(person) { @named[person] = page }
 }
 
 fn World.change(edit self, edited: Page) {
@@ -92,6 +114,8 @@ fn World.play(edit self, step: Step) {
     :turn_page(person) => if @places.get(person) is some(page) {
       @ask(person, Page { ..page, number: page.number + 1 })
     }
+    :name(person, chapter, number) => @name(person, Page { chapter: chapter.name, number })
+    :go_to_named(person) => if @named.get(person) is some(page) { @ask(person, page) }
     :hang_up(pick) => if pick < @waiting.size { @desk.withdraw(@waiting.remove(pick).0) }
     :collect(pick) => if @waiting.get(pick) is some((ticket, page)) {
       answer = @desk.answer_to(ticket) else return
@@ -126,7 +150,7 @@ fn World.play(edit self, step: Step) {
 // Lets the helpers work until there's nothing left to do.
 fn World.settle(edit self) {
   @play(:launch)
-  for _ in 0..@working.size + @waiting.size + 8 {  // Each of the two readers has four guesses.
+  for _ in 0..@working.size + @waiting.size + 10 {  // Each of the two readers has five guesses.
     @play(:succeed(0))
     @play(:launch)
   }

@@ -959,6 +959,85 @@ test "a next for an unknown reader does nothing, and nor does one that's refused
   })
 }
 
+test "a next takes its turn on its connection, and gets none if its viewer closes first" {
+  with_long_chapter(() => {
+    _ = read_pages("ann", [1])
+    viewer = connect("page ann optics 9\nnext ann optics 31\n")
+    wait(3s)
+    expect pages_started() == "1 2? 9 10?"
+    if each(false, true) {
+      Net.close(viewer)
+      wait(10s)
+      expect pages_started() == "1 2? 9 10?"
+    } else {
+      expect_to_receive(viewer, "ok 8\noptics 9ok 0\n")
+      wait(1s)
+      expect pages_started() == "1 2? 9 10? 31?"
+    }
+  })
+}
+
+test "naming a page that's already likely doesn't repeat a guess that failed" {
+  with_long_chapter(() => {
+    for number in [8, 31] { set_next_run(number, 1s, code: 3) }
+    _ = read_pages("ann", [7])
+    for number in [8, 31, 31] { _ = begun_by_next(number) }
+    expect pages_started() == "7 8? 31?"
+    expect record_of("ann") == "used 0 of the last 0 guesses"
+  })
+}
+
+test "a next brings nobody back, and its page is guessed once they return" {
+  with_long_chapter_and("--helpers 4 --away-after 20s", () => {
+    _ = read_pages("ann", [7])
+    expect begun_by_next(31) == "31?"
+    expect begun_by_next(50) == "" and begun_by_edit(20) == ""
+    expect record_of("ann") == "used 0 of the last 1 guesses, away"
+    _ = read_pages("ann", [8])
+    expect pages_started() == "7 8? 31? 50? 9?"
+  })
+}
+
+test "guessing stops for a viewer that keeps naming the wrong page, and starts when it's right" {
+  with_long_chapter(() => {
+    _ = read_pages("ann", [1])
+    for number in 11..=61 by 10 { _ = begun_by_next(number) }
+    expect pages_started() == "1 2? 11? 21? 31? 41? 51?"
+    expect record_of("ann") == "used 0 of the last 5 guesses, guessing stopped"
+    for number in 61..=101 by 10 {
+      _ = begun_by_next(number)
+      expect read_pages("ann", [number]) == [if number == 101 { 0 } else { 4 }]
+    }
+  })
+}
+
+test "a named page's guess that's taken over and fails is the only one to go unused" {
+  with_long_chapter(() => {
+    _ = read_pages("ann", [7])
+    set_next_run(31, 10s, code: 3)
+    _ = begun_by_next(31, 1s)
+    viewer = begin_waiting("ann", 31)
+    expect record_of("ann") == "used 1 of the last 1 guesses"
+    expect receive_reply(viewer) == "optics 31"
+    expect record_of("ann") == "used 0 of the last 1 guesses"
+  })
+}
+
+test "a replaced page's helper goes on for another reader who has named it or is waiting for it" {
+  with_long_chapter(() => {
+    for reader in ["ann", "bo"] { _ = read_pages(reader, [7]) }
+    _ = begun_by_next(31, 1s)
+    is_waiting = each(false, true)
+    viewer = connect(if is_waiting { "page bo optics 31\n" } else { "next bo optics 31\n" })
+    wait(1s)
+    expect begun_by_next(50) == "50?"
+    expect receive_reply(viewer) == if is_waiting { "optics 31" } else { "" }
+    expect read_pages("bo", [31]) == [0]
+    expect pages_started() == if is_waiting { "7 8? 31? 32? 50?" } else { "7 8? 31? 50? 32?" }
+    expect record_of("ann") == "used 0 of the last 1 guesses"
+  })
+}
+
 test "a report before any request has no percentages" {
   with_daemon("", () => {
     report = exchange("report\nbye\n", 1000)
@@ -1370,7 +1449,15 @@ test "a daemon that's stopping sends no page, since it no longer hears of every 
 
 // What each of several viewers may do, all at the same time.
 type FirstPages = Int where 1 <= it <= 4
-type Turn = read(FirstPages) | give_up_on(FirstPages) | correct(FirstPages) | leave | think
+
+type Turn =
+  | read(FirstPages)
+  | give_up_on(FirstPages)
+  | correct(FirstPages)
+  | name(FirstPages)
+  | leave
+  | think
+
 type Turns = List<Turn> where it.size <= 6
 
 // For each page, how many edits to it or an earlier one have been saved, and acknowledged.
@@ -1413,6 +1500,10 @@ fn take_turns(reader: Str, turns: [Turn]) {
         send(viewer, "edit optics {edited}\n")
         expect_to_receive(viewer, "ok 0\n")
         Manuscript.acknowledge(edited, versions)
+      }
+      :name(number) => {
+        send(viewer, "next {reader} optics {number}\n")
+        expect_to_receive(viewer, "ok 0\n")
       }
       :leave => {
         send(viewer, "leave {reader}\n")
