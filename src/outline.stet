@@ -8,6 +8,7 @@ data Chapter { name: Name, pages: PageNumber, figures: List<PageNumber> }
   where figures.all(figure => figure <= pages)
 
 pub type Outline { chapters: List<Chapter> }
+  claim @chapters.all_distinct(chapter => chapter.name)
 
 pub table Problem | message: LogLine {
   bad_line        | "expected NAME PAGES, or NAME PAGES figures PAGE..."
@@ -55,6 +56,13 @@ fn Outline.position_of(self, name: Str) -> Int? {
   @chapters.find_where(chapter => chapter.name == name)
 }
 
+// Whether `a` comes before `b` in the book.
+pub spec fn Outline.precedes(self, a: Page, b: Page) -> Bool {
+  @position_of(a.chapter) is some(i)
+    and @position_of(b.chapter) is some(j)
+    and (i < j or (i == j and a.number < b.number))
+}
+
 pub fn Outline.has_chapter(self, name: Str) -> Bool { @position_of(name) is not none }
 
 pub fn Outline.has_figure(self, page: Page) -> Bool {
@@ -62,12 +70,16 @@ pub fn Outline.has_figure(self, page: Page) -> Bool {
 }
 
 pub fn Outline.next_page(self, page: Page) -> Page? {
+  claim if result is some(found) { @precedes(page, found) }
+
   at = try @position_of(page.chapter)
   if page.number < @chapters[at].pages { return Page { ..page, number: page.number + 1 } }
   Page { chapter: (try @chapters.get(at + 1)).name, number: 1 }
 }
 
 pub fn Outline.previous_page(self, page: Page) -> Page? {
+  claim if result is some(found) { @precedes(found, page) }
+
   at = try @position_of(page.chapter)
   if page.number > 1 { return Page { ..page, number: page.number - 1 } }
   earlier = try @chapters.get(at - 1)
@@ -75,6 +87,8 @@ pub fn Outline.previous_page(self, page: Page) -> Page? {
 }
 
 pub fn Outline.next_figure(self, page: Page) -> Page? {
+  claim if result is some(found) { @precedes(page, found) }
+
   start = try @position_of(page.chapter)
   for chapter in @chapters[start..] {
     later = chapter.figures.filter(figure => chapter.name != page.chapter or figure > page.number)
@@ -85,6 +99,8 @@ pub fn Outline.next_figure(self, page: Page) -> Page? {
 }
 
 pub fn Outline.previous_figure(self, page: Page) -> Page? {
+  claim if result is some(found) { @precedes(found, page) }
+
   start = try @position_of(page.chapter)
   for chapter in reverse @chapters[..start + 1] {
     earlier = chapter.figures.filter(figure => chapter.name != page.chapter or figure < page.number)

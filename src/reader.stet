@@ -18,11 +18,22 @@ pub table Pattern  | label: Str {
 }
 
 fn Pattern.step(self, contents: Outline, from: Page) -> Page? {
+  claim if result is some(page) { @leads(contents, from, page) }
+
   match self {
     :forward => contents.next_page(from)
     :backward => contents.previous_page(from)
     :figures_forward => contents.next_figure(from)
     :figures_backward => contents.previous_figure(from)
+  }
+}
+
+// Whether `to` is further on than `from`, in the pattern's direction.
+spec fn Pattern.leads(self, contents: Outline, from: Page, to: Page) -> Bool {
+  if self is :forward | :figures_forward {
+    contents.precedes(from, to)
+  } else {
+    contents.precedes(to, from)
   }
 }
 
@@ -49,15 +60,15 @@ pub type Reader {
   pub readonly away_at: MonotonicTime = MonotonicTime.distant_future(),  // Unless they ask again.
 }
   claim @verdicts.size <= 8
-  claim @ahead.size <= 3
+  claim @ahead.size <= 3 and @ahead.all_distinct(page => page)
   claim @likely == in_order(if @takes_second_looks { @corrected } else { none }, @named, @ahead)
   claim @guesses.size <= @likely.size
 
-  // An edit rebuilds the guesses from the likely pages, and these are why it loses none.
+  // A page is never more than one of their guesses.
+  claim @guesses.all_distinct(guess => guess.page)
+
+  // An edit or a `next` rebuilds the guesses from the likely pages, and this is why it loses none.
   claim every guess in @guesses { @likely.has(guess.page) }
-  claim every a in @guesses {
-    every b in @guesses { a.page != b.page or a == b }
-  }
 
   // Only a request, a `next`, an edit or the end of a job can change the verdicts or the guessed
   // pages.
@@ -69,15 +80,26 @@ pub type Reader {
 
 // A page that's likely for several reasons takes the nearest of its places.
 spec fn in_order(second_look: Page?, named: Page?, ahead: [Page]) -> [Page] {
+  opaque
+
+  claim every page: Page {
+    result.has(page) == (page == second_look or page == named or ahead.has(page))
+  }
+
+  claim if ahead.all_distinct(page => page) { result.all_distinct(page => page) }
+  claim result.size <= ahead.size + 2
+
   (if second_look is some(page) { [page] } else { [] })
     + (if named is some(page) and named != second_look { [page] } else { [] })
     + ahead.filter(page => page != second_look and page != named)
 }
 
-fn put_first(first: Page?, take pages: List<Page>) -> List<Page> {
-  page = first else return pages
-  pages.retain(other => other != page)
-  pages.insert(0, page)
+fn likely_pages(second_look: Page?, named: Page?, ahead: [Page]) -> List<Page> {
+  claim result == in_order(second_look, named, ahead)
+
+  var pages = ahead.filter(page => page != second_look and page != named)
+  if named is some(page) and page != second_look { pages.insert(0, page) }
+  if second_look is some(page) { pages.insert(0, page) }
   pages
 }
 
@@ -117,10 +139,12 @@ table pattern_after_jump(before: Pattern, lands_on_figure: Bool) -> Pattern {
 // The nearest page is first. It looks further ahead the longer a pattern has held.
 fn Reader.pages_ahead(self, contents: Outline) -> List<Page> {
   claim result.first() == @pattern.step(contents, @page) and result.size <= 3
+  claim result.all_distinct(page => page)
 
   var pages = List<Page>(), last = @page
   for step in 0..@streak.clamp(1, max_lookahead) {
-    invariant pages.size == step
+    invariant pages.size == step and pages.all_distinct(page => page)
+    invariant every page in pages { page == last or @pattern.leads(contents, page, last) }
     invariant if step == 0 {
       last == @page
     } else {
@@ -166,7 +190,7 @@ pub fn Reader.guess_again(edit self, contents: Outline, kept: Cache, taken_over:
 
   ahead = @pages_ahead(contents)
   named = if @named == @page { none } else { @named }
-  likely = put_first(named, ahead)
+  likely = likely_pages(none, named, ahead)
   earlier = @guesses
   is_used = earlier.any(guess => guess.page == @page and (guess.is_pending or kept.has(@page)))
   is_excused = is_used and @named == @page
@@ -349,19 +373,33 @@ pub spec fn Reader.has_noted_attempt(self, earlier: Reader, job: Job, has_failed
     })
 }
 
+// Guesses some of the likely pages afresh, and keeps the earlier guesses of the others.
+fn rebuild_guesses(earlier: [Guess], likely: [Page], is_fresh: fn(Page) -> Bool) -> List<Guess> {
+  proved require earlier.all_distinct(guess => guess.page) and likely.all_distinct(page => page)
+  claim result.all_distinct(guess => guess.page)
+  claim every guess: Guess {
+    result.has(guess)
+      == (likely.has(guess.page)
+        and if is_fresh(guess.page) { guess.is_pending } else { earlier.has(guess) })
+  }
+
+  likely.filter_map(page => if is_fresh(page) {
+    Guess { page, is_pending: true }
+  } else {
+    earlier.first_where(guess => guess.page == page)
+  })
+}
+
 // Makes this the named page, in place of any other.
 pub fn Reader.note_next(edit self, named: Page, kept: Cache) {
   claim @has_noted_next(old self, named, kept)
 
   second_look = if @takes_second_looks { @corrected } else { none }
-  likely = put_first(second_look, put_first(named, @ahead))
+  likely = likely_pages(second_look, named, @ahead)
   if @guesses.any(guess => not likely.has(guess.page)) { @judge(:unused) }
 
-  @guesses = likely.filter_map(page => if @likely.has(page) or kept.has(page) {
-    @guesses.first_where(guess => guess.page == page)
-  } else {
-    Guess { page, is_pending: true }
-  })
+  is_new = not @likely.has(named) and not kept.has(named)
+  @guesses = rebuild_guesses(@guesses, likely, page => is_new and page == named)
 
   @named = named
   @likely = likely
@@ -395,14 +433,10 @@ pub fn Reader.note_edit(edit self, edited: Page, is_awaited: Bool) {
 
   if edited == @page and not is_awaited and @corrected is none {
     @corrected = edited
-    if @takes_second_looks { @likely = put_first(edited, @likely) }
+    if @takes_second_looks { @likely = likely_pages(edited, @named, @ahead) }
   }
 
-  @guesses = @likely.filter_map(page => if page.is_affected_by(edited) {
-    Guess { page, is_pending: true }
-  } else {
-    @guesses.first_where(guess => guess.page == page)
-  })
+  @guesses = rebuild_guesses(@guesses, @likely, page => page.is_affected_by(edited))
 }
 
 // The first correction since a request adds the second look. Each likely page that the edit affects
@@ -412,8 +446,7 @@ pub spec fn Reader.has_noted_edit(self, earlier: Reader, edited: Page, is_awaite
   self == Reader { ..earlier, corrected: @corrected, likely: @likely, guesses: @guesses }
     and @corrected == if is_first_correction { some(edited) } else { earlier.corrected }
     and if is_first_correction and earlier.takes_second_looks {
-      @likely == [edited] + earlier.likely.filter(page => page != edited)
-        and @guesses.first()?.page == edited
+      @likely == in_order(edited, @named, @ahead) and @guesses.first()?.page == edited
     } else {
       @likely == earlier.likely
     }
