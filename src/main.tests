@@ -987,6 +987,18 @@ test "naming a page that's already likely doesn't repeat a guess that failed" {
   })
 }
 
+test "a named page that has failed or left the cache is guessed again at its reader's next request" {
+  has_failed = each(false, true)
+  with_long_chapter_and("--helpers 4 --cache-mib {if has_failed { 1 } else { 0 }}", () => {
+    _ = read_pages("ann", [7])
+    if has_failed { set_next_run(31, 1s, code: 3) }
+    expect begun_by_next(31) == "31?"
+    _ = read_pages("ann", [100])
+    expect pages_started() == "7 8? 31? 100 31? 101?"
+    expect record_of("ann") == "used 0 of the last 1 guesses"
+  })
+}
+
 test "a next brings nobody back, and its page is guessed once they return" {
   with_long_chapter_and("--helpers 4 --away-after 20s", () => {
     _ = read_pages("ann", [7])

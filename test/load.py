@@ -62,7 +62,8 @@ async def read_while_editing():
     assert (await ask(link, "report")).startswith(b"pages sent: %d\n" % (VIEWERS * TURNS))
 
 
-# Every reader that the daemon can remember has a page corrected, and then they all leave.
+# Every reader that the daemon can remember names a page and has one corrected, and then they all
+# leave.
 async def correct_and_leave():
     link = await asyncio.open_unix_connection("sock")
 
@@ -73,6 +74,8 @@ async def correct_and_leave():
 
     for n in range(MOST_READERS):
         await ask(link, f"page corrector-{n} optics 1")
+    for n in range(MOST_READERS):
+        assert await ask(link, f"next corrector-{n} optics {2**63 - 1 - n}") == b""
     await guesses_started_after_edits()
     for n in range(MOST_READERS):
         await ask(link, f"leave corrector-{n}")
@@ -109,7 +112,7 @@ try:
 
     began = time.monotonic()
     asyncio.run(asyncio.wait_for(correct_and_leave(), 120))
-    print(f"{MOST_READERS} readers who correct and leave: {time.monotonic() - began:.1f} s")
+    print(f"{MOST_READERS} readers who name a page, correct and leave: {time.monotonic() - began:.1f} s")
 
     began = time.monotonic()
     queue = [join_queue(n) for n in range(1, min(LONG_QUEUE, most_files // 4) + 1)]

@@ -209,6 +209,21 @@ def test_a_spoiled_guess_begins_again_until_its_reader_is_away():
         assert report.endswith("reader ann: forward, used 0 of the last 0 guesses, away"), report
 
 
+def test_a_named_page_is_guessed_at_low_priority_until_another_is_named():
+    with daemon("--helpers", "2"):
+        viewer = Viewer()
+        assert viewer.ask("page ann plain 1") == f"plain 1 at {USUAL}"
+        done = subprocess.run([PROGRAM, "-s", "sock", "next", "ann", "stuck", "31"], capture_output=True)
+        assert (done.returncode, done.stdout, done.stderr) == (0, b"", b"")
+        replaced = pid_in("pid-stuck-31")
+        assert viewer.ask("next ann slow 50") == ""
+        pid_in("pid-slow-50")
+        wait_until(lambda: not is_running(replaced))
+        wait_until(lambda: not is_running(pid_in("pid-slow-50")))
+        assert viewer.ask("page ann slow 50") == "slow 50 at 19"
+        assert viewer.ask("report").endswith("reader ann: forward, used 1 of the last 2 guesses")
+
+
 def test_work_for_a_request_is_killed_by_an_edit_or_when_its_viewer_leaves():
     for is_edit in [True, False]:
         with daemon("--helpers", "1"):
