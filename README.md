@@ -3,7 +3,8 @@
 A Linux daemon that gives proofreaders' viewers the pages of a textbook, over a Unix socket. It
 watches whether each reader is going forward, backward or from figure to figure, and has spare
 helpers render the likely next pages at low priority. Those guesses give way at once to real
-requests, and are rendered again after edits until the reader leaves.
+requests, and are rendered again after edits until the reader leaves. A viewer that knows where its
+reader is going can name that page.
 
 ## Trying it
 
@@ -71,12 +72,25 @@ starved of processor time, and with too small a cache, where they're pushed out.
 **An edit** kills the work on its page and the rest of that chapter, and drops those pages. Each of
 a reader's likely pages among them is guessed again at once, even one that had failed or was cached.
 That isn't held against the reader, and doesn't change how far ahead the daemon looks. However often
-a guess is rendered, it's judged once, by its reader's requests.
+a guess is rendered, it's judged once at most, and never by an edit.
 
 **A second look.** An edit is a *correction* if it names exactly the page of a reader's latest
 request, while no request for that page is waiting. That page is then guessed too, as their nearest
 guess, on top of the usual one to three. If their next request is for another page, they get no more
 second looks until their next request after a correction is for the corrected page.
+
+**Naming the next page.** Nothing can guess a list of marked pages, so a viewer that has one can
+send `next ann optics 19`, or run `previews -s book.sock next ann optics 19`, once ann has asked for
+a page. The reply comes at once. The page is then one more of her likely pages, after any second
+look and ahead of those from her pattern, until she asks for it or another `next` replaces it.
+Unless it's cached or was already likely, a spare helper begins it at once. It's a guess like any
+other: it has low priority, counts in the report, is begun again after an edit that affects it, and
+is only made on paper while she's away or guessing has stopped.
+
+If she asks for that page and its guess is used, her other guesses that are no longer likely end
+with no verdict, so working through a list isn't held against her. If another page is named in its
+place, its guess is unused, unless it's still likely for another reason. A `next` never changes her
+pattern, or anyone else's verdicts.
 
 **A reader is away** once their viewer sends `leave`, or `--away-after` has passed since their
 latest page request took its turn. Their running guesses are killed, unless a request or another
@@ -89,8 +103,9 @@ pages: with room for four, 47% of the guesses were wasted. Each further reader a
 needed six more. **A reader who corrects needs room for six pages,** and each further one for seven,
 since a second look keeps that page in the cache for longer. With room for five, one who corrected
 every third page had to wait for 5 pages of 20, and not just the first. Allow extra if some read
-faster than others, and look at `wasted` in the report. Pages that are being rendered or sent need
-memory beyond `--cache-mib`.
+faster than others or name pages, and look at `wasted` in the report. A page that stays named for
+long can be pushed out, and is then guessed again at its reader's next request. Pages that are being
+rendered or sent need memory beyond `--cache-mib`.
 
 ## The protocol
 
@@ -100,6 +115,7 @@ A request is one line. The reply is the line `ok SIZE` and then that many bytes,
 | Request | Reply |
 |-|-|
 | `page READER CHAPTER PAGE` | The preview |
+| `next READER CHAPTER PAGE` | Nothing, without waiting for the page. It ignores an unknown reader |
 | `edit CHAPTER PAGE` | Nothing. Send it after saving, with the first page that changed |
 | `leave READER` | Nothing, even if they're unknown or already away. Send it before closing |
 | `report` | The text above |
@@ -112,7 +128,7 @@ all of this, so set the daemon's umask or the folder's permissions to suit.
 turn on its connection. With four helpers, four scattered pages of 1 s each took 4 s on one
 connection, and 1 s on four.
 
-Page requests, leaves and reports take their turns, but an edit is announced as soon as its whole
+`page`, `next`, `leave` and `report` take their turns, but an edit is announced as soon as its whole
 line reaches the daemon, even while an earlier request is waiting or an earlier reply is unread.
 Only its reply waits for its turn. That holds with **up to 100 unanswered requests ahead of it**,
 and further back it may wait until it's that near. Closing a connection, or its sending side, never
@@ -159,20 +175,28 @@ There are never more jobs than helpers. It's only tested that real processes are
 to match the jobs, and that a starved guess starts again.
 
 **Spare helpers guess.** A request makes guesses of its reader's likely pages that aren't cached,
-starting with the next one in their pattern. An edit makes guesses of all those likely pages that it
-affects, and a correction puts the corrected page first among them, unless the reader passed over
-the last one. No helper is idle while such a guess is waiting, unless that reader is away or
-guessing has stopped for them. It's only tested that the right pattern is found, which page it leads
-to, how far ahead it looks, and that nearer guesses get helpers first.
+which include any named page and the next one in their pattern. An edit makes guesses of all those
+likely pages that it affects, and a correction puts the corrected page first among them, unless the
+reader passed over the last one. A page is never more than one of a reader's guesses. No helper is
+idle while such a guess is waiting, unless that reader is away or guessing has stopped for them.
+It's only tested that the right pattern is found, which page it leads to, how far ahead it looks,
+and that nearer guesses get helpers first.
 
-**Guessing stops.** A guess is judged used if its reader asks for it while it's still to be
-finished or its page is cached. It's judged unused if they ask for it after it was lost, or if their
-next request leaves it no longer likely. If they asked while a helper was guessing that page, and
-that helper then fails, the used verdict turns to unused in its place. Nothing else changes their
-last eight verdicts while they're among the latest 1,000 readers, so no edit does, and nor does
-being away. Work that nobody is waiting for is always a guess for a reader with fewer than five
-unused among those eight. It's only tested that a real helper is seen to have failed when it exits
-with an error, runs out of time or is starved, and that a reader never has two guesses of one page.
+**A named page is likely** until its reader asks for it, names another or is forgotten. A `next`
+makes a guess of it unless it's cached or was already likely, and makes no other. It changes
+nobody's pattern and nobody else's verdicts, and brings nobody back. A request that uses that guess
+gets one used verdict, and none for any other page. It's only tested that the shared state is told
+of each `next` in its turn, with the reader and the page that were sent.
+
+**Guessing stops.** A guess is judged used if its reader asks for it while it's still to be finished
+or its page is cached. It's judged unused if they ask for it after it was lost, or if a request or a
+`next` of theirs leaves it no longer likely, unless that request uses the guess of their named page.
+If they asked for a page while a helper was guessing it, and that helper then fails, the used
+verdict turns to unused in its place. Nothing else changes their last eight verdicts while they're
+among the latest 1,000 readers, so no edit does, and nor does being away. Work that nobody is
+waiting for is always a guess for a reader with fewer than five unused among those eight. It's only
+tested that a real helper is seen to have failed when it exits with an error, runs out of time or is
+starved.
 
 **No helper guesses for a reader who is away.** Work that nobody is waiting for is always a guess
 for a reader who is present, however many edits arrive. A reader becomes away just when the shared
@@ -189,8 +213,8 @@ are checked at run time too.
 
 The report, the outline, the commands, the time limits and the wording of a page request are only
 tested. The tests include models of the book's text, of a reader and of every reader's verdicts,
-simulated races, generated viewers that read, edit and leave at the same time, and real processes
-and sockets under load.
+simulated races, generated viewers that read, name pages, edit and leave at the same time, and real
+processes and sockets under load.
 
 ## The files
 
@@ -198,7 +222,7 @@ and sockets under load.
 |-|-|
 | desk.stet | The shared state, and the claims on requests and jobs |
 | pool.stet, cache.stet | Which pages the helpers work on, and which are kept |
-| reader.stet, readers.stet | Patterns, guesses, when guessing stops, and who is away |
+| reader.stet, readers.stet | Patterns, named pages, guesses, when guessing stops, and who is away |
 | book.stet, outline.stet | Pages, and their order |
 | runner.stet, helper.stet, starvation.stet | The helpers' processes, and the away timer |
 | inbox.stet | A viewer's lines, and the edits among them |
