@@ -144,77 +144,85 @@ nothing after it counts. A line without its newline is no request.
 
 ## What's proved
 
-These hold for any order of events. Each is followed by where its proof stops.
+These rules hold for any order of events. They're proved of the daemon's own records: its requests,
+its readers and its *jobs*, each of which is one run of a helper on one page. What ties those
+records to real viewers and processes is only tested, and is listed after the rules.
 
-**No old or wrong page is sent.** A request is only answered with its own page, from work that began
-after every announced edit to that page or an earlier page of its chapter. Nothing waits, and no
-edit is announced, between getting that answer and sending its first byte. The viewer is then sent
-the whole page behind its size, unless the connection ends first. No page is begun once the daemon
-is shutting down. It's only tested that the bytes which are kept for a page are what its helper
-printed.
+**No old or wrong page is sent.** A request is only answered with its own page, from a job that
+began after every announced edit to that page or an earlier page of its chapter. No edit can be
+announced between choosing that answer and sending its first byte. The viewer then gets the whole
+reply, unless the connection ends first. Once the daemon is shutting down, it doesn't begin to send
+a page.
 
-**Each edit that's read is announced once.** However a viewer's bytes are split, they're taken a
-whole line at a time, up to any bad line, and just the edits on those lines are announced, once each
-and in order. A connection takes all such lines that it has read before it waits for its viewer or a
-page, unless 100 requests are queued and it hasn't seen the viewer close. If a reply fails, it reads
-on until the viewer closes or goes silent. It's only tested that new input ends each wait, that the
-listener hands over all that was sent, and that a write fails once the daemon has cut its viewer
-off. A connection that the listener cancels or stops, as at a shutdown, can end with edits untaken.
+**Each edit that's read is announced once,** in order, however the viewer's bytes are split, unless
+it follows a bad line. A connection announces the edits that it has read before it waits for its
+viewer or for a page, unless 100 requests are queued and it hasn't seen the viewer close. If a reply
+fails, it reads on until the viewer closes or goes silent. How soon an edit is announced isn't
+proved: other viewers can be sent pages partway through a batch of edits, and a shutdown can leave
+edits unannounced. So wait for `ok 0`.
 
-**Requests come first, and are answered.** A request only waits without a helper if every helper is
-working on a page that's been asked for, and no work is begun ahead of an older request. It's
-answered at once if its page is cached, or else when a helper finishes that page or, unless it was a
-guess, fails at it. While it waits, only an edit that affects its page takes away its running job or
-its answer. This starts from a request's turn on its connection, and ends at a shutdown. It's only
-tested that turns come in order, that waiting tasks are woken, that every helper ends or runs out of
-time, and that killing one holds nobody up.
+**Requests come first.** From its turn on its connection, a request only waits without a helper if
+every helper is working on a page that's been asked for. No job is begun ahead of an older request.
 
-**Priorities are right.** Each job is launched once, and as a guess exactly when nobody is waiting
-for its page. A guess's process is asked for at niceness 19, and any other's at the daemon's own.
-There are never more jobs than helpers. It's only tested that real processes are started and killed
-to match the jobs, and that a starved guess starts again.
+**Requests are answered,** at once if the page is cached, and otherwise when its job ends. If that
+job was a guess and it fails or is starved, the request waits for a new one. Apart from that, only
+an edit that affects the page takes away a waiting request's running job or its answer. There's no
+limit on the wait, since each such edit starts the page again.
 
-**Spare helpers guess.** A request makes guesses of its reader's likely pages that aren't cached,
-which include any named page and the next one in their pattern. An edit makes guesses of all those
-likely pages that it affects, and a correction puts the corrected page first among them, unless the
-reader passed over the last one. A page is never more than one of a reader's guesses. No helper is
-idle while such a guess is waiting, unless that reader is away or guessing has stopped for them.
-It's only tested that the right pattern is found, which page it leads to, how far ahead it looks,
-and that nearer guesses get helpers first.
+**Guesses have low priority.** Each job is started once. It's given niceness 19 if nobody is waiting
+for its page at that moment, and otherwise the daemon's own. There are never more jobs than helpers,
+though a killed helper's process can take a while to go.
+
+**Spare helpers guess.** A request makes a guess of each of its reader's likely pages that isn't
+cached. Those include any named page and the next one in their pattern. An edit makes a guess of
+each likely page that it affects. A correction puts the corrected page first, unless the reader
+passed over their last one. A page is never more than one of a reader's guesses. No helper is idle
+while a guess is waiting, unless its reader is away or guessing has stopped for them.
 
 **A named page is likely** until its reader asks for it, names another or is forgotten. A `next`
-makes a guess of it unless it's cached or was already likely, and makes no other. It changes
-nobody's pattern and nobody else's verdicts, and brings nobody back. A request that uses that guess
-gets one used verdict, and none for any other page. It's only tested that the shared state is told
-of each `next` in its turn, with the reader and the page that were sent.
+makes a guess of it, unless it's cached or was already likely, and makes no other guess. It changes
+nobody's pattern and nobody else's verdicts, and doesn't bring a reader back. A request that uses
+that guess gets one used verdict, and none for any other page. A named page that was cached may have
+no guess, and then the reader's other guesses are judged as usual.
 
-**Guessing stops.** A guess is judged used if its reader asks for it while it's still to be finished
-or its page is cached. It's judged unused if they ask for it after it was lost, or if a request or a
-`next` of theirs leaves it no longer likely, unless that request uses the guess of their named page.
-If they asked for a page while a helper was guessing it, and that helper then fails, the used
-verdict turns to unused in its place. Nothing else changes their last eight verdicts while they're
-among the latest 1,000 readers, so no edit does, and nor does being away. Work that nobody is
-waiting for is always a guess for a reader with fewer than five unused among those eight. It's only
-tested that a real helper is seen to have failed when it exits with an error, runs out of time or is
-starved.
+**Guessing stops** for a reader when five of their last eight guesses went unused, **and while
+they're away.** Any job that nobody is waiting for is a guess for a reader who is present and has
+fewer than five unused, however many edits arrive. A reader becomes away only by `leave` or
+`--away-after`, and only their own next page request brings them back.
 
-**No helper guesses for a reader who is away.** Work that nobody is waiting for is always a guess
-for a reader who is present, however many edits arrive. A reader becomes away just when the shared
-state is told that they've left, or is told a time that's `--away-after` or more past their latest
-request. Only their own next request brings them back. It's only tested that it's told of each
-`leave` in its turn, and of the right time at each request and as a reader's time runs out.
+**Guesses are judged in just these ways,** so never by an edit, or because their reader is away.
+That holds for as long as the reader is among the latest 1,000.
+- A guess is used if its reader asks for the page while it's cached or still to be rendered. That
+  turns to unused if a helper was guessing the page then, and goes on to fail.
+- It's unused if they ask for the page after the guess failed or left the cache.
+- It's unused if their request or their `next` leaves the page no longer likely, unless that request
+  uses the guess of their named page.
 
 **The cached pages fit** in the cache's size.
 
+**These parts are only tested:**
+- **Viewers.** All that a viewer sends is read, and new input or a finished page ends a wait. Each
+  `page`, `next` and `leave` takes effect in its turn, with the reader and the page that were sent.
+  A request is only withdrawn when its connection ends or its viewer stops sending. A write fails
+  once the daemon has cut its viewer off.
+- **Helpers.** Real processes are started and killed to match the jobs, and killing one holds nobody
+  up. Each one ends or runs out of time, and is seen to have failed if it exits with an error, runs
+  out of time or is starved. Starving is missed in a process whose parent has exited (REVIEWS.md).
+- **The cache.** A finished page is kept, with the bytes that its helper printed, until an edit
+  affects it or room is needed. The least recently used page goes first.
+- **Patterns.** The right one is found, it leads to the right pages and looks far enough ahead, and
+  nearer guesses get helpers first.
+- **The rest.** The report, the outline, the commands and their options, and the timers, including
+  the one for `--away-after`.
+
+The tests include models of the book's text, of a reader and of every reader's verdicts, simulated
+races, generated viewers that read, name pages, edit and leave at the same time, and real processes
+and sockets under load.
+
 The proofs assume that a read of a socket only adds to its buffer, and that all tasks share one
-core. The code that changes the shared state is proved not to panic, except that five 64-bit
+core. The code that changes the daemon's records is proved not to panic, except that five 64-bit
 counters are checked for overflow at run time. Elsewhere, indexes and sums that aren't proved safe
 are checked at run time too.
-
-The report, the outline, the commands, the time limits and the wording of a page request are only
-tested. The tests include models of the book's text, of a reader and of every reader's verdicts,
-simulated races, generated viewers that read, name pages, edit and leave at the same time, and real
-processes and sockets under load.
 
 ## The files
 
