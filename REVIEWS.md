@@ -79,3 +79,91 @@ Each of these was seen, and follows from README.md, NOTES.md or the ticket.
 - An outline that's emptied, removed, replaced or reached through a link that's swapped. A helper
   that's removed, can't be run, or fails after printing.
 - Odd names, spacing and page numbers, and huge or tiny options.
+
+## 2027-01-07, of abf2300
+
+The code is the same as in the review above, so its two bugs are still open.
+
+### Bugs
+
+**3. A request shares the processors equally with guesses that nobody has asked for, and takes four
+times as long on an idle machine.**
+
+Input: four processors with nothing else to do, the default options, and the outline `a 200`. The
+typesetter has four threads that each compute for 2 s, so a page takes 2 s. Ann reads pages 1 to 4,
+and the helpers finish. Send `edit a 4`, and 0.1 s later `page ann a 4`.
+
+Right answer: the page in about 2 s, as with `--helpers 1`, where it took 1.9 s. Hers is the only
+request. SPEC.md has guesses abandoned when real requests arrive, and README.md says that they "give
+way at once to real requests". NOTES.md lets her page stay at low priority once she takes it over,
+but here all that it yields to is the daemon's own guessing.
+
+Seen: 7.9 s, in 3 tries of 3, while the guesses of 5, 6 and 7 ran on beside it. It needs no edit:
+reading 1 to 4 with no pause, she waited 7.5 to 8 s for page 4. It needs no threads either: with one
+thread, one processor and `--helpers 3`, it took 6 s in place of 2 s.
+
+**4. On an idle machine, a guess that's taken over is killed as starved, and guessing stops for a
+reader whose guesses were all right.**
+
+Input: the outline is `a 200`, with `--helpers 1`. The helper takes 4 s, and spends most of that
+waiting, as it would for a disk or a server. Ann reads 1 to 15, with half a second between them.
+
+```python
+#!/usr/bin/env python3
+import random, time
+for _ in range(160):
+    until = time.process_time() + 0.005
+    while time.process_time() < until: pass
+    time.sleep(random.uniform(0, 0.04))
+print("page")
+```
+
+Right answer: about 3.5 s for each page after the first, with nothing wasted and
+`used 8 of the last 8 guesses`. NOTES.md says that a request keeps the guess's work, unless the
+helper wants a processor for 250 ms and gets under a quarter of one. This one gets all that it asks
+for.
+
+Seen: in three runs, 23 of the 37 guesses that she took over were thrown away and begun again. Pages
+took up to 7.3 s, and her line said `guessing stopped` at some point in every run. With the default
+four helpers, five guesses were thrown away in three runs of 12 pages. By /proc/PID/schedstat, each
+of those had waited under 1 ms for a processor in its whole life.
+
+### For the owner to decide
+
+Each of these was seen, and follows from README.md or NOTES.md, or from how Linux works.
+
+- **Glancing back a page stops guessing, though no guess is wasted.** Ann reads 1 to 40, and after
+  every fifth page looks at the one before and returns. The report has `paid off: 27 (90%)` and
+  `wasted: 0 (0%)`, but also `used 2 of the last 8 guesses, guessing stopped`. She waited for 13
+  pages. Each glance makes three guesses unused, and reading them a moment later earns nothing.
+- **A helper that takes a lock makes a request wait behind guesses.** README.md says that helpers
+  mustn't share files that they write, and `flock lock ./typeset` is a natural way to obey. With
+  pages of 2 s, a request then took 7.9 s behind three guesses. Beside a busy loop on one processor,
+  the guess that held the lock was starved, and another reader's request took 120 s in place of 4 s.
+- **An editor that stays connected and never reads its replies has its 380th edit ignored for a
+  minute.** It sent one edit at a time, every write succeeded, and a reader got the old page for
+  59 s. That's the limit of 100 unanswered requests, once 278 or so replies have filled the socket.
+- **Niceness 19 only counts within the daemon's session,** where the kernel has autogroups on, as
+  this one does. A job of 2 s in another session took 4 s beside a guess on its processor. And if
+  the helper is `setsid -w ./typeset`, guesses slow real requests too: 3.9 s in place of 2 s.
+- **A starved guess with many threads isn't started again,** since together they get over a quarter
+  of one processor. With 32 threads and four busy processors, a page that was taken over took
+  21.6 s, against 2.4 s on demand.
+- **A viewer that reads slowly is cut off as if it were stuck.** One that took 2 kB every second got
+  223 kB of a 5 MB page.
+- **Helpers run with `NoNewPrivs` set,** which no page mentions. That rules out `sudo` and other
+  set-id programs in a helper. Only the flag was seen, and no such helper was tried.
+
+### What else was tried, and was right
+
+- 24,000 pages for seven viewers, while two editors sent 1,200 edits and helpers were running,
+  failing and being taken over, with `next`, `leave` and withdrawn requests. No page was wrong, cut
+  short or older than an edit that had its `ok 0`, and no request hung.
+- 45,000 short connections. Memory stayed under 5 MB, and no file or process was left behind.
+- Pages of 1 byte, around 4,096 bytes and around 256 MiB, through `previews page`, and a full disk.
+- Up to 3,000 save scripts that connect, send an edit and close while the daemon is suspended, even
+  with 128 open files. No edit was lost.
+- A line split after 75 s of silence or behind a page of 70 s, and a stream that's always mid-line.
+- A helper that stops itself, kills its group, closes its output and then fails, or fills a standard
+  error that nobody reads. Helper paths with spaces or through a link that's swapped, the book's
+  whole folder replaced, an outline with a byte-order mark and CR LF, and the socket's permissions.
