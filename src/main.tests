@@ -545,6 +545,46 @@ test "a verdict that turns to unused keeps its place, and one that has left chan
   })
 }
 
+test "guesses that a glance back left unused are used once they're read, unless an edit came first" {
+  with_long_chapter(() => {
+    _ = read_pages("ann", [1, 2, 3, 4, 5, 4, 5])
+    expect record_of("ann") == "used 4 of the last 7 guesses"
+    is_edited = each(false, true)
+    if is_edited { announce("optics", 7) }
+    records = [6, 7, 8].map(number => {
+      _ = read_pages("ann", [number])
+      record_of("ann")
+    })
+
+    counts = if is_edited { [(5, 7), (6, 8), (6, 8)] } else { [(5, 7), (6, 7), (7, 7)] }
+    expect records == counts.map(((used, all)) => "used {used} of the last {all} guesses")
+  })
+}
+
+test "a reader who glances back after every fifth page only waits for the first" {
+  with_long_chapter(() => {
+    for page in 1..=40 {
+      numbers: List<Int> = if page % 5 == 0 { [page, page - 1, page] } else { [page] }
+      for number in numbers {
+        expect read_pages("ann", [number]) == [if number == 1 { 4 } else { 0 }]
+        expect not receive_reply(connect("report\n")).contains("guessing stopped")
+      }
+    }
+
+    expect receive_reply(connect("report\n")).contains("started: 42\n  paid off: 39 (93%)\n")
+    expect record_of("ann") == "used 5 of the last 8 guesses"
+  })
+}
+
+test "coming back for a guess that went unused keeps guessing from stopping" {
+  with_long_chapter(() => {
+    _ = read_pages("ann", [1, 2, 3, 4, 50, 100])
+    expect record_of("ann") == "used 3 of the last 7 guesses"
+    expect read_pages("ann", [5]) == [0]
+    expect record_of("ann") == "used 4 of the last 8 guesses"
+  })
+}
+
 fn leave(reader: Str) { expect_reply("leave {reader}\n", "ok 0\n") }
 
 fn kills() -> Int { Exec.signals.count(signal => signal is :kill) }
