@@ -23,8 +23,11 @@ type Step =
   | succeed(Pick)
   | crash(Pick)
 
-// A verdict, and the helper that its reader took over, if they did.
-type Judgment { is_used: Bool = false, taken_over: Int? = none }
+type Judgment {
+  is_used: Bool = false,
+  taken_over: Int? = none,  // The helper that its reader took over, if they did.
+  left: Page? = none,       // An unused guess's page, for as long as it has stayed in the cache.
+}
 
 type World {
   desk: Desk,
@@ -58,6 +61,10 @@ fn World.judge(edit self, person: Person, judgment: Judgment) {
   @judgments.get_or_insert(person, []).push(judgment)
 }
 
+fn World.pass_over(edit self, person: Person, page: Page) {
+  @judge(person, Judgment { left: if @desk.cache.has(page) { page } else { none } })
+}
+
 fn World.ask(edit self, person: Person, page: Page) {
   earlier = @guesses_of(person)
   is_kept = @desk.cache.has(page)
@@ -73,11 +80,15 @@ fn World.ask(edit self, person: Person, page: Page) {
   @places[person] = page
   @ticks_left[person] = 2
   @waiting.push((@desk.ask(person.name, page, @now), page))
+  for edit judgment in @judgments.get_or_insert(person, []) {
+    if judgment.left == page { judgment = Judgment { is_used: true } }
+  }
+
   for guess in earlier {
     if guess.page == page {
       @judge(person, Judgment { is_used: guess.is_pending or is_kept, taken_over })
     } else if not is_excused and not @is_guessing(person, guess.page) {
-      @judge(person, Judgment {})
+      @pass_over(person, guess.page)
     }
   }
 }
@@ -86,7 +97,7 @@ fn World.name(edit self, person: Person, page: Page) {
   was_guessed = @named.get(person) is some(earlier) and @is_guessing(person, earlier)
   @desk.name_next(person.name, page)
   if was_guessed and @named.get(person) is some(earlier) and not @is_guessing(person, earlier) {
-    @judge(person, Judgment {})
+    @pass_over(person, earlier)
   }
 
   if @places.has(person) { @named[person] = page }
@@ -144,6 +155,12 @@ fn World.play(edit self, step: Step) {
       @desk.finish(job.id, :image(Frozen.of(copy text.bytes)))
     }
     :crash(pick) => if pick < @working.size { @crash(@working.remove(pick).0) }
+  }
+
+  for _, edit record in @judgments {
+    for edit judgment in record {
+      if judgment.left is some(page) and not @desk.cache.has(page) { judgment.left = none }
+    }
   }
 }
 
@@ -203,6 +220,14 @@ test "an edit spoils a guess that's running, taken over or ready, and no other" 
   expect world.desk.report().guesses_spoiled == spoiled
 }
 
+fn World.expect_same_verdicts(self) {
+  for known in @desk.report().readers {
+    record = @judgments.get(Person.from_name(known.name) else panic("a stranger")) else []
+    expect known.verdicts.map(verdict => verdict is :used(_))
+      == record.last_items(8).map(judgment => judgment.is_used)
+  }
+}
+
 test "each reader's verdicts agree with the model's, however the helpers that they take over end" (
   steps: List<(Step, Bool)>,
   helpers: Pick,
@@ -215,11 +240,21 @@ test "each reader's verdicts agree with the model's, however the helpers that th
   for (step, launches_first) in steps + steps + steps {
     if launches_first { world.play(:launch) }
     world.play(step)
-    for known in world.desk.report().readers {
-      record = world.judgments.get(Person.from_name(known.name) else panic("a stranger")) else []
-      expect known.verdicts.map(verdict => verdict is not :unused)
-        == record.last_items(8).map(judgment => judgment.is_used)
-    }
+    world.expect_same_verdicts()
+  }
+}
+
+test "a guess doesn't stay counted against a reader who comes back while its page is cached" (
+  steps: List<(Step, Bool)>,
+  cache_bytes: u8,
+) {
+  var world = new_world(4, cache_bytes)
+
+  // Helpers that often finish between steps leave many guesses in the cache.
+  for (step, finishes_first) in steps + steps + steps {
+    if finishes_first { world.settle() }
+    world.play(step)
+    world.expect_same_verdicts()
   }
 }
 
