@@ -1,9 +1,9 @@
 # Notes
 
 ## Open questions about the spec
-- Should a `next` count if its viewer closes while an earlier request is still unanswered, as a
-  `leave` does? The ticket says "like a report", and a report there never gets its turn. So for now
-  it doesn't count.
+- A guess can be judged unused while its helper carries on for another reader. Should it turn to
+  used if I then ask for the page that the helper made? The page wasn't cached when the guess was
+  judged, so for now it stays unused.
 
 ## Rules that must always hold
 1. I'm never sent a page that was rendered before an edit to it, or to an earlier page of its
@@ -24,6 +24,8 @@
 10. An edit never changes my last eight verdicts.
 11. A request that uses the guess of my named page gives me no unused verdict for another page.
 12. A `next` never changes my pattern, or anyone else's verdicts.
+13. A guess doesn't stay counted against me if I go on to be sent the preview that it left in the
+    cache.
 
 ## Other rules
 - One turn of the page sets a reader's pattern. A new reader, or one who jumps, is taken to read
@@ -37,6 +39,9 @@
 - A guess is unused once the reader asks for another page and it's no longer among the likely ones.
   So is one that has failed or has left the cache by the time that it's asked for. However often
   it's rendered, it gets one verdict at most.
+- An unused verdict turns to used at its reader's request for the page, if the rendering that was
+  cached when it was judged is still there. That goes for a guess on paper and for a named page too.
+  It stays used if an edit then takes the answer back.
 - A named page stays likely until its reader asks for it or names another, even if they leave or its
   chapter leaves the outline. Its guess is unused if another is named and it's no longer likely.
 - If a request uses the guess of the named page, the reader's other guesses that are no longer
@@ -46,6 +51,7 @@
   the cache. A named page doesn't take a helper from a guess that's running.
 - A `next` isn't a page request: it doesn't bring a reader back, give them more time or settle their
   second looks. While they're away or guessing has stopped, their named page is guessed on paper.
+- A `next` doesn't count if its viewer closes before its turn, since it's only a hint.
 - A `next` is refused for its chapter even if its reader is unknown.
 - A correction is an edit that names exactly the page of a reader's latest request, while nobody's
   request for that page is waiting. A request waits from its turn until its reply begins.

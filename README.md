@@ -69,6 +69,10 @@ on guessing on paper, with no helper, and starts again when those guesses come r
 guesses keep being lost, guessing stops and starts. That happens on a busy machine, where they're
 starved of processor time, and with too small a cache, where they're pushed out.
 
+**Glancing back** isn't held against a reader for long. If a guess was judged unused while its page
+was cached, and they ask for that page before it leaves the cache, the verdict turns to used, in its
+place among the last eight. That adds no verdict, and can start their guessing again at once.
+
 **An edit** kills the work on its page and the rest of that chapter, and drops those pages. Each of
 a reader's likely pages among them is guessed again at once, even one that had failed or was cached.
 That isn't held against the reader, and doesn't change how far ahead the daemon looks. However often
@@ -196,7 +200,8 @@ That holds for as long as the reader is among the latest 1,000.
   turns to unused if a helper was guessing the page then, and goes on to fail.
 - It's unused if they ask for the page after the guess failed or left the cache.
 - It's unused if their request or their `next` leaves the page no longer likely, unless that request
-  uses the guess of their named page.
+  uses the guess of their named page. That turns to used if the page was cached then, and they ask
+  for it while that same rendering is still cached.
 
 **The cached pages fit** in the cache's size.
 

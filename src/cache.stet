@@ -7,6 +7,9 @@ import ./helper { Image }
 // `job` is the id of the job that made it, which says when the work began.
 pub data Rendering { page: Page, job: Int, image: Image, is_unused_guess: Bool = false }
 
+// Stands for one rendering. Once that has left the cache, it never comes back.
+pub data Stamp { page: Page, job: Int }
+
 pub type Cache {
   pub readonly max_bytes: Size,
   pub readonly renderings: List<Rendering> = [],  // The least recently used is first.
@@ -16,6 +19,15 @@ pub type Cache {
 pub fn Cache.new(max_bytes: Size) -> Cache { Cache { max_bytes } }
 
 pub fn Cache.has(self, page: Page) -> Bool { @renderings.any(kept => kept.page == page) }
+
+pub fn Cache.stamp_of(self, page: Page) -> Stamp? {
+  claim (result is not none) == @has(page)
+  claim if result is some(stamp) {
+    stamp.page == page and @renderings.any(kept => kept.page == page and kept.job == stamp.job)
+  }
+
+  Stamp { page, job: (try @renderings.first_where(kept => kept.page == page)).job }
+}
 
 // Returns the rendering as it was before this use.
 pub fn Cache.use(edit self, page: Page) -> Rendering? {

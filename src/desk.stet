@@ -11,6 +11,7 @@ import ./cache { Cache, Rendering }
 import ./helper { Image }
 import ./outline { Outline }
 import ./pool { HelperCount, Job, Pool }
+import ./reader { is_left_for }
 import ./readers { Readers }
 import ./report { Report, Source }
 
@@ -214,6 +215,10 @@ fn Desk.ask(edit self, name: Name, page: Page, now: MonotonicTime) -> Int {
     @cache,
     (old @pool).running_guess(page),
   )
+
+  // No guess stays counted against a reader who is answered with the preview that it left.
+  claim @readers.all.first() is some(asker)
+    and every verdict in asker.verdicts { not is_left_for(verdict, page, @cache) }
 
   // A request takes over the guess that it's left waiting for, and no other job.
   claim if not (old @cache).has(page) {

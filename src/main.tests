@@ -585,6 +585,25 @@ test "coming back for a guess that went unused keeps guessing from stopping" {
   })
 }
 
+test "coming back for an unused guess starts guessing again at once" {
+  with_long_chapter(() => {
+    _ = read_pages("ann", [1, 11, 21, 31, 41, 11])
+    expect record_of("ann") == "used 0 of the last 5 guesses, guessing stopped"
+    expect read_pages("ann", [12, 13]) == [0, 0]
+    expect record_of("ann") == "used 2 of the last 6 guesses"
+  })
+}
+
+test "a guess that was killed stays unused, though its page is cached later" {
+  with_long_chapter(() => {
+    set_next_run(2, 1h, code: 0)
+    _ = read_pages("ann", [1, 200])
+    _ = read_pages("bo", [2])
+    expect read_pages("ann", [2]) == [0]
+    expect record_of("ann") == "used 0 of the last 1 guesses"
+  })
+}
+
 fn leave(reader: Str) { expect_reply("leave {reader}\n", "ok 0\n") }
 
 fn kills() -> Int { Exec.signals.count(signal => signal is :kill) }

@@ -2,7 +2,7 @@
 must only panic explicitly
 
 import ./book { Name, Page, affects }
-import ./cache { Cache }
+import ./cache { Cache, Stamp }
 import ./outline { Outline }
 import ./pool { Job }
 
@@ -42,7 +42,8 @@ spec fn Pattern.leads(self, contents: Outline, from: Page, to: Page) -> Bool {
 pub data Guess { page: Page, is_pending: Bool }
 
 // `taken_over` is the id of the job that was guessing the page when it was asked for, if one was.
-pub type Verdict = used(taken_over: Int?) | unused
+// `left` is what the cache held of the page when its guess was judged unused.
+pub type Verdict = used(taken_over: Int?) | unused(left: Stamp?)
 
 pub type Reader {
   pub readonly name: Name,
@@ -72,7 +73,7 @@ pub type Reader {
 
   // Only a request, a `next`, an edit or the end of a job can change the verdicts or the guessed
   // pages.
-  claim every pub method except [guess_again, note_next, note_edit, note_attempt] {
+  claim every pub method except [note_return, guess_again, note_next, note_edit, note_attempt] {
     @has_same_record(old self)
   }
 
@@ -158,10 +159,31 @@ fn Reader.pages_ahead(self, contents: Outline) -> List<Page> {
   pages
 }
 
+// A guess that went unused is used after all if they ask for its page before that leaves the cache.
+pub fn Reader.note_return(edit self, kept: Cache) {
+  claim self == Reader { ..old self, verdicts: @verdicts }
+  claim @verdicts == after_return(old @verdicts, @page, kept)
+
+  stamp = kept.stamp_of(@page) else return
+  for edit verdict in @verdicts {
+    if verdict == :unused(stamp) { verdict = :used(none) }
+  }
+}
+
+// Each verdict keeps its place, and none is added.
+pub spec fn after_return(verdicts: [Verdict], asked: Page, kept: Cache) -> [Verdict] {
+  verdicts.map(verdict => if is_left_for(verdict, asked, kept) { :used(none) } else { verdict })
+}
+
+// Whether the verdict is against the very preview that a request for this page is answered with.
+pub spec fn is_left_for(verdict: Verdict, asked: Page, kept: Cache) -> Bool {
+  verdict is :unused(some(left)) and left == kept.stamp_of(asked)
+}
+
 // Judges the guesses by the page that was just asked for, and makes new ones.
 pub fn Reader.guess_again(edit self, contents: Outline, kept: Cache, taken_over: Int?) {
   claim @has_guessed(contents, kept)
-  claim @has_judged(old self, contents, kept, taken_over)
+  claim @has_judged(old self, old @verdicts, contents, kept, taken_over)
   claim @has_noted_look(old self)
   claim @has_kept_named(old self)
 
@@ -180,7 +202,7 @@ pub fn Reader.guess_again(edit self, contents: Outline, kept: Cache, taken_over:
   claim if (old @guesses).all(
     guess => can_serve(guess, @page, kept) or (guess.page != @page and @is_guessing(guess.page))
   ) {
-    @verdicts.count_of(:unused) <= (old @verdicts).count_of(:unused)
+    @unused_count() <= (old self).unused_count()
   }
 
   // Working through a list isn't held against anyone: the one verdict is for the page they named.
@@ -202,9 +224,9 @@ pub fn Reader.guess_again(edit self, contents: Outline, kept: Cache, taken_over:
     )
 
     if guess.page == @page {
-      @judge(if is_used { :used(taken_over) } else { :unused })
+      @judge(if is_used { :used(taken_over) } else { :unused(none) })
     } else if not likely.has(guess.page) and not is_excused {
-      @judge(:unused)
+      @judge(:unused(kept.stamp_of(guess.page)))
     }
   }
 
@@ -247,10 +269,11 @@ pub spec fn Reader.has_guessed(self, contents: Outline, kept: Cache) -> Bool {
 
 // Each earlier guess is used if it can serve the request that was just made, is still open if it's
 // for another page that's likely, and is otherwise unused. But none is unused if the named page's
-// guess was used.
+// guess was used. Those verdicts are added to `record`.
 pub spec fn Reader.has_judged(
   self,
   earlier: Reader,
+  record: [Verdict],
   contents: Outline,
   kept: Cache,
   taken_over: Int?,
@@ -258,7 +281,7 @@ pub spec fn Reader.has_judged(
   likely = in_order(none, @named, @pages_ahead(contents))
   is_excused = earlier.is_named_guess_used(@page, kept)
   @verdicts == last_eight(
-    earlier.verdicts + earlier.guesses.filter_map(
+    record + earlier.guesses.filter_map(
       guess => verdict_on(guess, @page, likely, kept, taken_over, is_excused)
     )
   ) and every guess in earlier.guesses { @is_guessing(guess.page) == likely.has(guess.page) }
@@ -273,7 +296,8 @@ spec fn verdict_on(
   is_excused: Bool,
 ) -> Verdict? {
   is_spared = guess.page != asked and (likely.has(guess.page) or is_excused)
-  if can_serve(guess, asked, kept) { :used(taken_over) } else if is_spared { none } else { :unused }
+  if can_serve(guess, asked, kept) { return :used(taken_over) }
+  if is_spared { none } else { :unused(kept.stamp_of(guess.page)) }
 }
 
 spec fn Reader.is_named_guess_used(self, asked: Page, kept: Cache) -> Bool {
@@ -291,9 +315,11 @@ spec fn Reader.is_guessing(self, page: Page) -> Bool { @guesses.any(guess => gue
 
 spec fn Reader.used_count(self) -> Int { @verdicts.count(verdict => verdict is :used(_)) }
 
+spec fn Reader.unused_count(self) -> Int { @verdicts.count(verdict => verdict is :unused(_)) }
+
 spec fn Reader.has_wasted_last(self, count: Int) -> Bool {
   0 <= count <= @verdicts.size
-    and @verdicts[@verdicts.size - count..].all(verdict => verdict is :unused)
+    and @verdicts[@verdicts.size - count..].all(verdict => verdict is :unused(_))
 }
 
 fn Reader.judge(edit self, verdict: Verdict) {
@@ -306,7 +332,7 @@ fn Reader.judge(edit self, verdict: Verdict) {
 // While guessing is stopped, guesses are still made and judged, but not rendered. That's how it can
 // start again.
 pub fn Reader.is_guessing_stopped(self) -> Bool {
-  @verdicts.count(verdict => verdict is :unused) > verdicts_kept / 2
+  @verdicts.count(verdict => verdict is :unused(_)) > verdicts_kept / 2
 }
 
 pub fn Reader.stay_until(edit self, away_at: MonotonicTime) {
@@ -330,7 +356,7 @@ pub spec fn Reader.has_left(self, earlier: Reader) -> Bool {
 // Whether a helper may guess this page for this reader. A spare one also has to.
 pub spec fn Reader.merits_guess(self, page: Page) -> Bool {
   not @is_away
-    and @verdicts.count(verdict => verdict is :unused) < 5
+    and @verdicts.count(verdict => verdict is :unused(_)) < 5
     and any guess in @guesses { guess.page == page and guess.is_pending }
 }
 
@@ -355,7 +381,7 @@ pub fn Reader.note_attempt(edit self, job: Job, has_failed: Bool) {
 
   if not has_failed { return }
   for edit verdict in @verdicts {
-    if verdict == :used(job.id) { verdict = :unused }
+    if verdict == :used(job.id) { verdict = :unused(none) }
   }
 }
 
@@ -365,7 +391,7 @@ pub spec fn Reader.has_noted_attempt(self, earlier: Reader, job: Job, has_failed
   self == Reader { ..earlier, guesses: @guesses, verdicts: @verdicts }
     and @verdicts.size == earlier.verdicts.size
     and every at, verdict in earlier.verdicts {
-      @verdicts[at] == if has_failed and verdict == :used(job.id) { :unused } else { verdict }
+      @verdicts[at] == if has_failed and verdict == :used(job.id) { :unused(none) } else { verdict }
     }
     and @guesses == earlier.guesses.map(guess => Guess {
       ..guess,
@@ -396,7 +422,9 @@ pub fn Reader.note_next(edit self, named: Page, kept: Cache) {
 
   second_look = if @takes_second_looks { @corrected } else { none }
   likely = likely_pages(second_look, named, @ahead)
-  if @guesses.any(guess => not likely.has(guess.page)) { @judge(:unused) }
+  if @guesses.first_where(guess => not likely.has(guess.page)) is some(replaced) {
+    @judge(:unused(kept.stamp_of(replaced.page)))
+  }
 
   is_new = not @likely.has(named) and not kept.has(named)
   @guesses = rebuild_guesses(@guesses, likely, page => is_new and page == named)
@@ -410,13 +438,14 @@ pub fn Reader.note_next(edit self, named: Page, kept: Cache) {
 pub spec fn Reader.has_noted_next(self, earlier: Reader, named: Page, kept: Cache) -> Bool {
   is_new = not earlier.likely.has(named) and not kept.has(named)
   added = Guess { page: named, is_pending: true }
-  is_one_unused =
-    earlier.named is some(page) and earlier.is_guessing(page) and not @likely.has(page)
   self == Reader { ..earlier, named, likely: @likely, guesses: @guesses, verdicts: @verdicts }
     and @likely.has(named)
     and (not is_new or @guesses.has(added))
-    and @verdicts
-      == if is_one_unused { last_eight(earlier.verdicts + [:unused]) } else { earlier.verdicts }
+    and if earlier.named is some(page) and earlier.is_guessing(page) and not @likely.has(page) {
+      @verdicts == last_eight(earlier.verdicts + [:unused(kept.stamp_of(page))])
+    } else {
+      @verdicts == earlier.verdicts
+    }
     and every guess in @guesses { earlier.guesses.has(guess) or (is_new and guess == added) }
     and every guess in earlier.guesses {
       @guesses.has(guess) or (guess.page == earlier.named and not @likely.has(guess.page))

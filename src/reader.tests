@@ -91,7 +91,7 @@ test "a named page comes after the second look and before the pattern's, and is 
 
   reader.note_next(optics(70), Cache.new(0))
   expect reader.guessed_numbers() == [53, 70, 54, 55, 56]
-  expect reader.verdicts.has(:unused) == (named == 90)
+  expect reader.verdicts.has(:unused(none)) == (named == 90)
 }
 
 test "other guesses end with no verdict only if the named page's guess is used" {
@@ -105,12 +105,14 @@ test "other guesses end with no verdict only if the named page's guess is used" 
   }
 
   reader.ask_for(70)
-  expect reader.verdicts == if has_failed { List.filled(3, Verdict.unused) } else { [:used(none)] }
+  expect reader.verdicts
+    == if has_failed { List.filled(3, Verdict.unused(none)) } else { [:used(none)] }
   expect reader.guessed_numbers() == [71] and not reader.takes_second_looks
 }
 
 // A model of one reader, from NOTES.md. It knows a page by its place in this book, from 0.
-// Guesses that are taken over need the helpers too, so they're in the model in src/desk.tests.
+// Guesses that are taken over or cached need the helpers, so they're in the model in
+// src/desk.tests.
 const model_outline = "optics 7 figures 6 2 7\nheat 2\nwaves 7 figures 1 5"
 const model_figures: List<Int> = [1, 5, 6, 9, 13]
 
@@ -191,7 +193,9 @@ fn Model.ask_for(edit self, place: Int, kept: [Place]) {
   likely = @all_likely()
   for guess in @guesses {
     if not likely.has(guess) and (guess == place or not uses_named) {
-      @verdicts.push(if guess == place and not @lost.has(guess) { :used(none) } else { :unused })
+      @verdicts.push(
+        if guess == place and not @lost.has(guess) { :used(none) } else { :unused(none) }
+      )
     }
   }
 
@@ -203,7 +207,7 @@ fn Model.name(edit self, place: Int, kept: [Place]) {
   is_new = not @all_likely().has(place) and not kept.any(other => other == place)
   replaced = replace(edit @named, place)
   if replaced is some(earlier) and @guesses.has(earlier) and not @all_likely().has(earlier) {
-    @verdicts.push(:unused)
+    @verdicts.push(:unused(none))
     @lost.retain(guess => guess != earlier)
   }
 
@@ -211,7 +215,7 @@ fn Model.name(edit self, place: Int, kept: [Place]) {
 }
 
 fn Model.is_to_render(self, guess: Int, kept: [Place]) -> Bool {
-  is_stopped = @verdicts.last_items(8).count(verdict => verdict is :unused) >= 5
+  is_stopped = @verdicts.last_items(8).count(verdict => verdict is :unused(_)) >= 5
   not is_stopped and not @lost.has(guess) and not kept.any(other => other == guess)
 }
 
