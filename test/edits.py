@@ -91,6 +91,26 @@ def test_an_edit_passes_100_of_the_longest_requests_and_an_unread_reply():
         assert [len(receive(replies)) for _ in range(101)] == [HUGE] * 100 + [0]
 
 
+# Each edit takes longer when there are many readers.
+def add_readers(count):
+    with connect(b"") as link, link.makefile("rb") as replies:
+        for n in range(count):
+            link.sendall(b"page reader-%d c%d 1\n" % (n, n % 99 + 1))
+            receive(replies)
+
+
+def test_the_last_edit_of_a_batch_counts_for_a_request_that_follows_at_once():
+    with daemon_with_old_page(), connect(b"") as bo, bo.makefile("rb") as replies:
+        add_readers(199)
+        for version in range(20):
+            bo.sendall(b"page bo c100 50\n")
+            receive(replies)
+            write("text", f"{version}\n")
+            connect(b"".join(b"edit c%d 1\n" % n for n in range(1, 101))).close()
+            bo.sendall(b"page bo c100 50\n")
+            assert receive(replies) == b"%d" % version, "bo was sent the old page"
+
+
 def test_a_viewer_that_never_reads_cannot_fill_the_daemon():
     with daemon_with_old_page(), connect(b"page ann huge 1\n") as link:
         link.settimeout(1)
@@ -194,7 +214,7 @@ most_files = resource.getrlimit(resource.RLIMIT_NOFILE)[1]
 resource.setrlimit(resource.RLIMIT_NOFILE, (most_files, most_files))
 write("helper", HELPER)
 os.chmod("helper", 0o755)
-write("outline", "huge 1\nstuck 1\noptics 24\n")
+write("outline", "huge 1\nstuck 1\noptics 24\n" + "".join(f"c{n} 50\n" for n in range(1, 101)))
 for name, test in list(globals().items()):
     if name.startswith("test_"):
         began = time.monotonic()
