@@ -2,6 +2,7 @@
 """Sends edits to the built daemon, $PROGRAM, over real sockets that fill up, reset and close."""
 import contextlib
 import os
+import random
 import resource
 import select
 import signal
@@ -109,6 +110,60 @@ def test_the_last_edit_of_a_batch_counts_for_a_request_that_follows_at_once():
             connect(b"".join(b"edit c%d 1\n" % n for n in range(1, 101))).close()
             bo.sendall(b"page bo c100 50\n")
             assert receive(replies) == b"%d" % version, "bo was sent the old page"
+
+
+# While it's suspended, the daemon is as far behind as a busy one can be.
+@contextlib.contextmanager
+def suspended(process):
+    process.send_signal(signal.SIGSTOP)
+    os.waitpid(process.pid, os.WUNTRACED)
+    yield
+    process.send_signal(signal.SIGCONT)
+
+
+def test_no_page_is_older_than_an_edit_that_reached_the_daemon_before_its_request():
+    draw = random.Random(0)
+    with daemon_with_old_page() as process:
+        add_readers(50)
+        for version in range(120):
+            case = size, others, place, crowd_size, is_suspended, editor_did, ending, viewer_did = (
+                draw.choice([1, 2, 100, 101, 500, 5000]),
+                draw.choice([0, 0, 500]),
+                draw.choice([0, 0.5, 1, 1]),
+                draw.choice([0, 0, min(300, most_files // 4)]),
+                draw.random() < 0.7,
+                draw.choice([None, b"", b"edit c1 1\n", b"page ann stuck 1\n", b"page ann huge 1\n"]),
+                draw.choice(["stays", "closes", "closes its sending side"]),
+                draw.choice([None, b"", b"page "]),
+            )
+            batch = [b"edit c%d 1\n" % draw.randint(1, 100) for _ in range(size - 1)]
+            batch += [draw.choice([b"report\n", b"page ann stuck 1\n", b"leave ann\n"])] * others
+            batch.insert(int(place * len(batch)), b"edit optics 1\n")
+            kept_page()
+            with contextlib.ExitStack() as links:
+                # With none, a connection is still new to the daemon when the time comes.
+                editor, viewer = (
+                    None if did is None else links.enter_context(connect(b""))
+                    for did in [editor_did, viewer_did]
+                )
+                if editor:
+                    editor.sendall(editor_did)
+                time.sleep(0.03)
+                write("text", f"{version}\n")
+                with suspended(process) if is_suspended else contextlib.nullcontext():
+                    viewer = viewer or links.enter_context(connect(b""))
+                    viewer.sendall(viewer_did or b"")
+                    for _ in range(crowd_size):
+                        links.enter_context(connect(b""))
+                    editor = editor or links.enter_context(connect(b""))
+                    editor.sendall(b"".join(batch))
+                    if ending == "closes":
+                        editor.close()
+                    elif ending == "closes its sending side":
+                        editor.shutdown(socket.SHUT_WR)
+                    viewer.sendall(b"page bo optics 24\n".removeprefix(viewer_did or b""))
+                with viewer.makefile("rb") as replies:
+                    assert receive(replies) == b"%d" % version, f"an old page for {case}"
 
 
 def test_a_viewer_that_never_reads_cannot_fill_the_daemon():
