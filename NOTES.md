@@ -7,8 +7,9 @@
 
 ## Rules that must always hold
 1. I'm never sent a page that was rendered before an edit to it, or to an earlier page of its
-   chapter, was announced, whichever connection the edit came on. A reply counts from its first
-   byte, so one that has begun is finished, and a request that's still waiting gets a new rendering.
+   chapter, was announced, whichever connection the edit came on and wherever it came in its batch.
+   A reply counts from its first byte, so one that has begun is finished, and a request that's still
+   waiting gets a new rendering.
 2. My request never waits in the queue while a helper works on a guess. It joins the queue at its
    turn on its connection, so that one viewer's long list doesn't hold up the others.
 3. If five or more of my last eight guesses went unused, no helper guesses for me.

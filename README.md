@@ -132,12 +132,23 @@ all of this, so set the daemon's umask or the folder's permissions to suit.
 turn on its connection. With four helpers, four scattered pages of 1 s each took 4 s on one
 connection, and 1 s on four.
 
-`page`, `next`, `leave` and `report` take their turns, but an edit is announced as soon as its whole
-line reaches the daemon, even while an earlier request is waiting or an earlier reply is unread.
-Only its reply waits for its turn. That holds with **up to 100 unanswered requests ahead of it**,
-and further back it may wait until it's that near. Closing a connection, or its sending side, never
-loses an edit or a leave that was sent whole, however far back it is. NOTES.md says what happens if
-the daemon has no room for another connection.
+`page`, `next`, `leave` and `report` take their turns, but an edit is announced as soon as the
+daemon reads its whole line, even while an earlier request is waiting or an earlier reply is unread.
+Only its reply waits for its turn. A batch is read and announced in one go, with no page sent
+partway, and nothing else happens meanwhile: 20,000 edits with 1,000 readers took 3 s. Closing a
+connection, or its sending side, never loses an edit or a leave that was sent whole.
+
+**An edit that reaches the daemon before a request does is announced before that page is sent,**
+wherever it is in its batch, and even if its connection hasn't been accepted yet. These are the gaps,
+in which an edit has reached the daemon and an old page can still go out:
+- The edit came after the request, and the reply begins before the daemon next looks at its sockets.
+- The edit is behind **256 KiB of unanswered requests** on its own connection, and waits until it's
+  nearer or that connection closes. That's more than a socket holds by default, so it's more than
+  any one write that doesn't block.
+- More than 4,096 other connections were waiting to be accepted ahead of the edit's, which takes a
+  raised `net.core.somaxconn`.
+- The daemon had no room for the edit's connection. It's then read as it's turned away, which is
+  about 5 ms later, or longer if others are being turned away too.
 
 **A save script should wait for `ok 0`, and send the edit again if it doesn't come.** An edit can be
 lost if it arrives just as the daemon ends its connection. It's safe to send one twice.
@@ -160,10 +171,10 @@ a page.
 
 **Each edit that's read is announced once,** in order, however the viewer's bytes are split, unless
 it follows a bad line. A connection announces the edits that it has read before it waits for its
-viewer or for a page, unless 100 requests are queued and it hasn't seen the viewer close. If a reply
-fails, it reads on until the viewer closes or goes silent. How soon an edit is announced isn't
-proved: other viewers can be sent pages partway through a batch of edits, and a shutdown can leave
-edits unannounced. So wait for `ok 0`.
+viewer or for a page. Once it has begun, it goes on through all that its socket holds, and no other
+task runs meanwhile. Both hold unless it counts 256 KiB of queued requests and hasn't seen the viewer
+close. If a reply fails, it reads on until the viewer closes or goes silent. How soon it begins isn't
+proved, and a shutdown can leave edits unannounced. So wait for `ok 0`.
 
 **Requests come first.** From its turn on its connection, a request only waits without a helper if
 every helper is working on a page that's been asked for. No job is begun ahead of an older request.
@@ -209,7 +220,8 @@ That holds for as long as the reader is among the latest 1,000.
 - **Viewers.** All that a viewer sends is read, and new input or a finished page ends a wait. Each
   `page`, `next` and `leave` takes effect in its turn, with the reader and the page that were sent.
   A request is only withdrawn when its connection ends or its viewer stops sending. A write fails
-  once the daemon has cut its viewer off.
+  once the daemon has cut its viewer off. Edits that came before a request are read before its page
+  is sent.
 - **Helpers.** Real processes are started and killed to match the jobs, and killing one holds nobody
   up. Each one ends or runs out of time, and is seen to have failed if it exits with an error, runs
   out of time or is starved. Starving is missed in a process whose parent has exited (REVIEWS.md).
@@ -239,5 +251,5 @@ are checked at run time too.
 | book.stet, outline.stet | Pages, and their order |
 | runner.stet, helper.stet, starvation.stet | The helpers' processes, and the away timer |
 | inbox.stet | A viewer's lines, and the edits among them |
-| link.stet | A viewer's socket, which is read ahead for edits |
+| link.stet, arrivals.stet | A viewer's socket, which is read ahead for edits, and waiting for the others to be read |
 | talk.stet, report.stet, client.stet, main.stet | The protocol and the commands |

@@ -26,6 +26,7 @@ pub fn answered(ticket: Int) -> tasks.Notify { answer_added.derive(ticket) }
 pub shared port Previews = Desk {
   set_outline,
   has_chapter,
+  is_cached,
   ask,
   answer_to,
   note_sent,
@@ -177,6 +178,8 @@ pub fn Desk.new(
 fn Desk.set_outline(edit self, take contents: Outline) { @contents = contents }
 
 fn Desk.has_chapter(self, name: Str) -> Bool { @contents.has_chapter(name) }
+
+fn Desk.is_cached(self, page: Page) -> Bool { @cache.has(page) }
 
 fn plan(edit helpers: Pool, requests: [Request], everyone: Readers) {
   claim helpers.continues(old helpers)

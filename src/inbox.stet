@@ -102,6 +102,8 @@ pub spec fn Inbox.is_caught_up(self) -> Bool { @has_bad_line or not @input.has('
 
 pub fn Inbox.new(socket: net.ConnId) -> Inbox { Inbox { socket } }
 
+pub fn Inbox.untaken_bytes(self) -> Size { @input.size }
+
 pub fn Inbox.take_command(edit self) -> Command? {
   claim if result is none | some(:bad) { @is_caught_up() }
   claim @announced == old @announced + Previews.announce_edit.calls.map(call => call.args.edited)

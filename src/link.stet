@@ -6,40 +6,51 @@
 import net
 import tasks
 import server/listener { Connection, EndReason }
+import ./arrivals { Arrivals }
 import ./desk { Previews }
 import ./inbox { Command, Inbox }
 
-const max_queued = 100     // With this many commands waiting for their turn, reading pauses.
-const write_timeout = 60s  // How long a viewer may leave a reply stuck.
+// With this much waiting for its turn, reading pauses. It's more than a socket holds, so that a
+// batch is read whole.
+const max_queued_bytes = 256 << 10
+
+const max_in_one_turn = 100  // How many ready replies may be sent before others get a turn.
+const write_timeout = 60s    // How long a viewer may leave a reply stuck.
+
+data Queued { command: Command, line_size: Size }
 
 pub type Link {
   pub readonly inbox: Inbox,
-  queue: Deque<Command> = Deque(),
+  queue: Deque<Queued> = Deque(),
+  queued_bytes: Int = 0,
+  has_new_commands: Bool = false,  // Others haven't had a turn to read since these were queued.
   has_peer_closed: Bool = false,  // It will send no more, though it may still be reading.
   pub readonly written: ProofOnly<List<u8>> = proof_only([]),  // All that the socket has accepted.
 }
   claim every method except [send_some, send] { @written == old @written }
 
   // `ok 0` is only ever sent for an edit that has been announced.
-  claim every command in @queue {
-    if command is :edited(page) { @inbox.announced.has(page) }
+  claim every queued in @queue {
+    if queued.command is :edited(page) { @inbox.announced.has(page) }
   }
+
+  claim @queued_bytes == @queue.items().sum(queued => queued.line_size)
 
   claim every pub method except [read_to_end] {
     if succeeds and old @is_caught_up() { @is_caught_up() }
   }
 
-// Whether every edit that has been read has been announced, apart from any that's behind more than
-// 100 unanswered requests from a viewer who hasn't closed.
+// Whether every edit that has been read has been announced, apart from any that's behind 256 KiB
+// of unanswered requests from a viewer who hasn't closed.
 pub spec fn Link.is_caught_up(self) -> Bool {
-  @inbox.is_caught_up() or (@queue.size >= 100 and not @has_peer_closed)
+  @inbox.is_caught_up() or (@queued_bytes >= 256 * 1024 and not @has_peer_closed)
 }
 
 pub fn Link.new(socket: net.ConnId) -> Link { Link { inbox: Inbox.new(socket) } }
 
 // Once the peer has closed, all that's left is what the socket holds, so that needs no limit.
 fn Link.wants_input(self) -> Bool {
-  not @inbox.has_bad_line and (@queue.size < max_queued or @has_peer_closed)
+  not @inbox.has_bad_line and (@queued_bytes < max_queued_bytes or @has_peer_closed)
 }
 
 // Lets other tasks run, and returns false if the listener has canceled this one.
@@ -47,23 +58,28 @@ fn may_go_on() -> Bool { tasks.yield_now() }
 
 // Queues the commands that have arrived, without waiting for more.
 fn Link.read_ahead(edit self) {
-  claim if succeeds { @is_caught_up() } else { may_go_on returned false }
+  claim @is_caught_up()
+
+  // No other task runs meanwhile, so nobody is sent a page partway through a batch of edits.
+  claim never uses tasks except [Previews.announce_edit]
+  claim never uses Net except [Net.read_some]
 
   // It only stops short of all that the socket holds at a bad line, or with a full queue.
-  claim if succeeds {
-    @inbox.has_bad_line
-      or (@queue.size >= 100 and not @has_peer_closed)
-      or last Inbox.read_some returned :closed | :broken | :ok(0)
-  }
+  claim @inbox.has_bad_line
+    or (@queued_bytes >= 256 * 1024 and not @has_peer_closed)
+    or last Inbox.read_some returned :closed | :broken | :ok(0)
 
   // A read that ends the stream isn't promised to add nothing, so lines are taken after it too.
   var is_drained = false
   while @wants_input() {
     invariant if is_drained { last Inbox.read_some returned :closed | :broken | :ok(0) }
 
+    untaken = @inbox.untaken_bytes()
     if @inbox.take_command() is some(command) {
-      @queue.push_back(command)
-      if not may_go_on() { fail EndReason.aborted }
+      line_size = untaken - @inbox.untaken_bytes()
+      @queue.push_back(Queued { command, line_size })
+      @queued_bytes += line_size
+      @has_new_commands = true
       continue
     }
 
@@ -71,6 +87,24 @@ fn Link.read_ahead(edit self) {
     result = @inbox.read_some()
     if result is :closed | :broken { @has_peer_closed = true }
     is_drained = result is :closed | :broken | :ok(0)
+  }
+}
+
+fn Link.pop(edit self) -> Command? {
+  queued = try @queue.pop_front()
+  @queued_bytes -= queued.line_size
+  queued.command
+}
+
+// Lets in the edits that reached the daemon before the commands that have been read here.
+pub fn Link.let_edits_in(edit self) {
+  proved require @is_caught_up()
+
+  if not replace(edit @has_new_commands, false) { return }
+  round = Arrivals.ask_for_round()
+  loop {
+    @read_after_wait(arrivals.round_ended)
+    if Arrivals.has_ended(round) { return }
   }
 }
 
@@ -87,7 +121,9 @@ pub fn Link.next(edit self, edit connection: Connection) -> Command {
   loop {
     invariant @is_caught_up()
 
-    if @queue.pop_front() is some(command) {
+    if @pop() is some(command) {
+      is_time_to_yield = @has_new_commands or @queue.size >= max_in_one_turn
+      if is_time_to_yield and not may_go_on() { fail EndReason.aborted }
       @read_ahead()
       return command
     }
@@ -97,14 +133,28 @@ pub fn Link.next(edit self, edit connection: Connection) -> Command {
   }
 }
 
-// Waits until `key` is woken or the peer does something. It fails if the peer has closed.
+// Waits until `key` is woken or the peer does something, unless there are edits to let in first. It
+// fails if the peer has closed.
 pub fn Link.wait_for(edit self, key: tasks.Notify) {
   proved require @is_caught_up()
   claim if succeeds { Link.read_ahead called }
 
   if @has_peer_closed { fail EndReason.closed }
+  if @has_new_commands { @let_edits_in() } else { @read_after_wait(key) }
+}
+
+fn Link.read_after_wait(edit self, key: tasks.Notify) {
+  proved require @is_caught_up()
+  claim if succeeds { @is_caught_up() and Link.read_ahead called }
+
   tasks.cancel_on_wake(key, () => {
-    if @wants_input() { _ = Net.wait_for_any([@inbox.socket], []) } else { @wait_for_close() }
+    if @has_peer_closed {
+      _ = tasks.sleep(forever)
+    } else if @wants_input() {
+      _ = Net.wait_for_any([@inbox.socket], [])
+    } else {
+      @wait_for_close()
+    }
   })
 
   if tasks.is_canceled() { fail EndReason.aborted }
@@ -183,16 +233,15 @@ pub fn Link.read_to_end(edit self, patience: Duration) {
     or may_go_on returned false
     or (@inbox.is_caught_up() and last Inbox.read returned false)
 
-  while @queue.pop_front() is some(command) { skip_reply(command) }
   var has_ended = false
-  while not @inbox.has_bad_line and may_go_on() {
+  loop {
     invariant if has_ended { last Inbox.read returned false }
 
-    if @inbox.take_command() is some(command) {
-      skip_reply(command)
-      continue
-    }
-
+    @read_ahead()
+    is_drained = @wants_input()
+    while @pop() is some(command) { skip_reply(command) }
+    if @inbox.has_bad_line or not may_go_on() { return }
+    if not is_drained { continue }
     if has_ended { return }
     has_ended = not @inbox.read(patience)
   }

@@ -6,6 +6,7 @@ import settings
 import tasks
 import unix
 import server/listener
+import ./arrivals { Arrivals, Rounds }
 import ./book { Name, PageNumber }
 import ./client
 import ./desk { Desk, Previews }
@@ -72,7 +73,8 @@ fn serve(socket: Path, options: Serve) -> u8 {
   typesetter.check_exists() catch e { return io.report(2, "previews: can't run the helper: {e}") }
 
   helpers = options.helpers else Process.cpu_count()
-  with Previews = Desk.new(contents, helpers, options.cache_mib << 20, options.away_after) {
+  state = Desk.new(contents, helpers, options.cache_mib << 20, options.away_after)
+  with Previews = take state, Arrivals = Rounds.new() {
     has_listened = listener.serve(
       net.socket_at(socket),
       0,
@@ -84,6 +86,7 @@ fn serve(socket: Path, options: Serve) -> u8 {
         _ = tasks.all(
           () => runner.run_jobs(typesetter),
           runner.watch_departures,
+          arrivals.run_rounds,
           () => follow_outline(outline_file),
         )
       },

@@ -658,10 +658,19 @@ test "a leave takes its turn on its connection" {
   })
 }
 
+// Either 3,000 of a request, or more bytes of it than the daemon reads ahead.
+fn many(request: Str) -> Text {
+  if each(false, true) {
+    "{request.pad_end(1023)}\n".repeat(280)
+  } else {
+    "{request}\n".repeat(3000)
+  }
+}
+
 test "a leave counts though its viewer closes without waiting for any reply" {
   with_long_chapter(() => {
     _ = seconds_for("ann", 1)
-    ahead = each("", "edit optics 1\n", "page ann optics 9\n", "page ann optics 9\n".repeat(3000))
+    ahead = each("", "edit optics 1\n", "page ann optics 9\n", many("page ann optics 9"))
     viewer = connect("{ahead}leave ann\n")
     if each(false, true) { Net.close(viewer) } else { Net.shutdown(viewer) }
     wait(1s)
@@ -672,7 +681,7 @@ test "a leave counts though its viewer closes without waiting for any reply" {
 test "a leave counts though its viewer is cut off, but not after a bad line" {
   with_long_chapter(() => {
     set_page("optics", 1, huge_page())
-    (between, counts) = each(("", true), ("report\n".repeat(200), true), ("hello\n", false))
+    (between, counts) = each(("", true), (many("report"), true), ("hello\n", false))
     viewer = connect("page ann optics 1\n{between}leave ann\n")
     wait(70s)
     expect record_of("ann").ends_with(", away") == counts
@@ -1281,10 +1290,10 @@ test "an edit takes effect at once behind 100 requests" {
   })
 }
 
-test "closing doesn't lose an edit behind 3,000 requests" {
+test "closing doesn't lose an edit behind many requests" {
   with_kept_page(() => {
     save("new")
-    Net.close(connect("page ann waves 10\n".repeat(3000) + "edit optics 1\n"))
+    Net.close(connect(many("page ann waves 10") + "edit optics 1\n"))
     expect_kept_page_soon("new")
   })
 }
@@ -1307,7 +1316,16 @@ test "an edit without its newline doesn't count" {
 }
 
 // What a viewer may do around an edit. The lines between two pauses are sent in one write.
-type Move = ask(Repeats) | ask_large | edit_other | report | bad_line | long_line | pause
+type Move =
+  | ask(Repeats)
+  | fill_queue
+  | ask_large
+  | edit_other
+  | report
+  | bad_line
+  | long_line
+  | pause
+
 type Repeats = Int where 1 <= it <= 150
 type Moves = List<Move> where it.size <= 4
 type Ending = reads_on | walks_away | closes | closes_sending_side
@@ -1318,11 +1336,13 @@ type Viewer {
   socket: net.Conn,
   unsent: Text = "",
   replies: List<Text> = [],  // What it's owed. Only the start of a report is listed.
+  sent_bytes: Int = 0,
   has_sent_bad_line: Bool = false,
 }
 
 fn Viewer.request(edit self, line: Str, reply: Str) {
   @unsent.add("{line}\n")
+  @sent_bytes += line.size + 1
   if not @has_sent_bad_line { @replies.push(reply) }
   if reply == "error bad request" { @has_sent_bad_line = true }
 }
@@ -1335,6 +1355,9 @@ fn Viewer.flush(edit self) {
 fn Viewer.play(edit self, move: Move) {
   match move {
     :ask(repeats) => for _ in 0..repeats { @request("page ann waves 10", "waves 10") }
+    :fill_queue => while @sent_bytes < 256 << 10 {
+      @request("page ann waves 10".pad_end(1024), "waves 10")
+    }
     :ask_large => @request("page ann waves 19", "x".repeat(large_size))
     :edit_other => @request("edit waves 1", "")
     :report => @request("report", "pages sent")
@@ -1372,7 +1395,7 @@ test "an edit takes effect once, unless it follows a bad line, whatever else its
     var viewer = Viewer { socket: connect("") }
     for move in before { viewer.play(move) }
     text = if viewer.has_sent_bad_line { "old" } else { "new" }
-    is_near = viewer.replies.size <= 100
+    is_near = viewer.sent_bytes < 256 << 10
     viewer.request("edit optics 1", "")
     for move in after { viewer.play(move) }
     viewer.flush()
@@ -1402,7 +1425,7 @@ test "a page that's kept isn't sent ahead of an edit that came with its request"
 test "a viewer that stops reading is cut off, and an edit far back still takes effect" {
   with_kept_page(() => {
     save("new")
-    viewer = connect("page ann waves 20\n".repeat(3000) + "edit optics 1\n")
+    viewer = connect(many("page ann waves 20") + "edit optics 1\n")
     wait(70s)
     expect_kept_page_soon("new")
     expect receive(viewer, huge_size).size < huge_size
@@ -1470,7 +1493,7 @@ test "only the replies that had begun are old, wherever a socket fills and whoev
 
 test "closing the sending side brings an edit forward, and the reply that has begun is finished" {
   with_kept_page(() => {
-    viewer = connect("page ann waves 20\n" + "page ann waves 10\n".repeat(3000))
+    viewer = connect("page ann waves 20\n" + many("page ann waves 10"))
     wait(5s)
     save("new")
     send(viewer, "edit optics 1\n")

@@ -1,7 +1,9 @@
 // Handles one connection. A request is a line, and a reply is either `error MESSAGE`, or `ok SIZE`
 // followed by that many bytes.
 import net
+import tasks
 import server/listener
+import ./arrivals { Arrivals }
 import ./book { Name, Page }
 import ./desk { Previews }
 import ./helper { Image }
@@ -16,8 +18,9 @@ pub const options: listener.Options = listener.Options {
   idle_timeout: forever,  // A viewer stays connected while its reader is at lunch.
   read_timeout: 60s,
   shutdown_timeout: 4s,
-  queues_new_callers: false,  // A new caller may have brought an edit.
-  evict_when_full: :never,    // So may a silent one, just as it's being ended.
+  queues_new_callers: false,                      // A new caller may have brought an edit.
+  evict_when_full: :never,                        // So may a silent one, just as it's being ended.
+  limits: tasks.Limits { cpu: :per_slice(10m) },  // A batch of edits is announced with no pause.
 }
 
 pub fn handle_connection(edit connection: listener.Connection) {
@@ -35,6 +38,7 @@ pub fn handle_connection(edit connection: listener.Connection) {
   // A Link's `written` is all that's sent. Filling a buffer only flushes one that's never used.
   claim never uses Net.write except [Link.send_some, listener.Connection.fill_buffer]
 
+  Arrivals.note_connection()
   var viewer = Link.new(connection.socket)
   loop {
     command = viewer.next(edit connection)
@@ -90,6 +94,9 @@ fn send_page(edit viewer: Link, reader: Name, page: Page) {
   }
 
   if not Previews.has_chapter(page.chapter) { return send_error(edit viewer, no_chapter) }
+
+  // A request that has to wait joins the queue first, and lets the edits in as it waits.
+  if Previews.is_cached(page) { viewer.let_edits_in() }
   ticket = Ticket { number: Previews.ask(reader, page, Clock.monotonic()) }
   loop {
     invariant viewer.written == old viewer.written
@@ -226,6 +233,7 @@ pub fn send_goodbye(socket: net.Conn, reason: listener.EndReason) {
 
   match reason {
     :full => {
+      Arrivals.note_connection()
       _ = Net.write(socket, "error too many connections\n")
       Net.shutdown(socket)
 

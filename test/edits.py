@@ -73,7 +73,7 @@ def daemon_with_old_page(prefix=()):
 # Linux resets a connection that's closed with a reply unread.
 def test_no_way_of_closing_loses_an_edit():
     for first in [b"edit stuck 1\n", b"page ann stuck 1\n", b"page ann huge 1\n"]:
-        for between in [0, 9000]:  # The second is most of what a socket holds.
+        for between in [0, 9000, 16000]:  # The last is more than the daemon reads ahead.
             for pause in [0, 0.1]:
                 for close in [socket.socket.close, lambda link: link.shutdown(socket.SHUT_WR)]:
                     with daemon_with_old_page(), connect(first) as link:
@@ -125,13 +125,14 @@ def test_no_page_is_older_than_an_edit_that_reached_the_daemon_before_its_reques
     draw = random.Random(0)
     with daemon_with_old_page() as process:
         add_readers(50)
-        for version in range(120):
-            case = size, others, place, crowd_size, is_suspended, editor_did, ending, viewer_did = (
+        for version in range(200):
+            case = size, others, place, crowd_size, is_crowd_new, is_suspended, editor_did, ending, viewer_did = (
                 draw.choice([1, 2, 100, 101, 500, 5000]),
                 draw.choice([0, 0, 500]),
                 draw.choice([0, 0.5, 1, 1]),
                 draw.choice([0, 0, min(300, most_files // 4)]),
-                draw.random() < 0.7,
+                draw.random() < 0.5,
+                draw.random() < 0.5,
                 draw.choice([None, b"", b"edit c1 1\n", b"page ann stuck 1\n", b"page ann huge 1\n"]),
                 draw.choice(["stays", "closes", "closes its sending side"]),
                 draw.choice([None, b"", b"page "]),
@@ -146,14 +147,18 @@ def test_no_page_is_older_than_an_edit_that_reached_the_daemon_before_its_reques
                     None if did is None else links.enter_context(connect(b""))
                     for did in [editor_did, viewer_did]
                 )
-                if editor:
-                    editor.sendall(editor_did)
-                time.sleep(0.03)
+                with suspended(process):
+                    if editor:
+                        editor.sendall(editor_did)
+                    crowd = [links.enter_context(connect(b"")) for _ in range(0 if is_crowd_new else crowd_size)]
+                time.sleep(draw.uniform(0, 0.02))
                 write("text", f"{version}\n")
                 with suspended(process) if is_suspended else contextlib.nullcontext():
                     viewer = viewer or links.enter_context(connect(b""))
                     viewer.sendall(viewer_did or b"")
-                    for _ in range(crowd_size):
+                    for link in crowd:
+                        link.close() if version % 2 else link.sendall(b"leave cy\n")
+                    for _ in range(crowd_size - len(crowd)):
                         links.enter_context(connect(b""))
                     editor = editor or links.enter_context(connect(b""))
                     editor.sendall(b"".join(batch))

@@ -62,6 +62,15 @@ async def read_while_editing():
     assert (await ask(link, "report")).startswith(b"pages sent: %d\n" % (VIEWERS * TURNS))
 
 
+# It's as much as the daemon reads ahead, and its sender neither reads nor closes.
+async def send_largest_batch(link):
+    write("version", "999\n")
+    with socket.socket(socket.AF_UNIX) as editor:
+        editor.connect("sock")
+        editor.sendall(b"edit huge 1\n" * ((256 << 10) // 12) + b"edit optics 1\n")
+        assert (await ask(link, "page corrector-0 optics 1")).startswith(b"1 999\n")
+
+
 # Every reader that the daemon can remember names a page and has one corrected, and then they all
 # leave.
 async def correct_and_leave():
@@ -77,6 +86,8 @@ async def correct_and_leave():
     for n in range(MOST_READERS):
         assert await ask(link, f"next corrector-{n} optics {2**63 - 1 - n}") == b""
     await guesses_started_after_edits()
+    await ask(link, "page corrector-0 optics 1")
+    await send_largest_batch(link)
     for n in range(MOST_READERS):
         await ask(link, f"leave corrector-{n}")
     assert (await ask(link, "report")).count(b", away\n") == MOST_READERS
