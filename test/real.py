@@ -19,6 +19,7 @@ case $1 in
   leaves) (echo first half; sleep 60; echo second half) & sleep 0.2; exit 0 ;;
   crashes) echo first half; kill -KILL $$ ;;
   costly) "$PYTHON" -c 'while __import__("time").process_time() < 0.5: pass' ;;
+  orphan) ( "$PYTHON" -c 'while __import__("time").process_time() < 0.5: pass' & ) | cat ;;
   heavy) [ "$(nice)" != 19 ] || exec "$PYTHON" heavy.py ;;
 esac
 echo "$1 $2 at $(nice)"
@@ -121,6 +122,25 @@ def test_a_starved_guess_starts_again_at_full_priority():
         viewer = Viewer()
         assert viewer.ask("page ann busy 1") == f"busy 1 at {USUAL}"
         assert viewer.ask("page ann busy 2") == f"busy 2 at {USUAL}"
+
+
+# It takes 35 s if the guess is left to finish. A slow machine gets ten tries.
+def test_a_starved_guess_starts_again_though_its_typesetter_has_no_parent():
+    if USUAL > 10:
+        return print("skipped: at this niceness, nothing that the test starts can starve a guess")
+
+    def seconds_for_second_page():
+        with busy_processor(hogs=1), daemon("--helpers", "1", prefix=PIN):
+            viewer = Viewer()
+            assert viewer.ask("page ann orphan 1") == f"orphan 1 at {USUAL}"
+            time.sleep(0.5)
+            began = time.monotonic()
+            assert viewer.ask("page ann orphan 2") == f"orphan 2 at {USUAL}"
+            seconds = time.monotonic() - began
+            assert viewer.ask("report").endswith("used 0 of the last 1 guesses")
+            return seconds
+
+    assert any(seconds_for_second_page() < 2 for _ in range(10))
 
 
 def test_guessing_stops_on_a_busy_machine_and_starts_again():
@@ -272,7 +292,7 @@ write("helper", HELPER)
 os.chmod("helper", 0o755)
 write("heavy.py", HEAVY)
 os.environ["PYTHON"] = sys.executable
-chapters = ["busy", "slow", "stuck", "leaves", "crashes", "costly", "heavy", "plain"]
+chapters = ["busy", "slow", "stuck", "leaves", "crashes", "costly", "orphan", "heavy", "plain"]
 write("outline", "".join(f"{name} 200\n" for name in chapters))
 for name, test in list(globals().items()):
     if name.startswith("test_"):
