@@ -2,6 +2,9 @@
 """Tests the built daemon, $PROGRAM, with real processes, priorities and sockets."""
 import contextlib
 import os
+import random
+import select
+import shlex
 import socket
 import subprocess
 import sys
@@ -20,6 +23,7 @@ case $1 in
   crashes) echo first half; kill -KILL $$ ;;
   costly) "$PYTHON" -c 'while __import__("time").process_time() < 0.5: pass' ;;
   orphan) ( "$PYTHON" -c 'while __import__("time").process_time() < 0.5: pass' & ) | cat ;;
+  drawn) [ "$(nice)" != 19 ] || sh drawn.sh ;;
   heavy) [ "$(nice)" != 19 ] || exec "$PYTHON" heavy.py ;;
 esac
 echo "$1 $2 at $(nice)"
@@ -141,6 +145,39 @@ def test_a_starved_guess_starts_again_though_its_typesetter_has_no_parent():
             return seconds
 
     assert any(seconds_for_second_page() < 2 for _ in range(10))
+
+
+# The ways to run a script, each of which waits for all of its output.
+LAUNCHERS = [
+    "sh -c {} | cat",
+    "( sh -c {} & ) | cat",
+    "timeout 60 sh -c {}",
+    "( timeout 60 sh -c {} & ) | cat",  # It's in another process group too.
+    "sh -c {} & wait",
+    "\"$PYTHON\" -c 'import os, sys, threading; threading.Thread(target=os.system, args=sys.argv[1:]).start()' {}",
+]
+
+# These never finish. The last one does its work in processes that last a moment each.
+TYPESETTERS = ["while :; do :; done", "yes | cat > /dev/null", "while :; do env true; done"]
+
+
+def test_a_starved_guess_starts_again_however_its_helper_runs_the_typesetter():
+    if USUAL > 10:
+        return print("skipped: at this niceness, nothing that the test starts can starve a guess")
+    draw = random.Random(0)
+    for number in range(12):
+        script = "echo $$ > pid-ready; " + TYPESETTERS[number % 3]
+        for launcher in draw.choices(LAUNCHERS, k=draw.randint(1, 3)):
+            script = launcher.format(shlex.quote(script))
+        write("drawn.sh", script)
+        with daemon("--helpers", "1", prefix=PIN):
+            viewer = Viewer()
+            assert viewer.ask("page ann drawn 1") == f"drawn 1 at {USUAL}"
+            pid_in("pid-ready")
+            with busy_processor(hogs=1):
+                viewer.send("page ann drawn 2")
+                assert select.select([viewer.link], [], [], 10)[0], f"still waiting for {script}"
+                assert viewer.receive() == b"drawn 2 at %d\n" % USUAL
 
 
 def test_guessing_stops_on_a_busy_machine_and_starts_again():
@@ -292,7 +329,7 @@ write("helper", HELPER)
 os.chmod("helper", 0o755)
 write("heavy.py", HEAVY)
 os.environ["PYTHON"] = sys.executable
-chapters = ["busy", "slow", "stuck", "leaves", "crashes", "costly", "orphan", "heavy", "plain"]
+chapters = ["busy", "slow", "stuck", "leaves", "crashes", "costly", "orphan", "drawn", "heavy", "plain"]
 write("outline", "".join(f"{name} 200\n" for name in chapters))
 for name, test in list(globals().items()):
     if name.startswith("test_"):
