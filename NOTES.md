@@ -79,8 +79,8 @@
   its reader, though the report counts the lost start as wasted.
 - A request for the page that's being guessed takes over the guess, and keeps its work. Linux won't
   let an ordinary user raise a priority again, so the page starts again at full priority if that
-  helper wants a processor and gets under a quarter of one for 250 ms. Seeing that in a script's
-  children needs a kernel with /proc/PID/task/TID/children.
+  helper wants a processor and gets under a quarter of one for 250 ms. That covers all that
+  it started, even orphans, and needs a kernel with /proc/PID/task/TID/children.
 - A guess that's taken over counts as used from the time of the request. If that helper then fails,
   runs out of time or is starved, the verdict turns to unused, in its place among the last eight.
   That goes for each reader who got a used verdict by taking it over, even from a guess on paper or

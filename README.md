@@ -224,7 +224,7 @@ That holds for as long as the reader is among the latest 1,000.
   is sent.
 - **Helpers.** Real processes are started and killed to match the jobs, and killing one holds nobody
   up. Each one ends or runs out of time, and is seen to have failed if it exits with an error, runs
-  out of time or is starved. Starving is missed in a process whose parent has exited (REVIEWS.md).
+  out of time or is starved.
 - **The cache.** A finished page is kept, with the bytes that its helper printed, until an edit
   affects it or room is needed. The least recently used page goes first.
 - **Patterns.** The right one is found, it leads to the right pages and looks far enough ahead, and
