@@ -1,7 +1,9 @@
 // These tests run the real main, with simulated sockets, helpers and time.
 import exec { Script }
 import net
+import random
 import tasks
+import ./machine { Computer, Typesetter }
 import server/scenarios {
   CommandResult, HostProcess, becomes_true, main_host, run_command, start_command, wait, write_file,
 }
@@ -1617,5 +1619,36 @@ test "viewers who read, edit and give up at the same time all get their pages, a
     main_host().run_function(() => {
       _ = tasks.map_index(3, i => take_turns("reader-{i}", viewers[i]))
     })
+  })
+}
+
+// Runs the helpers on the computer for that long. It doesn't change when they finish.
+fn run_on(edit computer: Computer, time: Duration) {
+  for _ in 0..time.ms() / 10 {
+    computer.advance(10, Exec.start_settings.map(start => start.priority == 19))
+    wait(10ms)
+  }
+}
+
+type Burst = Int where 1 <= it <= 20
+
+test "a guess that's taken over keeps its work, unless it has to wait for a processor" (
+  burst_ms: Burst,
+  seed: u8,
+) {
+  with_long_chapter_and("--helpers 1", () => {
+    (longest_rest, is_busy) = (each(0, 8 * burst_ms), each(false, true))
+    var rng = random.new(seed)
+    typesetter = Typesetter {
+      burst_ms,
+      rests_ms: List.filled_by(99, _ => rng.below(longest_rest + 1)),
+    }
+
+    var computer = Computer.new(typesetter, processors: 1, is_busy)
+    viewer = take_over_page_2(5s, code: 0)
+    run_on(edit computer, if is_busy { 1s } else { 4200ms })
+    expect pages_started().starts_with("1 2? 2") == is_busy
+    expect receive_reply(viewer) == "optics 2"
+    expect record_of("ann") == "used {if is_busy { 0 } else { 1 }} of the last 1 guesses"
   })
 }
