@@ -79,8 +79,9 @@
   its reader, though the report counts the lost start as wasted.
 - A request for the page that's being guessed takes over the guess, and keeps its work. Linux won't
   let an ordinary user raise a priority again, so the page starts again at full priority if that
-  helper wants a processor and gets under a quarter of one for 250 ms. That covers all that
-  it started, even orphans, and needs a kernel with /proc/PID/task/TID/children.
+  helper is starved: over 250 ms, it waits for a processor for more than half of the time, and gets
+  under a quarter of one. That covers all that it started, even orphans, and needs a kernel with
+  `children` in /proc/PID/task/TID. Without `schedstat` there, waits are only roughly known.
 - A guess that's taken over counts as used from the time of the request. If that helper then fails,
   runs out of time or is starved, the verdict turns to unused, in its place among the last eight.
   That goes for each reader who got a used verdict by taking it over, even from a guess on paper or

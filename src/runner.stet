@@ -80,8 +80,14 @@ fn watch_guess(job: Job, pid: Int) {
   while desk.changed.wait_until(
     () => Previews.is_requested(job.page) or not Previews.has_job(job.id)
   ) {
-    before = starvation.sample(pid)
-    if wait_for_drop(job, starvation.interval) { return }
-    if starvation.is_starved(before, starvation.sample(pid)) { return }
+    var earlier = starvation.sample(pid), usage = starvation.Usage {}
+    while usage.elapsed < starvation.interval {
+      if wait_for_drop(job, starvation.step) { return }
+      latest = starvation.sample(pid)
+      usage = usage.plus(latest.since(earlier))
+      earlier = latest
+    }
+
+    if usage.is_starved() { return }
   }
 }

@@ -5,11 +5,25 @@ test parse_stat {
   ""              => none
 }
 
-fn running(ticks: Int) -> Sample { Sample { ticks, wants_processor: true } }
+// A helper of one thread, whose times are in milliseconds.
+fn look(wants_processor: Bool, ran: Int, waited: Int, turns: Int) -> Sample {
+  thread = Thread { wants_processor, ran_ns: ran * 1_000_000, waited_ns: waited * 1_000_000, turns }
+  Sample { at: MonotonicTime.distant_past(), ticks: ran / 10, threads: Map.of_pairs([(7, thread)]) }
+}
 
-test is_starved {
-  running(100), running(101)          => true
-  running(100), running(112)          => false  // It has half of a processor.
-  Sample { ticks: 100 }, running(100) => false  // It has only just woken.
-  running(100), Sample {}             => false  // It has exited.
+const gone: Sample = Sample { at: MonotonicTime.distant_past() }
+
+fn is_starved_between(before: Sample, after: Sample) -> Bool {
+  Sample { ..after, at: before.at + interval }.since(before).is_starved()
+}
+
+test is_starved_between {
+  look(true, 1000, 0, 9), look(true, 1010, 240, 11) => true
+  look(true, 1000, 0, 9), look(true, 1000, 0, 9)    => true  // It has had no turn at all.
+  look(true, 1000, 0, 9), look(true, 1120, 130, 39) => false  // It has half of a processor.
+  look(true, 1000, 0, 9), look(true, 1050, 1, 19)   => false  // It sleeps between bursts.
+  look(false, 1000, 0, 9), look(true, 1000, 0, 9)   => false  // It has only just woken.
+  gone, look(true, 0, 0, 0)                         => true  // Its processes are too brief to be seen twice.
+  look(false, 1000, 0, 9), look(false, 1000, 0, 9)  => false
+  look(true, 1000, 0, 9), gone                      => false
 }
