@@ -22,6 +22,13 @@ for _ in range(160):
     time.sleep(random.uniform(0, 0.04))
 """
 
+# Each thread computes for that many seconds. Hashing lets Python's threads run side by side.
+THREADS = """import hashlib, sys, threading, time
+def compute():
+    while time.thread_time() < float(sys.argv[2]): hashlib.sha256(bytes(100_000)).digest()
+for _ in range(int(sys.argv[1])): threading.Thread(target=compute).start()
+"""
+
 
 def pages_in(path):
     with open(path) as file:
@@ -63,6 +70,47 @@ def seconds_for(ask, number):
     return time.monotonic() - began
 
 
+def wait_for_pages(numbers):
+    deadline = time.monotonic() + 60
+    while not set(numbers) <= set(pages_in("finished")):
+        assert time.monotonic() < deadline, "the guesses were never finished"
+        time.sleep(0.05)
+
+
+# Returns the time of the edit, a moment afterward.
+def read_and_correct(ask):
+    for number in range(1, 5):
+        seconds_for(ask, number)
+    wait_for_pages([5, 6, 7])
+    time.sleep(0.2)
+    open("finished", "w").close()
+    edited_at = time.monotonic()
+    ask("edit a 4")
+    time.sleep(0.1)
+    return edited_at
+
+
+def test_other_guesses_give_way_to_one_that_is_taken_over():
+    for threads, processors, helpers in [(4, 4, 4), (1, 1, 3), (2, 4, 4), (1, 1, 2)]:
+        with daemon(f"{sys.executable} threads.py {threads} 2", helpers, processors) as ask:
+            read_and_correct(ask)
+            seconds = seconds_for(ask, 4)
+            assert seconds < 3, f"{seconds:.1f} s with {threads} threads on {processors} processors"
+            assert ask("report").endswith("used 4 of the last 4 guesses")
+            wait_for_pages([5, 6, 7])
+            time.sleep(0.2)
+            assert all(seconds_for(ask, number) < 0.2 for number in [5, 6, 7])
+
+
+def test_guesses_carry_on_where_there_are_processors_for_all():
+    with daemon(f"{sys.executable} threads.py 1 2", helpers=4) as ask:
+        edited_at = read_and_correct(ask)
+        seconds_for(ask, 4)
+        wait_for_pages([4, 5, 6, 7])
+        assert time.monotonic() - edited_at < 3
+        assert "wasted: 0 (0%)" in ask("report")
+
+
 def test_a_helper_that_computes_in_bursts_keeps_its_work():
     for helpers in [1, 4]:
         with daemon(f"{sys.executable} bursty.py", helpers) as ask:
@@ -76,7 +124,7 @@ def test_a_helper_that_computes_in_bursts_keeps_its_work():
 
 with tempfile.TemporaryDirectory() as folder:
     os.chdir(folder)
-    for path, text in [("outline", "a 200\n"), ("bursty.py", BURSTY)]:
+    for path, text in [("outline", "a 200\n"), ("bursty.py", BURSTY), ("threads.py", THREADS)]:
         with open(path, "w") as file:
             file.write(text)
     for name, test in list(globals().items()):
