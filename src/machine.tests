@@ -38,14 +38,29 @@ pub fn Computer.advance(edit self, ms: Int, are_guesses: [Bool]) {
   for at in @helpers_seen..are_guesses.size {
     (pid, is_guess) = (first_pid + at, are_guesses[at])
     for n in 0..@typesetter.threads {
-      @threads.push(Thread { id: pid + n * 1000, pid, is_guess, ready_at: @now })
+      id = pid + n * 1000
+      @threads.push(Thread { id, pid, is_guess, ready_at: @now })
+      write_file("/proc/{pid}/task/{id}/children", "")
     }
+
+    show_tracker(pid)
   }
 
   @helpers_seen = are_guesses.size
   @threads.retain(thread => Process.is_alive(thread.pid))
   for _ in 0..ms { @tick() }
   for thread in @threads { @show(thread) }
+}
+
+pub fn Computer.helpers_running(self) -> Int { @threads.size / @typesetter.threads }
+
+// How much longer a helper has taken than it would have alone. `at` counts those started before it.
+pub fn Computer.delay_of(self, at: Int, elapsed: Duration) -> Duration {
+  elapsed - 1ms * @ran_by(first_pid + at) / min(@typesetter.threads, @processors)
+}
+
+fn Computer.ran_by(self, pid: Int) -> Int {
+  @threads.sum(thread => if thread.pid == pid { thread.ran } else { 0 })
 }
 
 // Whoever has waited longest gets a free processor, unless a busy program is to have its turn.
@@ -76,23 +91,28 @@ fn Computer.tick(edit self) {
   @now += 1
 }
 
-fn Computer.show(self, thread: Thread) {
-  tracker = thread.pid - 1_000_000
+fn tracker_of(pid: Int) -> Int { pid - 1_000_000 }
+
+fn show_tracker(pid: Int) {
+  tracker = tracker_of(pid)
   for folder in ["/proc/{tracker}", "/proc/{tracker}/task/{tracker}"] {
     write_file("{folder}/stat", stat_line(tracker, "S", parent: 1, ms: 0))
   }
 
   write_file("/proc/{tracker}/task/{tracker}/schedstat", "0 0 1\n")
-  write_file("/proc/{tracker}/task/{tracker}/children", "{thread.pid} ")
+  write_file("/proc/{tracker}/task/{tracker}/children", "{pid} ")
+}
 
-  state = if thread.ready_at <= @now { "R" } else { "S" }
-  all_ran = @threads.sum(other => if other.pid == thread.pid { other.ran } else { 0 })
-  write_file("/proc/{thread.pid}/stat", stat_line(thread.pid, state, tracker, all_ran))
+fn Computer.show(self, thread: Thread) {
+  (state, parent) = (if thread.ready_at <= @now { "R" } else { "S" }, tracker_of(thread.pid))
+  if thread.id == thread.pid {
+    write_file("/proc/{thread.pid}/stat", stat_line(thread.pid, state, parent, @ran_by(thread.pid)))
+  }
+
   folder = "/proc/{thread.pid}/task/{thread.id}"
-  write_file("{folder}/stat", stat_line(thread.id, state, tracker, thread.ran))
+  write_file("{folder}/stat", stat_line(thread.id, state, parent, thread.ran))
   (ran_ns, waited_ns) = (thread.ran * 1_000_000, thread.waited * 1_000_000)
   write_file("{folder}/schedstat", "{ran_ns} {waited_ns} {thread.slices}\n")
-  write_file("{folder}/children", "")
 }
 
 fn stat_line(id: Int, state: Str, parent: Int, ms: Int) -> Text {
