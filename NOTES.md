@@ -19,7 +19,7 @@
 6. Once I've sent an edit, it takes effect, whatever I then do with my connection. On a connection
    that the daemon ends, an edit counts for as long as it's read, so only `ok 0` tells me for sure.
 7. Unless I'm away or guessing has stopped for me, no helper is idle while one of my guesses waits
-   for one, including those that an edit spoiled.
+   for one, including those that an edit spoiled, except while guesses are giving way to a request.
 8. A guess that fails or is starved while I wait for it never stays counted as used.
 9. While I'm away, no helper guesses for me, however many edits arrive.
 10. An edit never changes my last eight verdicts.
@@ -27,6 +27,8 @@
 12. A `next` never changes my pattern, or anyone else's verdicts.
 13. A guess doesn't stay counted against me if I go on to be sent the preview that it left in the
     cache.
+14. My request never waits long on a guess: neither on others that compete with it, nor on its own
+    once that's starved.
 
 ## Other rules
 - One turn of the page sets a reader's pattern. A new reader, or one who jumps, is taken to read
@@ -82,6 +84,10 @@
   helper is starved: over 250 ms, it waits for a processor for more than half of the time, and gets
   under a quarter of one. That covers all that it started, even orphans, and needs a kernel with
   `children` in /proc/PID/task/TID. Without `schedstat` there, waits are only roughly known.
+- Guesses compete with a request's helper once it has waited 300 ms for processors and they've had
+  that much, or as soon as they're all that starves it. That's so whether or not it was a guess. Then
+  all the guesses that nobody waits for are killed, even any that were asleep, and none begins until
+  that helper ends or nobody waits for it. The report counts the lost starts as wasted.
 - A guess that's taken over counts as used from the time of the request. If that helper then fails,
   runs out of time or is starved, the verdict turns to unused, in its place among the last eight.
   That goes for each reader who got a used verdict by taking it over, even from a guess on paper or

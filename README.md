@@ -2,9 +2,9 @@
 
 A Linux daemon that gives proofreaders' viewers the pages of a textbook, over a Unix socket. It
 watches whether each reader is going forward, backward or from figure to figure, and has spare
-helpers render the likely next pages at low priority. Those guesses give way at once to real
-requests, and are rendered again after edits until the reader leaves. A viewer that knows where its
-reader is going can name that page.
+helpers render the likely next pages at low priority. Those guesses give up their helpers to real
+requests at once, and their processors within a second. They're rendered again after edits until the
+reader leaves. A viewer that knows where its reader is going can name that page.
 
 ## Trying it
 
@@ -63,6 +63,12 @@ guess is `spoiled by edits` if it was still open when an edit threw it away.
 the preview in any format, and exits with 0. Pages count from 1 in each chapter. Several helpers
 run at once, and one that's no longer needed gets SIGKILL, along with all that it started. So they
 mustn't share files that they write.
+
+**Guesses give way.** A request for a page that's being guessed takes over that work, which stays at
+low priority. If other guesses keep a request's helper waiting for processors, they're killed, and
+begun again once its page is done. That isn't held against their readers, though the report counts
+the lost starts as wasted. Where there are processors for all, they carry on. If other programs
+starve a guess that was taken over, its page starts again at full priority.
 
 **Guessing stops** for a reader when five of their last eight guesses went unused. The daemon goes
 on guessing on paper, with no helper, and starts again when those guesses come right. So where real
@@ -192,7 +198,12 @@ though a killed helper's process can take a while to go.
 cached. Those include any named page and the next one in their pattern. An edit makes a guess of
 each likely page that it affects. A correction puts the corrected page first, unless the reader
 passed over their last one. A page is never more than one of a reader's guesses. No helper is idle
-while a guess is waiting, unless its reader is away or guessing has stopped for them.
+while a guess is waiting, unless its reader is away, guessing has stopped for them, or guesses are
+giving way.
+
+**Guesses give way** from when the daemon notes that they crowd a job, for as long as a request waits
+on that job. Meanwhile every job is for a request. Giving way loses no work for a request, and changes
+nobody's verdicts or guesses.
 
 **A named page is likely** until its reader asks for it, names another or is forgotten. A `next`
 makes a guess of it, unless it's cached or was already likely, and makes no other guess. It changes
@@ -224,7 +235,8 @@ That holds for as long as the reader is among the latest 1,000.
   is sent.
 - **Helpers.** Real processes are started and killed to match the jobs, and killing one holds nobody
   up. Each one ends or runs out of time, and is seen to have failed if it exits with an error, runs
-  out of time or is starved.
+  out of time or is starved. A job is found to be starved or crowded just when it is, and soon
+  enough. A guess that gave way is finished afterward.
 - **The cache.** A finished page is kept, with the bytes that its helper printed, until an edit
   affects it or room is needed. The least recently used page goes first.
 - **Patterns.** The right one is found, it leads to the right pages and looks far enough ahead, and
@@ -233,8 +245,9 @@ That holds for as long as the reader is among the latest 1,000.
   the one for `--away-after`.
 
 The tests include models of the book's text, of a reader and of every reader's verdicts, simulated
-races, generated viewers that read, name pages, edit and leave at the same time, and real processes
-and sockets under load.
+races, generated viewers that read, name pages, edit and leave at the same time, a model of Linux's
+scheduler, and real processes and sockets under load. slow/idle.py times real helpers, and has to be
+run by hand on an idle machine.
 
 The proofs assume that a read of a socket only adds to its buffer, and that all tasks share one
 core. The code that changes the daemon's records is proved not to panic, except that five 64-bit
@@ -249,7 +262,8 @@ are checked at run time too.
 | pool.stet, cache.stet | Which pages the helpers work on, and which are kept |
 | reader.stet, readers.stet | Patterns, named pages, guesses, when guessing stops, and who is away |
 | book.stet, outline.stet | Pages, and their order |
-| runner.stet, helper.stet, starvation.stet | The helpers' processes, and the away timer |
+| runner.stet, helper.stet | The helpers' processes, and the away timer |
+| watch.stet, starvation.stet | Whether a request's helper is kept from the processors, and by what |
 | inbox.stet | A viewer's lines, and the edits among them |
 | link.stet, arrivals.stet | A viewer's socket, which is read ahead for edits, and waiting for the others to be read |
 | talk.stet, report.stet, client.stet, main.stet | The protocol and the commands |

@@ -29,6 +29,8 @@ def compute():
 for _ in range(int(sys.argv[1])): threading.Thread(target=compute).start()
 """
 
+BRIEF = "sh -c 'i=0; while [ $i -lt 6000 ]; do i=$((i+1)); done'"  # This takes about 10 ms.
+
 
 def pages_in(path):
     with open(path) as file:
@@ -62,6 +64,7 @@ def daemon(typesetter, helpers, processors=4):
     finally:
         process.kill()
         process.wait()
+        time.sleep(0.5)  # Its helpers take a moment to go.
 
 
 def seconds_for(ask, number):
@@ -102,6 +105,18 @@ def test_other_guesses_give_way_to_one_that_is_taken_over():
             assert all(seconds_for(ask, number) < 0.2 for number in [5, 6, 7])
 
 
+# The other guess takes half of the processor, so it has two seconds to go.
+def test_guesses_give_way_to_a_typesetter_of_many_brief_processes():
+    for loop in [f"for _ in $(seq 200); do {BRIEF}; done", "for _ in $(seq 2000); do env true; done"]:
+        with daemon(f"[ $2 -lt 4 ] || {loop}", helpers=2, processors=1) as ask:
+            read_and_correct(ask)
+            with subprocess.Popen([PROGRAM, "-s", "sock", "page", "ann", "a", "4"], stdout=subprocess.DEVNULL):
+                began = time.monotonic()
+                while "still open: 2 " in ask("report"):
+                    time.sleep(0.05)
+                assert time.monotonic() - began < 2 and not pages_in("finished")
+
+
 def test_guesses_carry_on_where_there_are_processors_for_all():
     with daemon(f"{sys.executable} threads.py 1 2", helpers=4) as ask:
         edited_at = read_and_correct(ask)
@@ -112,8 +127,10 @@ def test_guesses_carry_on_where_there_are_processors_for_all():
 
 
 def test_a_helper_that_computes_in_bursts_keeps_its_work():
-    for helpers in [1, 4]:
-        with daemon(f"{sys.executable} bursty.py", helpers) as ask:
+    one_process = f"{sys.executable} bursty.py"
+    many_processes = f"for _ in $(seq 60); do {BRIEF}; sleep 0.04; done"
+    for typesetter, helpers in [(one_process, 1), (one_process, 4), (many_processes, 4)]:
+        with daemon(typesetter, helpers) as ask:
             for number in range(1, 16):
                 seconds_for(ask, number)
                 time.sleep(0.5)

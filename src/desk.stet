@@ -39,6 +39,8 @@ pub shared port Previews = Desk {
   launch,
   has_job,
   is_requested,
+  has_request_and_guess,
+  make_way_for,
   finish,
   report,
 }
@@ -73,7 +75,8 @@ pub type Desk {
 
   claim serves_requests_first(@pool, @requests)
   claim only_guesses_with_merit(@pool, @requests, @readers)
-  claim spare_helpers_guess(@pool, @readers)
+  claim guesses_give_way(@pool, @requests)
+  claim spare_helpers_guess(@pool, @requests, @readers)
   claim will_launch_at_right_priority(@pool, @requests)
 
   // Once everyone has gone home, nothing keeps a helper busy but a request.
@@ -97,7 +100,7 @@ pub type Desk {
   claim every method except [ask, note_sent, withdraw, announce_edit, finish] {
     @requests == old @requests
   }
-  claim every method except [announce_edit, finish] {
+  claim every method except [announce_edit, make_way_for, finish] {
     every job in old @pool.jobs { is_work_kept(job, @pool, @requests) }
   }
 
@@ -119,9 +122,21 @@ spec fn only_guesses_with_merit(helpers: Pool, requests: [Request], everyone: Re
   }
 }
 
-// A helper is only idle if every page that merits a guess is being worked on.
-spec fn spare_helpers_guess(helpers: Pool, everyone: Readers) -> Bool {
-  helpers.jobs.size == helpers.size or every page: Page {
+spec fn has_crowded_request(helpers: Pool, requests: [Request]) -> Bool {
+  any job in helpers.jobs {
+    job.is_launched and job.is_crowded and is_awaited(job.page, requests)
+  }
+}
+
+// While a request waits on a job that guesses have crowded, helpers only work for requests.
+spec fn guesses_give_way(helpers: Pool, requests: [Request]) -> Bool {
+  not has_crowded_request(helpers, requests)
+    or every job in helpers.jobs { is_awaited(job.page, requests) }
+}
+
+// Otherwise, a helper is only idle if every page that merits a guess is being worked on.
+spec fn spare_helpers_guess(helpers: Pool, requests: [Request], everyone: Readers) -> Bool {
+  has_crowded_request(helpers, requests) or helpers.jobs.size == helpers.size or every page: Page {
     not everyone.merit_guess(page) or helpers.jobs.any(job => job.page == page)
   }
 }
@@ -185,14 +200,17 @@ fn plan(edit helpers: Pool, requests: [Request], everyone: Readers) {
   claim helpers.continues(old helpers)
   claim serves_requests_first(helpers, requests)
   claim only_guesses_with_merit(helpers, requests, everyone)
-  claim spare_helpers_guess(helpers, everyone)
+  claim guesses_give_way(helpers, requests)
+  claim spare_helpers_guess(helpers, requests, everyone)
   claim will_launch_at_right_priority(helpers, requests)
   claim every job in old helpers.jobs { is_work_kept(job, helpers, requests) }
   claim takes_turns(helpers, requests, old helpers.next_id)
 
   requested =
     requests.filter_map(request => if request.answer is none { request.page } else { none })
-  helpers.assign(requested, everyone.pending_guesses())
+  is_crowded =
+    helpers.jobs.any(job => job.is_launched and job.is_crowded and requested.has(job.page))
+  helpers.assign(requested, if is_crowded { [] } else { everyone.pending_guesses() })
   changed.wake_all()
 }
 
@@ -361,8 +379,24 @@ fn Desk.launch(edit self) -> Job? {
 
 fn Desk.has_job(self, id: Int) -> Bool { @pool.has_job(id) }
 
-fn Desk.is_requested(self, page: Page) -> Bool {
-  @requests.any(request => request.page == page and request.answer is none)
+fn Desk.is_requested(self, id: Int) -> Bool {
+  job = @pool.jobs.first_where(job => job.id == id) else return false
+  @requests.any(request => request.page == job.page and request.answer is none)
+}
+
+fn Desk.has_request_and_guess(self) -> Bool {
+  @pool.jobs.any(job => job.is_guess) and @requests.any(request => request.answer is none)
+}
+
+// Drops the guesses that nobody is waiting for, until nobody waits for this job. They stay pending.
+fn Desk.make_way_for(edit self, id: Int) {
+  // No work for a request is lost, and no other job is taken to be crowded.
+  claim every job in old @pool.jobs {
+    is_work_kept(Job { ..job, is_crowded: job.is_crowded or job.id == id }, @pool, @requests)
+  }
+
+  @pool.note_crowded(id)
+  plan(edit @pool, @requests, @readers)
 }
 
 // Takes a helper's result, which is ignored if its job has been dropped.

@@ -20,6 +20,7 @@ type Step =
   | leave(Person)
   | tick
   | launch
+  | crowd(Pick)
   | succeed(Pick)
   | crash(Pick)
 
@@ -150,6 +151,7 @@ fn World.play(edit self, step: Step) {
       @desk.note_time(@now)
     }
     :launch => while @desk.launch() is some(job) { @working.push((job, @text_of(job.page))) }
+    :crowd(pick) => if @working.get(pick) is some((job, _)) { @desk.make_way_for(job.id) }
     :succeed(pick) => if pick < @working.size {
       (job, text) = @working.remove(pick)
       @desk.finish(job.id, :image(Frozen.of(copy text.bytes)))
@@ -273,6 +275,18 @@ test "helpers only work for a request, or for a reader who is present" (
       expect known.is_away == not present.any(person => person.name == known.name)
     }
   }
+}
+
+test "guesses stay out of a crowded job's way for just as long as a request waits on it" {
+  var world = new_world(3, 100)
+  for step in [Step.ask(:ann, :optics, 1), :launch, :crowd(0), :name(:ann, :waves, 1), :launch] {
+    world.play(step)
+  }
+
+  expect world.desk.pool.jobs.map(job => job.is_guess) == [false]
+  world.play(each(:succeed(0), :crash(0), :hang_up(0), :change(:optics, 1)))
+  expect world.desk.pool.jobs.count(job => job.is_guess) == 2
+  world.expect_same_verdicts()
 }
 
 test "an edit takes back an answer that hasn't been collected" {

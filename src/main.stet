@@ -16,6 +16,7 @@ import ./outline { Outline }
 import ./pool { HelperCount }
 import ./runner
 import ./talk
+import ./watch { ProcessList, Processes }
 
 // There's no other way to get a page from the desk, or to announce an edit.
 claim never uses Previews.answer_to except [talk.begin_page]
@@ -74,7 +75,7 @@ fn serve(socket: Path, options: Serve) -> u8 {
 
   helpers = options.helpers else Process.cpu_count()
   state = Desk.new(contents, helpers, options.cache_mib << 20, options.away_after)
-  with Previews = take state, Arrivals = Rounds.new() {
+  with Previews = take state, Arrivals = Rounds.new(), Processes = ProcessList.new() {
     has_listened = listener.serve(
       net.socket_at(socket),
       0,
@@ -86,6 +87,7 @@ fn serve(socket: Path, options: Serve) -> u8 {
         _ = tasks.all(
           () => runner.run_jobs(typesetter),
           runner.watch_departures,
+          watch.watch_helpers,
           arrivals.run_rounds,
           () => follow_outline(outline_file),
         )

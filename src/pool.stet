@@ -8,7 +8,13 @@ pub type HelperCount = Int where it >= 1
 
 // Ids count up, so they also say which of two jobs began first. A job that was launched as a guess
 // stays one, at low priority, even if a reader then asks for its page.
-pub data Job { id: Int, page: Page, is_guess: Bool, is_launched: Bool = false }
+pub data Job {
+  id: Int,
+  page: Page,
+  is_guess: Bool,
+  is_launched: Bool = false,
+  is_crowded: Bool = false,  // Guesses have been seen to keep it from the processors.
+}
 
 // A guess that hasn't been launched has no work to keep, so a request for its page replaces it.
 fn Job.is_worth_keeping(self, requested: [Page], guessed: [Page]) -> Bool {
@@ -127,6 +133,12 @@ pub fn Pool.launch(edit self) -> Job? {
   @jobs[at].is_launched = true
   if @jobs[at].is_guess { @guesses_started += 1 }
   @jobs[at]
+}
+
+pub fn Pool.note_crowded(edit self, id: Int) {
+  for edit job in @jobs {
+    if job.id == id { job.is_crowded = true }
+  }
 }
 
 // Returns none if the job had already been dropped.

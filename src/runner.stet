@@ -5,7 +5,7 @@ import tasks
 import ./desk { Outcome, Previews }
 import ./helper { Helper, Run }
 import ./pool { Job }
-import ./starvation
+import ./watch
 
 // The workers have no limit, so that a new job never waits for a killed helper to be gone.
 pub fn run_jobs(typesetter: Helper) {
@@ -47,47 +47,20 @@ fn render(typesetter: Helper, job: Job) {
   claim before Run.end(_) { Previews.finish(id: job.id) called }
 
   var run = typesetter.start(job.page, job.is_guess)
+  _watched = run.pid.map(pid => watch.begin(job, pid))
   Previews.finish(job.id, read_while_needed(edit run, job))
   run.end()
 }
 
 fn read_while_needed(edit run: Run, job: Job) -> Outcome {
-  pid = run.pid
   image = tasks.cancel_when(
     () => run.read_image(),
     () => {
-      if job.is_guess and pid is some(known) {
-        watch_guess(job, known)
-      } else {
-        _ = wait_for_drop(job, forever)
-      }
+      _ = desk.changed.wait_until(() => not Previews.has_job(job.id))
     },
   ) catch e {
     return :failed(e.reason)
   }
 
   :image(image)
-}
-
-// Returns false if the job is still needed after that time.
-fn wait_for_drop(job: Job, time: Duration) -> Bool {
-  desk.changed.wait_until(time, () => not Previews.has_job(job.id)) or tasks.is_canceled()
-}
-
-// Returns when the job is dropped, or when its low priority is holding up a reader. Only root could
-// raise that priority, so the guess is stopped, and the desk starts the page again as a request.
-fn watch_guess(job: Job, pid: Int) {
-  while desk.changed.wait_until(
-    () => Previews.is_requested(job.page) or not Previews.has_job(job.id)
-  ) {
-    var earlier = starvation.sample(pid), usage = starvation.Usage {}
-    while usage.elapsed < starvation.interval {
-      if wait_for_drop(job, starvation.step) { return }
-      latest = starvation.sample(pid)
-      usage = usage.plus(latest.since(earlier))
-      earlier = latest
-    }
-
-    if usage.is_starved() { return }
-  }
 }

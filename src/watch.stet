@@ -1,0 +1,74 @@
+// Watches the helpers while a request could be held up by a guess: its own, or those of others.
+import tasks
+import ./desk { Previews }
+import ./pool { Job }
+import ./starvation { Progress, Sample, Usage }
+
+pub shared port Processes = ProcessList { add, remove, all }
+
+pub data Process { job: Job, pid: Int }
+
+pub type ProcessList { running: List<Process> = [] }
+
+pub fn ProcessList.new() -> ProcessList { ProcessList {} }
+
+fn ProcessList.add(edit self, process: Process) { @running.push(process) }
+
+fn ProcessList.remove(edit self, id: Int) { @running.retain(process => process.job.id != id) }
+
+fn ProcessList.all(self) -> List<Process> { @running }
+
+// A job's helper is watched for as long as this is kept.
+pub unique type Watched { id: Int } cleanup Processes.remove(id)
+
+pub fn begin(job: Job, pid: Int) -> Watched {
+  Processes.add(Process { job, pid })
+  Watched { id: job.id }
+}
+
+pub fn watch_helpers() {
+  while tasks.may_wait() and desk.changed.wait_until(() => Previews.has_request_and_guess()) {
+    var earlier = look_at_helpers(), progress = Map<Int, Progress>()
+    while tasks.sleep(starvation.step) is :woke and Previews.has_request_and_guess() {
+      latest = look_at_helpers()
+      protect_requests(latest.since(earlier), edit progress)
+      earlier = latest
+    }
+  }
+}
+
+data Look { began: MonotonicTime, samples: Map<Job, Sample> = Map() }
+
+fn look_at_helpers() -> Look {
+  var look = Look { began: Clock.monotonic() }
+  for process in Processes.all() {
+    look.samples[process.job] = starvation.sample(process.pid)
+    if not tasks.yield_now() { break }
+  }
+
+  look
+}
+
+fn Look.since(self, earlier: Look) -> List<(Job, Usage)> {
+  not_yet_begun = Sample { at: earlier.began }
+  @samples.map((job, sample) => (job, sample.since(earlier.samples.get(job) else not_yet_begun)))
+}
+
+// `progress` is by job id, for the jobs that a request is waiting on.
+fn protect_requests(usages: [(Job, Usage)], edit progress: Map<Int, Progress>) {
+  progress.retain((id, _) => Previews.is_requested(id))
+  var rivals_ran = 0s
+  for (job, usage) in usages {
+    if not Previews.is_requested(job.id) { rivals_ran += usage.ran }
+  }
+
+  for (job, usage) in usages {
+    if not Previews.is_requested(job.id) { continue }
+    match progress.get_or_insert(job.id, Progress {}).add(Usage { ..usage, rivals_ran }) {
+      :crowded => Previews.make_way_for(job.id)
+      // Only root could raise a guess's priority, so the desk starts the page again as a request.
+      :starved => if job.is_guess { Previews.finish(job.id, :failed("the helper was starved")) }
+      :fine => {}
+    }
+  }
+}
