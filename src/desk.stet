@@ -123,9 +123,7 @@ spec fn only_guesses_with_merit(helpers: Pool, requests: [Request], everyone: Re
 }
 
 spec fn has_crowded_request(helpers: Pool, requests: [Request]) -> Bool {
-  any job in helpers.jobs {
-    job.is_launched and job.is_crowded and is_awaited(job.page, requests)
-  }
+  any job in helpers.jobs { job.is_crowded and is_awaited(job.page, requests) }
 }
 
 // While a request waits on a job that guesses have crowded, helpers only work for requests.
@@ -208,8 +206,7 @@ fn plan(edit helpers: Pool, requests: [Request], everyone: Readers) {
 
   requested =
     requests.filter_map(request => if request.answer is none { request.page } else { none })
-  is_crowded =
-    helpers.jobs.any(job => job.is_launched and job.is_crowded and requested.has(job.page))
+  is_crowded = helpers.jobs.any(job => job.is_crowded and requested.has(job.page))
   helpers.assign(requested, if is_crowded { [] } else { everyone.pending_guesses() })
   changed.wake_all()
 }

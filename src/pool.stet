@@ -32,6 +32,7 @@ pub type Pool {
   pub readonly guesses_started: Int = 0,
 }
   claim @jobs.size <= @size
+  claim every job in @jobs { job.is_launched or not job.is_crowded }
 
   // An id stands for one job.
   claim every job in @jobs { job.id < @next_id }
@@ -137,7 +138,7 @@ pub fn Pool.launch(edit self) -> Job? {
 
 pub fn Pool.note_crowded(edit self, id: Int) {
   for edit job in @jobs {
-    if job.id == id { job.is_crowded = true }
+    if job.id == id and job.is_launched { job.is_crowded = true }
   }
 }
 

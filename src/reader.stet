@@ -214,6 +214,35 @@ pub fn Reader.guess_again(edit self, contents: Outline, kept: Cache, taken_over:
   named = if @named == @page { none } else { @named }
   likely = likely_pages(none, named, ahead)
   earlier = @guesses
+  @judge_guesses(likely, kept, taken_over)
+  @guesses = likely
+    .filter(page => not kept.has(page) or earlier.any(guess => guess.page == page))
+    .map(page => Guess { page, is_pending: not kept.has(page) })
+  @ahead = ahead
+  @named = named
+  @likely = likely
+  if @corrected.take() is some(page) { @takes_second_looks = page == @page }
+}
+
+fn Reader.judge_guesses(edit self, likely: [Page], kept: Cache, taken_over: Int?) {
+  claim self == Reader { ..old self, verdicts: @verdicts }
+  claim @verdicts == last_eight(
+    old @verdicts + @guesses.filter_map(
+      made => verdict_on(made, @page, likely, kept, taken_over, @is_named_guess_used(@page, kept))
+    )
+  )
+
+  claim if @is_named_guess_used(@page, kept) {
+    @verdicts == last_eight(old @verdicts + [:used(taken_over)])
+  }
+
+  claim if @guesses.all(
+    made => can_serve(made, @page, kept) or (made.page != @page and likely.has(made.page))
+  ) {
+    @unused_count() <= (old self).unused_count()
+  }
+
+  earlier = @guesses
   is_used = earlier.any(guess => guess.page == @page and (guess.is_pending or kept.has(@page)))
   is_excused = is_used and @named == @page
   for at, guess in earlier {
@@ -223,20 +252,26 @@ pub fn Reader.guess_again(edit self, contents: Outline, kept: Cache, taken_over:
       )
     )
 
+    invariant if is_excused {
+      is_judged = earlier[..at].any(made => made.page == @page)
+      @verdicts
+        == if is_judged { last_eight(old @verdicts + [:used(taken_over)]) } else { old @verdicts }
+    }
+
+    invariant if earlier.all(made => if made.page == @page {
+      is_used
+    } else {
+      likely.has(made.page)
+    }) {
+      @unused_count() <= (old self).unused_count()
+    }
+
     if guess.page == @page {
       @judge(if is_used { :used(taken_over) } else { :unused(none) })
     } else if not likely.has(guess.page) and not is_excused {
       @judge(:unused(kept.stamp_of(guess.page)))
     }
   }
-
-  @guesses = likely
-    .filter(page => not kept.has(page) or earlier.any(guess => guess.page == page))
-    .map(page => Guess { page, is_pending: not kept.has(page) })
-  @ahead = ahead
-  @named = named
-  @likely = likely
-  if @corrected.take() is some(page) { @takes_second_looks = page == @page }
 }
 
 // A page stays named through every request but the one for it.

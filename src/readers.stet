@@ -35,6 +35,7 @@ pub fn Readers.note_request(
     Reader.new(name, page)
   }
 
+  prove @all == (old @all).filter(known => known.name != name)
   asker.stay_until(away_at)
   asker.turn_to(page, contents)
   asker.note_return(kept)
