@@ -387,7 +387,7 @@ fn Desk.has_request_and_guess(self) -> Bool {
 
 // Drops the guesses that nobody is waiting for, until nobody waits for this job. They stay pending.
 fn Desk.make_way_for(edit self, id: Int) {
-  // No work for a request is lost, and no other job is taken to be crowded.
+  // Each job that a request waits on is kept, and only this one gains the mark.
   claim every job in old @pool.jobs {
     is_work_kept(Job { ..job, is_crowded: job.is_crowded or job.id == id }, @pool, @requests)
   }

@@ -106,6 +106,7 @@ pub fn Inbox.untaken_bytes(self) -> Size { @input.size }
 
 pub fn Inbox.take_command(edit self) -> Command? {
   claim if result is none | some(:bad) { @is_caught_up() }
+  claim 0 <= (old @input).size - @input.size <= 1026
   claim @announced == old @announced + Previews.announce_edit.calls.map(call => call.args.edited)
   claim if result is some(:edited(page)) { @announced == old @announced + [page] }
 

@@ -34,7 +34,9 @@ pub type Link {
     if queued.command is :edited(page) { @inbox.announced.has(page) }
   }
 
+  // No line counts for more than the longest, so a full queue has over 250 requests.
   claim @queued_bytes == @queue.items().sum(queued => queued.line_size)
+  claim every queued in @queue { queued.line_size <= 1026 }
 
   claim every pub method except [read_to_end] {
     if succeeds and old @is_caught_up() { @is_caught_up() }
