@@ -3,7 +3,7 @@ import io
 
 // The time between looks, which is short since a thread's record ends with it.
 pub const step = 50ms
-const interval = 250ms
+pub const interval = 250ms
 const brief_wait = 2ms   // One of these looks can cause a shorter wait, even on an idle machine.
 const max_delay = 300ms  // With the time that they take to go, guesses add under a second.
 const tick = 10ms        // The unit of the times in a stat file.

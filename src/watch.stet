@@ -29,7 +29,7 @@ pub fn begin(job: Job, pid: Int) -> Watched {
 pub fn watch_helpers() {
   while tasks.may_wait() and desk.changed.wait_until(() => Previews.has_request_and_guess()) {
     var earlier = look_at_helpers(), progress = Map<Int, Progress>()
-    while tasks.sleep(starvation.step) is :woke and Previews.has_request_and_guess() {
+    while tasks.sleep(earlier.pause()) is :woke and Previews.has_request_and_guess() {
       latest = look_at_helpers()
       protect_requests(latest.since(earlier), edit progress)
       earlier = latest
@@ -47,6 +47,11 @@ fn look_at_helpers() -> Look {
   }
 
   look
+}
+
+// With hundreds of helpers, looking at every step would take much of a processor from them.
+fn Look.pause(self) -> Duration {
+  ((Clock.monotonic() - @began) * 5).clamp(starvation.step, starvation.interval)
 }
 
 fn Look.since(self, earlier: Look) -> List<(Job, Usage)> {
