@@ -85,9 +85,9 @@
   under a quarter of one. That covers all that it started, even orphans, and needs a kernel with
   `children` in /proc/PID/task/TID. Without `schedstat` there, waits are only roughly known.
 - Guesses compete with a request's helper once it has waited 300 ms for processors and they've had
-  that much, or as soon as they're all that starves it. That's so whether or not it was a guess. Then
-  all the guesses that nobody waits for are killed, even any that were asleep, and none begins until
-  that helper ends or nobody waits for it. The report counts the lost starts as wasted.
+  that much, or as soon as they're all that starves it. That's so whether or not it was a guess.
+  Then all the guesses that nobody waits for are killed, even any that were asleep, and none begins
+  until that helper ends or nobody waits for it. The report counts the lost starts as wasted.
 - A guess that's taken over counts as used from the time of the request. If that helper then fails,
   runs out of time or is starved, the verdict turns to unused, in its place among the last eight.
   That goes for each reader who got a used verdict by taking it over, even from a guess on paper or

@@ -145,8 +145,8 @@ partway, and nothing else happens meanwhile: 20,000 edits with 1,000 readers too
 connection, or its sending side, never loses an edit or a leave that was sent whole.
 
 **An edit that reaches the daemon before a request does is announced before that page is sent,**
-wherever it is in its batch, and even if its connection hasn't been accepted yet. These are the gaps,
-in which an edit has reached the daemon and an old page can still go out:
+wherever it is in its batch, and even if its connection hasn't been accepted yet. These are the
+gaps, in which an edit has reached the daemon and an old page can still go out:
 - The edit came after the request, and the reply begins before the daemon next looks at its sockets.
 - The edit is behind **256 KiB of unanswered requests** on its own connection, and waits until it's
   nearer or that connection closes. That's more than a socket holds by default, so it's more than
@@ -163,6 +163,30 @@ lost if it arrives just as the daemon ends its connection. It's safe to send one
 A line that isn't a request gets `error bad request` in its turn and ends the connection, and
 nothing after it counts. A line without its newline is no request.
 
+## What to avoid
+
+**In a helper:**
+- **A lock that helpers share,** as in `flock lock ./typeset`. A request then waits behind guesses
+  that hold it, and on a busy machine that can last until they time out. Give each run its own
+  files.
+- **A process that's left running,** such as the `tee` in `exec 2> >(tee -a log >&2)`. The page
+  fails with `the helper's output was cut off`, even if all of it was printed. Wait for all that you
+  start.
+- **`setsid`, and other sessions.** Where the kernel has autogroups on, niceness only counts within
+  a session. So guesses take an equal share from programs in other sessions, and a helper that
+  starts its own session slows requests too, until the daemon sees that and guesses give way.
+- **Very many threads.** Together they can get over a quarter of a processor on a busy machine, so a
+  guess that's taken over isn't seen to be starved. With 32 threads, a page of 2.4 s took 22 s.
+- **`sudo` and other set-id programs.** Helpers run with `NoNewPrivs` set, so those gain no rights.
+
+**In an editor:**
+- **Edits that come faster than a page renders.** Each one starts the affected pages again, so a
+  request for one of them waits until the edits pause, whatever `--timeout` is. Don't send an edit
+  for each keystroke.
+- **Replies that are never read.** They fill the socket, and later edits then queue behind them.
+  Once 256 KiB are queued, further edits are ignored, and old pages are sent, until the editor is
+  cut off a minute after its socket filled. Read each `ok 0`, or close after sending.
+
 ## What's proved
 
 These rules hold for any order of events. They're proved of the daemon's own records: its requests,
@@ -178,9 +202,9 @@ a page.
 **Each edit that's read is announced once,** in order, however the viewer's bytes are split, unless
 it follows a bad line. A connection announces the edits that it has read before it waits for its
 viewer or for a page. Once it has begun, it goes on through all that its socket holds, and no other
-task runs meanwhile. Both hold unless it counts 256 KiB of queued requests and hasn't seen the viewer
-close. If a reply fails, it reads on until the viewer closes or goes silent. How soon it begins isn't
-proved, and a shutdown can leave edits unannounced. So wait for `ok 0`.
+task runs meanwhile. Both hold unless it counts 256 KiB of queued requests and hasn't seen the
+viewer close. If a reply fails, it reads on until the viewer closes or goes silent. How soon it
+begins isn't proved, and a shutdown can leave edits unannounced. So wait for `ok 0`.
 
 **Requests come first.** From its turn on its connection, a request only waits without a helper if
 every helper is working on a page that's been asked for. No job is begun ahead of an older request.
@@ -201,9 +225,9 @@ passed over their last one. A page is never more than one of a reader's guesses.
 while a guess is waiting, unless its reader is away, guessing has stopped for them, or guesses are
 giving way.
 
-**Guesses give way** from when the daemon notes that they crowd a job, for as long as a request waits
-on that job. Meanwhile every job is for a request. Giving way loses no work for a request, and changes
-nobody's verdicts or guesses.
+**Guesses give way** from when the daemon notes that they crowd a job, for as long as a request
+waits on that job. Meanwhile every job is for a request. Giving way loses no work for a request, and
+changes nobody's verdicts or guesses.
 
 **A named page is likely** until its reader asks for it, names another or is forgotten. A `next`
 makes a guess of it, unless it's cached or was already likely, and makes no other guess. It changes

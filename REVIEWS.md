@@ -1,5 +1,8 @@
 # Reviews
 
+Bugs 1 to 4 below have been fixed, and so has the case of glancing back. README.md warns of the
+other cases that a helper or an editor can still meet.
+
 ## 2027-01-07, of f10e285
 
 ### Bugs
