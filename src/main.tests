@@ -1636,6 +1636,7 @@ test "a guess that's taken over keeps its work, unless it has to wait for a proc
   burst_ms: Burst,
   seed: u8,
 ) {
+  set_time_limit(120s)
   with_long_chapter_and("--helpers 1", () => {
     (longest_rest, is_busy) = (each(0, 8 * burst_ms), each(false, true))
     var rng = random.new(seed)
@@ -1662,6 +1663,7 @@ test "other guesses give way just if they compete with a request, and are finish
   helpers: OneToFour,
   is_taken_over: Bool,
 ) {
+  set_time_limit(120s)
   with_long_chapter_and("--helpers {helpers}", () => {
     for number in 1..=4 {
       _ = read_pages("ann", [number])
