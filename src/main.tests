@@ -4,6 +4,10 @@ import net
 import random
 import tasks
 import ./machine { Computer, Typesetter }
+import ./scenes/support/protocol {
+  connect, expect_reply, expect_to_receive, fetch_report, receive, receive_arrived, receive_reply,
+  send,
+}
 import server/scenarios {
   CommandResult, HostProcess, becomes_true, main_host, run_command, start_command, wait, write_file,
 }
@@ -27,7 +31,7 @@ fn with_book(scene: fn()) {
   scenarios.run(main, autostart: false, files: [("outline.txt", sample_outline)], () => {
     for number in 1..=30 { set_page("optics", number, "optics {number}") }
     for number in 1..=20 { set_page("waves", number, "waves {number}") }
-    scene()
+    main_host().run_function(scene)
   })
 }
 
@@ -38,25 +42,6 @@ fn with_daemon(flags: Str, scene: fn()) {
     scene()
   })
 }
-
-// Sends the lines on a new connection, and returns what has arrived when that's `size` bytes or the
-// daemon has hung up.
-fn exchange(lines: Str, size: Int) -> Text {
-  main_host()
-    .run_function(
-      () => {
-        connection = net.connect_at("book.sock")
-        connection.add(lines)
-        var received = List<u8>()
-        while received.size < size and connection.next() is some(bytes) { received.extend(bytes) }
-        received.utf8_lossy()
-      } catch e {
-        panic("the connection failed: {e}")
-      }
-    )
-}
-
-fn expect_reply(lines: Str, reply: Str) { expect exchange(lines, reply.size) == reply }
 
 test "pages are sent in the order that they were asked for" {
   with_daemon("", () => {
@@ -80,7 +65,7 @@ test "a bad line closes the connection, and starts no helper" {
       "leave ann bo",
       "x".repeat(2000),
     )
-    expect exchange("{line}\npage ann optics 1\n", 100) == "error bad request\n"
+    expect receive(connect("{line}\npage ann optics 1\n"), 100) == "error bad request\n"
     expect not Exec.calls.any(call => call[0] == "typeset")
   })
 }
@@ -88,7 +73,7 @@ test "a bad line closes the connection, and starts no helper" {
 test "a line that's never finished closes the connection" {
   with_daemon("", () => {
     began = Clock.monotonic()
-    expect exchange("page ann opticu", 100) == ""
+    expect receive(connect("page ann opticu"), 100) == ""
     expect Clock.monotonic() - began < 70s
   })
 }
@@ -171,7 +156,7 @@ test "readers who ask for a page together share one rendering" {
 
 test "a viewer that hangs up gives its helper to the next in line" {
   with_daemon("--helpers 1", () => {
-    _ = exchange("page ann optics 1\n", 0)
+    Net.close(connect("page ann optics 1\n"))
     expect seconds_for("bo", 2) == 4
   })
 }
@@ -311,7 +296,7 @@ test "a request for a guessed page that no helper has begun runs at full priorit
     // Page 1 is kept, so page 2 is guessed and then asked for with no pause between.
     expect_reply("page ann optics 1\npage ann optics 2\n", "ok 8\noptics 1ok 8\noptics 2")
     expect pages_started() == "1 2? 2 3?"
-    expect exchange("report\nbye\n", 1000).contains("guesses started: 2\n")
+    expect fetch_report().contains("guesses started: 2\n")
   })
 }
 
@@ -348,7 +333,7 @@ test "guessing stops for a reader who jumps about, but not for others, and start
   with_daemon("--helpers 2", () => {
     _ = read_pages("ann", [1, 22, 7, 28, 14, 3, 24, 9])
     expect pages_started() == "1 2? 22 23? 7 8? 28 29? 14 15? 3 24 9"
-    expect exchange("report\nbye\n", 1000).contains("0 of the last 7 guesses, guessing stopped\n")
+    expect fetch_report().contains("0 of the last 7 guesses, guessing stopped\n")
     expect read_pages("bo", [4, 5]) == [4, 0]
 
     expect read_pages("ann", [16, 17, 18, 19, 20, 21]) == [4, 4, 4, 4, 4, 0]
@@ -359,7 +344,7 @@ test "guessing stops for a reader whose guesses are right, but are gone before t
   with_daemon("--helpers 4 --cache-mib 0", () => {
     expect read_pages("ann", [1, 2, 3, 4, 5, 6, 7]) == List.filled(7, 4)
     expect pages_started().ends_with("? 6 7")
-    report = exchange("report\nbye\n", 1000)
+    report = fetch_report()
     expect report.contains("paid off: 0 (0%)") and report.contains(", guessing stopped\n")
   })
 }
@@ -379,7 +364,7 @@ test "a reader going forward needs room for five pages, and each further reader 
       }
     }
 
-    expect exchange("report\nbye\n", 1000).contains("wasted: 0 ") == (room == needed)
+    expect fetch_report().contains("wasted: 0 ") == (room == needed)
   })
 }
 
@@ -410,7 +395,7 @@ test "a reader who corrects needs room for six pages, and each further reader fo
       }
     }
 
-    expect exchange("report\nbye\n", 1000).contains("wasted: 0 ") == (room == needed)
+    expect fetch_report().contains("wasted: 0 ") == (room == needed)
   })
 }
 
@@ -422,7 +407,7 @@ fn with_long_chapter_and(flags: Str, scene: fn()) {
     write_file("outline.txt", "optics 200\n")
     for number in 31..=200 { set_page("optics", number, "optics {number}") }
     _ = start_daemon(flags)
-    main_host().run_function(scene)
+    scene()
   })
 }
 
@@ -448,12 +433,12 @@ fn take_over_page_2(time: Duration, code: Int) -> net.Conn {
 
 // What the report says of a reader who is going forward.
 fn record_of(reader: Str) -> Text {
-  lines = receive_reply(connect("report\n")).lines().map(line => "{line}")
+  lines = fetch_report().lines().map(line => "{line}")
   lines.filter_map(line => line.strip_prefix("reader {reader}: forward, ")).join("\n")
 }
 
 fn expect_guess_counts(open: Str, spoiled: Str, wasted: Str) {
-  expect receive_reply(connect("report\n")).contains("  {open}\n  {spoiled}\n  {wasted}\n")
+  expect fetch_report().contains("  {open}\n  {spoiled}\n  {wasted}\n")
 }
 
 test "a guess that's taken over counts as used, unless it then fails or runs out of time" {
@@ -569,11 +554,11 @@ test "a reader who glances back after every fifth page only waits for the first"
       numbers: List<Int> = if page % 5 == 0 { [page, page - 1, page] } else { [page] }
       for number in numbers {
         expect read_pages("ann", [number]) == [if number == 1 { 4 } else { 0 }]
-        expect not receive_reply(connect("report\n")).contains("guessing stopped")
+        expect not fetch_report().contains("guessing stopped")
       }
     }
 
-    expect receive_reply(connect("report\n")).contains("started: 42\n  paid off: 39 (93%)\n")
+    expect fetch_report().contains("started: 42\n  paid off: 39 (93%)\n")
     expect record_of("ann") == "used 5 of the last 8 guesses"
   })
 }
@@ -624,7 +609,7 @@ test "a guess is killed once all its readers have left, and goes on for them on 
     expect_guess_counts("still open: 0 (0%)", "spoiled by edits: 0 (0%)", "wasted: 1 (100%)")
 
     leave("cy")
-    expect not receive_reply(connect("report\n")).contains("reader cy")
+    expect not fetch_report().contains("reader cy")
     expect begun_by_edit(2) == ""
     expect read_pages("ann", [2]) == [4]
     expect pages_started() == "1 2? 2 3?"
@@ -731,8 +716,6 @@ test "the time until a reader is away has to be positive, and can be huge" {
   })
 }
 
-fn expect_report(report: Str) { expect_reply("report\n", "ok {report.size + 1}\n{report}\n") }
-
 test "the report says where pages came from, and what became of the guesses" {
   with_daemon("--helpers 1", () => {
     expect read_pages("bo", [1, 2]) == [4, 0]
@@ -742,7 +725,7 @@ test "the report says where pages came from, and what became of the guesses" {
     announce("optics", 6)
     expect read_pages("ann", [3, 2]) == [0, 0]
 
-    expect_report("""
+    expect fetch_report() == """
       pages sent: 6
         guessed in time: 2 (33%)
         guess was under way: 1 (17%)
@@ -755,7 +738,8 @@ test "the report says where pages came from, and what became of the guesses" {
         wasted: 0 (0%)
       reader ann: backward, used 0 of the last 0 guesses
       reader bo: forward, used 3 of the last 3 guesses
-      """)
+
+      """
   })
 }
 
@@ -775,7 +759,7 @@ test "an edit earlier in the chapter has every guess made again, and gives no ve
     expect record_of("ann") == "used 3 of the last 3 guesses"
     expect seconds_for("ann", 5, "new 5") == 0
     wait(10s)
-    expect_report("""
+    expect fetch_report() == """
       pages sent: 5
         guessed in time: 4 (80%)
         guess was under way: 0 (0%)
@@ -787,7 +771,8 @@ test "an edit earlier in the chapter has every guess made again, and gives no ve
         spoiled by edits: 3 (30%)
         wasted: 0 (0%)
       reader ann: forward, used 4 of the last 4 guesses
-      """)
+
+      """
   })
 }
 
@@ -927,7 +912,7 @@ test "a named page is guessed at once, and counts as a guess in the report" {
     _ = read_pages("ann", [7])
     expect begun_by_next(31) == "31?"
     expect read_pages("ann", [31]) == [0]
-    expect_report("""
+    expect fetch_report() == """
       pages sent: 2
         guessed in time: 1 (50%)
         guess was under way: 0 (0%)
@@ -939,7 +924,8 @@ test "a named page is guessed at once, and counts as a guess in the report" {
         spoiled by edits: 0 (0%)
         wasted: 0 (0%)
       reader ann: forward, used 1 of the last 1 guesses
-      """)
+
+      """
   })
 }
 
@@ -951,7 +937,7 @@ test "a reader who works through a list only waits for the first page" {
       expect read_pages("ann", [number]) == [0]
     }
 
-    report = receive_reply(connect("report\n"))
+    report = fetch_report()
     expect report.contains("guessed in time: 8 (89%)\n")
       and report.contains("guesses started: 17\n")
     expect record_of("ann") == "used 8 of the last 8 guesses"
@@ -1015,7 +1001,7 @@ test "a next for an unknown reader does nothing, and nor does one that's refused
   with_long_chapter(() => {
     expect_reply("next cy optics 5\nnext cy heat 5\n", "ok 0\nerror no such chapter\n")
     wait(10s)
-    expect pages_started() == "" and not receive_reply(connect("report\n")).contains("reader")
+    expect pages_started() == "" and not fetch_report().contains("reader")
     _ = read_pages("ann", [7])
     expect run_command("-s book.sock next ann optics 31") == CommandResult {}
     expect_reply(
@@ -1122,7 +1108,7 @@ test "a replaced page's helper goes on for another reader who has named it or is
 
 test "a report before any request has no percentages" {
   with_daemon("", () => {
-    report = exchange("report\nbye\n", 1000)
+    report = fetch_report()
     expect report.contains("guesses started: 0\n  paid off: 0\n") and not report.contains("%")
   })
 }
@@ -1170,7 +1156,7 @@ test "whenever an edit comes, nobody who is waiting or asks later is sent the ol
         return ("", acknowledged)
       }
 
-      (exchange("page reader-{i} optics {i}\n", 13), Clock.monotonic())
+      (receive(connect("page reader-{i} optics {i}\n"), 13), Clock.monotonic())
     }))
 
     // An old page is only allowed if it was already on its way, which takes moments at most.
@@ -1199,28 +1185,8 @@ fn with_kept_page(scene: fn()) {
     save("old")
     set_page("waves", 20, huge_page())
     expect seconds_for("bo", 24, "old") == 4
-    main_host().run_function(scene)
+    scene()
   })
-}
-
-fn send(viewer: net.Conn, lines: Str) { expect Net.write(viewer, lines) is :sent }
-
-// Sends the lines on a new connection, which stays open.
-fn connect(lines: Str) -> net.Conn {
-  viewer = net.connect_at("book.sock") catch e { panic("the connection failed: {e}") }
-  send(viewer, lines)
-  viewer
-}
-
-// Reads `size` bytes, or fewer if the daemon hangs up first.
-fn receive(viewer: net.Conn, size: Int) -> Text {
-  var received = List<u8>()
-  while received.size < size and Net.read(viewer, edit received, size - received.size) is :ok(_) {}
-  received.utf8_lossy()
-}
-
-fn expect_to_receive(viewer: net.Conn, replies: Str) {
-  expect receive(viewer, replies.size) == replies
 }
 
 fn expect_kept_page_soon(text: Str) {
@@ -1372,19 +1338,6 @@ fn Viewer.play(edit self, move: Move) {
   }
 }
 
-// Returns the next reply's body, or its error line.
-fn receive_reply(viewer: net.Conn) -> Text {
-  var header = ""
-  loop {
-    byte = receive(viewer, 1)
-    if byte is "" | "\n" { break }
-    header.add(byte)
-  }
-
-  size = header.strip_prefix("ok ")?.to_int() else return header
-  receive(viewer, size)
-}
-
 test "an edit takes effect once, unless it follows a bad line, whatever else its viewer does" (
   before: Moves,
   after: Moves,
@@ -1430,7 +1383,7 @@ test "a viewer that stops reading is cut off, and an edit far back still takes e
     viewer = connect(many("page ann waves 20") + "edit optics 1\n")
     wait(70s)
     expect_kept_page_soon("new")
-    expect receive(viewer, huge_size).size < huge_size
+    expect receive(viewer, huge_size, is_cut_off: true).size < huge_size
   })
 }
 
@@ -1468,9 +1421,8 @@ fn expect_only_begun_replies_are_old(reply_size: Int, is_own_edit: Bool) {
     if is_own_edit { send(viewer, "edit waves 1\n") } else { announce("waves", 1) }
     wait(1s)
 
-    var arrived = List<u8>()
-    while Net.read_some(viewer, edit arrived, large_size) is :ok(n) and n > 0 {}
-    replies = arrived.utf8_lossy() + receive(viewer, count * reply_size - arrived.size)
+    arrived = receive_arrived(viewer)
+    replies = arrived + receive(viewer, count * reply_size - arrived.size)
     begun = arrived.size.ceil_div(reply_size)
     texts = replies.split('\n').list()[1..=count].map(body => body.first_bytes(1)).join("")
     expect texts == "o".repeat(begun) + "n".repeat(count - begun)
@@ -1520,26 +1472,24 @@ test "an edit takes effect unless its write fails, however late the daemon cuts 
 test "a daemon that's stopping sends no page, since it no longer hears of every edit" {
   with_book(() => {
     daemon = start_daemon("")
-    main_host().run_function(() => {
-      (viewer, editor) = (connect("page ann optics 10\n"), connect(""))
-      wait(2s)
-      daemon.signal(:term)
-      wait(100ms)
-      save("new")
-      is_restarted = each(true, false)
-      if is_restarted {
-        _ = start_daemon("")
-        expect_to_receive(connect("edit optics 1\n"), "ok 0\n")
-      } else {
-        // The listener may have let go of this connection, or do so after one request.
-        for line in ["edit waves 1\n", "edit optics 1\n"] {
-          _ = Net.write(editor, line)
-          wait(100ms)
-        }
+    (viewer, editor) = (connect("page ann optics 10\n"), connect(""))
+    wait(2s)
+    daemon.signal(:term)
+    wait(100ms)
+    save("new")
+    is_restarted = each(true, false)
+    if is_restarted {
+      _ = start_daemon("")
+      expect_to_receive(connect("edit optics 1\n"), "ok 0\n")
+    } else {
+      // The listener may have let go of this connection, or do so after one request.
+      for line in ["edit waves 1\n", "edit optics 1\n"] {
+        _ = Net.write(editor, line)
+        wait(100ms)
       }
+    }
 
-      expect receive(viewer, 100) == "error the daemon is shutting down\n"
-    })
+    expect receive(viewer, 100) == "error the daemon is shutting down\n"
   })
 }
 
@@ -1616,9 +1566,7 @@ test "viewers who read, edit and give up at the same time all get their pages, a
 ) with Manuscript = Versions {} {
   with_daemon(if has_two_helpers { "--helpers 2" } else { "--helpers 1" }, () => {
     for number in 1..5 { set_page("optics", number, "{number} v0") }
-    main_host().run_function(() => {
-      _ = tasks.map_index(3, i => take_turns("reader-{i}", viewers[i]))
-    })
+    _ = tasks.map_index(3, i => take_turns("reader-{i}", viewers[i]))
   })
 }
 
