@@ -102,7 +102,7 @@ fn print_reply(socket: Path, request: Str) -> u8 {
   0
 }
 
-fn main() -> u8 {
+pub fn main() -> u8 {
   options = cli.read<Options>("previews") catch e { return cli.report(e) }
   socket = options.socket.path()
   match options.command {

@@ -3,45 +3,24 @@ import exec { Script }
 import net
 import random
 import tasks
-import ./machine { Computer, Typesetter }
+import server/scenarios { CommandResult, run_command, wait, write_file }
+import ./scenes/support/machine { Computer, Typesetter }
 import ./scenes/support/protocol {
   connect, expect_reply, expect_to_receive, fetch_report, receive, receive_arrived, receive_reply,
   send,
 }
-import server/scenarios {
-  CommandResult, HostProcess, becomes_true, main_host, run_command, start_command, wait, write_file,
+import ./scenes/support/setup {
+  start_daemon, with_book, with_daemon, with_kept_page, with_long_chapter, with_long_chapter_and,
+}
+import ./scenes/support/steps {
+  announce, begin_waiting, begun_by_edit, begun_by_next, expect_guess_counts, expect_kept_page_soon,
+  leave, many, read_pages, record_of, seconds_for, take_over_page_2,
+}
+import ./scenes/support/typesetter {
+  huge_page, huge_size, kills, pages_started, save, set_next_run, set_page,
 }
 
 with scenarios
-
-const sample_outline = "optics 30 figures 5 12 20 26\nwaves 20\n"
-
-// Makes the helper print `image` for a page, after four seconds.
-fn set_page(chapter: Str, number: Int, image: Str) {
-  Exec.register("typeset", Script { steps: [:sleep(4s), :stdout(image)] }, [chapter, "{number}"])
-}
-
-fn start_daemon(flags: Str) -> HostProcess {
-  daemon = start_command("-s book.sock serve --outline outline.txt --helper typeset {flags}")
-  expect becomes_true(1s, () => daemon.stdout() == "listening on book.sock\n")
-  daemon
-}
-
-fn with_book(scene: fn()) {
-  scenarios.run(main, autostart: false, files: [("outline.txt", sample_outline)], () => {
-    for number in 1..=30 { set_page("optics", number, "optics {number}") }
-    for number in 1..=20 { set_page("waves", number, "waves {number}") }
-    main_host().run_function(scene)
-  })
-}
-
-// Starts the daemon, and runs `scene` against it.
-fn with_daemon(flags: Str, scene: fn()) {
-  with_book(() => {
-    _ = start_daemon(flags)
-    scene()
-  })
-}
 
 test "pages are sent in the order that they were asked for" {
   with_daemon("", () => {
@@ -94,25 +73,6 @@ test "a helper that fails, hangs or prints nothing gives an error, and never par
   })
 }
 
-// How long a reader waits for a page of "optics", to the nearest second.
-fn seconds_for(reader: Str, number: Int, image: Str = "") -> Int {
-  began = Clock.monotonic()
-  expected = if image.is_empty() { "optics {number}" } else { "{image}" }
-  expect_reply("page {reader} optics {number}\n", "ok {expected.size}\n{expected}")
-  (Clock.monotonic() - began + 500ms).seconds()
-}
-
-// The pages that a helper has been started for, in order, with a ? after those at low priority.
-fn pages_started() -> Text {
-  var pages = List<Text>()
-  for at, call in Exec.calls {
-    mark = if Exec.start_settings[at].priority == 19 { "?" } else { "" }
-    if call[0] == "typeset" { pages.push("{call[2]}{mark}") }
-  }
-
-  pages.join(" ")
-}
-
 test "requests take turns at the helpers, in the order that they came" {
   with_daemon("--helpers 2", () => {
     waits = tasks.map_index(5, i => {
@@ -160,8 +120,6 @@ test "a viewer that hangs up gives its helper to the next in line" {
     expect seconds_for("bo", 2) == 4
   })
 }
-
-fn announce(chapter: Str, number: Int) { expect_reply("edit {chapter} {number}\n", "ok 0\n") }
 
 test "an edit drops its page and the rest of its chapter, and no other page" {
   with_daemon("--helpers 1", () => {
@@ -239,15 +197,6 @@ test "the daemon doesn't start with a broken outline or a missing helper" {
     expect broken.exit_code == 2 and broken.stderr.contains(`"bad": line 1: expected NAME PAGES`)
     missing = run_command("-s book.sock serve --outline good --helper typeset")
     expect missing.exit_code == 2 and missing.stderr.contains("can't run the helper")
-  })
-}
-
-// Spends ten seconds on each page, and returns how long each one took to arrive.
-fn read_pages(reader: Str, numbers: [Int]) -> List<Int> {
-  numbers.map(number => {
-    waited = seconds_for(reader, number)
-    wait(10s)
-    waited
   })
 }
 
@@ -397,48 +346,6 @@ test "a reader who corrects needs room for six pages, and each further reader fo
 
     expect fetch_report().contains("wasted: 0 ") == (room == needed)
   })
-}
-
-// Runs `scene` against four helpers, and one chapter that has no figures.
-fn with_long_chapter(scene: fn()) { with_long_chapter_and("--helpers 4 --timeout 1m", scene) }
-
-fn with_long_chapter_and(flags: Str, scene: fn()) {
-  with_book(() => {
-    write_file("outline.txt", "optics 200\n")
-    for number in 31..=200 { set_page("optics", number, "optics {number}") }
-    _ = start_daemon(flags)
-    scene()
-  })
-}
-
-// Makes the next helper for a page take that long, and then exit with that code.
-fn set_next_run(number: Int, time: Duration, code: Int) {
-  script = Script { steps: [:sleep(time), :stdout("optics {number}")], code }
-  Exec.register_once("typeset", script, ["optics", "{number}"])
-}
-
-// Returns the connection that's waiting for the page, a second after asking.
-fn begin_waiting(reader: Str, number: Int) -> net.Conn {
-  viewer = connect("page {reader} optics {number}\n")
-  wait(1s)
-  viewer
-}
-
-// Ann fetches page 1, and asks for page 2 while its guess is running.
-fn take_over_page_2(time: Duration, code: Int) -> net.Conn {
-  set_next_run(2, time, code)
-  expect seconds_for("ann", 1) == 4
-  begin_waiting("ann", 2)
-}
-
-// What the report says of a reader who is going forward.
-fn record_of(reader: Str) -> Text {
-  lines = fetch_report().lines().map(line => "{line}")
-  lines.filter_map(line => line.strip_prefix("reader {reader}: forward, ")).join("\n")
-}
-
-fn expect_guess_counts(open: Str, spoiled: Str, wasted: Str) {
-  expect fetch_report().contains("  {open}\n  {spoiled}\n  {wasted}\n")
 }
 
 test "a guess that's taken over counts as used, unless it then fails or runs out of time" {
@@ -591,10 +498,6 @@ test "a guess that was killed stays unused, though its page is cached later" {
   })
 }
 
-fn leave(reader: Str) { expect_reply("leave {reader}\n", "ok 0\n") }
-
-fn kills() -> Int { Exec.signals.count(signal => signal is :kill) }
-
 test "a guess is killed once all its readers have left, and goes on for them on paper" {
   with_long_chapter(() => {
     set_next_run(2, 1h, code: 0)
@@ -643,15 +546,6 @@ test "a leave takes its turn on its connection" {
     expect_to_receive(viewer, "ok 0\n")
     expect record_of("ann") == "used 0 of the last 1 guesses, away"
   })
-}
-
-// Either 3,000 of a request, or more bytes of it than the daemon reads ahead.
-fn many(request: Str) -> Text {
-  if each(false, true) {
-    "{request.pad_end(1023)}\n".repeat(280)
-  } else {
-    "{request}\n".repeat(3000)
-  }
 }
 
 test "a leave counts though its viewer closes without waiting for any reply" {
@@ -741,14 +635,6 @@ test "the report says where pages came from, and what became of the guesses" {
 
       """
   })
-}
-
-// Announces an edit, and returns the pages that are begun in the next `time`.
-fn begun_by_edit(number: Int, time: Duration = 10s) -> Text {
-  earlier = pages_started()
-  announce("optics", number)
-  wait(time)
-  pages_started()[earlier.size..].trim()
 }
 
 test "an edit earlier in the chapter has every guess made again, and gives no verdict" {
@@ -897,14 +783,6 @@ test "a reader who corrects every page only waits for the first, whether or not 
       if looks_again { expect seconds_for("ann", number, "new") == 0 }
     }
   })
-}
-
-// Names ann's next page, and returns the pages that are begun in the next `time`.
-fn begun_by_next(number: Int, time: Duration = 10s) -> Text {
-  earlier = pages_started()
-  expect_reply("next ann optics {number}\n", "ok 0\n")
-  wait(time)
-  pages_started()[earlier.size..].trim()
 }
 
 test "a named page is guessed at once, and counts as a guess in the report" {
@@ -1167,31 +1045,6 @@ test "whenever an edit comes, nobody who is waiting or asks later is sent the ol
       }
     }
   })
-}
-
-// Changes the text of every page. A helper that has already started still prints the earlier text.
-fn save(text: Str) {
-  for number in 1..=30 { set_page("optics", number, text) }
-  for number in 1..20 { set_page("waves", number, text) }
-}
-
-const huge_size = 5_000_000
-
-fn huge_page() -> Text { "x".repeat(huge_size) }
-
-// Runs `scene` once bo has fetched optics 24, whose text is "old". Waves 20 is huge.
-fn with_kept_page(scene: fn()) {
-  with_daemon("--helpers 4", () => {
-    save("old")
-    set_page("waves", 20, huge_page())
-    expect seconds_for("bo", 24, "old") == 4
-    scene()
-  })
-}
-
-fn expect_kept_page_soon(text: Str) {
-  wait(500ms)
-  _ = seconds_for("bo", 24, text)
 }
 
 test "edits that are sent together all take effect, though their replies are never read" {
