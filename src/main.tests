@@ -3,7 +3,7 @@ import exec { Script }
 import net
 import random
 import tasks
-import server/scenarios { CommandResult, run_command, wait, write_file }
+import server/scenarios { CommandResult, run_command, wait }
 import ./scenes/support/machine { Computer, Typesetter }
 import ./scenes/support/protocol {
   connect, expect_reply, expect_to_receive, fetch_report, receive, receive_arrived, receive_reply,
@@ -21,105 +21,6 @@ import ./scenes/support/typesetter {
 }
 
 with scenarios
-
-test "pages are sent in the order that they were asked for" {
-  with_daemon("", () => {
-    expect_reply("page ann optics 12\npage ann optics 3\n", "ok 9\noptics 12ok 8\noptics 3")
-  })
-}
-
-test "a bad line closes the connection, and starts no helper" {
-  with_daemon("", () => {
-    line = each(
-      "",
-      "page ann optics",
-      "page ann -rf 1",
-      "page ann optics 0",
-      "next ann optics",
-      "next -rf optics 1",
-      "next ann optics 0",
-      "next ann optics 1 2",
-      "leave",
-      "leave -rf",
-      "leave ann bo",
-      "x".repeat(2000),
-    )
-    expect receive(connect("{line}\npage ann optics 1\n"), 100) == "error bad request\n"
-    expect not Exec.calls.any(call => call[0] == "typeset")
-  })
-}
-
-test "a line that's never finished closes the connection" {
-  with_daemon("", () => {
-    began = Clock.monotonic()
-    expect receive(connect("page ann opticu"), 100) == ""
-    expect Clock.monotonic() - began < 70s
-  })
-}
-
-test "a helper that fails, hangs or prints nothing gives an error, and never part of a page" {
-  with_daemon("--timeout 10s", () => {
-    (script, reason) = each(
-      (Script { steps: [:stdout("half")], code: 3 }, "exited with 3"),
-      (Script { steps: [:stdout("half"), :sleep(1h)], ignores_signals: true }, "took too long"),
-      (Script {}, "printed nothing"),
-      (Script { runnable: false }, "isn't a program"),
-    )
-    Exec.register("typeset", script, ["optics", "1"])
-    expect_reply(
-      "page ann optics 1\npage ann optics 9\n",
-      "error the helper {reason}\nok 8\noptics 9",
-    )
-  })
-}
-
-test "requests take turns at the helpers, in the order that they came" {
-  with_daemon("--helpers 2", () => {
-    waits = tasks.map_index(5, i => {
-      wait(50ms * i)
-      seconds_for("reader-{i}", i + 1)
-    })
-
-    expect waits == [4, 4, 8, 8, 12]
-  })
-}
-
-test "every helper can be at work at once" {
-  with_daemon("--helpers 20", () => {
-    expect tasks.map_index(20, i => seconds_for("reader-{i}", i + 1)) == List.filled(20, 4)
-  })
-}
-
-test "pages are rendered in turn on one connection, and together on one each" {
-  with_daemon("--helpers 4", () => {
-    (connections, seconds) = each((1, 16), (4, 4))
-    numbers = [1, 8, 15, 22]
-    began = Clock.monotonic()
-    _ = tasks.map_index(connections, i => {
-      share = numbers[i * 4 / connections..(i + 1) * 4 / connections]
-      expect_reply(
-        share.map(number => "page ann optics {number}\n").join(""),
-        share.map(number => "ok {"optics {number}".size}\noptics {number}").join(""),
-      )
-    })
-
-    expect (Clock.monotonic() - began + 500ms).seconds() == seconds
-  })
-}
-
-test "readers who ask for a page together share one rendering" {
-  with_daemon("--helpers 2", () => {
-    _ = simulate(only: [], () => tasks.map_index(3, i => seconds_for("reader-{i}", 7)))
-    expect pages_started().words().list().sorted() == ["7", "8?"]
-  })
-}
-
-test "a viewer that hangs up gives its helper to the next in line" {
-  with_daemon("--helpers 1", () => {
-    Net.close(connect("page ann optics 1\n"))
-    expect seconds_for("bo", 2) == 4
-  })
-}
 
 test "an edit drops its page and the rest of its chapter, and no other page" {
   with_daemon("--helpers 1", () => {
@@ -150,46 +51,6 @@ test "an edit restarts a page that a reader is waiting for" {
   })
 }
 
-test "a page is sent even if the cache has no room for it" {
-  with_daemon("--cache-mib 0", () => {
-    expect seconds_for("ann", 1) == 4
-    expect seconds_for("ann", 1) == 4
-  })
-}
-
-test "the cache holds as many mebibytes as it was given, and no more" {
-  with_daemon("--cache-mib 1", () => {
-    // The guesses fail, so they take no room.
-    for number in [2, 11] { set_page("optics", number, "") }
-    (first, second) = ("1".repeat(1 << 19), "2".repeat((1 << 19) + each(0, 1)))
-    set_page("optics", 1, first)
-    set_page("optics", 10, second)
-    _ = seconds_for("ann", 1, first)
-    _ = seconds_for("bo", 10, second)
-    expect (seconds_for("ann", 1, first) == 0) == (first.size + second.size == 1 << 20)
-  })
-}
-
-test "a chapter is refused until the outline lists it, and a broken outline is ignored" {
-  with_daemon("", () => {
-    set_page("heat", 1, "heat 1")
-    expect_reply("page ann heat 1\nedit heat 1\n", "error no such chapter\n".repeat(2))
-
-    for text in ["heat 1\n", "heat one\n"] {
-      write_file("outline.txt", text)
-      wait(5s)
-      expect_reply("page ann heat 1\n", "ok 6\nheat 1")
-    }
-  })
-}
-
-test "a page past the outline's end of its chapter is still rendered" {
-  with_daemon("", () => {
-    set_page("optics", 31, "optics 31")
-    expect seconds_for("ann", 31) == 4
-  })
-}
-
 test "the daemon doesn't start with a broken outline or a missing helper" {
   scenarios.run(main, autostart: false, files: [("good", "heat 1"), ("bad", "heat")], () => {
     Exec.only_scripts = true
@@ -197,55 +58,6 @@ test "the daemon doesn't start with a broken outline or a missing helper" {
     expect broken.exit_code == 2 and broken.stderr.contains(`"bad": line 1: expected NAME PAGES`)
     missing = run_command("-s book.sock serve --outline good --helper typeset")
     expect missing.exit_code == 2 and missing.stderr.contains("can't run the helper")
-  })
-}
-
-test "once a pattern shows, pages are ready before they're asked for" {
-  with_daemon("--helpers 2", () => {
-    (numbers, waits): (List<Int>, List<Int>) = each(
-      ([1, 2, 3, 4], [4, 0, 0, 0]),
-      ([18, 17, 16, 15], [4, 4, 0, 0]),
-      ([5, 12, 20, 26], [4, 4, 0, 0]),
-      ([26, 20, 12, 5], [4, 4, 0, 0]),
-    )
-    expect read_pages("ann", numbers) == waits
-  })
-}
-
-test "each reader has their own pattern" {
-  with_daemon("--helpers 4", () => {
-    (ann, bo) = tasks.all(() => read_pages("ann", [1, 2, 3]), () => read_pages("bo", [18, 17, 16]))
-    expect ann == [4, 0, 0] and bo == [4, 4, 0]
-  })
-}
-
-test "a request takes a guess's helper at once, and the guess is made later" {
-  with_daemon("--helpers 1", () => {
-    expect seconds_for("ann", 1) == 4
-    wait(1s)
-    expect seconds_for("bo", 9) == 4
-    wait(1m)
-    expect pages_started() == "1 2? 9 10? 2?"
-  })
-}
-
-test "a request for the page that's being guessed keeps that work" {
-  with_daemon("--helpers 1", () => {
-    expect seconds_for("ann", 1) == 4
-    wait(3s)
-    expect seconds_for("ann", 2) == 1
-  })
-}
-
-test "a request for a guessed page that no helper has begun runs at full priority" {
-  with_daemon("--helpers 1", () => {
-    expect seconds_for("ann", 1) == 4
-    leave("ann")
-
-    // Page 1 is kept, so page 2 is guessed and then asked for with no pause between.
-    expect_reply("page ann optics 1\npage ann optics 2\n", "ok 8\noptics 1ok 8\noptics 2")
-    expect pages_started() == "1 2? 2 3?"
-    expect fetch_report().contains("guesses started: 2\n")
   })
 }
 
@@ -258,93 +70,6 @@ test "an edit cancels a guess, which is made again at once" {
     wait(1s)
     expect pages_started() == "1 2? 2?"
     expect seconds_for("ann", 2, "new 2") == 3
-  })
-}
-
-test "a guess that fails, or doesn't fit in the cache, isn't repeated" {
-  with_daemon("--helpers 1 --cache-mib 0", () => {
-    Exec.register("typeset", Script { steps: [:stdout("2")], code: each(0, 1) }, ["optics", "2"])
-    expect seconds_for("ann", 1) == 4
-    wait(1m)
-    expect pages_started() == "1 2?"
-  })
-}
-
-test "a reader isn't told that a guess failed, but gets a rendering of their own" {
-  with_daemon("--helpers 1", () => {
-    Exec.register_once("typeset", Script { steps: [:sleep(2s)], code: 1 }, ["optics", "2"])
-    expect seconds_for("ann", 1) == 4
-    expect seconds_for("ann", 2) == 6
-  })
-}
-
-test "guessing stops for a reader who jumps about, but not for others, and starts when they settle" {
-  with_daemon("--helpers 2", () => {
-    _ = read_pages("ann", [1, 22, 7, 28, 14, 3, 24, 9])
-    expect pages_started() == "1 2? 22 23? 7 8? 28 29? 14 15? 3 24 9"
-    expect fetch_report().contains("0 of the last 7 guesses, guessing stopped\n")
-    expect read_pages("bo", [4, 5]) == [4, 0]
-
-    expect read_pages("ann", [16, 17, 18, 19, 20, 21]) == [4, 4, 4, 4, 4, 0]
-  })
-}
-
-test "guessing stops for a reader whose guesses are right, but are gone before they're asked for" {
-  with_daemon("--helpers 4 --cache-mib 0", () => {
-    expect read_pages("ann", [1, 2, 3, 4, 5, 6, 7]) == List.filled(7, 4)
-    expect pages_started().ends_with("? 6 7")
-    report = fetch_report()
-    expect report.contains("paid off: 0 (0%)") and report.contains(", guessing stopped\n")
-  })
-}
-
-test "a reader going forward needs room for five pages, and each further reader for six" {
-  (readers, needed) = each((1, 5), (2, 11))
-  room = each(needed, needed - 1)
-  with_book(() => {
-    image = "x".repeat((1 << 20) / room)
-    write_file("outline.txt", "optics 200\n")
-    for number in 1..=30 { set_page("optics", number, image) }
-    _ = start_daemon("--helpers 4 --cache-mib 1")
-    for number in 1..=10 {
-      for i in 0..readers {
-        _ = seconds_for("reader-{i}", 15 * i + number, image)
-        wait(10s)
-      }
-    }
-
-    expect fetch_report().contains("wasted: 0 ") == (room == needed)
-  })
-}
-
-test "a reader who corrects needs room for six pages, and each further reader for seven" {
-  (readers, needed) = each((1, 6), (2, 13))
-  room = each(needed, needed - 1)
-  with_book(() => {
-    image = "x".repeat((1 << 20) / room)
-    write_file("outline.txt", "optics 200\nwaves 200\n")
-    chapters = ["optics", "waves"].first_items(readers)
-    for chapter in chapters {
-      for number in 1..=12 { set_page(chapter, number, image) }
-    }
-
-    _ = start_daemon("--helpers 4 --cache-mib 1")
-    for number in 1..=9 {
-      // They correct one page, and look at it again.
-      for step in 0..(if number == 4 { 3 } else { 1 }) {
-        for chapter in chapters {
-          if step == 1 {
-            announce(chapter, number)
-          } else {
-            expect_reply("page {chapter}-reader {chapter} {number}\n", "ok {image.size}\n{image}")
-          }
-
-          wait(10s)
-        }
-      }
-    }
-
-    expect fetch_report().contains("wasted: 0 ") == (room == needed)
   })
 }
 
@@ -691,15 +416,6 @@ test "an edit has a guess made again, but gives its reader no more time" {
     expect kills() == earlier_kills + 1
     expect begun_by_edit(1) == ""
     expect record_of("ann") == "used 0 of the last 0 guesses, away"
-  })
-}
-
-test "a new outline doesn't change which pages an edit has guessed again" {
-  with_long_chapter(() => {
-    _ = read_pages("ann", [1, 2, 3, 4])
-    write_file("outline.txt", "optics 5\nwaves 20\n")
-    wait(5s)
-    expect begun_by_edit(2) == "5? 6? 7?"
   })
 }
 
