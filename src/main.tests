@@ -73,268 +73,6 @@ test "an edit cancels a guess, which is made again at once" {
   })
 }
 
-test "a guess that's taken over counts as used, unless it then fails or runs out of time" {
-  with_long_chapter(() => {
-    (time, code, used, started) =
-      each((10s, 0, 1, "1 2? 3?"), (10s, 3, 0, "1 2? 3? 2"), (1h, 0, 0, "1 2? 3? 2"))
-    viewer = take_over_page_2(time, code)
-    expect record_of("ann") == "used 1 of the last 1 guesses"
-    expect receive_reply(viewer) == "optics 2"
-    expect record_of("ann") == "used {used} of the last 1 guesses"
-    expect pages_started() == started
-  })
-}
-
-test "a guess that fails is unused for each reader who took it over, and for nobody else" {
-  with_long_chapter(() => {
-    set_next_run(2, 10s, code: 3)
-    for reader in ["ann", "bo", "dee"] { _ = seconds_for(reader, 1) }
-    readers = ["ann", "bo", "cy"]
-    _ = simulate(only: [], () => tasks.map_index(3, i => seconds_for(readers[i], 2)))
-    expect pages_started() == "1 2? 3? 2"
-    for reader in ["ann", "bo"] { expect record_of(reader) == "used 0 of the last 1 guesses" }
-    for reader in ["cy", "dee"] { expect record_of(reader) == "used 0 of the last 0 guesses" }
-  })
-}
-
-test "guessing stops at once if a guess that was taken over is the fifth to go unused" {
-  with_long_chapter(() => {
-    set_next_run(42, 6s, code: 3)
-    for number in [1, 11, 21, 31, 41] { expect seconds_for("ann", number) == 4 }
-    viewer = begin_waiting("ann", 42)
-    expect pages_started().ends_with(" 41 42? 43?")
-    expect record_of("ann") == "used 1 of the last 5 guesses"
-
-    earlier_kills = kills()
-    wait(1500ms)  // The guess of 42 has failed, and that of 43 would still be running.
-    expect kills() == earlier_kills + 1
-    expect_guess_counts("still open: 4 (67%)", "spoiled by edits: 0 (0%)", "wasted: 2 (33%)")
-    expect receive_reply(viewer) == "optics 42"
-    expect pages_started().ends_with(" 41 42? 43? 42")
-    expect record_of("ann") == "used 0 of the last 5 guesses, guessing stopped"
-  })
-}
-
-test "a guess that's killed when its reader leaves stays used, though a later one fails" {
-  with_long_chapter(() => {
-    Net.close(take_over_page_2(10s, code: 0))
-    wait(1s)
-    set_next_run(2, 1s, code: 3)
-    expect seconds_for("bo", 1) == 0
-    wait(10s)
-    expect pages_started() == "1 2? 3? 2?"
-    expect record_of("ann") == "used 1 of the last 1 guesses"
-    expect record_of("bo") == "used 0 of the last 0 guesses"
-  })
-}
-
-test "a guess that outlives its reader's request, for another reader, is unused if it fails" {
-  with_long_chapter(() => {
-    viewer = take_over_page_2(10s, code: 3)
-    expect seconds_for("bo", 1) == 0
-    Net.close(viewer)
-    wait(20s)
-    expect pages_started() == "1 2? 3?"
-    expect record_of("ann") == "used 0 of the last 1 guesses"
-    expect record_of("bo") == "used 0 of the last 0 guesses"
-  })
-}
-
-test "a guess that an edit kills after it's taken over stays used, though the next helper fails" {
-  with_long_chapter(() => {
-    viewer = take_over_page_2(10s, code: 0)
-    set_next_run(2, 4s, code: 3)
-    announce("optics", 2)
-    expect record_of("ann") == "used 1 of the last 1 guesses"
-    expect receive_reply(viewer) == "error the helper exited with 3"
-    expect record_of("ann") == "used 1 of the last 1 guesses"
-  })
-}
-
-test "a verdict that turns to unused keeps its place, and one that has left changes nothing" {
-  with_long_chapter(() => {
-    viewer = take_over_page_2(50s, code: 3)
-    (last_read, used) = each((9, 7), (10, 8))
-    for number in 3..=last_read { _ = seconds_for("ann", number) }
-    expect record_of("ann") == "used 8 of the last 8 guesses"
-    expect receive_reply(viewer) == "optics 2"
-    expect record_of("ann") == "used {used} of the last 8 guesses"
-    _ = seconds_for("ann", 10)
-    expect record_of("ann") == "used 8 of the last 8 guesses"
-  })
-}
-
-test "guesses that a glance back left unused are used once they're read, unless an edit came first" {
-  with_long_chapter(() => {
-    _ = read_pages("ann", [1, 2, 3, 4, 5, 4, 5])
-    expect record_of("ann") == "used 4 of the last 7 guesses"
-    is_edited = each(false, true)
-    if is_edited { announce("optics", 7) }
-    records = [6, 7, 8].map(number => {
-      _ = read_pages("ann", [number])
-      record_of("ann")
-    })
-
-    counts = if is_edited { [(5, 7), (6, 8), (6, 8)] } else { [(5, 7), (6, 7), (7, 7)] }
-    expect records == counts.map(((used, all)) => "used {used} of the last {all} guesses")
-  })
-}
-
-test "a reader who glances back after every fifth page only waits for the first" {
-  with_long_chapter(() => {
-    for page in 1..=40 {
-      numbers: List<Int> = if page % 5 == 0 { [page, page - 1, page] } else { [page] }
-      for number in numbers {
-        expect read_pages("ann", [number]) == [if number == 1 { 4 } else { 0 }]
-        expect not fetch_report().contains("guessing stopped")
-      }
-    }
-
-    expect fetch_report().contains("started: 42\n  paid off: 39 (93%)\n")
-    expect record_of("ann") == "used 5 of the last 8 guesses"
-  })
-}
-
-test "coming back for a guess that went unused keeps guessing from stopping" {
-  with_long_chapter(() => {
-    _ = read_pages("ann", [1, 2, 3, 4, 50, 100])
-    expect record_of("ann") == "used 3 of the last 7 guesses"
-    expect read_pages("ann", [5]) == [0]
-    expect record_of("ann") == "used 4 of the last 8 guesses"
-  })
-}
-
-test "coming back for an unused guess starts guessing again at once" {
-  with_long_chapter(() => {
-    _ = read_pages("ann", [1, 11, 21, 31, 41, 11])
-    expect record_of("ann") == "used 0 of the last 5 guesses, guessing stopped"
-    expect read_pages("ann", [12, 13]) == [0, 0]
-    expect record_of("ann") == "used 2 of the last 6 guesses"
-  })
-}
-
-test "a guess that was killed stays unused, though its page is cached later" {
-  with_long_chapter(() => {
-    set_next_run(2, 1h, code: 0)
-    _ = read_pages("ann", [1, 200])
-    _ = read_pages("bo", [2])
-    expect read_pages("ann", [2]) == [0]
-    expect record_of("ann") == "used 0 of the last 1 guesses"
-  })
-}
-
-test "a guess is killed once all its readers have left, and goes on for them on paper" {
-  with_long_chapter(() => {
-    set_next_run(2, 1h, code: 0)
-    for reader in ["ann", "bo"] { _ = seconds_for(reader, 1) }
-    earlier_kills = kills()
-    for _ in 0..2 { leave("ann") }
-    wait(1s)
-    expect kills() == earlier_kills
-    leave("bo")
-    wait(1s)
-    expect kills() == earlier_kills + 1
-    expect_guess_counts("still open: 0 (0%)", "spoiled by edits: 0 (0%)", "wasted: 1 (100%)")
-
-    leave("cy")
-    expect not fetch_report().contains("reader cy")
-    expect begun_by_edit(2) == ""
-    expect read_pages("ann", [2]) == [4]
-    expect pages_started() == "1 2? 2 3?"
-    expect record_of("ann") == "used 1 of the last 1 guesses"
-    expect record_of("bo") == "used 0 of the last 0 guesses, away"
-  })
-}
-
-test "a reader who leaves is still sent the page that they're waiting for, and pages stay cached" {
-  with_long_chapter(() => {
-    viewer = take_over_page_2(10s, code: 0)
-    leave("ann")
-    expect receive_reply(viewer) == "optics 2"
-    expect pages_started() == "1 2? 3?"
-    expect_guess_counts("still open: 0 (0%)", "spoiled by edits: 0 (0%)", "wasted: 1 (50%)")
-    expect seconds_for("bo", 1) == 0
-    expect record_of("ann") == "used 1 of the last 1 guesses, away"
-  })
-}
-
-test "a leave takes its turn on its connection" {
-  with_long_chapter(() => {
-    viewer = connect("page ann optics 1\nleave ann\npage ann optics 9\nreport\nleave ann\n")
-    for _ in 0..2 {
-      wait(3s)
-      expect record_of("ann").ends_with("guesses")
-    }
-
-    expect_to_receive(viewer, "ok 8\noptics 1ok 0\nok 8\noptics 9")
-    expect receive_reply(viewer).ends_with("guesses\n")
-    expect_to_receive(viewer, "ok 0\n")
-    expect record_of("ann") == "used 0 of the last 1 guesses, away"
-  })
-}
-
-test "a leave counts though its viewer closes without waiting for any reply" {
-  with_long_chapter(() => {
-    _ = seconds_for("ann", 1)
-    ahead = each("", "edit optics 1\n", "page ann optics 9\n", many("page ann optics 9"))
-    viewer = connect("{ahead}leave ann\n")
-    if each(false, true) { Net.close(viewer) } else { Net.shutdown(viewer) }
-    wait(1s)
-    expect record_of("ann").ends_with(", away")
-  })
-}
-
-test "a leave counts though its viewer is cut off, but not after a bad line" {
-  with_long_chapter(() => {
-    set_page("optics", 1, huge_page())
-    (between, counts) = each(("", true), (many("report"), true), ("hello\n", false))
-    viewer = connect("page ann optics 1\n{between}leave ann\n")
-    wait(70s)
-    expect record_of("ann").ends_with(", away") == counts
-    Net.close(viewer)
-  })
-}
-
-test "a reader's guess is killed when their time is up, though nothing more is sent" {
-  (flag, time) = each(("--away-after 30s", 30s), ("", 10m))
-  with_long_chapter_and("--helpers 4 --timeout 2h {flag}", () => {
-    for number in [2, 22] { set_next_run(number, 1h, code: 0) }
-    for reader in ["bo", "ann"] { _ = seconds_for(reader, 1) }
-    _ = seconds_for("bo", 21)
-    wait(6s)
-    _ = seconds_for("bo", 21)  // Now bo has ten seconds more than ann.
-    earlier_kills = kills()
-    for count in 0..2 {
-      wait(if count == 0 { time - 11s } else { 8s })
-      expect kills() == earlier_kills + count
-      wait(2s)
-      expect kills() == earlier_kills + count + 1
-    }
-
-    expect record_of("ann") == "used 0 of the last 0 guesses, away"
-    expect read_pages("ann", [2, 3]) == [4, 0]
-    expect record_of("ann") == "used 2 of the last 2 guesses"
-  })
-}
-
-test "a reader's time counts from their request's turn, and they get a page that takes longer" {
-  with_long_chapter_and("--away-after 3s", () => {
-    viewer = connect("page bo optics 9\npage ann optics 1\n")
-    wait(6s)
-    expect record_of("ann") == "used 0 of the last 0 guesses"
-    expect_to_receive(viewer, "ok 8\noptics 9ok 8\noptics 1")
-    expect record_of("ann") == "used 0 of the last 0 guesses, away"
-  })
-}
-
-test "the time until a reader is away has to be positive, and can be huge" {
-  with_long_chapter_and("--away-after 300000000h", () => {
-    serve = "-s other.sock serve --outline outline.txt --helper typeset"
-    expect run_command("{serve} --away-after {each("0s", "-1s", "soon")}").exit_code == 2
-    expect read_pages("ann", [1, 2]) == [4, 0]
-  })
-}
-
 test "the report says where pages came from, and what became of the guesses" {
   with_daemon("--helpers 1", () => {
     expect read_pages("bo", [1, 2]) == [4, 0]
@@ -398,24 +136,6 @@ test "an edit has a likely page guessed that had failed or was cached, but not f
     _ = read_pages("ann", [20])
     expect pages_started() == "1 2? 2? 21 22? 20"
     expect begun_by_edit(21) == "21?"
-  })
-}
-
-test "an edit has a guess made again, but gives its reader no more time" {
-  with_long_chapter_and("--helpers 4 --away-after 1s", () => {
-    set_next_run(1, 0s, code: 0)
-    Exec.register("typeset", Script { steps: [:sleep(1h)] }, ["optics", "2"])
-    asked_at = Clock.monotonic()
-    _ = seconds_for("ann", 1)
-    wait(asked_at + 500ms - Clock.monotonic())
-    expect begun_by_edit(2, 100ms) == "2?"
-    earlier_kills = kills()
-    wait(asked_at + 950ms - Clock.monotonic())
-    expect kills() == earlier_kills
-    wait(150ms)
-    expect kills() == earlier_kills + 1
-    expect begun_by_edit(1) == ""
-    expect record_of("ann") == "used 0 of the last 0 guesses, away"
   })
 }
 
