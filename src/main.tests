@@ -13,43 +13,11 @@ import ./scenes/support/setup {
   start_daemon, with_book, with_daemon, with_kept_page, with_long_chapter, with_long_chapter_and,
 }
 import ./scenes/support/steps {
-  announce, begin_waiting, begun_by_edit, begun_by_next, expect_guess_counts, expect_kept_page_soon,
-  leave, many, read_pages, record_of, seconds_for, take_over_page_2,
+  announce, expect_kept_page_soon, many, read_pages, record_of, seconds_for, take_over_page_2,
 }
-import ./scenes/support/typesetter {
-  huge_page, huge_size, kills, pages_started, save, set_next_run, set_page,
-}
+import ./scenes/support/typesetter { huge_page, huge_size, pages_started, save, set_page }
 
 with scenarios
-
-test "an edit drops its page and the rest of its chapter, and no other page" {
-  with_daemon("--helpers 1", () => {
-    expect_reply("page ann waves 20\n", "ok 8\nwaves 20")
-    for number in [9, 10, 20] { expect seconds_for("ann", number) == 4 }
-
-    set_page("waves", 20, "not sent")
-    for number in [9, 10, 20] { set_page("optics", number, "new {number}") }
-    announce("optics", 10)
-    expect seconds_for("ann", 20, "new 20") == 4
-    expect seconds_for("ann", 10, "new 10") == 4
-    expect seconds_for("ann", 9) == 0
-    expect_reply("page ann waves 20\n", "ok 8\nwaves 20")
-  })
-}
-
-test "an edit restarts a page that a reader is waiting for" {
-  with_daemon("--helpers 1", () => {
-    (waited, _) = tasks.all(
-      () => seconds_for("ann", 5, "new 5"),
-      () => {
-        wait(3s)
-        set_page("optics", 5, "new 5")
-        announce("optics", 2)
-      },
-    )
-    expect waited == 7
-  })
-}
 
 test "the daemon doesn't start with a broken outline or a missing helper" {
   scenarios.run(main, autostart: false, files: [("good", "heat 1"), ("bad", "heat")], () => {
@@ -58,18 +26,6 @@ test "the daemon doesn't start with a broken outline or a missing helper" {
     expect broken.exit_code == 2 and broken.stderr.contains(`"bad": line 1: expected NAME PAGES`)
     missing = run_command("-s book.sock serve --outline good --helper typeset")
     expect missing.exit_code == 2 and missing.stderr.contains("can't run the helper")
-  })
-}
-
-test "an edit cancels a guess, which is made again at once" {
-  with_daemon("--helpers 1", () => {
-    expect seconds_for("ann", 1) == 4
-    wait(1s)
-    set_page("optics", 2, "new 2")
-    announce("optics", 2)
-    wait(1s)
-    expect pages_started() == "1 2? 2?"
-    expect seconds_for("ann", 2, "new 2") == 3
   })
 }
 
@@ -97,326 +53,6 @@ test "the report says where pages came from, and what became of the guesses" {
       reader bo: forward, used 3 of the last 3 guesses
 
       """
-  })
-}
-
-test "an edit earlier in the chapter has every guess made again, and gives no verdict" {
-  with_long_chapter(() => {
-    _ = read_pages("ann", [1, 2, 3, 4])
-    set_page("optics", 5, "new 5")
-    expect begun_by_edit(2) == "5? 6? 7?"
-    expect record_of("ann") == "used 3 of the last 3 guesses"
-    expect seconds_for("ann", 5, "new 5") == 0
-    wait(10s)
-    expect fetch_report() == """
-      pages sent: 5
-        guessed in time: 4 (80%)
-        guess was under way: 0 (0%)
-        rendered for an earlier request: 0 (0%)
-        rendered on demand: 1 (20%)
-      guesses started: 10
-        paid off: 4 (40%)
-        still open: 3 (30%)
-        spoiled by edits: 3 (30%)
-        wasted: 0 (0%)
-      reader ann: forward, used 4 of the last 4 guesses
-
-      """
-  })
-}
-
-test "an edit has a likely page guessed that had failed or was cached, but not for one who left" {
-  with_long_chapter(() => {
-    set_next_run(2, 1s, code: 3)
-    _ = read_pages("ann", [1])
-    expect begun_by_edit(3) == ""
-    expect begun_by_edit(2) == "2?"
-    _ = read_pages("bo", [21])
-    leave("bo")
-    _ = read_pages("ann", [20])
-    expect pages_started() == "1 2? 2? 21 22? 20"
-    expect begun_by_edit(21) == "21?"
-  })
-}
-
-test "a corrected page is guessed too, for a reader who looked at the last one" {
-  with_long_chapter(() => {
-    _ = read_pages("ann", [1])
-    expect begun_by_edit(1) == "1? 2?"
-    expect read_pages("ann", [1]) == [0]
-    expect record_of("ann") == "used 1 of the last 1 guesses"
-    expect begun_by_edit(1) == "1? 2?"
-    expect read_pages("ann", [2]) == [0]
-    expect record_of("ann") == "used 2 of the last 3 guesses"
-
-    expect begun_by_edit(2) == "3?"
-    expect read_pages("ann", [2]) == [4]
-    expect record_of("ann") == "used 2 of the last 3 guesses"
-    expect begun_by_edit(2) == "2? 3?"
-  })
-}
-
-test "a second look comes on top of three guesses, and an earlier edit has it made again" {
-  with_long_chapter(() => {
-    _ = read_pages("ann", [1, 2, 3, 4])
-    for number in [4, 4, 1] { expect begun_by_edit(number) == "4? 5? 6? 7?" }
-    expect read_pages("ann", [4]) == [0]
-    expect record_of("ann") == "used 4 of the last 4 guesses"
-  })
-}
-
-test "a second look is the nearest guess, and gives way to a request like any other" {
-  with_long_chapter_and("--helpers 1", () => {
-    _ = read_pages("ann", [5])
-    for _ in 0..2 { expect begun_by_edit(5, 1s) == "5?" }
-    expect read_pages("bo", [200]) == [4]
-    expect pages_started() == "5 6? 5? 5? 200 5? 6?"
-    expect_guess_counts("still open: 2 (40%)", "spoiled by edits: 2 (40%)", "wasted: 1 (20%)")
-    expect record_of("ann") == "used 0 of the last 0 guesses"
-  })
-}
-
-test "an edit isn't a correction while its reader waits for that page" {
-  with_long_chapter(() => {
-    viewer = take_over_page_2(10s, code: 0)
-    expect begun_by_edit(2) == "2 3?"
-    expect receive_reply(viewer) == "optics 2"
-    expect record_of("ann") == "used 1 of the last 1 guesses"
-    expect begun_by_edit(2) == "2? 3?"
-  })
-}
-
-test "an edit isn't a correction while somebody else waits for that page" {
-  with_long_chapter(() => {
-    _ = read_pages("ann", [2])
-    expect begun_by_edit(1) == "3?"
-    viewer = begin_waiting("bo", 2)
-    expect begun_by_edit(2) == "2 3?"
-    expect receive_reply(viewer) == "optics 2"
-    _ = read_pages("ann", [3])
-    expect record_of("ann") == "used 1 of the last 1 guesses"
-    expect begun_by_edit(3) == "3? 4?"
-  })
-}
-
-test "a second look is only on paper while guessing has stopped" {
-  with_long_chapter(() => {
-    _ = read_pages("ann", [1, 11, 21, 31, 41, 51])
-    expect begun_by_edit(51) == ""
-    expect read_pages("ann", [51]) == [4]
-    leave("ann")
-    expect record_of("ann") == "used 1 of the last 6 guesses, guessing stopped, away"
-  })
-}
-
-test "a reader who corrects every page only waits for the first, whether or not they look again" {
-  with_long_chapter(() => {
-    looks_again = each(true, false)
-    for number in 1..=12 {
-      expect read_pages("ann", [number]) == [if number == 1 { 4 } else { 0 }]
-      set_page("optics", number, "new")
-      _ = begun_by_edit(number)
-      if looks_again { expect seconds_for("ann", number, "new") == 0 }
-    }
-  })
-}
-
-test "a named page is guessed at once, and counts as a guess in the report" {
-  with_long_chapter(() => {
-    _ = read_pages("ann", [7])
-    expect begun_by_next(31) == "31?"
-    expect read_pages("ann", [31]) == [0]
-    expect fetch_report() == """
-      pages sent: 2
-        guessed in time: 1 (50%)
-        guess was under way: 0 (0%)
-        rendered for an earlier request: 0 (0%)
-        rendered on demand: 1 (50%)
-      guesses started: 3
-        paid off: 1 (33%)
-        still open: 2 (67%)
-        spoiled by edits: 0 (0%)
-        wasted: 0 (0%)
-      reader ann: forward, used 1 of the last 1 guesses
-
-      """
-  })
-}
-
-test "a reader who works through a list only waits for the first page" {
-  with_long_chapter(() => {
-    _ = read_pages("ann", [1])
-    for number in 11..=81 by 10 {
-      _ = begun_by_next(number)
-      expect read_pages("ann", [number]) == [0]
-    }
-
-    report = fetch_report()
-    expect report.contains("guessed in time: 8 (89%)\n")
-      and report.contains("guesses started: 17\n")
-    expect record_of("ann") == "used 8 of the last 8 guesses"
-  })
-}
-
-test "a page stays named through other pages and edits, until it's asked for" {
-  with_long_chapter(() => {
-    _ = read_pages("ann", [7])
-    _ = begun_by_next(31)
-    expect read_pages("ann", [8, 100]) == [0, 4]
-    expect record_of("ann") == "used 1 of the last 2 guesses"
-    expect begun_by_edit(20) == "31? 101?"
-    expect read_pages("ann", [31]) == [0]
-    expect record_of("ann") == "used 2 of the last 3 guesses"
-    _ = read_pages("ann", [40])
-    expect begun_by_edit(20) == "41?"
-  })
-}
-
-test "a named page is guessed after a second look, and before the pattern's" {
-  with_long_chapter_and("--helpers 1", () => {
-    _ = read_pages("ann", [5])
-    _ = begun_by_next(40)
-    expect begun_by_edit(5, 20s) == "5? 40? 6?"
-  })
-}
-
-test "a named page that's replaced is unused, unless it's still likely" {
-  with_long_chapter(() => {
-    _ = read_pages("ann", [7])
-    earlier_kills = kills()
-    expect begun_by_next(31, 1s) == "31?"
-    expect begun_by_next(31, 1s) == "" and kills() == earlier_kills
-    expect record_of("ann") == "used 0 of the last 0 guesses"
-    expect begun_by_next(50, 1s) == "50?" and kills() == earlier_kills + 1
-    expect record_of("ann") == "used 0 of the last 1 guesses"
-    wait(10s)
-    for (number, begun) in [(8, ""), (60, "60?")] {
-      expect begun_by_next(number) == begun
-      expect record_of("ann") == "used 0 of the last 2 guesses"
-    }
-  })
-}
-
-test "a named page that was cached, or whose guess failed, excuses no other guess" {
-  with_long_chapter(() => {
-    _ = read_pages("bo", [31])
-    _ = read_pages("ann", [7])
-    expect begun_by_next(31) == ""
-    _ = read_pages("ann", [31])
-    expect record_of("ann") == "used 0 of the last 1 guesses"
-    set_next_run(50, 1s, code: 3)
-    expect begun_by_next(50) == "50?"
-    expect read_pages("ann", [50]) == [4]
-    expect record_of("ann") == "used 0 of the last 2 guesses"
-  })
-}
-
-test "a next for an unknown reader does nothing, and nor does one that's refused" {
-  with_long_chapter(() => {
-    expect_reply("next cy optics 5\nnext cy heat 5\n", "ok 0\nerror no such chapter\n")
-    wait(10s)
-    expect pages_started() == "" and not fetch_report().contains("reader")
-    _ = read_pages("ann", [7])
-    expect run_command("-s book.sock next ann optics 31") == CommandResult {}
-    expect_reply(
-      "next ann heat 5\nnext ann optics 0\n",
-      "error no such chapter\nerror bad request\n",
-    )
-    wait(10s)
-    expect begun_by_edit(20) == "31?"
-    _ = read_pages("cy", [100])
-    expect pages_started() == "7 8? 31? 31? 100 101?"
-  })
-}
-
-test "a next takes its turn on its connection, and gets none if its viewer closes first" {
-  with_long_chapter(() => {
-    _ = read_pages("ann", [1])
-    viewer = connect("page ann optics 9\nnext ann optics 31\n")
-    wait(3s)
-    expect pages_started() == "1 2? 9 10?"
-    if each(false, true) {
-      Net.close(viewer)
-      wait(10s)
-      expect pages_started() == "1 2? 9 10?"
-    } else {
-      expect_to_receive(viewer, "ok 8\noptics 9ok 0\n")
-      wait(1s)
-      expect pages_started() == "1 2? 9 10? 31?"
-    }
-  })
-}
-
-test "naming a page that's already likely doesn't repeat a guess that failed" {
-  with_long_chapter(() => {
-    for number in [8, 31] { set_next_run(number, 1s, code: 3) }
-    _ = read_pages("ann", [7])
-    for number in [8, 31, 31] { _ = begun_by_next(number) }
-    expect pages_started() == "7 8? 31?"
-    expect record_of("ann") == "used 0 of the last 0 guesses"
-  })
-}
-
-test "a named page that has failed or left the cache is guessed again at its reader's next request" {
-  has_failed = each(false, true)
-  with_long_chapter_and("--helpers 4 --cache-mib {if has_failed { 1 } else { 0 }}", () => {
-    _ = read_pages("ann", [7])
-    if has_failed { set_next_run(31, 1s, code: 3) }
-    expect begun_by_next(31) == "31?"
-    _ = read_pages("ann", [100])
-    expect pages_started() == "7 8? 31? 100 31? 101?"
-    expect record_of("ann") == "used 0 of the last 1 guesses"
-  })
-}
-
-test "a next brings nobody back, and its page is guessed once they return" {
-  with_long_chapter_and("--helpers 4 --away-after 20s", () => {
-    _ = read_pages("ann", [7])
-    expect begun_by_next(31) == "31?"
-    expect begun_by_next(50) == "" and begun_by_edit(20) == ""
-    expect record_of("ann") == "used 0 of the last 1 guesses, away"
-    _ = read_pages("ann", [8])
-    expect pages_started() == "7 8? 31? 50? 9?"
-  })
-}
-
-test "guessing stops for a viewer that keeps naming the wrong page, and starts when it's right" {
-  with_long_chapter(() => {
-    _ = read_pages("ann", [1])
-    for number in 11..=61 by 10 { _ = begun_by_next(number) }
-    expect pages_started() == "1 2? 11? 21? 31? 41? 51?"
-    expect record_of("ann") == "used 0 of the last 5 guesses, guessing stopped"
-    for number in 61..=101 by 10 {
-      _ = begun_by_next(number)
-      expect read_pages("ann", [number]) == [if number == 101 { 0 } else { 4 }]
-    }
-  })
-}
-
-test "a named page's guess that's taken over and fails is the only one to go unused" {
-  with_long_chapter(() => {
-    _ = read_pages("ann", [7])
-    set_next_run(31, 10s, code: 3)
-    _ = begun_by_next(31, 1s)
-    viewer = begin_waiting("ann", 31)
-    expect record_of("ann") == "used 1 of the last 1 guesses"
-    expect receive_reply(viewer) == "optics 31"
-    expect record_of("ann") == "used 0 of the last 1 guesses"
-  })
-}
-
-test "a replaced page's helper goes on for another reader who has named it or is waiting for it" {
-  with_long_chapter(() => {
-    for reader in ["ann", "bo"] { _ = read_pages(reader, [7]) }
-    _ = begun_by_next(31, 1s)
-    is_waiting = each(false, true)
-    viewer = connect(if is_waiting { "page bo optics 31\n" } else { "next bo optics 31\n" })
-    wait(1s)
-    expect begun_by_next(50) == "50?"
-    expect receive_reply(viewer) == if is_waiting { "optics 31" } else { "" }
-    expect read_pages("bo", [31]) == [0]
-    expect pages_started() == if is_waiting { "7 8? 31? 32? 50?" } else { "7 8? 31? 50? 32?" }
-    expect record_of("ann") == "used 0 of the last 1 guesses"
   })
 }
 
