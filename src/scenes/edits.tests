@@ -172,3 +172,13 @@ test "a reader who corrects every page only waits for the first, whether or not 
     }
   })
 }
+
+test "everyone's nearest guess is begun before anyone's second, and the latest reader's first" {
+  with_long_chapter_and("--helpers 1", () => {
+    for (reader, first) in [("ann", 1), ("bo", 101)] {
+      _ = read_pages(reader, [first, first + 1, first + 2, first + 3])
+    }
+
+    expect begun_by_edit(1, 1m) == "105? 5? 106? 6? 107? 7?"
+  })
+}

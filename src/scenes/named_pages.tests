@@ -205,3 +205,12 @@ test "a replaced page's helper goes on for another reader who has named it or is
     expect record_of("ann") == "used 0 of the last 1 guesses"
   })
 }
+
+test "a replaced page's guess turns to used if it's read while it's still cached" {
+  with_long_chapter(() => {
+    _ = read_pages("ann", [7])
+    for number in [31, 50] { _ = begun_by_next(number) }
+    expect read_pages("ann", [31]) == [0]
+    expect record_of("ann") == "used 1 of the last 2 guesses"
+  })
+}

@@ -160,3 +160,13 @@ test "a guess that was killed stays unused, though its page is cached later" {
     expect record_of("ann") == "used 0 of the last 1 guesses"
   })
 }
+
+test "a guess that went unused while it ran stays unused, though it's finished for another reader" {
+  with_long_chapter(() => {
+    set_next_run(2, 10s, code: 0)
+    for reader in ["ann", "bo"] { _ = seconds_for(reader, 1) }
+    expect read_pages("ann", [200, 2]) == [4, 0]
+    expect record_of("ann") == "used 0 of the last 1 guesses"
+    expect fetch_report().contains("guessed in time: 1 (25%)\n")
+  })
+}
