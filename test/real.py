@@ -10,7 +10,7 @@ import subprocess
 import sys
 import time
 
-PROGRAM = os.environ["PROGRAM"]
+from harness import COMMAND, PROGRAM, Client, daemon, run_tests, wait_until, write, write_helper
 
 # The chapter's name says how this typesetter behaves. It notes its process id and its niceness.
 HELPER = """#!/bin/sh
@@ -41,19 +41,6 @@ while True: pass
 """
 
 
-def write(path, text):
-    with open(path + ".new", "w") as file:
-        file.write(text)
-    os.rename(path + ".new", path)
-
-
-def wait_until(condition):
-    deadline = time.monotonic() + 30
-    while not condition():
-        assert time.monotonic() < deadline, "it never happened"
-        time.sleep(0.02)
-
-
 def pid_in(path):
     wait_until(lambda: os.path.exists(path) and open(path).read().endswith("\n"))
     return int(open(path).read())
@@ -66,19 +53,12 @@ def is_running(pid):
         return False
 
 
-@contextlib.contextmanager
-def daemon(*flags, prefix=()):
+# It begins with no process ids left by earlier helpers.
+def fresh_daemon(*flags, **options):
     for name in os.listdir():
         if name.startswith("pid-"):
             os.remove(name)
-    command = [*prefix, PROGRAM, "-s", "sock", "serve", "--outline", "outline", "--helper", "./helper"]
-    process = subprocess.Popen([*command, *flags], stdout=subprocess.PIPE)
-    try:
-        assert process.stdout.readline() == b"listening on sock\n"
-        yield process
-    finally:
-        process.kill()
-        process.wait()
+    return daemon(*flags, **options)
 
 
 @contextlib.contextmanager
@@ -93,49 +73,34 @@ def busy_processor(hogs):
             process.wait()
 
 
-class Viewer:
-    def __init__(self):
-        self.link = socket.socket(socket.AF_UNIX)
-        self.link.connect("sock")
-        self.link.settimeout(30)
-        self.replies = self.link.makefile("rb")
+def needs_to_starve_a_guess(test):
+    def skip():
+        print("skipped: at this niceness, nothing that the test starts can starve a guess")
 
-    def send(self, request):
-        self.link.sendall(request.encode() + b"\n")
-
-    def receive(self):
-        kind, rest = self.replies.readline().split(b" ", 1)
-        return self.replies.read(int(rest)) if kind == b"ok" else b"error " + rest
-
-    def ask(self, request):
-        self.send(request)
-        return self.receive().decode().strip()
+    return skip if USUAL > 10 else test
 
 
 def test_a_guess_has_low_priority_and_a_request_keeps_its_work():
-    with daemon("--helpers", "1"):
-        viewer = Viewer()
+    with fresh_daemon("--helpers", "1"):
+        viewer = Client()
         assert viewer.ask("page ann slow 1") == f"slow 1 at {USUAL}"
         assert viewer.ask("page ann slow 2") == "slow 2 at 19"
 
 
+@needs_to_starve_a_guess
 def test_a_starved_guess_starts_again_at_full_priority():
-    if USUAL > 10:
-        return print("skipped: at this niceness, nothing that the test starts can starve a guess")
-    with busy_processor(hogs=1), daemon("--helpers", "1", prefix=PIN):
-        viewer = Viewer()
+    with busy_processor(hogs=1), fresh_daemon("--helpers", "1", prefix=PIN):
+        viewer = Client()
         assert viewer.ask("page ann busy 1") == f"busy 1 at {USUAL}"
         assert viewer.ask("page ann busy 2") == f"busy 2 at {USUAL}"
 
 
 # It takes 35 s if the guess is left to finish. A slow machine gets ten tries.
+@needs_to_starve_a_guess
 def test_a_starved_guess_starts_again_though_its_typesetter_has_no_parent():
-    if USUAL > 10:
-        return print("skipped: at this niceness, nothing that the test starts can starve a guess")
-
     def seconds_for_second_page():
-        with busy_processor(hogs=1), daemon("--helpers", "1", prefix=PIN):
-            viewer = Viewer()
+        with busy_processor(hogs=1), fresh_daemon("--helpers", "1", prefix=PIN):
+            viewer = Client()
             assert viewer.ask("page ann orphan 1") == f"orphan 1 at {USUAL}"
             time.sleep(0.5)
             began = time.monotonic()
@@ -161,30 +126,28 @@ LAUNCHERS = [
 TYPESETTERS = ["while :; do :; done", "yes | cat > /dev/null", "while :; do env true; done"]
 
 
+@needs_to_starve_a_guess
 def test_a_starved_guess_starts_again_however_its_helper_runs_the_typesetter():
-    if USUAL > 10:
-        return print("skipped: at this niceness, nothing that the test starts can starve a guess")
     draw = random.Random(0)
     for number in range(12):
         script = "echo $$ > pid-ready; " + TYPESETTERS[number % 3]
         for launcher in draw.choices(LAUNCHERS, k=draw.randint(1, 3)):
             script = launcher.format(shlex.quote(script))
         write("drawn.sh", script)
-        with daemon("--helpers", "1", prefix=PIN):
-            viewer = Viewer()
+        with fresh_daemon("--helpers", "1", prefix=PIN):
+            viewer = Client()
             assert viewer.ask("page ann drawn 1") == f"drawn 1 at {USUAL}"
             pid_in("pid-ready")
             with busy_processor(hogs=1):
-                viewer.send("page ann drawn 2")
-                assert select.select([viewer.link], [], [], 10)[0], f"still waiting for {script}"
+                viewer.send(b"page ann drawn 2\n")
+                assert select.select([viewer.socket], [], [], 10)[0], f"still waiting for {script}"
                 assert viewer.receive() == b"drawn 2 at %d\n" % USUAL
 
 
+@needs_to_starve_a_guess
 def test_guessing_stops_on_a_busy_machine_and_starts_again():
-    if USUAL > 10:
-        return print("skipped: at this niceness, nothing that the test starts can starve a guess")
-    with busy_processor(hogs=1), daemon("--helpers", "1", prefix=PIN):
-        viewer = Viewer()
+    with busy_processor(hogs=1), fresh_daemon("--helpers", "1", prefix=PIN):
+        viewer = Client()
 
         def report_after(numbers):
             for number in numbers:
@@ -205,23 +168,23 @@ def test_guessing_stops_on_a_busy_machine_and_starts_again():
 
 # How long it takes to answer the requests, of which the first makes the daemon kill a heavy guess.
 def seconds_past_heavy_guess(requests):
-    with daemon("--helpers", "1"):
-        viewer = Viewer()
+    with fresh_daemon("--helpers", "1"):
+        viewer = Client()
         assert viewer.ask("page ann heavy 1") == f"heavy 1 at {USUAL}"
         pid = pid_in("pid-ready")
         with busy_processor(hogs=4):
             time.sleep(0.1)
             began = time.monotonic()
-            assert not any(viewer.ask(request).startswith("error") for request in requests)
+            for request in requests:
+                viewer.ask(request)
             seconds = time.monotonic() - began
         wait_until(lambda: not is_running(pid))
         return seconds
 
 
 # A daemon that waits for the guess takes a second or more every time. A slow machine gets ten tries.
+@needs_to_starve_a_guess
 def test_nobody_waits_for_a_killed_guess_to_be_gone():
-    if USUAL > 10:
-        return print("skipped: at this niceness, nothing that the test starts can starve a guess")
     for requests in [
         ["page bo plain 9"],  # It gives way.
         ["page ann plain 9"],  # It's no longer likely.
@@ -233,8 +196,8 @@ def test_nobody_waits_for_a_killed_guess_to_be_gone():
 
 def test_a_guess_is_killed_with_all_that_it_started():
     for event in ["page bo plain 9", "edit stuck 2", "leave ann", "SIGTERM", "SIGKILL"]:
-        with daemon("--helpers", "1") as process:
-            assert Viewer().ask("page ann stuck 1") == f"stuck 1 at {USUAL}"
+        with fresh_daemon("--helpers", "1") as process:
+            assert Client().ask("page ann stuck 1") == f"stuck 1 at {USUAL}"
             pids = [pid_in("pid-stuck-2"), pid_in("pid-orphan")]
             assert all(map(is_running, pids))
             if event == "SIGTERM":
@@ -243,13 +206,13 @@ def test_a_guess_is_killed_with_all_that_it_started():
             elif event == "SIGKILL":
                 process.kill()
             else:
-                assert not Viewer().ask(event).startswith("error")
+                Client().ask(event)
             wait_until(lambda: not any(map(is_running, pids)))
 
 
 def test_a_spoiled_guess_begins_again_until_its_reader_is_away():
-    with daemon("--away-after", "3s"):
-        viewer = Viewer()
+    with fresh_daemon("--away-after", "3s"):
+        viewer = Client()
         asked_at = time.monotonic()
         assert viewer.ask("page ann stuck 1") == f"stuck 1 at {USUAL}"
         first = pid_in("pid-stuck-2")
@@ -267,10 +230,10 @@ def test_a_spoiled_guess_begins_again_until_its_reader_is_away():
 
 
 def test_a_named_page_is_guessed_at_low_priority_until_another_is_named():
-    with daemon("--helpers", "2"):
-        viewer = Viewer()
+    with fresh_daemon("--helpers", "2"):
+        viewer = Client()
         assert viewer.ask("page ann plain 1") == f"plain 1 at {USUAL}"
-        done = subprocess.run([PROGRAM, "-s", "sock", "next", "ann", "stuck", "31"], capture_output=True)
+        done = subprocess.run([*COMMAND, "next", "ann", "stuck", "31"], capture_output=True)
         assert (done.returncode, done.stdout, done.stderr) == (0, b"", b"")
         replaced = pid_in("pid-stuck-31")
         assert viewer.ask("next ann slow 50") == ""
@@ -283,21 +246,21 @@ def test_a_named_page_is_guessed_at_low_priority_until_another_is_named():
 
 def test_work_for_a_request_is_killed_by_an_edit_or_when_its_viewer_leaves():
     for is_edit in [True, False]:
-        with daemon("--helpers", "1"):
-            viewer = Viewer()
-            viewer.send("page ann stuck 2")
+        with fresh_daemon("--helpers", "1"):
+            viewer = Client()
+            viewer.send(b"page ann stuck 2\n")
             pids = [pid_in("pid-stuck-2"), pid_in("pid-orphan")]
             assert all(map(is_running, pids))
             if is_edit:
-                assert Viewer().ask("edit stuck 1") == ""
+                assert Client().ask("edit stuck 1") == ""
             else:
-                viewer.link.shutdown(socket.SHUT_RDWR)
+                viewer.close()
             wait_until(lambda: not any(map(is_running, pids)))
 
 
 def test_a_helper_that_is_killed_partway_gives_no_page():
-    with daemon():
-        assert Viewer().ask("page ann crashes 1") == "error the helper was killed by signal 9"
+    with fresh_daemon():
+        assert Client(b"page ann crashes 1\n").receive_reply() == (b"error", b"the helper was killed by signal 9")
 
 
 def test_the_command_prints_nothing_of_a_reply_that_is_cut_short_or_malformed():
@@ -321,18 +284,13 @@ def test_the_command_prints_nothing_of_a_reply_that_is_cut_short_or_malformed():
 
 
 def test_a_helper_that_exits_before_its_typesetter_gives_no_page():
-    with daemon():
-        assert Viewer().ask("page ann leaves 1") == "error the helper's output was cut off"
+    with fresh_daemon():
+        assert Client(b"page ann leaves 1\n").receive_reply() == (b"error", b"the helper's output was cut off")
 
 
-write("helper", HELPER)
-os.chmod("helper", 0o755)
+write_helper(HELPER)
 write("heavy.py", HEAVY)
 os.environ["PYTHON"] = sys.executable
 chapters = ["busy", "slow", "stuck", "leaves", "crashes", "costly", "orphan", "drawn", "heavy", "plain"]
 write("outline", "".join(f"{name} 200\n" for name in chapters))
-for name, test in list(globals().items()):
-    if name.startswith("test_"):
-        began = time.monotonic()
-        test()
-        print(f"{name}: {time.monotonic() - began:.1f} s", flush=True)
+run_tests(globals())
