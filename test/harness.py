@@ -38,10 +38,10 @@ def wait_until(condition, seconds=30):
         time.sleep(0.02)
 
 
-# `prefix` is a command to run it under, such as taskset.
+# `prefix` is a command to run it under, such as taskset, and the options are Popen's.
 @contextlib.contextmanager
-def daemon(*flags, prefix=()):
-    process = subprocess.Popen([*prefix, *SERVE, *flags], stdout=subprocess.PIPE)
+def daemon(*flags, prefix=(), **options):
+    process = subprocess.Popen([*prefix, *SERVE, *flags], stdout=subprocess.PIPE, **options)
     try:
         assert process.stdout.readline() == b"listening on sock\n"
         yield process

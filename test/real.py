@@ -25,6 +25,7 @@ case $1 in
   orphan) ( "$PYTHON" -c 'while __import__("time").process_time() < 0.5: pass' & ) | cat ;;
   drawn) [ "$(nice)" != 19 ] || sh drawn.sh ;;
   heavy) [ "$(nice)" != 19 ] || exec "$PYTHON" heavy.py ;;
+  fonts) echo warning >&2; echo "$2 $FONTS"; exit 0 ;;
 esac
 echo "$1 $2 at $(nice)"
 """
@@ -258,6 +259,12 @@ def test_work_for_a_request_is_killed_by_an_edit_or_when_its_viewer_leaves():
             wait_until(lambda: not any(map(is_running, pids)))
 
 
+def test_a_helper_gets_a_plain_page_number_and_the_daemons_environment_and_standard_error():
+    with open("log", "w") as log, fresh_daemon(env={**os.environ, "FONTS": "serif"}, stderr=log):
+        assert Client().ask("page ann fonts 0200") == "200 serif"
+    assert "warning\n" in open("log").readlines()
+
+
 def test_a_helper_that_is_killed_partway_gives_no_page():
     with fresh_daemon():
         assert Client(b"page ann crashes 1\n").receive_reply() == (b"error", b"the helper was killed by signal 9")
@@ -291,6 +298,6 @@ def test_a_helper_that_exits_before_its_typesetter_gives_no_page():
 write_helper(HELPER)
 write("heavy.py", HEAVY)
 os.environ["PYTHON"] = sys.executable
-chapters = ["busy", "slow", "stuck", "leaves", "crashes", "costly", "orphan", "drawn", "heavy", "plain"]
+chapters = "busy slow stuck leaves crashes costly orphan drawn heavy fonts plain".split()
 write("outline", "".join(f"{name} 200\n" for name in chapters))
 run_tests(globals())
