@@ -3,14 +3,13 @@
 import contextlib
 import os
 import random
-import resource
 import select
 import signal
 import socket
-import subprocess
 import time
 
-PROGRAM = os.environ["PROGRAM"]
+from harness import Client, daemon, raise_file_limit, run_tests, wait_until, write, write_helper
+
 HUGE = 5_000_000
 
 HELPER = f"""#!/bin/sh
@@ -23,51 +22,36 @@ printf %s "$text"
 """
 
 
-def write(path, text):
-    with open(path + ".new", "w") as file:
-        file.write(text)
-    os.rename(path + ".new", path)
+# Asks on the viewer's connection, or else on a new one.
+def kept_page(viewer=None):
+    with contextlib.nullcontext(viewer) if viewer else Client() as client:
+        client.send(b"page bo optics 24\n")
+        return client.receive()
 
 
-def connect(lines):
-    link = socket.socket(socket.AF_UNIX)
-    link.connect("sock")
-    link.settimeout(30)
-    link.sendall(lines)
-    return link
-
-
-def receive(replies):
-    kind, rest = replies.readline().split(b" ", 1)
-    assert kind == b"ok", rest
-    return replies.read(int(rest))
-
-
-def kept_page():
-    with connect(b"page bo optics 24\n") as link, link.makefile("rb") as replies:
-        return receive(replies)
-
-
-def wait_for_new_page():
-    deadline = time.monotonic() + 20
-    while kept_page() != b"new":
-        assert time.monotonic() < deadline, "the edit never took effect"
-        time.sleep(0.02)
+def wait_for_new_page(viewer=None):
+    wait_until(lambda: kept_page(viewer) == b"new", seconds=20)
 
 
 @contextlib.contextmanager
 def daemon_with_old_page(prefix=()):
     write("text", "old\n")
-    command = [PROGRAM, "-s", "sock", "serve", "--outline", "outline", "--helper", "./helper"]
-    process = subprocess.Popen([*prefix, *command, "--helpers", "4"], stdout=subprocess.PIPE)
-    try:
-        assert process.stdout.readline() == b"listening on sock\n"
+    with daemon("--helpers", "4", prefix=prefix) as process:
         assert kept_page() == b"old"
         write("text", "new\n")
         yield process
-    finally:
-        process.kill()
-        process.wait()
+
+
+# Yields the silent connections that got places first, and a stack that holds all the connections.
+@contextlib.contextmanager
+def full_daemon(silent):
+    with daemon_with_old_page(["prlimit", "--nofile=256"]), contextlib.ExitStack() as crowd:
+        placed = [crowd.enter_context(Client()) for _ in range(silent)]
+        reply = (b"ok", b"")
+        while reply == (b"ok", b""):
+            reply = crowd.enter_context(Client(b"edit stuck 1\n")).receive_reply()
+        assert reply == (b"error", b"too many connections")
+        yield placed, crowd
 
 
 # Linux resets a connection that's closed with a reply unread.
@@ -75,41 +59,37 @@ def test_no_way_of_closing_loses_an_edit():
     for first in [b"edit stuck 1\n", b"page ann stuck 1\n", b"page ann huge 1\n"]:
         for between in [0, 9000, 16000]:  # The last is more than the daemon reads ahead.
             for pause in [0, 0.1]:
-                for close in [socket.socket.close, lambda link: link.shutdown(socket.SHUT_WR)]:
-                    with daemon_with_old_page(), connect(first) as link:
+                for close in [Client.close, Client.close_sending_side]:
+                    with daemon_with_old_page(), Client(first) as link:
                         time.sleep(pause)
-                        link.sendall(b"page ann stuck 1\n" * between + b"edit optics 1\n")
+                        link.send(b"page ann stuck 1\n" * between + b"edit optics 1\n")
                         close(link)
                         wait_for_new_page()
 
 
 def test_an_edit_passes_100_of_the_longest_requests_and_an_unread_reply():
-    with daemon_with_old_page(), connect((b"page ann huge 1".ljust(1024) + b"\r\n") * 100) as link:
-        link.recv(1, socket.MSG_PEEK)
-        link.sendall(b"edit optics 1\n")
+    with daemon_with_old_page(), Client((b"page ann huge 1".ljust(1024) + b"\r\n") * 100) as link:
+        link.wait_for_first_byte()
+        link.send(b"edit optics 1\n")
         wait_for_new_page()
-        replies = link.makefile("rb")
-        assert [len(receive(replies)) for _ in range(101)] == [HUGE] * 100 + [0]
+        assert [len(link.receive()) for _ in range(101)] == [HUGE] * 100 + [0]
 
 
 # Each edit takes longer when there are many readers.
 def add_readers(count):
-    with connect(b"") as link, link.makefile("rb") as replies:
+    with Client() as link:
         for n in range(count):
-            link.sendall(b"page reader-%d c%d 1\n" % (n, n % 99 + 1))
-            receive(replies)
+            link.ask(f"page reader-{n} c{n % 99 + 1} 1")
 
 
 def test_the_last_edit_of_a_batch_counts_for_a_request_that_follows_at_once():
-    with daemon_with_old_page(), connect(b"") as bo, bo.makefile("rb") as replies:
+    with daemon_with_old_page(), Client() as bo:
         add_readers(199)
         for version in range(20):
-            bo.sendall(b"page bo c100 50\n")
-            receive(replies)
+            bo.ask("page bo c100 50")
             write("text", f"{version}\n")
-            connect(b"".join(b"edit c%d 1\n" % n for n in range(1, 101))).close()
-            bo.sendall(b"page bo c100 50\n")
-            assert receive(replies) == b"%d" % version, "bo was sent the old page"
+            Client(b"".join(b"edit c%d 1\n" % n for n in range(1, 101))).close()
+            assert bo.ask("page bo c100 50") == str(version), "bo was sent the old page"
 
 
 # While it's suspended, the daemon is as far behind as a busy one can be.
@@ -144,139 +124,105 @@ def test_no_page_is_older_than_an_edit_that_reached_the_daemon_before_its_reques
             with contextlib.ExitStack() as links:
                 # With none, a connection is still new to the daemon when the time comes.
                 editor, viewer = (
-                    None if did is None else links.enter_context(connect(b""))
+                    None if did is None else links.enter_context(Client())
                     for did in [editor_did, viewer_did]
                 )
                 with suspended(process):
                     if editor:
-                        editor.sendall(editor_did)
-                    crowd = [links.enter_context(connect(b"")) for _ in range(0 if is_crowd_new else crowd_size)]
+                        editor.send(editor_did)
+                    crowd = [links.enter_context(Client()) for _ in range(0 if is_crowd_new else crowd_size)]
                 time.sleep(draw.uniform(0, 0.02))
                 write("text", f"{version}\n")
                 with suspended(process) if is_suspended else contextlib.nullcontext():
-                    viewer = viewer or links.enter_context(connect(b""))
-                    viewer.sendall(viewer_did or b"")
+                    viewer = viewer or links.enter_context(Client())
+                    viewer.send(viewer_did or b"")
                     for link in crowd:
-                        link.close() if version % 2 else link.sendall(b"leave cy\n")
+                        link.close() if version % 2 else link.send(b"leave cy\n")
                     for _ in range(crowd_size - len(crowd)):
-                        links.enter_context(connect(b""))
-                    editor = editor or links.enter_context(connect(b""))
-                    editor.sendall(b"".join(batch))
+                        links.enter_context(Client())
+                    editor = editor or links.enter_context(Client())
+                    editor.send(b"".join(batch))
                     if ending == "closes":
                         editor.close()
                     elif ending == "closes its sending side":
-                        editor.shutdown(socket.SHUT_WR)
-                    viewer.sendall(b"page bo optics 24\n".removeprefix(viewer_did or b""))
-                with viewer.makefile("rb") as replies:
-                    assert receive(replies) == b"%d" % version, f"an old page for {case}"
+                        editor.close_sending_side()
+                    viewer.send(b"page bo optics 24\n".removeprefix(viewer_did or b""))
+                assert viewer.receive() == b"%d" % version, f"an old page for {case}"
 
 
 def test_a_viewer_that_never_reads_cannot_fill_the_daemon():
-    with daemon_with_old_page(), connect(b"page ann huge 1\n") as link:
-        link.settimeout(1)
+    with daemon_with_old_page(), Client(b"page ann huge 1\n") as link:
+        link.socket.settimeout(1)
         with contextlib.suppress(socket.timeout):
-            link.sendall(b"report\n" * 1_000_000)
+            link.send(b"report\n" * 1_000_000)
             raise AssertionError("the daemon read it all")
 
 
 # It counts another viewer's replies, and not seconds, so that a slow machine doesn't fail it.
 def test_an_edit_is_not_held_up_by_other_new_connections():
-    with daemon_with_old_page(), connect(b"") as viewer, contextlib.ExitStack() as crowd:
-        replies = viewer.makefile("rb")
+    with daemon_with_old_page(), Client() as viewer, contextlib.ExitStack() as crowd:
         for number in range(1, min(3000, most_files // 4) + 1):
-            crowd.enter_context(connect(b"page reader-%d stuck %d\n" % (number, number)))
+            crowd.enter_context(Client(b"page reader-%d stuck %d\n" % (number, number)))
+        editor = crowd.enter_context(Client(b"edit optics 1\n"))
         acknowledgment = select.poll()
-        acknowledgment.register(crowd.enter_context(connect(b"edit optics 1\n")), select.POLLIN)
+        acknowledgment.register(editor.socket, select.POLLIN)
         overtaken = 0
         while not acknowledgment.poll(0):
-            viewer.sendall(b"edit huge 1\n")
-            receive(replies)
+            viewer.ask("edit huge 1")
             overtaken += 1
         assert overtaken < 3000, f"{overtaken} later requests overtook the edit"
 
 
 def test_an_edit_takes_effect_though_the_daemon_is_full():
     for ahead in [b"", b"page ann stuck 1\n" * 3000]:
-        with daemon_with_old_page(["prlimit", "--nofile=256"]), contextlib.ExitStack() as crowd:
-            while (reply := crowd.enter_context(connect(b"edit stuck 1\n")).recv(99)) == b"ok 0\n":
-                pass
-            assert reply == b"error too many connections\n"
-            connect(ahead + b"edit optics 1\n").close()
+        with full_daemon(silent=0) as (_, crowd):
+            Client(ahead + b"edit optics 1\n").close()
             time.sleep(1)
             crowd.close()
             time.sleep(1)
             wait_for_new_page()
 
 
-# Yields a viewer that has a place, and a stack for more connections.
-@contextlib.contextmanager
-def full_daemon():
-    with daemon_with_old_page(["prlimit", "--nofile=256"]), contextlib.ExitStack() as crowd:
-        viewer = crowd.enter_context(connect(b""))
-        while crowd.enter_context(connect(b"edit stuck 1\n")).recv(99) == b"ok 0\n":
-            pass
-        yield viewer, crowd
-
-
-def wait_for_new_page_on(viewer):
-    deadline = time.monotonic() + 20
-    with viewer.makefile("rb") as replies:
-        while viewer.sendall(b"page bo optics 24\n") or receive(replies) != b"new":
-            assert time.monotonic() < deadline, "the edit never took effect"
-            time.sleep(0.02)
-
-
 def test_an_edit_takes_effect_though_a_full_daemon_is_flooded():
-    with full_daemon() as (viewer, crowd):
+    with full_daemon(silent=1) as ([viewer], crowd):
         for _ in range(min(1000, most_files // 2)):
-            crowd.enter_context(connect(b""))
-        connect(b"edit optics 1\n").close()
-        wait_for_new_page_on(viewer)
+            crowd.enter_context(Client())
+        Client(b"edit optics 1\n").close()
+        wait_for_new_page(viewer)
 
 
 def test_a_late_edit_to_a_full_daemon_takes_effect_unless_its_write_fails():
     for pause in [0.02, 0.15, 0.18, 0.4]:
-        with full_daemon() as (viewer, _), connect(b"") as editor:
+        with full_daemon(silent=1) as ([viewer], _), Client() as editor:
             time.sleep(pause)
             try:
-                editor.sendall(b"edit optics 1\n")
+                editor.send(b"edit optics 1\n")
             except BrokenPipeError:
                 continue
-            wait_for_new_page_on(viewer)
+            wait_for_new_page(viewer)
 
 
 # A listener's default is to make room by ending the connections that haven't yet sent anything.
 def test_a_silent_connection_keeps_its_place_and_its_edit_when_the_daemon_fills():
-    with daemon_with_old_page(["prlimit", "--nofile=256"]), contextlib.ExitStack() as crowd:
-        editors = [crowd.enter_context(connect(b"")) for _ in range(20)]
-        while crowd.enter_context(connect(b"edit stuck 1\n")).recv(99) == b"ok 0\n":
-            pass
+    with full_daemon(silent=20) as (editors, _):
         for editor in editors:
-            editor.sendall(b"edit optics 1\n")
-            assert editor.recv(99) == b"ok 0\n"
+            assert editor.ask("edit optics 1") == ""
 
 
 def test_a_daemon_that_is_stopping_finishes_its_reply_but_begins_no_page():
     for stop in [signal.SIGTERM, signal.SIGINT]:
-        with daemon_with_old_page() as process, connect(b"page ann huge 1\npage bo optics 24\n") as link:
-            link.recv(1, socket.MSG_PEEK)
+        with daemon_with_old_page() as process, Client(b"page ann huge 1\npage bo optics 24\n") as link:
+            link.wait_for_first_byte()
             process.send_signal(stop)
             with contextlib.suppress(ConnectionError):
                 while process.poll() is None:
-                    connect(b"").close()
+                    Client().close()
                     time.sleep(0.02)
-            replies = link.makefile("rb")
-            assert len(receive(replies)) == HUGE
-            assert replies.readline() == b"error the daemon is shutting down\n"
+            assert len(link.receive()) == HUGE
+            assert link.receive_reply() == (b"error", b"the daemon is shutting down")
 
 
-most_files = resource.getrlimit(resource.RLIMIT_NOFILE)[1]
-resource.setrlimit(resource.RLIMIT_NOFILE, (most_files, most_files))
-write("helper", HELPER)
-os.chmod("helper", 0o755)
+most_files = raise_file_limit()
+write_helper(HELPER)
 write("outline", "huge 1\nstuck 1\noptics 24\n" + "".join(f"c{n} 50\n" for n in range(1, 101)))
-for name, test in list(globals().items()):
-    if name.startswith("test_"):
-        began = time.monotonic()
-        test()
-        print(f"{name}: {time.monotonic() - began:.1f} s", flush=True)
+run_tests(globals())
