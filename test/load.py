@@ -1,18 +1,19 @@
 #!/usr/bin/env python3
 """Runs the built daemon, $PROGRAM, with many viewers at once, and with the largest page."""
-import asyncio
-import os
+import concurrent.futures
+import contextlib
 import random
-import resource
-import socket
+import signal
 import subprocess
 import time
 
-PROGRAM = os.environ["PROGRAM"]
+from harness import COMMAND, SERVE, Client, daemon, raise_file_limit, run_tests, write, write_helper
+
 LARGEST = 256 << 20
 VIEWERS, TURNS, PAGES = 200, 15, 60
 LONG_QUEUE = 3000
 MOST_READERS = 1000
+PATIENCE = 120  # Seconds for each of the long tests.
 
 # A page shows how many edits its chapter had had when the helper began.
 HELPER = f"""#!/bin/sh
@@ -22,120 +23,97 @@ read -r version < version
 echo "$2 $version"
 exec head -c 100000 /dev/zero
 """
-acknowledged = 0
 
 
-def write(path, text):
-    with open(path + ".new", "w") as file:
-        file.write(text)
-    os.rename(path + ".new", path)
+@contextlib.contextmanager
+def time_limit(seconds):
+    def give_up(*_):
+        raise AssertionError(f"it took over {seconds} s")
+
+    signal.signal(signal.SIGALRM, give_up)
+    signal.alarm(seconds)
+    yield
+    signal.alarm(0)
 
 
-async def ask(link, request):
-    replies, requests = link
-    requests.write(request.encode() + b"\n")
-    kind, rest = (await replies.readline()).split(b" ", 1)
-    assert kind == b"ok", rest
-    return await replies.readexactly(int(rest))
+def test_a_second_daemon_cannot_take_the_socket():
+    assert subprocess.run(SERVE, capture_output=True, timeout=30).returncode == 1
 
 
-async def read_pages(name):
-    link = await asyncio.open_unix_connection("sock")
-    first = random.Random(name).randint(1, PAGES - TURNS)
-    for number in range(first, first + TURNS):
-        oldest_allowed = acknowledged
-        heading, rest = (await ask(link, f"page {name} optics {number}")).split(b"\n")
-        shown, version = map(int, heading.split())
-        assert shown == number and version >= oldest_allowed and len(rest) == 100000
+@time_limit(PATIENCE)
+def test_many_viewers_get_no_old_page_while_edits_arrive():
+    acknowledged = 0
 
+    def read_pages(name):
+        first = random.Random(name).randint(1, PAGES - TURNS)
+        with Client(timeout=PATIENCE) as viewer:
+            for number in range(first, first + TURNS):
+                oldest_allowed = acknowledged
+                heading, rest = viewer.ask(f"page {name} optics {number}").split("\n")
+                shown, version = map(int, heading.split())
+                assert shown == number and version >= oldest_allowed and len(rest) == 100000
 
-async def read_while_editing():
-    global acknowledged
-    link = await asyncio.open_unix_connection("sock")
-    viewers = asyncio.gather(*(read_pages(f"reader-{n}") for n in range(VIEWERS)))
-    while not viewers.done() and acknowledged < 20:
-        await asyncio.sleep(0.05)
-        write("version", f"{acknowledged + 1}\n")
-        await ask(link, "edit optics 1")
-        acknowledged += 1
-    await viewers
-    assert (await ask(link, "report")).startswith(b"pages sent: %d\n" % (VIEWERS * TURNS))
+    with Client() as editor, concurrent.futures.ThreadPoolExecutor(VIEWERS) as threads:
+        viewers = [threads.submit(read_pages, f"reader-{n}") for n in range(VIEWERS)]
+        while not all(viewer.done() for viewer in viewers) and acknowledged < 20:
+            time.sleep(0.05)
+            write("version", f"{acknowledged + 1}\n")
+            editor.ask("edit optics 1")
+            acknowledged += 1
+        for viewer in viewers:
+            viewer.result()
+        assert editor.ask("report").startswith(f"pages sent: {VIEWERS * TURNS}\n")
+    print(f"{VIEWERS * TURNS} pages and {acknowledged} edits")
 
 
 # It's as much as the daemon reads ahead, and its sender neither reads nor closes.
-async def send_largest_batch(link):
+def send_largest_batch(viewer):
     write("version", "999\n")
-    with socket.socket(socket.AF_UNIX) as editor:
-        editor.connect("sock")
-        editor.sendall(b"edit huge 1\n" * ((256 << 10) // 12) + b"edit optics 1\n")
-        assert (await ask(link, "page corrector-0 optics 1")).startswith(b"1 999\n")
+    with Client(b"edit huge 1\n" * ((256 << 10) // 12) + b"edit optics 1\n", timeout=PATIENCE):
+        assert viewer.ask("page corrector-0 optics 1").startswith("1 999\n")
 
 
-# Every reader that the daemon can remember names a page and has one corrected, and then they all
-# leave.
-async def correct_and_leave():
-    link = await asyncio.open_unix_connection("sock")
-
-    async def guesses_started_after_edits():
-        for _ in range(100):
-            await ask(link, "edit optics 1")
-        return (await ask(link, "report")).split(b"guesses started: ")[1].split()[0]
-
-    for n in range(MOST_READERS):
-        await ask(link, f"page corrector-{n} optics 1")
-    for n in range(MOST_READERS):
-        assert await ask(link, f"next corrector-{n} optics {2**63 - 1 - n}") == b""
-    await guesses_started_after_edits()
-    await ask(link, "page corrector-0 optics 1")
-    await send_largest_batch(link)
-    for n in range(MOST_READERS):
-        await ask(link, f"leave corrector-{n}")
-    assert (await ask(link, "report")).count(b", away\n") == MOST_READERS
-    assert await guesses_started_after_edits() == await guesses_started_after_edits()
+def guesses_started_after_edits(viewer):
+    for _ in range(100):
+        viewer.ask("edit optics 1")
+    return viewer.ask("report").split("guesses started: ")[1].split()[0]
 
 
-def join_queue(number):
-    link = socket.socket(socket.AF_UNIX)
-    link.connect("sock")
-    link.sendall(f"page reader-{number} stuck {number}\n".encode())
-    return link
+@time_limit(PATIENCE)
+def test_every_reader_that_is_remembered_names_a_page_has_one_corrected_and_leaves():
+    with Client(timeout=PATIENCE) as viewer:
+        for n in range(MOST_READERS):
+            viewer.ask(f"page corrector-{n} optics 1")
+        for n in range(MOST_READERS):
+            assert viewer.ask(f"next corrector-{n} optics {2**63 - 1 - n}") == ""
+        guesses_started_after_edits(viewer)
+        viewer.ask("page corrector-0 optics 1")
+        send_largest_batch(viewer)
+        for n in range(MOST_READERS):
+            viewer.ask(f"leave corrector-{n}")
+        assert sum(line.endswith(", away") for line in viewer.ask("report").splitlines()) == MOST_READERS
+        assert guesses_started_after_edits(viewer) == guesses_started_after_edits(viewer)
+
+
+def test_an_edit_is_acknowledged_behind_a_long_queue():
+    with contextlib.ExitStack() as queue:
+        for n in range(1, min(LONG_QUEUE, most_files // 4) + 1):
+            queue.enter_context(Client(b"page reader-%d stuck %d\n" % (n, n)))
+        subprocess.run([*COMMAND, "edit", "stuck", "1"], check=True, timeout=60)
 
 
 def fetch_huge(number):
-    return subprocess.run([PROGRAM, "-s", "sock", "page", "ann", "huge", number], capture_output=True)
+    return subprocess.run([*COMMAND, "page", "ann", "huge", number], capture_output=True)
 
 
-most_files = resource.getrlimit(resource.RLIMIT_NOFILE)[1]
-resource.setrlimit(resource.RLIMIT_NOFILE, (most_files, most_files))
-write("helper", HELPER)
-os.chmod("helper", 0o755)
-write("outline", f"optics {PAGES}\nhuge 1\nstuck 1\n")
-write("version", "0\n")
-command = [PROGRAM, "-s", "sock", "serve", "--outline", "outline", "--helper", "./helper"]
-daemon = subprocess.Popen(command, stdout=subprocess.PIPE)
-try:
-    assert daemon.stdout.readline() == b"listening on sock\n"
-    assert subprocess.run(command, capture_output=True, timeout=30).returncode == 1, "a second daemon"
-
-    began = time.monotonic()
-    asyncio.run(asyncio.wait_for(read_while_editing(), 120))
-    print(f"{VIEWERS * TURNS} pages and {acknowledged} edits: {time.monotonic() - began:.1f} s")
-
-    began = time.monotonic()
-    asyncio.run(asyncio.wait_for(correct_and_leave(), 120))
-    print(f"{MOST_READERS} readers who name a page, correct and leave: {time.monotonic() - began:.1f} s")
-
-    began = time.monotonic()
-    queue = [join_queue(n) for n in range(1, min(LONG_QUEUE, most_files // 4) + 1)]
-    subprocess.run([PROGRAM, "-s", "sock", "edit", "stuck", "1"], check=True, timeout=60)
-    print(f"an edit behind {len(queue)} requests: {time.monotonic() - began:.1f} s")
-    for link in queue:
-        link.close()
-
-    began = time.monotonic()
+def test_the_largest_page_is_sent_and_one_more_byte_is_refused():
     assert len(fetch_huge("1").stdout) == LARGEST
     assert fetch_huge("2").stderr == b"previews: the helper printed too much\n"
-    print(f"the largest page: {time.monotonic() - began:.1f} s")
-finally:
-    daemon.kill()
-    daemon.wait()
+
+
+most_files = raise_file_limit()
+write_helper(HELPER)
+write("outline", f"optics {PAGES}\nhuge 1\nstuck 1\n")
+write("version", "0\n")
+with daemon():  # Each test meets what the earlier ones have left in it.
+    run_tests(globals())
