@@ -5,13 +5,14 @@ That takes minutes, so run it by hand: PROGRAM=tmp/main slow/idle.py [WORD]
 """
 import contextlib
 import os
-import socket
 import subprocess
 import sys
 import tempfile
 import time
 
-PROGRAM = os.path.abspath(os.environ["PROGRAM"])
+sys.path.insert(0, os.path.join(os.path.dirname(__file__), "..", "test"))
+from harness import COMMAND, Client, daemon, run_tests, wait_until, write, write_helper
+
 PROCESSORS = sorted(os.sched_getaffinity(0))
 assert len(PROCESSORS) >= 4, "this needs four processors"
 
@@ -39,32 +40,14 @@ def pages_in(path):
 
 # Yields a function that sends a request and returns its reply.
 @contextlib.contextmanager
-def daemon(typesetter, helpers, processors=4):
-    with open("helper", "w") as file:
-        file.write(f"#!/bin/sh\necho $2 >> begun\n{typesetter}\necho $2 >> finished\necho page $2\n")
-    os.chmod("helper", 0o755)
+def pinned_daemon(typesetter, helpers, processors=4):
+    write_helper(f"#!/bin/sh\necho $2 >> begun\n{typesetter}\necho $2 >> finished\necho page $2\n")
     for path in ["begun", "finished"]:
-        open(path, "w").close()
+        write(path, "")
     pin = ["taskset", "-c", ",".join(map(str, PROCESSORS[:processors]))]
-    command = [PROGRAM, "-s", "sock", "serve", "--outline", "outline", "--helper", "./helper"]
-    process = subprocess.Popen([*pin, *command, "--helpers", str(helpers)], stdout=subprocess.PIPE)
-    try:
-        assert process.stdout.readline() == b"listening on sock\n"
-        with socket.socket(socket.AF_UNIX) as link, link.makefile("rb") as replies:
-            link.connect("sock")
-            link.settimeout(60)
-
-            def ask(request):
-                link.sendall(request.encode() + b"\n")
-                kind, rest = replies.readline().split(b" ", 1)
-                assert kind == b"ok", rest
-                return replies.read(int(rest)).decode().strip()
-
-            yield ask
-    finally:
-        process.kill()
-        process.wait()
-        time.sleep(0.5)  # Its helpers take a moment to go.
+    with daemon("--helpers", str(helpers), prefix=pin), Client(timeout=60) as viewer:
+        yield viewer.ask
+    time.sleep(0.5)  # Its helpers take a moment to go.
 
 
 def seconds_for(ask, number):
@@ -74,10 +57,7 @@ def seconds_for(ask, number):
 
 
 def wait_for_pages(numbers):
-    deadline = time.monotonic() + 60
-    while not set(numbers) <= set(pages_in("finished")):
-        assert time.monotonic() < deadline, "the guesses were never finished"
-        time.sleep(0.05)
+    wait_until(lambda: set(numbers) <= set(pages_in("finished")), seconds=60)
 
 
 # Returns the time of the edit, a moment afterward.
@@ -86,7 +66,7 @@ def read_and_correct(ask):
         seconds_for(ask, number)
     wait_for_pages([5, 6, 7])
     time.sleep(0.2)
-    open("finished", "w").close()
+    write("finished", "")
     edited_at = time.monotonic()
     ask("edit a 4")
     time.sleep(0.1)
@@ -95,7 +75,7 @@ def read_and_correct(ask):
 
 def test_other_guesses_give_way_to_one_that_is_taken_over():
     for threads, processors, helpers in [(4, 4, 4), (1, 1, 3), (2, 4, 4), (1, 1, 2)]:
-        with daemon(f"{sys.executable} threads.py {threads} 2", helpers, processors) as ask:
+        with pinned_daemon(f"{sys.executable} threads.py {threads} 2", helpers, processors) as ask:
             read_and_correct(ask)
             seconds = seconds_for(ask, 4)
             assert seconds < 3, f"{seconds:.1f} s with {threads} threads on {processors} processors"
@@ -108,9 +88,9 @@ def test_other_guesses_give_way_to_one_that_is_taken_over():
 # The other guess takes half of the processor, so it has two seconds to go.
 def test_guesses_give_way_to_a_typesetter_of_many_brief_processes():
     for loop in [f"for _ in $(seq 200); do {BRIEF}; done", "for _ in $(seq 2000); do env true; done"]:
-        with daemon(f"[ $2 -lt 4 ] || {loop}", helpers=2, processors=1) as ask:
+        with pinned_daemon(f"[ $2 -lt 4 ] || {loop}", helpers=2, processors=1) as ask:
             read_and_correct(ask)
-            with subprocess.Popen([PROGRAM, "-s", "sock", "page", "ann", "a", "4"], stdout=subprocess.DEVNULL):
+            with subprocess.Popen([*COMMAND, "page", "ann", "a", "4"], stdout=subprocess.DEVNULL):
                 began = time.monotonic()
                 while "still open: 2 " in ask("report"):
                     time.sleep(0.05)
@@ -118,7 +98,7 @@ def test_guesses_give_way_to_a_typesetter_of_many_brief_processes():
 
 
 def test_guesses_carry_on_where_there_are_processors_for_all():
-    with daemon(f"{sys.executable} threads.py 1 2", helpers=4) as ask:
+    with pinned_daemon(f"{sys.executable} threads.py 1 2", helpers=4) as ask:
         edited_at = read_and_correct(ask)
         seconds_for(ask, 4)
         wait_for_pages([4, 5, 6, 7])
@@ -130,7 +110,7 @@ def test_a_helper_that_computes_in_bursts_keeps_its_work():
     one_process = f"{sys.executable} bursty.py"
     many_processes = f"for _ in $(seq 60); do {BRIEF}; sleep 0.04; done"
     for typesetter, helpers in [(one_process, 1), (one_process, 4), (many_processes, 4)]:
-        with daemon(typesetter, helpers) as ask:
+        with pinned_daemon(typesetter, helpers) as ask:
             for number in range(1, 16):
                 seconds_for(ask, number)
                 time.sleep(0.5)
@@ -141,11 +121,7 @@ def test_a_helper_that_computes_in_bursts_keeps_its_work():
 
 with tempfile.TemporaryDirectory() as folder:
     os.chdir(folder)
-    for path, text in [("outline", "a 200\n"), ("bursty.py", BURSTY), ("threads.py", THREADS)]:
-        with open(path, "w") as file:
-            file.write(text)
-    for name, test in list(globals().items()):
-        if name.startswith("test_") and "".join(sys.argv[1:]) in name:
-            began = time.monotonic()
-            test()
-            print(f"{name}: {time.monotonic() - began:.1f} s", flush=True)
+    write("outline", "a 200\n")
+    write("bursty.py", BURSTY)
+    write("threads.py", THREADS)
+    run_tests(globals())
