@@ -30,7 +30,11 @@ def compute():
 for _ in range(int(sys.argv[1])): threading.Thread(target=compute).start()
 """
 
-BRIEF = "sh -c 'i=0; while [ $i -lt 6000 ]; do i=$((i+1)); done'"  # This takes about 10 ms.
+# This computes for 10 ms by the kernel's count, however fast the machine is. Reading stat brings
+# that count up to date, where it would otherwise only move at the scheduler's ticks.
+BRIEF = """sh -ec 'ran_ns=0; while [ $ran_ns -lt 10000000 ]; do
+  read -r _ < /proc/self/stat; read -r ran_ns _ < /proc/self/schedstat
+done'"""
 
 
 def pages_in(path):
