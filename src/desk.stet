@@ -11,7 +11,7 @@ import ./cache { Cache, Rendering }
 import ./helper { Image }
 import ./outline { Outline }
 import ./pool { HelperCount, Job, Pool }
-import ./reader { is_left_for }
+import ./reader { is_against_cached }
 import ./readers { Readers }
 import ./report { Report, Source }
 
@@ -234,9 +234,9 @@ fn Desk.ask(edit self, name: Name, page: Page, now: MonotonicTime) -> Int {
     (old @pool).running_guess(page),
   )
 
-  // No guess stays counted against a reader who is answered with the preview that it left.
+  // No guess stays counted against a reader who gets the preview that was cached at its verdict.
   claim @readers.all.first() is some(asker)
-    and every verdict in asker.verdicts { not is_left_for(verdict, page, @cache) }
+    and every verdict in asker.verdicts { not is_against_cached(verdict, page, @cache) }
 
   // A request takes over the guess that it's left waiting for, and no other job.
   claim if not (old @cache).has(page) {
@@ -412,7 +412,7 @@ fn Desk.finish(edit self, id: Int, outcome: Outcome) {
   // Its helper is free again, and no other work for a request is lost.
   claim every job in old @pool.jobs {
     if job.id == id {
-      @pool.jobs.all(left => left.id != id)
+      @pool.jobs.all(other => other.id != id)
     } else {
       is_work_kept(job, @pool, @requests)
     }

@@ -27,7 +27,7 @@ type Step =
 type Judgment {
   is_used: Bool = false,
   taken_over: Int? = none,  // The helper that its reader took over, if they did.
-  left: Page? = none,       // An unused guess's page, for as long as it has stayed in the cache.
+  cached: Page? = none,     // An unused guess's page, for as long as it has stayed in the cache.
 }
 
 type World {
@@ -63,7 +63,7 @@ fn World.judge(edit self, person: Person, judgment: Judgment) {
 }
 
 fn World.pass_over(edit self, person: Person, page: Page) {
-  @judge(person, Judgment { left: if @desk.cache.has(page) { page } else { none } })
+  @judge(person, Judgment { cached: if @desk.cache.has(page) { page } else { none } })
 }
 
 fn World.ask(edit self, person: Person, page: Page) {
@@ -82,7 +82,7 @@ fn World.ask(edit self, person: Person, page: Page) {
   @ticks_left[person] = 2
   @waiting.push((@desk.ask(person.name, page, @now), page))
   for edit judgment in @judgments.get_or_insert(person, []) {
-    if judgment.left == page { judgment = Judgment { is_used: true } }
+    if judgment.cached == page { judgment = Judgment { is_used: true } }
   }
 
   for guess in earlier {
@@ -161,7 +161,7 @@ fn World.play(edit self, step: Step) {
 
   for _, edit record in @judgments {
     for edit judgment in record {
-      if judgment.left is some(page) and not @desk.cache.has(page) { judgment.left = none }
+      if judgment.cached is some(page) and not @desk.cache.has(page) { judgment.cached = none }
     }
   }
 }

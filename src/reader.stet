@@ -42,8 +42,8 @@ spec fn Pattern.leads(self, contents: Outline, from: Page, to: Page) -> Bool {
 pub data Guess { page: Page, is_pending: Bool }
 
 // `taken_over` is the id of the job that was guessing the page when it was asked for, if one was.
-// `left` is what the cache held of the page when its guess was judged unused.
-pub type Verdict = used(taken_over: Int?) | unused(left: Stamp?)
+// `cached` is what the cache held of the page when its guess was judged unused.
+pub type Verdict = used(taken_over: Int?) | unused(cached: Stamp?)
 
 pub type Reader {
   pub readonly name: Name,
@@ -172,12 +172,16 @@ pub fn Reader.note_return(edit self, kept: Cache) {
 
 // Each verdict keeps its place, and none is added.
 pub spec fn after_return(verdicts: [Verdict], asked: Page, kept: Cache) -> [Verdict] {
-  verdicts.map(verdict => if is_left_for(verdict, asked, kept) { :used(none) } else { verdict })
+  verdicts.map(verdict => if is_against_cached(verdict, asked, kept) {
+    :used(none)
+  } else {
+    verdict
+  })
 }
 
 // Whether the verdict is against the very preview that a request for this page is answered with.
-pub spec fn is_left_for(verdict: Verdict, asked: Page, kept: Cache) -> Bool {
-  verdict is :unused(some(left)) and left == kept.stamp_of(asked)
+pub spec fn is_against_cached(verdict: Verdict, asked: Page, kept: Cache) -> Bool {
+  verdict is :unused(some(cached)) and cached == kept.stamp_of(asked)
 }
 
 // Judges the guesses by the page that was just asked for, and makes new ones.
@@ -193,7 +197,7 @@ pub fn Reader.guess_again(edit self, contents: Outline, kept: Cache, taken_over:
     @used_count() <= (old self).used_count()
       and if (old @guesses).any(guess => not @is_guessing(guess.page)) {
         every run in 0..5 {
-          if (old self).has_wasted_last(run) { @has_wasted_last(run + 1) }
+          if (old self).ends_with_unused(run) { @ends_with_unused(run + 1) }
         }
       }
   }
@@ -352,7 +356,7 @@ spec fn Reader.used_count(self) -> Int { @verdicts.count(verdict => verdict is :
 
 spec fn Reader.unused_count(self) -> Int { @verdicts.count(verdict => verdict is :unused(_)) }
 
-spec fn Reader.has_wasted_last(self, count: Int) -> Bool {
+spec fn Reader.ends_with_unused(self, count: Int) -> Bool {
   0 <= count <= @verdicts.size
     and @verdicts[@verdicts.size - count..].all(verdict => verdict is :unused(_))
 }
@@ -397,7 +401,6 @@ pub spec fn Reader.merits_guess(self, page: Page) -> Bool {
 
 pub fn Reader.pending_guess(self, rank: Int) -> Page? {
   claim if result is some(page) { @merits_guess(page) }
-  claim if @is_away or @has_wasted_last(5) { result is none }
   claim if @guesses.get(rank) is some(guess) and guess.is_pending and @merits_guess(guess.page) {
     result == guess.page
   }
