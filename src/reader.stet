@@ -73,11 +73,11 @@ pub type Reader {
 
   // Only a request, a `next`, an edit or the end of a job can change the verdicts or the guessed
   // pages.
-  claim every pub method except [note_return, guess_again, note_next, note_edit, note_attempt] {
+  claim every pub method except [note_request, note_next, note_edit, note_attempt] {
     @has_same_record(old self)
   }
 
-  claim every pub method except [guess_again, note_next] { @named == old @named }
+  claim every pub method except [note_request, note_next] { @named == old @named }
 
 // A page that's likely for several reasons takes the nearest of its places.
 spec fn in_order(second_look: Page?, named: Page?, ahead: [Page]) -> [Page] {
@@ -112,7 +112,7 @@ spec fn Reader.has_same_record(self, earlier: Reader) -> Bool {
 
 pub fn Reader.new(name: Name, page: Page) -> Reader { Reader { name, page } }
 
-pub fn Reader.turn_to(edit self, page: Page, contents: Outline) {
+fn Reader.turn_to(edit self, page: Page, contents: Outline) {
   claim @page == page
 
   if page == @page { return }  // A refresh says nothing about where they're going.
@@ -159,91 +159,81 @@ fn Reader.pages_ahead(self, contents: Outline) -> List<Page> {
   pages
 }
 
-// A guess that went unused is used after all if they ask for its page before that leaves the cache.
-pub fn Reader.note_return(edit self, kept: Cache) {
-  claim self == Reader { ..old self, verdicts: @verdicts }
-  claim @verdicts == after_return(old @verdicts, @page, kept)
-
-  stamp = kept.stamp_of(@page) else return
-  for edit verdict in @verdicts {
-    if verdict == :unused(stamp) { verdict = :used(none) }
-  }
-}
-
-// Each verdict keeps its place, and none is added.
-pub spec fn after_return(verdicts: [Verdict], asked: Page, kept: Cache) -> [Verdict] {
-  verdicts.map(verdict => if is_against_cached(verdict, asked, kept) {
-    :used(none)
-  } else {
-    verdict
-  })
-}
-
-// Whether the verdict is against the very preview that a request for this page is answered with.
-pub spec fn is_against_cached(verdict: Verdict, asked: Page, kept: Cache) -> Bool {
-  verdict is :unused(some(cached)) and cached == kept.stamp_of(asked)
-}
-
-// Judges the guesses by the page that was just asked for, and makes new ones.
-pub fn Reader.guess_again(edit self, contents: Outline, kept: Cache, taken_over: Int?) {
+// Takes a request for a page. It settles the guesses that came before it, and makes new ones.
+// `taken_over` is the id of any job that's guessing the page.
+pub fn Reader.note_request(
+  edit self,
+  page: Page,
+  contents: Outline,
+  kept: Cache,
+  taken_over: Int?,
+  away_at: MonotonicTime,
+) {
+  claim @name == old @name and @page == page
+  claim not @is_away and @away_at == away_at
   claim @has_guessed(contents, kept)
-  claim @has_judged(old self, old @verdicts, contents, kept, taken_over)
+  claim @has_judged(old self, contents, kept, taken_over)
   claim @has_noted_look(old self)
   claim @has_kept_named(old self)
 
+  @is_away = false
+  @away_at = away_at
+  @turn_to(page, contents)
+
+  ahead = @pages_ahead(contents)
+  named = if @named == page { none } else { @named }
+  likely = likely_pages(second_look: none, named, ahead)
+  @judge_request(likely, kept, taken_over)
+
+  // The type's claims tie these together, so they have to change in one method.
+  @ahead = ahead
+  @named = named
+  @likely = likely
+  @guesses = guesses_after_request(@guesses, likely, kept)
+  if @corrected.take() is some(corrected) { @takes_second_looks = corrected == page }
+}
+
+// A likely page that's cached needs no guess, but one that it has stays open until it's judged.
+fn guesses_after_request(earlier: [Guess], likely: [Page], kept: Cache) -> List<Guess> {
+  likely
+    .filter(page => not kept.has(page) or earlier.any(guess => guess.page == page))
+    .map(page => Guess { page, is_pending: not kept.has(page) })
+}
+
+// Gives the verdicts that follow from a request for @page, after which these pages are likely.
+fn Reader.judge_request(edit self, likely: [Page], kept: Cache, taken_over: Int?) {
+  spec credited = after_return(old @verdicts, old @page, kept)
+  claim self == Reader { ..old self, verdicts: @verdicts }
+  claim @verdicts == (old self).verdicts_after_request(@page, likely, kept, taken_over)
+
   // Nobody is credited with a guess that's no use to their request, and each request that only
   // throws guesses away takes its reader nearer to five in a row.
-  claim if (old @guesses).all(guess => not can_serve(guess, @page, kept)) {
-    @used_count() <= (old self).used_count()
-      and if (old @guesses).any(guess => not @is_guessing(guess.page)) {
+  claim if @guesses.all(guess => not can_serve(guess, @page, kept)) {
+    used_count(@verdicts) <= used_count(credited)
+      and if @guesses.any(guess => not likely.has(guess.page)) {
         every run in 0..5 {
-          if (old self).ends_with_unused(run) { @ends_with_unused(run + 1) }
+          if ends_with_unused(credited, run) { ends_with_unused(@verdicts, run + 1) }
         }
       }
   }
 
   // Nobody is blamed for a guess that can serve their request, or one that's still open.
-  claim if (old @guesses).all(
-    guess => can_serve(guess, @page, kept) or (guess.page != @page and @is_guessing(guess.page))
+  claim if @guesses.all(
+    guess => can_serve(guess, @page, kept) or (guess.page != @page and likely.has(guess.page))
   ) {
-    @unused_count() <= (old self).unused_count()
+    unused_count(@verdicts) <= unused_count(credited)
   }
 
   // Working through a list isn't held against anyone: the one verdict is for the page they named.
-  claim if (old self).is_named_guess_used(@page, kept) {
-    @verdicts == last_eight(old @verdicts + [:used(taken_over)])
-  }
-
-  ahead = @pages_ahead(contents)
-  named = if @named == @page { none } else { @named }
-  likely = likely_pages(none, named, ahead)
-  earlier = @guesses
-  @judge_guesses(likely, kept, taken_over)
-  @guesses = likely
-    .filter(page => not kept.has(page) or earlier.any(guess => guess.page == page))
-    .map(page => Guess { page, is_pending: not kept.has(page) })
-  @ahead = ahead
-  @named = named
-  @likely = likely
-  if @corrected.take() is some(page) { @takes_second_looks = page == @page }
-}
-
-fn Reader.judge_guesses(edit self, likely: [Page], kept: Cache, taken_over: Int?) {
-  claim self == Reader { ..old self, verdicts: @verdicts }
-  claim @verdicts == last_eight(
-    old @verdicts + @guesses.filter_map(
-      made => verdict_on(made, @page, likely, kept, taken_over, @is_named_guess_used(@page, kept))
-    )
-  )
-
   claim if @is_named_guess_used(@page, kept) {
-    @verdicts == last_eight(old @verdicts + [:used(taken_over)])
+    @verdicts == last_eight(credited + [:used(taken_over)])
   }
 
-  claim if @guesses.all(
-    made => can_serve(made, @page, kept) or (made.page != @page and likely.has(made.page))
-  ) {
-    @unused_count() <= (old self).unused_count()
+  // A guess that went unused is used after all if they come back for it while it's still cached.
+  if kept.stamp_of(@page) is some(stamp) {
+    for edit verdict in @verdicts {
+      if verdict == :unused(stamp) { verdict = :used(none) }
+    }
   }
 
   earlier = @guesses
@@ -251,15 +241,14 @@ fn Reader.judge_guesses(edit self, likely: [Page], kept: Cache, taken_over: Int?
   is_excused = is_used and @named == @page
   for at, guess in earlier {
     invariant @verdicts == last_eight(
-      old @verdicts + (old @guesses)[..at].filter_map(
+      credited + (old @guesses)[..at].filter_map(
         made => verdict_on(made, @page, likely, kept, taken_over, is_excused)
       )
     )
 
     invariant if is_excused {
       is_judged = earlier[..at].any(made => made.page == @page)
-      @verdicts
-        == if is_judged { last_eight(old @verdicts + [:used(taken_over)]) } else { old @verdicts }
+      @verdicts == if is_judged { last_eight(credited + [:used(taken_over)]) } else { credited }
     }
 
     invariant if earlier.all(made => if made.page == @page {
@@ -267,7 +256,7 @@ fn Reader.judge_guesses(edit self, likely: [Page], kept: Cache, taken_over: Int?
     } else {
       likely.has(made.page)
     }) {
-      @unused_count() <= (old self).unused_count()
+      unused_count(@verdicts) <= unused_count(credited)
     }
 
     if guess.page == @page {
@@ -306,26 +295,48 @@ pub spec fn Reader.has_guessed(self, contents: Outline, kept: Cache) -> Bool {
     }
 }
 
-// Each earlier guess is used if it can serve the request that was just made, is still open if it's
-// for another page that's likely, and is otherwise unused. But none is unused if the named page's
-// guess was used. Those verdicts are added to `record`.
+// The latest request has had its verdicts, and an earlier guess is still open just if it's likely.
 pub spec fn Reader.has_judged(
   self,
   earlier: Reader,
-  record: [Verdict],
   contents: Outline,
   kept: Cache,
   taken_over: Int?,
 ) -> Bool {
   likely = in_order(none, @named, @pages_ahead(contents))
-  is_excused = earlier.is_named_guess_used(@page, kept)
-  @verdicts == last_eight(
-    record + earlier.guesses.filter_map(
-      guess => verdict_on(guess, @page, likely, kept, taken_over, is_excused)
-    )
-  ) and every guess in earlier.guesses { @is_guessing(guess.page) == likely.has(guess.page) }
+  @verdicts == earlier.verdicts_after_request(@page, likely, kept, taken_over)
+    and every guess in earlier.guesses { @is_guessing(guess.page) == likely.has(guess.page) }
 }
 
+spec fn Reader.verdicts_after_request(
+  self,
+  asked: Page,
+  likely: [Page],
+  kept: Cache,
+  taken_over: Int?,
+) -> [Verdict] {
+  is_excused = @is_named_guess_used(asked, kept)
+  added =
+    @guesses.filter_map(guess => verdict_on(guess, asked, likely, kept, taken_over, is_excused))
+  last_eight(after_return(@verdicts, asked, kept) + added)
+}
+
+// Coming back for a cached page turns the verdict against it to used, in its place.
+spec fn after_return(verdicts: [Verdict], asked: Page, kept: Cache) -> [Verdict] {
+  verdicts.map(verdict => if is_against_cached(verdict, asked, kept) {
+    :used(none)
+  } else {
+    verdict
+  })
+}
+
+// Whether the verdict is against the very preview that a request for this page is answered with.
+pub spec fn is_against_cached(verdict: Verdict, asked: Page, kept: Cache) -> Bool {
+  verdict is :unused(some(cached)) and cached == kept.stamp_of(asked)
+}
+
+// A guess is used if it can serve the request, is still open if it's for another page that's
+// likely, and is otherwise unused. But none is unused if the named page's guess was used.
 spec fn verdict_on(
   guess: Guess,
   asked: Page,
@@ -352,13 +363,15 @@ spec fn last_eight(verdicts: [Verdict]) -> [Verdict] { verdicts[max(verdicts.siz
 
 spec fn Reader.is_guessing(self, page: Page) -> Bool { @guesses.any(guess => guess.page == page) }
 
-spec fn Reader.used_count(self) -> Int { @verdicts.count(verdict => verdict is :used(_)) }
+spec fn used_count(verdicts: [Verdict]) -> Int { verdicts.count(verdict => verdict is :used(_)) }
 
-spec fn Reader.unused_count(self) -> Int { @verdicts.count(verdict => verdict is :unused(_)) }
+spec fn unused_count(verdicts: [Verdict]) -> Int {
+  verdicts.count(verdict => verdict is :unused(_))
+}
 
-spec fn Reader.ends_with_unused(self, count: Int) -> Bool {
-  0 <= count <= @verdicts.size
-    and @verdicts[@verdicts.size - count..].all(verdict => verdict is :unused(_))
+spec fn ends_with_unused(verdicts: [Verdict], count: Int) -> Bool {
+  0 <= count <= verdicts.size
+    and verdicts[verdicts.size - count..].all(verdict => verdict is :unused(_))
 }
 
 fn Reader.judge(edit self, verdict: Verdict) {
@@ -372,11 +385,6 @@ fn Reader.judge(edit self, verdict: Verdict) {
 // start again.
 pub fn Reader.is_guessing_stopped(self) -> Bool {
   @verdicts.count(verdict => verdict is :unused(_)) > verdicts_kept / 2
-}
-
-pub fn Reader.stay_until(edit self, away_at: MonotonicTime) {
-  @is_away = false
-  @away_at = away_at
 }
 
 pub fn Reader.is_overdue(self, now: MonotonicTime) -> Bool { not @is_away and @away_at <= now }

@@ -4,9 +4,15 @@ fn sample() -> Outline {
 
 fn optics(number: Int) -> Page { Page { chapter: "optics", number } }
 
+const never_away = MonotonicTime.distant_future()
+
+fn Reader.ask_for(edit self, number: Int) {
+  @note_request(optics(number), sample(), Cache.new(0), taken_over: none, never_away)
+}
+
 fn reader_after(numbers: [Int]) -> Reader {
   var reader = Reader.new("ann", optics(numbers[0]))
-  for number in numbers { reader.turn_to(optics(number), sample()) }
+  for number in numbers { reader.ask_for(number) }
   reader
 }
 
@@ -33,14 +39,8 @@ test likely_after {
   [99]               => []
 }
 
-fn Reader.ask_for(edit self, number: Int) {
-  @turn_to(optics(number), sample())
-  @guess_again(sample(), Cache.new(0), taken_over: none)
-}
-
 fn is_stopped_after(numbers: [Int]) -> Bool {
-  var reader = Reader.new("ann", optics(numbers[0]))
-  for number in numbers { reader.ask_for(number) }
+  reader = reader_after(numbers)
   expect (reader.pending_guess(0) is none) == reader.is_guessing_stopped()
   reader.is_guessing_stopped()
 }
@@ -269,8 +269,7 @@ test "a reader's pattern, guesses and verdicts agree with the model's" (
         else => model.place
       }
 
-      reader.turn_to(page_at(place), contents)
-      reader.guess_again(contents, pages, taken_over: none)
+      reader.note_request(page_at(place), contents, pages, taken_over: none, never_away)
       model.ask_for(place, kept)
     }
 

@@ -5,7 +5,7 @@ import ./book { Name, Page }
 import ./cache { Cache }
 import ./outline { Outline }
 import ./pool { Job }
-import ./reader { Reader, after_return, max_guesses }
+import ./reader { Reader, max_guesses }
 
 const max_readers = 1000  // Beyond this, the one who has been silent longest is forgotten.
 
@@ -36,10 +36,7 @@ pub fn Readers.note_request(
   }
 
   prove @all == (old @all).filter(known => known.name != name)
-  asker.stay_until(away_at)
-  asker.turn_to(page, contents)
-  asker.note_return(kept)
-  asker.guess_again(contents, kept, taken_over)
+  asker.note_request(page, contents, kept, taken_over, away_at)
   @all.insert(0, asker)
   @all.truncate(max_readers)
 }
@@ -74,12 +71,9 @@ pub spec fn Readers.has_judged_for(
   @all.first() is some(asker)
     and @all[1..] == others[..min(others.size, 999)]
     and match earlier.all.first_where(known => known.name == name) {
-      some(known) => {
-        record = after_return(known.verdicts, asker.page, kept)
-        asker.has_judged(known, record, contents, kept, taken_over)
-          and asker.has_noted_look(known)
-          and asker.has_kept_named(known)
-      }
+      some(known) => asker.has_judged(known, contents, kept, taken_over)
+        and asker.has_noted_look(known)
+        and asker.has_kept_named(known)
       none => asker.verdicts.is_empty() and asker.takes_second_looks and asker.named is none
     }
 }
