@@ -52,6 +52,17 @@ pub type Answer = page(Rendering, Source) | failed(reason: Text)
 
 data Request { ticket: Int, page: Page, answer: Answer? = none }
 
+// One that has its answer stays open until its reply begins, but it needs no helper.
+fn Request.is_waiting(self) -> Bool { @answer is none }
+
+fn Request.waits_for(self, page: Page) -> Bool { @page == page and @is_waiting() }
+
+fn is_anyone_waiting(page: Page, requests: [Request]) -> Bool {
+  claim result == is_awaited(page, requests)
+
+  requests.any(request => request.waits_for(page))
+}
+
 // Jobs with an id below `next_job` began before this edit was announced.
 data Edit { page: Page, next_job: Int }
 
@@ -204,9 +215,8 @@ fn plan(edit helpers: Pool, requests: [Request], everyone: Readers) {
   claim every job in old helpers.jobs { is_work_kept(job, helpers, requests) }
   claim takes_turns(helpers, requests, old helpers.next_id)
 
-  requested =
-    requests.filter_map(request => if request.answer is none { request.page } else { none })
-  is_crowded = helpers.jobs.any(job => job.is_crowded and requested.has(job.page))
+  requested = requests.filter_map(request => if request.is_waiting() { request.page } else { none })
+  is_crowded = helpers.jobs.any(job => job.is_crowded and is_anyone_waiting(job.page, requests))
   helpers.assign(requested, if is_crowded { [] } else { everyone.pending_guesses() })
   changed.wake_all()
 }
@@ -315,11 +325,12 @@ fn Desk.announce_edit(edit self, edited: Page) {
   @guesses_spoiled = @guesses_spoiled.checked_add(spoiled) else panic("2^63 guesses were started")
   @pool.drop_affected(edited)
   @cache.drop_affected(edited)
-  @readers.note_edit(edited, is_awaited: @requests.any(request => request.page == edited))
   for edit request in @requests {
     if request.page.is_affected_by(edited) { request.answer = none }
   }
 
+  // This comes after the answers are taken back, since a request that has lost its own waits again.
+  @readers.note_edit(edited, is_anyone_waiting(edited, @requests))
   plan(edit @pool, @requests, @readers)
 }
 
@@ -378,11 +389,11 @@ fn Desk.has_job(self, id: Int) -> Bool { @pool.has_job(id) }
 
 fn Desk.is_requested(self, id: Int) -> Bool {
   job = @pool.jobs.first_where(job => job.id == id) else return false
-  @requests.any(request => request.page == job.page and request.answer is none)
+  is_anyone_waiting(job.page, @requests)
 }
 
 fn Desk.has_request_and_guess(self) -> Bool {
-  @pool.jobs.any(job => job.is_guess) and @requests.any(request => request.answer is none)
+  @pool.jobs.any(job => job.is_guess) and @requests.any(request => request.is_waiting())
 }
 
 // Drops the guesses that nobody is waiting for, until nobody waits for this job. They stay pending.
@@ -461,7 +472,7 @@ spec fn is_answered_with(request: Request, earlier: Request, outcome: Outcome) -
 fn answer_all(edit requests: [Request], page: Page, answer: Answer) -> Bool {
   var is_answered = false
   for edit request in requests {
-    if request.page != page or request.answer is not none { continue }
+    if not request.waits_for(page) { continue }
     request.answer = if is_answered and answer is :page(rendering, _) {
       :page(rendering, :reused)
     } else {
