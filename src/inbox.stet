@@ -8,6 +8,9 @@ import ./desk { Previews }
 const max_line_bytes = 1024
 const read_bytes = 4096
 
+// The longest line with its CR LF. Only claims use this, so it doesn't come from the limit above.
+pub const max_line_with_ending = 1024 + 2
+
 pub type Command =
   | page(reader: Name, page: Page)
   | next(reader: Name, page: Page)
@@ -75,7 +78,9 @@ pub type Inbox {
   claim if @has_bad_line { begins_with_bad_line(@input) }
 
   claim every method { @socket == old @socket }
-  claim every method except [read_some, read, read_from] { @received == old @received }
+  claim every method except [read_without_waiting, read_within, read_through_listener] {
+    @received == old @received
+  }
   claim every method except [take_command] { @announced == old @announced }
 
 spec fn is_request(line: Line) -> Bool {
@@ -106,7 +111,7 @@ pub fn Inbox.untaken_bytes(self) -> Size { @input.size }
 
 pub fn Inbox.take_command(edit self) -> Command? {
   claim if result is none | some(:bad) { @is_caught_up() }
-  claim 0 <= (old @input).size - @input.size <= 1026
+  claim 0 <= (old @input).size - @input.size <= max_line_with_ending
   claim @announced == old @announced + Previews.announce_edit.calls.map(call => call.args.edited)
   claim if result is some(:edited(page)) { @announced == old @announced + [page] }
 
@@ -129,8 +134,8 @@ pub fn Inbox.take_command(edit self) -> Command? {
   command
 }
 
-// Reads what has arrived, without waiting.
-pub fn Inbox.read_some(edit self) -> Net.read_some {
+// Returns :ok(0) if nothing has arrived.
+pub fn Inbox.read_without_waiting(edit self) -> Net.read_some {
   claim Net.read_some.calls.size == 1
   claim any Net.read_some(socket, input) returned outcome {
     socket == @socket and outcome == result and @has_received(old self, input)
@@ -143,7 +148,7 @@ pub fn Inbox.read_some(edit self) -> Net.read_some {
 }
 
 // Returns false if the peer has closed, or has been silent for `patience`.
-pub fn Inbox.read(edit self, patience: Duration) -> Bool {
+pub fn Inbox.read_within(edit self, patience: Duration) -> Bool {
   proved require @is_caught_up()
   claim Net.read.calls.size == 1
   claim any Net.read(socket, input) returned outcome {
@@ -162,7 +167,7 @@ spec fn Inbox.has_received(self, earlier: Inbox, input: [u8]) -> Bool {
 }
 
 // Waits for input under the listener's time limits, for a viewer who is owed nothing.
-pub fn Inbox.read_from(edit self, edit connection: Connection) {
+pub fn Inbox.read_through_listener(edit self, edit connection: Connection) {
   proved require @is_caught_up()
   claim old connection.consumed + @received[(old @received).size..] == connection.consumed
     and (old @received).is_prefix_of(@received)

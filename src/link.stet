@@ -8,7 +8,7 @@ import tasks
 import server/listener { Connection, EndReason }
 import ./arrivals { Arrivals }
 import ./desk { Previews }
-import ./inbox { Command, Inbox }
+import ./inbox { Command, Inbox, max_line_with_ending }
 
 // With this much waiting for its turn, reading pauses. It's more than a socket holds, so that a
 // batch is read whole.
@@ -36,7 +36,7 @@ pub type Link {
 
   // No line counts for more than the longest, so a full queue has over 250 requests.
   claim @queued_bytes == @queue.items().sum(queued => queued.line_size)
-  claim every queued in @queue { queued.line_size <= 1026 }
+  claim every queued in @queue { queued.line_size <= max_line_with_ending }
 
   claim every pub method except [read_to_end] {
     if succeeds and old @is_caught_up() { @is_caught_up() }
@@ -51,9 +51,9 @@ pub spec fn Link.is_caught_up(self) -> Bool {
 pub fn Link.new(socket: net.ConnId) -> Link { Link { inbox: Inbox.new(socket) } }
 
 // Once the peer has closed, all that's left is what the socket holds, so that needs no limit.
-fn Link.wants_input(self) -> Bool {
-  not @inbox.has_bad_line and (@queued_bytes < max_queued_bytes or @has_peer_closed)
-}
+fn Link.is_queue_full(self) -> Bool { @queued_bytes >= max_queued_bytes and not @has_peer_closed }
+
+fn Link.wants_input(self) -> Bool { not @inbox.has_bad_line and not @is_queue_full() }
 
 // Lets other tasks run, and returns false if the listener has canceled this one.
 fn may_go_on() -> Bool { tasks.yield_now() }
@@ -69,12 +69,14 @@ fn Link.read_ahead(edit self) {
   // It only stops short of all that the socket holds at a bad line, or with a full queue.
   claim @inbox.has_bad_line
     or (@queued_bytes >= 256 * 1024 and not @has_peer_closed)
-    or last Inbox.read_some returned :closed | :broken | :ok(0)
+    or last Inbox.read_without_waiting returned :closed | :broken | :ok(0)
 
   // A read that ends the stream isn't promised to add nothing, so lines are taken after it too.
   var is_drained = false
   while @wants_input() {
-    invariant if is_drained { last Inbox.read_some returned :closed | :broken | :ok(0) }
+    invariant if is_drained {
+      last Inbox.read_without_waiting returned :closed | :broken | :ok(0)
+    }
 
     untaken = @inbox.untaken_bytes()
     if @inbox.take_command() is some(command) {
@@ -86,7 +88,7 @@ fn Link.read_ahead(edit self) {
     }
 
     if is_drained { return }
-    result = @inbox.read_some()
+    result = @inbox.read_without_waiting()
     if result is :closed | :broken { @has_peer_closed = true }
     is_drained = result is :closed | :broken | :ok(0)
   }
@@ -117,7 +119,7 @@ pub fn Link.next(edit self, edit connection: Connection) -> Command {
 
   // If the connection ends here, no edit that has been read is left behind.
   claim if fails {
-    may_go_on returned false or (Inbox.read_from failed _ and @inbox.is_caught_up())
+    may_go_on returned false or (Inbox.read_through_listener failed _ and @inbox.is_caught_up())
   }
 
   loop {
@@ -130,7 +132,7 @@ pub fn Link.next(edit self, edit connection: Connection) -> Command {
       return command
     }
 
-    @inbox.read_from(edit connection)
+    @inbox.read_through_listener(edit connection)
     @read_ahead()
   }
 }
@@ -233,18 +235,20 @@ fn skip_reply(command: Command) {
 pub fn Link.read_to_end(edit self, patience: Duration) {
   claim @inbox.has_bad_line
     or may_go_on returned false
-    or (@inbox.is_caught_up() and last Inbox.read returned false)
+    or (@inbox.is_caught_up() and last Inbox.read_within returned false)
 
   var has_ended = false
   loop {
-    invariant if has_ended { last Inbox.read returned false }
+    invariant if has_ended { last Inbox.read_within returned false }
 
     @read_ahead()
-    is_drained = @wants_input()
+    was_queue_full = @is_queue_full()
     while @pop() is some(command) { skip_reply(command) }
     if @inbox.has_bad_line or not may_go_on() { return }
-    if not is_drained { continue }
+
+    // A full queue stopped read_ahead early, so there may be more lines to take without waiting.
+    if was_queue_full { continue }
     if has_ended { return }
-    has_ended = not @inbox.read(patience)
+    has_ended = not @inbox.read_within(patience)
   }
 }

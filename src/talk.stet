@@ -26,7 +26,11 @@ pub const options: listener.Options = listener.Options {
 pub fn handle_connection(edit connection: listener.Connection) {
   // All that's read goes into one Inbox.
   claim Inbox.new.calls.size <= 1
-  claim never uses Net.read except [Inbox.read_some, Inbox.read, Inbox.read_from]
+  claim never uses Net.read except [
+    Inbox.read_without_waiting,
+    Inbox.read_within,
+    Inbox.read_through_listener,
+  ]
 
   // It ends at a bad line, while waiting for a request, or else only after reading to the end.
   claim if succeeds {
