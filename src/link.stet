@@ -1,6 +1,9 @@
 // Reads and writes a viewer's socket. Whatever it's waiting for, it goes on reading, and announces
 // each edit as its line arrives. The commands then wait here for their turn to be answered.
 //
+// So a page never overtakes an edit on its own connection. To let in those on other connections,
+// src/talk.stet has a page request wait for a round of src/arrivals.stet.
+//
 // A listener.Connection can't show its input during a write, or after one has failed, so it's only
 // used to wait for a viewer who is owed nothing.
 import net
@@ -23,8 +26,11 @@ pub type Link {
   pub readonly inbox: Inbox,
   queue: Deque<Queued> = Deque(),
   queued_bytes: Int = 0,
-  has_new_commands: Bool = false,  // Others haven't had a turn to read since these were queued.
-  has_peer_closed: Bool = false,  // It will send no more, though it may still be reading.
+  has_waited: Bool = true,  // It has been in `wait_for` since it read its latest command.
+  // It has read a command that may have overtaken an edit on another connection.
+  pub readonly needs_round: Bool = false,
+  // The viewer will send no more, though it may still be reading.
+  pub readonly has_peer_closed: Bool = false,
   pub readonly written: ProofOnly<List<u8>> = proof_only([]),  // All that the socket has accepted.
 }
   claim every method except [send_some, send] { @written == old @written }
@@ -83,7 +89,8 @@ fn Link.read_ahead(edit self) {
       line_size = untaken - @inbox.untaken_bytes()
       @queue.push_back(Queued { command, line_size })
       @queued_bytes += line_size
-      @has_new_commands = true
+      @has_waited = false
+      @needs_round = true
       continue
     }
 
@@ -100,17 +107,9 @@ fn Link.pop(edit self) -> Command? {
   queued.command
 }
 
-// Lets in the edits that reached the daemon before the commands that have been read here.
-pub fn Link.let_edits_in(edit self) {
-  proved require @is_caught_up()
-
-  if not replace(edit @has_new_commands, false) { return }
-  round = Arrivals.ask_for_round()
-  loop {
-    @read_after_wait(arrivals.round_ended)
-    if Arrivals.has_ended(round) { return }
-  }
-}
+// Other tasks get a turn before each command, so that no viewer can keep the daemon to itself. But
+// a few commands that have already sat through a wait are answered in one turn.
+fn Link.should_yield(self) -> Bool { not @has_waited or @queue.size >= max_in_one_turn }
 
 // Returns the command whose turn it is, once the edits that are behind it have been announced.
 pub fn Link.next(edit self, edit connection: Connection) -> Command {
@@ -126,8 +125,7 @@ pub fn Link.next(edit self, edit connection: Connection) -> Command {
     invariant @is_caught_up()
 
     if @pop() is some(command) {
-      is_time_to_yield = @has_new_commands or @queue.size >= max_in_one_turn
-      if is_time_to_yield and not may_go_on() { fail EndReason.aborted }
+      if @should_yield() and not may_go_on() { fail EndReason.aborted }
       @read_ahead()
       return command
     }
@@ -137,20 +135,26 @@ pub fn Link.next(edit self, edit connection: Connection) -> Command {
   }
 }
 
-// Waits until `key` is woken or the peer does something, unless there are edits to let in first. It
-// fails if the peer has closed.
-pub fn Link.wait_for(edit self, key: tasks.Notify) {
+// Returns once other connections have announced the edits that reached the daemon before the
+// commands that have been read here.
+pub fn Link.wait_for_round(edit self) {
   proved require @is_caught_up()
   claim if succeeds { Link.read_ahead called }
 
-  if @has_peer_closed { fail EndReason.closed }
-  if @has_new_commands { @let_edits_in() } else { @read_after_wait(key) }
+  @needs_round = false  // A command that arrives during this round will need another.
+  round = Arrivals.ask_for_round()
+  loop {
+    @wait_for(arrivals.round_ended)
+    if Arrivals.has_ended(round) { return }
+  }
 }
 
-fn Link.read_after_wait(edit self, key: tasks.Notify) {
+// Waits until `key` is woken or the peer does something.
+pub fn Link.wait_for(edit self, key: tasks.Notify) {
   proved require @is_caught_up()
   claim if succeeds { @is_caught_up() and Link.read_ahead called }
 
+  @has_waited = true
   tasks.cancel_on_wake(key, () => {
     if @has_peer_closed {
       _ = tasks.sleep(forever)

@@ -99,8 +99,10 @@ fn send_page(edit viewer: Link, reader: Name, page: Page) {
 
   if not Previews.has_chapter(page.chapter) { return send_error(edit viewer, no_chapter) }
 
-  // A request that has to wait joins the queue first, and lets the edits in as it waits.
-  if Previews.is_cached(page) { viewer.let_edits_in() }
+  // A request's first wait is for a round, which lets in the edits that came before it. That's
+  // usually in the loop below, so that its helper can begin meanwhile. But the desk answers for a
+  // cached page at once, and judges its guess too, so then the edits have to be in beforehand.
+  if viewer.needs_round and Previews.is_cached(page) { viewer.wait_for_round() }
   ticket = Ticket { number: Previews.ask(reader, page, Clock.monotonic()) }
   loop {
     invariant viewer.written == old viewer.written
@@ -113,6 +115,8 @@ fn send_page(edit viewer: Link, reader: Name, page: Page) {
       :failed(reason) => return send_error(edit viewer, reason)
       :stopping => return send_error(edit viewer, shutting_down)
       :no_room => viewer.wait_for_room()
+      :not_ready if viewer.has_peer_closed => fail listener.EndReason.closed
+      :not_ready if viewer.needs_round => viewer.wait_for_round()
       :not_ready => viewer.wait_for(desk.answered(ticket.number))
     }
   }

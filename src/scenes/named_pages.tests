@@ -214,3 +214,11 @@ test "a replaced page's guess turns to used if it's read while it's still cached
     expect record_of("ann") == "used 1 of the last 2 guesses"
   })
 }
+
+test "a named page's guess begins before the request that's sent along with it takes its turn" {
+  with_long_chapter(() => {
+    _ = read_pages("ann", [7])
+    expect_reply("next ann optics 31\npage ann optics 31\n", "ok 0\nok 9\noptics 31")
+    expect pages_started() == "7 8? 31? 32?"
+  })
+}
