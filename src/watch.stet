@@ -1,8 +1,9 @@
 // Watches the helpers while a request could be held up by a guess: its own, or those of others.
 import tasks
+import ./contention { Progress, Usage }
 import ./desk { Previews }
 import ./pool { Job }
-import ./starvation { Progress, Sample, Usage }
+import ./procfs { Sample }
 
 pub shared port Processes = ProcessList { add, remove, all }
 
@@ -42,7 +43,7 @@ data Look { began: MonotonicTime, samples: Map<Job, Sample> = Map() }
 fn look_at_helpers() -> Look {
   var look = Look { began: Clock.monotonic() }
   for process in Processes.all() {
-    look.samples[process.job] = starvation.sample(process.pid)
+    look.samples[process.job] = procfs.sample(process.pid)
     if not tasks.yield_now() { break }
   }
 
@@ -51,12 +52,14 @@ fn look_at_helpers() -> Look {
 
 // With hundreds of helpers, looking at every step would take much of a processor from them.
 fn Look.pause(self) -> Duration {
-  ((Clock.monotonic() - @began) * 5).clamp(starvation.step, starvation.interval)
+  ((Clock.monotonic() - @began) * 5).clamp(contention.step, contention.interval)
 }
 
 fn Look.since(self, earlier: Look) -> List<(Job, Usage)> {
   not_yet_begun = Sample { at: earlier.began }
-  @samples.map((job, sample) => (job, sample.since(earlier.samples.get(job) else not_yet_begun)))
+  @samples.map(
+    (job, sample) => (job, Usage.between(earlier.samples.get(job) else not_yet_begun, sample))
+  )
 }
 
 // `progress` is by job id, for the jobs that a request is waiting on.
