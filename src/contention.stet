@@ -1,50 +1,54 @@
 // Tells from a helper's samples whether guesses or other work are keeping it off the processors.
 import ./procfs { Sample, Thread, tick }
 
-// The time between looks, which is short since a thread's record ends with it.
-pub const step = 50ms
-pub const interval = 250ms
-const brief_wait = 2ms   // One of these looks can cause a shorter wait, even on an idle machine.
-const max_delay = 300ms  // With the time that they take to go, guesses add under a second.
+// Starving is judged over this long. That's many of the scheduler's turns, so missing a few doesn't
+// cost a helper its work, and it's still a short time for a reader to lose.
+pub const starving_window = 250ms
 
-// What a helper did between two looks.
+const brief_wait = 2ms   // Taking a sample can cause a shorter wait, even on an idle machine.
+const max_delay = 300ms  // This leaves the guesses time to go before they've added a second.
+
+// What a helper did between two samples.
 pub data Usage {
   elapsed: Duration = 0s,
   ran: Duration = 0s,
-  waited: Duration = 0s,      // It wanted a processor in vain for this long.
-  rivals_ran: Duration = 0s,  // Meanwhile, the guesses that nobody has asked for got this much.
-}
-
-fn Usage.plus(self, more: Usage) -> Usage {
-  Usage {
-    elapsed: @elapsed + more.elapsed,
-    ran: @ran + more.ran,
-    waited: @waited + more.waited,
-    rivals_ran: @rivals_ran + more.rivals_ran,
-  }
+  waited: Duration = 0s,  // It wanted a processor in vain for this long.
 }
 
 // A helper that's waiting for a disk or a server wouldn't be any quicker at a higher priority.
 fn Usage.is_starved(self) -> Bool { @waited > @elapsed / 2 and @ran < @elapsed / 4 }
 
-// How a helper has fared since its page was asked for.
-pub data Progress { whole: Usage = Usage {}, recent: Usage = Usage {} }
+// A helper's rivals are the guesses that nobody has asked for.
+data Totals { own: Usage = Usage {}, rivals_ran: Duration = 0s }
 
+fn Totals.add(edit self, latest: Usage, rivals_ran: Duration) {
+  @own.elapsed += latest.elapsed
+  @own.ran += latest.ran
+  @own.waited += latest.waited
+  @rivals_ran += rivals_ran
+}
+
+// How a helper has fared since its page was asked for, and in the current window.
+pub type Progress { whole: Totals = Totals {}, window: Totals = Totals {} }
+
+pub fn Progress.new() -> Progress { Progress {} }
+
+// A crowded helper is held up by its rivals, and a starved one by other work.
 pub type Finding = fine | crowded | starved
 
-pub fn Progress.add(edit self, latest: Usage) -> Finding {
-  @whole = @whole.plus(latest)
-  @recent = @recent.plus(latest)
-  if @recent.elapsed >= interval {
-    recent = replace(edit @recent, Usage {})
+pub fn Progress.add(edit self, latest: Usage, rivals_ran: Duration) -> Finding {
+  @whole.add(latest, rivals_ran)
+  @window.add(latest, rivals_ran)
+  if @window.own.elapsed >= starving_window {
+    ended = replace(edit @window, Totals {})
 
-    // It's only given up on if the other guesses' share wouldn't have saved it.
-    if Usage { ..recent, ran: recent.ran + recent.rivals_ran }.is_starved() { return :starved }
-    if recent.is_starved() { return :crowded }
+    // It's only given up on if its rivals' share wouldn't have saved it.
+    if Usage { ..ended.own, ran: ended.own.ran + ended.rivals_ran }.is_starved() { return :starved }
+    if ended.own.is_starved() { return :crowded }
   }
 
-  // Guesses can't have delayed it by more than it waited, or by more than they ran.
-  if min(@whole.waited, @whole.rivals_ran) >= max_delay { :crowded } else { :fine }
+  // Its rivals can't have delayed it by more than it waited, or by more than they ran.
+  if min(@whole.own.waited, @whole.rivals_ran) >= max_delay { :crowded } else { :fine }
 }
 
 // Threads wait side by side, so it's the longest of their waits that holds up the page.
@@ -77,7 +81,7 @@ fn wait_between(earlier: Thread, latest: Thread, elapsed: Duration) -> Duration 
   is_still_waiting = latest.wants_processor and latest == earlier
   if is_still_waiting { return elapsed }
 
-  // A wait that has just ended may have begun before the earlier look.
+  // A wait that has just ended may have begun before the earlier sample.
   min(nanoseconds(latest.waited_ns - earlier.waited_ns), elapsed)
 }
 

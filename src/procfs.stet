@@ -42,7 +42,8 @@ fn read_thread(pid: Int, id: Int) -> Thread {
   wants_processor = read_stat("/proc/{pid}/task/{id}/stat").wants_processor
   file: Path = "/proc/{pid}/task/{id}/schedstat"
 
-  // On a kernel without this file, a thread that wants a processor at two looks counts as waiting.
+  // Not every kernel has this file. Without it, a thread that wants a processor in two samples
+  // counts as waiting.
   times = io.read(file) catch io.Error { reason: :missing, .. } {
     return Thread { wants_processor }
   }

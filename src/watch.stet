@@ -5,6 +5,13 @@ import ./desk { Previews }
 import ./pool { Job }
 import ./procfs { Sample }
 
+// The usual pause between surveys, which is short since a thread's counts end with it.
+pub const min_pause = 50ms
+
+// With hundreds of helpers, a survey is slow. Pausing for five times as long as it took keeps the
+// surveys to a sixth of a processor.
+const pause_ratio = 5
+
 pub shared port Processes = ProcessList { add, remove, all }
 
 pub data Process { job: Job, pid: Int }
@@ -29,37 +36,38 @@ pub fn begin(job: Job, pid: Int) -> Watched {
 
 pub fn watch_helpers() {
   while tasks.may_wait() and desk.changed.wait_until(() => Previews.has_request_and_guess()) {
-    var earlier = look_at_helpers(), progress = Map<Int, Progress>()
+    var earlier = survey_helpers(), progress = Map<Int, Progress>()
     while tasks.sleep(earlier.pause()) is :woke and Previews.has_request_and_guess() {
-      latest = look_at_helpers()
-      protect_requests(latest.since(earlier), edit progress)
+      latest = survey_helpers()
+      protect_requests(latest.usages_since(earlier), edit progress)
       earlier = latest
     }
   }
 }
 
-data Look { began: MonotonicTime, samples: Map<Job, Sample> = Map() }
+// A sample of each helper that's running.
+data Survey { began: MonotonicTime, samples: Map<Job, Sample> = Map() }
 
-fn look_at_helpers() -> Look {
-  var look = Look { began: Clock.monotonic() }
+fn survey_helpers() -> Survey {
+  var survey = Survey { began: Clock.monotonic() }
   for process in Processes.all() {
-    look.samples[process.job] = procfs.sample(process.pid)
+    survey.samples[process.job] = procfs.sample(process.pid)
     if not tasks.yield_now() { break }
   }
 
-  look
+  survey
 }
 
-// With hundreds of helpers, looking at every step would take much of a processor from them.
-fn Look.pause(self) -> Duration {
-  ((Clock.monotonic() - @began) * 5).clamp(contention.step, contention.interval)
+// However long a survey took, the next comes within the time that starving is judged over.
+fn Survey.pause(self) -> Duration {
+  ((Clock.monotonic() - @began) * pause_ratio).clamp(min_pause, contention.starving_window)
 }
 
-fn Look.since(self, earlier: Look) -> List<(Job, Usage)> {
-  not_yet_begun = Sample { at: earlier.began }
-  @samples.map(
-    (job, sample) => (job, Usage.between(earlier.samples.get(job) else not_yet_begun, sample))
-  )
+fn Survey.usages_since(self, earlier: Survey) -> List<(Job, Usage)> {
+  @samples.map((job, sample) => {
+    before = earlier.samples.get(job) else Sample { at: earlier.began }  // It hadn't begun then.
+    (job, Usage.between(before, sample))
+  })
 }
 
 // `progress` is by job id, for the jobs that a request is waiting on.
@@ -72,7 +80,7 @@ fn protect_requests(usages: [(Job, Usage)], edit progress: Map<Int, Progress>) {
 
   for (job, usage) in usages {
     if not Previews.is_requested(job.id) { continue }
-    match progress.get_or_insert(job.id, Progress {}).add(Usage { ..usage, rivals_ran }) {
+    match progress.get_or_insert(job.id, Progress.new()).add(usage, rivals_ran) {
       :crowded => Previews.make_way_for(job.id)
       // Only root could raise a guess's priority, so the desk starts the page again as a request.
       :starved => if job.is_guess { Previews.finish(job.id, :failed("the helper was starved")) }
