@@ -67,8 +67,8 @@
   stays used if an edit or a withdrawn request kills the helper. Guesses that were let off by rule
   11 get no verdict either way.
 - The report counts a guess as still open while it's running, even if it has been taken over, or is
-  cached and hasn't been asked for. One that's killed to give way, or because its reader is away, is
-  wasted.
+  cached and hasn't been asked for. Just those count as spoiled when an edit throws them away. One
+  that's killed to give way, or because its reader is away, is wasted.
 
 ### The outline and the helper
 - A changed outline, which is also read at SIGHUP, doesn't count as an edit. A broken one is logged
